@@ -1,0 +1,15 @@
+# Notes
+
+## Open questions
+- **What if a chapter has more favorites than its limit?** The spec promises both. The favorites win, the chapter gets nothing else, and the excess is reported. Other chapters don't shrink to make up for it, and they don't grow to make up for a shortfall.
+- **What if a frame is both a favorite and a rejection?** No album can honor both, so the plan is refused.
+- **What is a chapter?** The spec gives frames no chapter, so it's taken to be a stretch of the day, with the number of pictures that it should have.
+- **Is the whole similarity table needed?** Selection only reads the rows of chosen frames, so only those are built.
+
+## Rules that must always hold
+1. Every one of our favorites is in the album.
+2. We never see a frame that we rejected, either as a picture or as an alternate.
+3. No frame appears twice.
+4. Each chapter has exactly the number of pictures that we asked for, or we're told why not.
+5. The album runs in the order that the day did.
+6. Each free choice is the frame that adds the most, and every gain is within 0.1% of the one that plain determinants give.
