@@ -1,0 +1,86 @@
+// The frames that the studio shot, and the CSV file that lists them.
+import codec
+import csv
+import unicode
+import ./clock
+
+pub type Rating = F64 where 0.0 <= it <= 5.0, "must be from 0 to 5"
+
+pub data Frame {
+  id: Text,
+  taken: Moment,
+  rating: Rating,
+  guests: List<Text>,  // Each guest is here once, by the `guest_key` of their name.
+  colors: List<u8>,    // The red, green and blue of each color in the summary.
+}
+
+// A mistake in an input file, in words for the person who has to mend it.
+pub data BadInput { message: Text }
+
+data Row { id: Text, time: Text, rating: Rating, guests: Text, colors: Text }
+Row is csv.Csv
+
+// Two spellings of a name are the same guest if they have the same key.
+pub fn guest_key(name: Str) -> Text { unicode.name_key(name) }
+
+// Returns the frames in the file's order. Their color summaries all have the same size.
+pub fn parse(text: Str) -> List<Frame> {
+  parse_rows(text) catch e {
+    fail match e {
+      BadInput(mistake) => mistake
+      csv.ParseError(reason) => BadInput { message: "{reason}" }
+      csv.RecordError(reason) => BadInput { message: "{reason}" }
+    }
+  }
+}
+
+fn parse_rows(text: Str) -> List<Frame> {
+  var reader = csv.named_reader(text, ',')
+  for column in csv.column_names<Row>() {
+    if not reader.names.has(column) { fail bad_line(1, "there's no column called {column}") }
+  }
+
+  var frames = List<Frame>()
+  while reader.next() {
+    frame = to_frame(reader.decode<Row>(csv.RecordOptions { trim_cells: true }), reader.line)
+    if frames.first() is some(first) and first.colors.size != frame.colors.size {
+      fail bad_line(reader.line, "every frame needs as many colors as the first")
+    }
+
+    frames.push(frame)
+  }
+
+  frames
+}
+
+fn to_frame(take row: Row, line: Int) -> Frame {
+  if row.id.is_empty() { fail bad_line(line, "the id is blank") }
+  taken = clock.parse(row.time) else fail bad_line(line, "expected a time like {clock.example}")
+  colors = parse_colors(row.colors) else fail bad_line(line, "expected colors like e8d9c0 4a5d23")
+  Frame { id: row.id, taken, rating: row.rating, guests: parse_guests(row.guests), colors }
+}
+
+fn bad_line(line: Int, message: Str) -> BadInput { BadInput { message: "line {line}: {message}" } }
+
+fn parse_guests(cell: Str) -> List<Text> {
+  var guests = List<Text>()
+  for name in cell.split(';') {
+    key = guest_key(name)
+    if not key.is_empty() { guests.push(key) }
+  }
+
+  guests.sort()
+  guests.dedup()
+  guests
+}
+
+fn parse_colors(cell: Str) -> List<u8>? {
+  var channels = List<u8>()
+  for word in cell.words() {
+    color = try codec.from_hex(word.trim_prefix("#"))
+    if color.size != 3 { return none }
+    channels.extend(color)
+  }
+
+  if channels.is_empty() { none } else { channels }
+}
