@@ -1,0 +1,37 @@
+// Frames for the other tests to use.
+import random
+import ./frames { Frame, Rating }
+
+pub const guest_names: List<Text> = ["ana", "ben", "cleo", "dev", "eli"]
+
+// Returns the time this many seconds after 10:00 on the wedding day, which is 2026-06-20.
+pub fn at_second(second: Int) -> Moment { Moment.from_seconds(1_781_949_600 + second) }
+
+pub fn frame(
+  id: Str,
+  second: Int,
+  rating: Rating = 3.0,
+  guests: List<Text> = [],
+  gray: u8 = 128,
+) -> Frame {
+  Frame { id, taken: at_second(second), rating, guests, colors: [gray, gray, gray] }
+}
+
+// Returns frames f0, f1 and so on, in time order. They come in bursts, and some are duplicates.
+pub fn shoot(seed: u64, count: Size) -> List<Frame> {
+  var rng = random.new(seed), frames = List<Frame>(), next = frame("", 0)
+  for number in 0..count {
+    if number == 0 or rng.chance(0.25) {
+      next.taken = next.taken + Duration.from_seconds(rng.below(200))
+      next.colors = rng.bytes(6)
+      next.guests = rng.sample(guest_names, rng.below(4))
+    } else if rng.chance(0.8) {
+      next.taken = next.taken + Duration.from_ms(rng.below(2000))
+      for edit level in next.colors { level ^= u8(rng.below(8)) }
+    }
+
+    frames.push(Frame { ..next, id: "f{number}", rating: F64(rng.below(11)) / 2.0 })
+  }
+
+  frames
+}
