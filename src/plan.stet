@@ -1,0 +1,44 @@
+// What the couple asked for, and the JSON file that says it.
+import json { Json }
+import ./clock
+import ./frames { BadInput }
+
+// A chapter lasts until the next one starts.
+pub data Chapter { name: Text, starts: Moment, pictures: Size }
+
+pub data Plan {
+  chapters: List<Chapter>,  // These are in time order.
+  favorites: Set<Text> = Set(),
+  rejections: Set<Text> = Set(),
+}
+
+data ChapterEntry { name: Text, starts: Text, pictures: Size }
+
+data PlanFile {
+  chapters: List<ChapterEntry>,
+  favorites: List<Text> = [],
+  rejections: List<Text> = [],
+}
+
+PlanFile is Json
+
+pub fn parse(text: Str) -> Plan {
+  // This is strict so that a misspelled "rejections" can't let rejected frames in.
+  file = json.decode_strict<PlanFile>(text) catch e { fail BadInput { message: "{e}" } }
+  if file.chapters.is_empty() {
+    fail BadInput { message: "an album needs at least one chapter" }
+  }
+
+  var chapters = List<Chapter>()
+  for entry in file.chapters {
+    starts = clock.parse(entry.starts)
+      else fail BadInput { message: "{entry.name} has to start at a time like {clock.example}" }
+    if chapters.last() is some(previous) and starts <= previous.starts {
+      fail BadInput { message: "{entry.name} has to start after {previous.name}" }
+    }
+
+    chapters.push(Chapter { name: entry.name, starts, pictures: entry.pictures })
+  }
+
+  Plan { chapters, favorites: Set.of(file.favorites), rejections: Set.of(file.rejections) }
+}
