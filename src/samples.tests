@@ -1,6 +1,7 @@
 // Frames for the other tests to use.
 import random
 import ./frames { Frame, Rating }
+import ./plan { Chapter }
 
 pub const guest_names: List<Text> = ["ana", "ben", "cleo", "dev", "eli"]
 
@@ -34,4 +35,8 @@ pub fn shoot(seed: u64, count: Size) -> List<Frame> {
   }
 
   frames
+}
+
+pub fn chapter(name: Str, second: Int, pictures: Size) -> Chapter {
+  Chapter { name, starts: at_second(second), pictures }
 }

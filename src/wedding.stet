@@ -1,0 +1,69 @@
+// The frames and the plan, once they've been checked against each other.
+import ./frames { Frame }
+import ./plan { Plan }
+
+pub type Verdict = favorite | rejected | undecided
+
+// What the plan says about one frame. The chapter is a position in the plan's list.
+pub data Standing { chapter: Size, verdict: Verdict }
+
+// From here on, a frame is named by its position in `frames`, which is also its standing's.
+pub type Wedding {
+  pub readonly plan: Plan,
+  pub readonly frames: List<Frame>,
+  pub readonly standings: List<Standing>,
+}
+
+// Each case holds a frame's id.
+pub type Mismatch =
+  | repeated_id(Text)
+  | before_first_chapter(Text)
+  | unknown_favorite(Text)
+  | unknown_rejection(Text)
+  | favorite_and_rejected(Text)
+
+pub fn Mismatch.message(self) -> Text {
+  match self {
+    :repeated_id(id) => "two frames have the id {id}"
+    :before_first_chapter(id) => "{id} was taken before the first chapter starts"
+    :unknown_favorite(id) => "the favorite {id} isn't one of the frames"
+    :unknown_rejection(id) => "the rejection {id} isn't one of the frames"
+    :favorite_and_rejected(id) => "{id} is both a favorite and a rejection"
+  }
+}
+
+pub fn Wedding.new(take frames: List<Frame>, take plan: Plan) -> Wedding {
+  // Ids settle ties, so that the order of the file's rows can't change the album.
+  frames.sort_by(frame => (frame.taken, frame.id[..]))
+  check_ids(frames, plan)
+  standings = frames.map(frame => standing_of(frame, plan))
+  Wedding { plan, frames, standings }
+}
+
+fn check_ids(frames: [Frame], plan: Plan) {
+  var ids = Set<Text>()
+  for frame in frames {
+    if not ids.add(frame.id) { fail Mismatch.repeated_id(frame.id) }
+  }
+
+  for id in plan.favorites {
+    if not ids.has(id) { fail Mismatch.unknown_favorite(id) }
+    if plan.rejections.has(id) { fail Mismatch.favorite_and_rejected(id) }
+  }
+
+  // This may be a typing mistake for a frame that would then get into the album.
+  for id in plan.rejections {
+    if not ids.has(id) { fail Mismatch.unknown_rejection(id) }
+  }
+}
+
+fn standing_of(frame: Frame, plan: Plan) -> Standing {
+  chapter = plan.chapters.find_last_where(chapter => chapter.starts <= frame.taken)
+    else fail Mismatch.before_first_chapter(frame.id)
+  Standing { chapter, verdict: verdict_on(frame, plan) }
+}
+
+fn verdict_on(frame: Frame, plan: Plan) -> Verdict {
+  if plan.rejections.has(frame.id) { return :rejected }
+  if plan.favorites.has(frame.id) { :favorite } else { :undecided }
+}

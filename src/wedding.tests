@@ -1,0 +1,30 @@
+import ./samples { chapter, frame }
+
+fn two_chapters(favorites: List<Text> = [], rejections: List<Text> = []) -> Plan {
+  Plan {
+    chapters: [chapter("Vows", 0, 1), chapter("Cake", 100, 1)],
+    favorites: Set.of(favorites),
+    rejections: Set.of(rejections),
+  }
+}
+
+test "frames are put in time order, and a chapter begins at its very first second" {
+  frames: List<Frame> = [frame("d", 999_999), frame("c", 100), frame("b", 100), frame("a", 99)]
+  wedding = Wedding.new(frames, two_chapters(["c"], ["a"]))
+  expect wedding.frames.map(each_frame => each_frame.id) == ["a", "b", "c", "d"]
+  expect wedding.standings == [
+    Standing { chapter: 0, verdict: :rejected },
+    Standing { chapter: 1, verdict: :undecided },
+    Standing { chapter: 1, verdict: :favorite },
+    Standing { chapter: 1, verdict: :undecided },
+  ]
+}
+
+test "frames and a plan that don't fit together are refused" {
+  a = frame("a", 0)
+  expect Wedding.new([a, frame("a", 500)], two_chapters()) fails :repeated_id("a")
+  expect Wedding.new([a, frame("b", -1)], two_chapters()) fails :before_first_chapter("b")
+  expect Wedding.new([a], two_chapters(["A"])) fails :unknown_favorite("A")
+  expect Wedding.new([a], two_chapters([], ["A"])) fails :unknown_rejection("A")
+  expect Wedding.new([a], two_chapters(["a"], ["a"])) fails :favorite_and_rejected("a")
+}
