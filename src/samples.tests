@@ -1,7 +1,8 @@
 // Frames for the other tests to use.
 import random
 import ./frames { Frame, Rating }
-import ./plan { Chapter }
+import ./plan { Chapter, Plan }
+import ./wedding { Wedding }
 
 pub const guest_names: List<Text> = ["ana", "ben", "cleo", "dev", "eli"]
 
@@ -39,4 +40,22 @@ pub fn shoot(seed: u64, count: Size) -> List<Frame> {
 
 pub fn chapter(name: Str, second: Int, pictures: Size) -> Chapter {
   Chapter { name, starts: at_second(second), pictures }
+}
+
+// Returns a wedding of up to 80 frames. Its chapters are often too small, or have too many
+// favorites.
+pub fn random_wedding(seed: u64) -> Wedding {
+  var rng = random.stream(seed, 1), plan = Plan { chapters: [] }, second = 0
+  for number in 0..=rng.below(3) {
+    plan.chapters.push(chapter("Chapter {number}", second, rng.below(5)))
+    second += 1 + rng.below(600)
+  }
+
+  frames = shoot(seed, rng.below(if rng.chance(0.5) { 12 } else { 81 }))
+  for shot in rng.sample(frames, min(frames.size, rng.below(5))) { plan.favorites.add(shot.id) }
+  for shot in frames {
+    if rng.chance(0.2) and not plan.favorites.has(shot.id) { plan.rejections.add(shot.id) }
+  }
+
+  Wedding.new(frames, plan)
 }

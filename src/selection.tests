@@ -1,0 +1,67 @@
+import ./frames { Frame }
+import ./plain
+import ./plan { Plan }
+import ./samples { chapter }
+
+fn kiss_and_toast() -> List<Frame> {
+  [
+    samples.frame("kiss 1", 0, 4.5, ["ana", "ben"]),
+    samples.frame("kiss 2", 1, 5.0, ["ana", "ben"]),
+    samples.frame("kiss 3", 2, 5.0, ["ana", "ben"]),
+    samples.frame("toast", 7200, 3.0, ["cleo"], gray: 30),
+    samples.frame("blur", 9000, 0.0, ["dev"], gray: 220),
+  ]
+}
+
+fn chosen_ids(frames: [Frame], plan: Plan, star_weight: StarWeight = 2.0) -> List<Text> {
+  wedding = Wedding.new(frames, plan)
+  select(wedding, star_weight).pictures.map(picture => wedding.frames[picture.frame].id)
+}
+
+test "a new scene beats a better take of an old one, unless stars weigh a lot" {
+  plan = Plan { chapters: [chapter("Day", 0, 2)] }
+  expect chosen_ids(kiss_and_toast(), plan) == ["kiss 2", "toast"]
+  expect chosen_ids(kiss_and_toast(), plan, 10.0) == ["kiss 2", "kiss 3"]
+}
+
+test "a favorite gets in whatever its rating, and keeps its lookalikes out" {
+  plan = Plan { chapters: [chapter("Day", 0, 3)], favorites: Set.of(["blur", "kiss 1"]) }
+  expect chosen_ids(kiss_and_toast(), plan) == ["kiss 1", "toast", "blur"]
+}
+
+test "favorites outrank a chapter's limit" {
+  plan = Plan { chapters: [chapter("Day", 0, each(0, 1))], favorites: Set.of(["blur", "kiss 1"]) }
+  expect chosen_ids(kiss_and_toast(), plan) == ["kiss 1", "blur"]
+}
+
+test "a rejection stays out even if its chapter falls short" {
+  plan = Plan { chapters: [chapter("Day", 0, 1 << 50)], rejections: Set.of(["kiss 2"]) }
+  expect chosen_ids(kiss_and_toast(), plan) == ["kiss 1", "kiss 3", "toast", "blur"]
+}
+
+test "duplicates can fill a chapter, and the earliest wins a tie" {
+  frames = ["d", "c", "b", "a"].map(id => samples.frame(id, 0))
+  expect chosen_ids(frames, Plan { chapters: [chapter("Day", 0, 3)] }) == ["a", "b", "c"]
+}
+
+// Near ties may go either way, so this follows the selection's turns, and judges each by itself.
+test "each turn takes the frame that plain determinants say is best" (
+  seed: u64,
+  star_weight: StarWeight,
+) {
+  wedding = samples.random_wedding(seed)
+  var chosen = List<Frame>(), room = wedding.plan.chapters.map(part => Int(part.pictures))
+  for picture in select(wedding, star_weight).pictures.sorted_by(picture => picture.turn) {
+    frame = wedding.frames[picture.frame]
+    expect plain.is_close(picture.gain, plain.gain(chosen, frame, star_weight))
+    expect wedding.plan.favorites.has(frame.id) == (picture.turn <= wedding.plan.favorites.size)
+    for index, rival in wedding.frames {
+      if wedding.plan.favorites.has(frame.id) or wedding.plan.rejections.has(rival.id) { continue }
+      if chosen.has(rival) or room[wedding.standings[index].chapter] <= 0 { continue }
+      expect F64(picture.gain) >= plain.gain(chosen, rival, star_weight) * (1.0 - plain.tolerance)
+    }
+
+    chosen.push(frame)
+    room[wedding.standings[picture.frame].chapter] -= 1
+  }
+}
