@@ -4,6 +4,7 @@
 - **What if a chapter has more favorites than its limit?** The spec promises both. The favorites win, the chapter gets nothing else, and the excess is reported. Other chapters don't shrink to make up for it, and they don't grow to make up for a shortfall.
 - **What if a frame is both a favorite and a rejection?** No album can honor both, so the plan is refused.
 - **What is a chapter?** The spec gives frames no chapter, so it's taken to be a stretch of the day, with the number of pictures that it should have.
+- **What can be requested?** Chapter sizes, and guests who should be seen at least once. A guest never breaks a chapter's limit. Guests are placed greedily, so when places are scarce, one may be reported missing though some other album would show everyone.
 - **Is the whole similarity table needed?** Selection only reads the rows of chosen frames, so only those are built.
 
 ## Rules that must always hold

@@ -1,7 +1,7 @@
 // What the couple asked for, and the JSON file that says it.
 import json { Json }
 import ./clock
-import ./frames { BadInput }
+import ./frames { BadInput, guest_key }
 
 // A chapter lasts until the next one starts.
 pub data Chapter { name: Text, starts: Moment, pictures: Size }
@@ -10,6 +10,7 @@ pub data Plan {
   chapters: List<Chapter>,  // These are in time order.
   favorites: Set<Text> = Set(),
   rejections: Set<Text> = Set(),
+  guests: Map<Text, Text> = Map(),  // The names of those who should be seen, by their `guest_key`.
 }
 
 data ChapterEntry { name: Text, starts: Text, pictures: Size }
@@ -18,6 +19,7 @@ data PlanFile {
   chapters: List<ChapterEntry>,
   favorites: List<Text> = [],
   rejections: List<Text> = [],
+  guests: List<Text> = [],
 }
 
 PlanFile is Json
@@ -40,5 +42,10 @@ pub fn parse(text: Str) -> Plan {
     chapters.push(Chapter { name: entry.name, starts, pictures: entry.pictures })
   }
 
-  Plan { chapters, favorites: Set.of(file.favorites), rejections: Set.of(file.rejections) }
+  Plan {
+    chapters,
+    favorites: Set.of(file.favorites),
+    rejections: Set.of(file.rejections),
+    guests: Map.of(file.guests, name => (guest_key(name), name)),
+  }
 }

@@ -29,3 +29,7 @@ test "chapters need times that are in order, and counts that aren't negative" {
     == "Vows has to start at a time like 2026-06-20 14:03:22"
   expect refusal("\"chapters\": [{vows.replace(": 2", ": -2")}]").contains("pictures")
 }
+
+test "a guest who is listed twice is one request" {
+  expect parse(`{"chapters": [` + vows + `], "guests": ["gran", "Gran"]}`).guests.keys() == ["gran"]
+}

@@ -44,7 +44,7 @@ pub fn chapter(name: Str, second: Int, pictures: Size) -> Chapter {
 
 // Returns a wedding of up to 80 frames. Its chapters are often too small, or have too many
 // favorites.
-pub fn random_wedding(seed: u64) -> Wedding {
+pub fn random_wedding(seed: u64, guests: [Text] = []) -> Wedding {
   var rng = random.stream(seed, 1), plan = Plan { chapters: [] }, second = 0
   for number in 0..=rng.below(3) {
     plan.chapters.push(chapter("Chapter {number}", second, rng.below(5)))
@@ -57,5 +57,6 @@ pub fn random_wedding(seed: u64) -> Wedding {
     if rng.chance(0.2) and not plan.favorites.has(shot.id) { plan.rejections.add(shot.id) }
   }
 
+  plan.guests = Map.of(guests, key => (key, key))
   Wedding.new(frames, plan)
 }

@@ -1,6 +1,6 @@
 import ./frames { Frame }
 import ./plain
-import ./plan { Plan }
+import ./plan { Chapter, Plan }
 import ./samples { chapter }
 
 fn kiss_and_toast() -> List<Frame> {
@@ -64,4 +64,41 @@ test "each turn takes the frame that plain determinants say is best" (
     chosen.push(frame)
     room[wedding.standings[picture.frame].chapter] -= 1
   }
+}
+
+fn plan_with_guests(chapters: [Chapter], keys: [Text]) -> Plan {
+  Plan { chapters, guests: Map.of(keys, key => (key, key)) }
+}
+
+test "a requested guest gets in whatever the rating" {
+  plan = plan_with_guests([chapter("Day", 0, 2)], ["dev"])
+  expect chosen_ids(kiss_and_toast(), plan) == ["kiss 2", "blur"]
+}
+
+test "a guest who is in a favorite takes no other place" {
+  plan = Plan { ..plan_with_guests([chapter("Day", 0, 2)], ["ana"]), favorites: Set.of(["kiss 1"]) }
+  expect chosen_ids(kiss_and_toast(), plan) == ["kiss 1", "toast"]
+}
+
+test "the guest with the fewest frames has the first choice of chapter" {
+  frames = [
+    samples.frame("ana early", 0, 5.0, ["ana"]),
+    samples.frame("gran", 50, 1.0, ["gran"]),
+    samples.frame("ana late", 900, 1.0, ["ana"]),
+  ]
+
+  plan = plan_with_guests([chapter("Vows", 0, 1), chapter("Cake", 100, 1)], ["ana", "gran"])
+  expect chosen_ids(frames, plan) == ["gran", "ana late"]
+}
+
+test "a poor group shot is used only if there's no room for portraits" {
+  frames = [
+    samples.frame("ana", 0, 5.0, ["ana"]),
+    samples.frame("ben", 500, 5.0, ["ben"]),
+    samples.frame("both", 900, 1.0, ["ana", "ben"]),
+  ]
+
+  guests: List<Text> = ["ana", "ben", "never tagged"]
+  expect chosen_ids(frames, plan_with_guests([chapter("Day", 0, 2)], guests)) == ["ana", "ben"]
+  expect chosen_ids(frames, plan_with_guests([chapter("Day", 0, 1)], guests)) == ["both"]
 }

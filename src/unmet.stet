@@ -1,11 +1,18 @@
 // The requests that an album doesn't meet, and why. They're worked out from the finished pictures,
 // so a change to the selection can't leave one unreported.
 import ./selection { Picture }
-import ./wedding { Standing, Wedding }
+import ./wedding { Guest, Standing, Wedding }
 
 pub type Unmet =
   | too_few_frames(chapter: Size, shot: Int, rejected: Int)
   | too_many_favorites(chapter: Size, favorites: Int)
+  | missing_guest(name: Text, reason: Absence)
+
+pub table Absence | message: Str {
+  never_tagged    | "no frame has that tag"
+  always_rejected | "every frame with that tag was rejected"
+  no_room         | "favorites and other guests left no room in the chapters with a usable frame"
+}
 
 pub fn find(wedding: Wedding, pictures: [Picture]) -> List<Unmet> {
   var unmet = List<Unmet>()
@@ -13,7 +20,18 @@ pub fn find(wedding: Wedding, pictures: [Picture]) -> List<Unmet> {
     if chapter_problem(wedding, pictures, chapter) is some(problem) { unmet.push(problem) }
   }
 
+  for guest in wedding.guests {
+    if pictures.any(picture => wedding.frames[picture.frame].guests.has(guest.key)) { continue }
+    unmet.push(:missing_guest(guest.name, absence_of(guest, wedding)))
+  }
+
   unmet
+}
+
+fn absence_of(guest: Guest, wedding: Wedding) -> Absence {
+  if guest.frames.is_empty() { return :never_tagged }
+  is_usable = guest.frames.any(frame => wedding.standings[frame].verdict is not :rejected)
+  if is_usable { :no_room } else { :always_rejected }
 }
 
 fn chapter_problem(wedding: Wedding, pictures: [Picture], chapter: Size) -> Unmet? {
@@ -43,5 +61,6 @@ pub fn Unmet.explanation(self, wedding: Wedding) -> Text {
       "{planned.name} is {favorites - planned.pictures} over its limit of {planned.pictures}: "
         + "it has {favorites.with_noun("favorite", "favorites")}"
     }
+    :missing_guest(name, reason) => "{name} isn't in the album: {reason.message}"
   }
 }

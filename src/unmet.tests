@@ -1,3 +1,4 @@
+import ./frames { Frame }
 import ./plan { Plan }
 import ./samples { chapter, frame }
 
@@ -29,17 +30,56 @@ test "each chapter that misses its limit is explained" {
 }
 
 test "the numbers in the explanations account for every picture" (seed: u64) {
-  wedding = samples.random_wedding(seed)
+  wedding = samples.random_wedding(seed, samples.guest_names)
   pictures = selection.select(wedding, 2.0).pictures
   var sizes = wedding.plan.chapters.map(planned => Int(planned.pictures))
   for unmet in find(wedding, pictures) {
     match unmet {
       :too_few_frames(at, shot, rejected) => sizes[at] = shot - rejected
       :too_many_favorites(at, favorites) => sizes[at] = favorites
+      :missing_guest(_, _) => {}
     }
   }
 
   for at, size in sizes {
     expect pictures.count(picture => wedding.standings[picture.frame].chapter == at) == size
+  }
+}
+
+test "each requested guest who isn't seen is explained" {
+  plan = Plan {
+    chapters: [chapter("Day", 0, 1)],
+    favorites: Set.of(["a"]),
+    rejections: Set.of(["b"]),
+    guests: Map.of_pairs([("ana", "Ana"), ("ben", "Ben"), ("cleo", "Cleo"), ("dev", "Dev")]),
+  }
+
+  frames: List<Frame> = [
+    frame("a", 0, guests: ["ana"]),
+    frame("b", 1, guests: ["ben"]),
+    frame("c", 2, guests: ["cleo"]),
+  ]
+  expect explanations(Wedding.new(frames, plan)) == [
+    "Ben isn't in the album: every frame with that tag was rejected",
+    "Cleo isn't in the album: {Absence.no_room.message}",
+    "Dev isn't in the album: no frame has that tag",
+  ]
+}
+
+test "a missing guest never lost their place to a picture that nobody asked for" (seed: u64) {
+  wedding = samples.random_wedding(seed, ["ana", "ben"])
+  pictures = selection.select(wedding, 2.0).pictures
+  for unmet in find(wedding, pictures) {
+    :missing_guest(name, reason) = unmet else continue
+    for index, standing in wedding.standings {
+      if standing.verdict is :rejected or not wedding.frames[index].guests.has(name) { continue }
+      expect reason is :no_room
+      for picture in pictures {
+        if wedding.standings[picture.frame].chapter != standing.chapter { continue }
+        rival = wedding.frames[picture.frame]
+        expect wedding.plan.favorites.has(rival.id)
+          or rival.guests.any(key => wedding.plan.guests.has(key))
+      }
+    }
   }
 }

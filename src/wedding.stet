@@ -7,11 +7,15 @@ pub type Verdict = favorite | rejected | undecided
 // What the plan says about one frame. The chapter is a position in the plan's list.
 pub data Standing { chapter: Size, verdict: Verdict }
 
+// A guest whom the couple want to see, and all the frames that show them, rejected or not.
+pub data Guest { key: Text, name: Text, frames: List<Size> }
+
 // From here on, a frame is named by its position in `frames`, which is also its standing's.
 pub type Wedding {
   pub readonly plan: Plan,
   pub readonly frames: List<Frame>,
   pub readonly standings: List<Standing>,
+  pub readonly guests: List<Guest>,
 }
 
 // Each case holds a frame's id.
@@ -37,7 +41,8 @@ pub fn Wedding.new(take frames: List<Frame>, take plan: Plan) -> Wedding {
   frames.sort_by(frame => (frame.taken, frame.id[..]))
   check_ids(frames, plan)
   standings = frames.map(frame => standing_of(frame, plan))
-  Wedding { plan, frames, standings }
+  guests = requested_guests(frames, plan)
+  Wedding { plan, frames, standings, guests }
 }
 
 fn check_ids(frames: [Frame], plan: Plan) {
@@ -66,4 +71,16 @@ fn standing_of(frame: Frame, plan: Plan) -> Standing {
 fn verdict_on(frame: Frame, plan: Plan) -> Verdict {
   if plan.rejections.has(frame.id) { return :rejected }
   if plan.favorites.has(frame.id) { :favorite } else { :undecided }
+}
+
+fn requested_guests(frames: [Frame], plan: Plan) -> List<Guest> {
+  var guests = Map<Text, Guest>()
+  for key, name in plan.guests { guests[key] = Guest { key, name, frames: [] } }
+  for index, frame in frames {
+    for key in frame.guests {
+      if edit guests.get(key) is some(guest) { guest.frames.push(index) }
+    }
+  }
+
+  guests.values()
 }
