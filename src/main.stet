@@ -4,12 +4,11 @@
 import cli
 import io
 import system
+import ./album { Album }
 import ./frames { BadInput }
 import ./gains { StarWeight }
 import ./plan
 import ./report
-import ./selection
-import ./unmet
 import ./wedding { Wedding }
 
 const exit_unmet_requests = 1
@@ -20,6 +19,7 @@ const exit_output_lost = 3
 data Options {
   frames: cli.File,               // a CSV file with the columns id, time, rating, guests and colors
   plan: cli.File,                 // a JSON file with the chapters and the couple's requests
+  alternates: Size = 2,           // how many alternates to list for each picture
   star_weight: StarWeight = 2.0,  // what a star multiplies a gain by; raise it to prefer quality
 }
 
@@ -42,11 +42,10 @@ fn main() -> u8 {
     return io.report(exit_bad_input, "album: {system.unquoted_line(e.message)}")
   }
 
-  chosen = selection.select(wedding, options.star_weight)
-  requests = unmet.find(wedding, chosen.pictures)
-  io.with_stdout(add => add(report.render(wedding, chosen.pictures, requests))) catch e {
+  album = Album.new(wedding, options.star_weight, options.alternates)
+  io.with_stdout(add => add(report.render(wedding, album))) catch e {
     return io.report(exit_output_lost, "album: the output is incomplete: {e}")
   }
 
-  if requests.is_empty() { 0 } else { exit_unmet_requests }
+  if album.unmet.is_empty() { 0 } else { exit_unmet_requests }
 }

@@ -44,9 +44,9 @@ test "the album is printed in time order" with scenarios {
   expected = """
     3 pictures from 6 frames
 
-    chapter  time      frame  stars  turn  novelty   gain  note
-    Vows     14:10:00  pews     3.0     3      99%   7.96
-    Vows     14:30:02  kiss3    5.0     2      90%  28.90
+    chapter  time      frame  stars  turn  novelty   gain  note      alternates
+    Vows     14:10:00  pews     3.0     3      99%   7.96            aisle
+    Vows     14:30:02  kiss3    5.0     2      90%  28.90            kiss1
     Party    19:00:00  cake     4.0     1     100%  16.00  favorite
 
     Every request was met.

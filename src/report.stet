@@ -1,9 +1,9 @@
 // The album as it's printed.
 import printf
 import unicode
+import ./album { Album }
 import ./clock
 import ./selection { Picture }
-import ./unmet { Unmet }
 import ./wedding { Wedding }
 
 table Column | alignment: unicode.Align {
@@ -15,26 +15,29 @@ table Column | alignment: unicode.Align {
   novelty    | :right
   gain       | :right
   note       | :left
+  alternates | :left
 }
 
-pub fn render(wedding: Wedding, pictures: [Picture], unmet: [Unmet]) -> Text {
+pub fn render(wedding: Wedding, album: Album) -> Text {
   var rows: List<List<Text>> = [Column.all.map(column => "{column.name}")]
-  for picture in pictures {
-    rows.push(Column.all.map(column => cell(column, wedding, picture)))
+  for picture in album.pictures {
+    rows.push(Column.all.map(column => cell(column, wedding, album, picture)))
   }
 
-  var text = "{pictures.size.with_noun("picture", "pictures")} from "
+  var text = "{album.pictures.size.with_noun("picture", "pictures")} from "
     + "{wedding.frames.size.with_noun("frame", "frames")}\n\n"
     + unicode.format_table(rows, Column.all.map(column => column.alignment))
-  text.add(if unmet.is_empty() { "\nEvery request was met.\n" } else { "\nUnmet requests:\n" })
-  for request in unmet {
+  text.add(
+    if album.unmet.is_empty() { "\nEvery request was met.\n" } else { "\nUnmet requests:\n" }
+  )
+  for request in album.unmet {
     text.add("- {printf.replace_control_chars(request.explanation(wedding))}\n")
   }
 
   text
 }
 
-fn cell(column: Column, wedding: Wedding, picture: Picture) -> Text {
+fn cell(column: Column, wedding: Wedding, album: Album, picture: Picture) -> Text {
   frame = wedding.frames[picture.frame]
   standing = wedding.standings[picture.frame]
   match column {
@@ -46,5 +49,9 @@ fn cell(column: Column, wedding: Wedding, picture: Picture) -> Text {
     :novelty => "{(picture.novelty * 100.0).to_fixed(0)}%"
     :gain => picture.gain.to_fixed(2)
     :note => if standing.verdict is :favorite { "favorite" } else { "" }
+    :alternates => album.alternates
+      .filter(alternate => alternate.stands_in_for == picture.frame)
+      .map(alternate => wedding.frames[alternate.frame].id)
+      .join(", ")
   }
 }

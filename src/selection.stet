@@ -7,8 +7,8 @@ import ./wedding { Guest, Wedding }
 // A chosen frame, with its novelty and gain as they were when its turn came. The first turn is 1.
 pub data Picture { frame: Size, turn: Int, novelty: F32, gain: F32 }
 
-// The pictures are in time order.
-pub data Selection { pictures: List<Picture> }
+// The pictures are in time order, and the gains are what's left once they've all been chosen.
+pub data Selection { pictures: List<Picture>, similarities: similarity.Table, gains: Gains }
 
 // How to choose among the frames that show a missing guest.
 type Preference = most_gain | most_missing_guests
@@ -33,7 +33,11 @@ pub fn select(wedding: Wedding, star_weight: StarWeight) -> Selection {
   }
 
   while draft.best_open_frame() is some(frame) { draft.add(frame) }
-  Selection { pictures: draft.pictures.sorted_by(picture => picture.frame) }
+  Selection {
+    pictures: draft.pictures.sorted_by(picture => picture.frame),
+    similarities: take draft.similarities,
+    gains: take draft.gains,
+  }
 }
 
 // Returns a draft with the favorites, and as many of the requested guests as it finds room for.

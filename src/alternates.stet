@@ -1,0 +1,110 @@
+// Frames that could stand in for each picture. Swapping any one of them in keeps its chapter's
+// size, and loses no requested guest.
+import ./selection { Selection }
+import ./wedding { Wedding }
+
+// Both are positions in the wedding's frames.
+pub data Alternate { frame: Size, stands_in_for: Size }
+
+// A picture is offered its own lookalikes first. If it has none left, it's offered whichever frame
+// of its chapter would add the most to the album.
+type Source = lookalikes | whole_chapter
+
+// Each list has the best frame first. They only suggest, and `Pool.can_stand_in` decides.
+type Rankings { by_picture: List<List<Size>>, by_chapter: List<List<Size>> }
+
+type Pool {
+  wedding: read Wedding,
+  is_used: List<Bool>,
+  appearances: Map<Text, Int>,  // How many pictures show each requested guest.
+}
+
+// Returns up to `count` alternates for each picture, with each picture's best first.
+pub fn find(wedding: Wedding, chosen: Selection, count: Size) -> List<Alternate> {
+  rankings = Rankings.new(wedding, chosen)
+  var pool = Pool.new(wedding, chosen), alternates = List<Alternate>()
+
+  // They're dealt in rounds, so that no picture gets a second that another needs as its first.
+  for _ in 0..count {
+    var is_served = List.filled(chosen.pictures.size, false)
+    for source in Source.all {
+      for at, picture in chosen.pictures {
+        if is_served[at] { continue }
+        ranking = match source {
+          :lookalikes => rankings.by_picture[at][..]
+          :whole_chapter => rankings.by_chapter[wedding.standings[picture.frame].chapter][..]
+        }
+
+        frame = ranking.first_where(frame => pool.can_stand_in(frame, picture.frame)) else continue
+        alternates.push(Alternate { frame, stands_in_for: picture.frame })
+        pool.is_used[frame] = true
+        is_served[at] = true
+      }
+    }
+
+    if not is_served.has(true) { break }
+  }
+
+  alternates
+}
+
+fn Pool.new(wedding: Wedding, chosen: Selection) -> Pool {
+  var is_used = List.filled(wedding.frames.size, false), appearances = Map<Text, Int>()
+  for picture in chosen.pictures {
+    is_used[picture.frame] = true
+    for guest in wedding.frames[picture.frame].guests {
+      if wedding.plan.guests.has(guest) { appearances.increment(guest) }
+    }
+  }
+
+  Pool { wedding, is_used, appearances }
+}
+
+fn Pool.can_stand_in(self, frame: Size, picture: Size) -> Bool {
+  not @is_used[frame]
+    and @wedding.standings[frame].verdict is not :rejected
+    and @wedding.standings[frame].chapter == @wedding.standings[picture].chapter
+    and @wedding.frames[picture].guests.all(guest => {
+      @appearances.get(guest) != 1 or @wedding.frames[frame].guests.has(guest)
+    })
+}
+
+fn Rankings.new(wedding: Wedding, chosen: Selection) -> Rankings {
+  var by_chapter = List.filled(wedding.plan.chapters.size, List<Size>())
+  for frame, standing in wedding.standings { by_chapter[standing.chapter].push(frame) }
+  by_picture = ranked_lookalikes(wedding, chosen, by_chapter)
+  for edit frames in by_chapter { rank(edit frames, frame => chosen.gains.gain(frame)) }
+  Rankings { by_picture, by_chapter }
+}
+
+// A frame is a lookalike of the one picture in its chapter that it's most like.
+fn ranked_lookalikes(
+  wedding: Wedding,
+  chosen: Selection,
+  by_chapter: [List<Size>],
+) -> List<List<Size>> {
+  var closest = List<Size?>.filled(wedding.frames.size, none)
+  var likeness = List.filled(wedding.frames.size, F32(0))
+  for at, picture in chosen.pictures {
+    row = chosen.similarities.row(wedding.frames[picture.frame])
+    for frame in by_chapter[wedding.standings[picture.frame].chapter] {
+      if row.at(frame) > likeness[frame] { (closest[frame], likeness[frame]) = (at, row.at(frame)) }
+    }
+  }
+
+  var lookalikes = List.filled(chosen.pictures.size, List<Size>())
+  for frame, picture in closest {
+    if picture is some(at) { lookalikes[at].push(frame) }
+  }
+
+  // The fourth power puts a fair take of the same moment above a fine one of a nearby moment.
+  for edit frames in lookalikes {
+    rank(edit frames, frame => chosen.gains.quality(frame) * likeness[frame].powi(4))
+  }
+
+  lookalikes
+}
+
+fn rank(edit frames: List<Size>, score: fn(Size) -> F32) {
+  frames.sort_by_int(frame => -Int(score(frame).ordered_bits()))
+}

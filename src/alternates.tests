@@ -1,0 +1,76 @@
+import ./frames { Frame }
+import ./plan { Plan }
+import ./samples { chapter }
+
+// The album is just the favorites.
+fn offers(frames: [Frame], favorites: [Text], count: Size, guests: [Text] = []) -> List<Text> {
+  wedding = Wedding.new(frames, Plan {
+    chapters: [chapter("Day", 0, favorites.size)],
+    favorites: Set.of(favorites),
+    guests: Map.of(guests, key => (key, key)),
+  })
+
+  find(wedding, selection.select(wedding, 2.0), count).map(alternate => {
+    "{wedding.frames[alternate.frame].id} for {wedding.frames[alternate.stands_in_for].id}"
+  })
+}
+
+fn kisses_and_cake() -> List<Frame> {
+  [
+    samples.frame("cake", 0, 5.0, gray: 20),
+    samples.frame("kiss", 5000, 5.0, ["ana", "gran"]),
+    samples.frame("poor kiss", 5001, 2.0, ["ana", "gran"]),
+    samples.frame("good kiss", 5002, 4.0, ["ana"]),
+    samples.frame("rings", 5300, 5.0, ["ana"], gray: 170),
+  ]
+}
+
+test "other takes of the same moment come first, from best to worst" {
+  expect offers(kisses_and_cake(), ["kiss"], 1 << 50)
+    == ["good kiss for kiss", "poor kiss for kiss", "rings for kiss", "cake for kiss"]
+  expect offers(kisses_and_cake(), ["kiss"], 0).is_empty()
+}
+
+test "a picture with no lookalike gets something new, and not its neighbor's retake" {
+  expect offers(kisses_and_cake(), ["cake", "kiss"], 1) == ["good kiss for kiss", "rings for cake"]
+}
+
+test "the only picture of a requested guest has only alternates that show them" {
+  expect offers(kisses_and_cake(), ["kiss"], 3, ["gran"]) == ["poor kiss for kiss"]
+}
+
+test "any one alternate can be swapped in without harm" (seed: u64, count: u8) {
+  wedding = samples.random_wedding(seed, ["ana", "ben"])
+  chosen = selection.select(wedding, 2.0)
+  pictures = chosen.pictures.map(picture => picture.frame)
+  alternates = find(wedding, chosen, count)
+  var seen = Set.of(pictures)
+  for alternate in alternates {
+    expect seen.add(alternate.frame)
+    expect not wedding.plan.rejections.has(wedding.frames[alternate.frame].id)
+    expect wedding.standings[alternate.frame].chapter
+      == wedding.standings[alternate.stands_in_for].chapter
+    expect alternates.count(other => other.stands_in_for == alternate.stands_in_for) <= count
+    swapped =
+      pictures.map(frame => if frame == alternate.stands_in_for { alternate.frame } else { frame })
+    for guest in wedding.guests {
+      if guest.frames.any(frame => pictures.has(frame)) {
+        expect guest.frames.any(frame => swapped.has(frame))
+      }
+    }
+  }
+}
+
+test "a picture lacks an alternate only when its chapter has run out" (seed: u64) {
+  wedding = samples.random_wedding(seed)
+  chosen = selection.select(wedding, 2.0)
+  alternates = find(wedding, chosen, 2)
+  used = chosen.pictures.map(picture => picture.frame) + alternates.map(other => other.frame)
+  for picture in chosen.pictures {
+    if alternates.count(other => other.stands_in_for == picture.frame) == 2 { continue }
+    for frame, standing in wedding.standings {
+      if standing.chapter != wedding.standings[picture.frame].chapter { continue }
+      expect standing.verdict is :rejected or used.has(frame)
+    }
+  }
+}
