@@ -1,0 +1,131 @@
+#!/usr/bin/env python3
+"""Checks the built program's album of 80 from 4,000 frames against every rule in NOTES.md.
+
+This is where the real vector instructions meet a plain version, since other tests emulate them.
+"""
+import csv
+import json
+import os
+import re
+import subprocess
+import sys
+from collections import Counter, namedtuple
+from datetime import datetime
+from operator import mul
+from pathlib import Path
+
+TOLERANCE = 0.001
+ROUNDING = 0.005  # A gain is printed with two decimal places.
+ROW = re.compile(r"(.+?) +[\d:]{8} +(\S+) +\S+ +(\d+) +\d+% +(\S+)(.*)")
+Picture = namedtuple("Picture", "chapter id turn gain alternates")
+Frame = namedtuple("Frame", "time rating guests colors")
+
+
+def read_frames():
+    with open("frames.csv") as file:
+        return {
+            row["id"]: Frame(
+                datetime.fromisoformat(row["time"]),
+                float(row["rating"]),
+                set(filter(None, row["guests"].split(";"))),
+                bytes.fromhex(row["colors"]),
+            )
+            for row in csv.DictReader(file)
+        }
+
+
+def run_album(*options):
+    command = [os.environ["PROGRAM"], "frames.csv", "plan.json", *options]
+    output = subprocess.run(command, check=True, stdout=subprocess.PIPE, text=True).stdout
+    return [
+        Picture(chapter, id, int(turn), float(gain), re.findall(r"IMG_\d+", rest))
+        for chapter, id, turn, gain, rest in ROW.findall(output)
+    ]
+
+
+def chapter_of(frame, plan):
+    begun = [c for c in plan["chapters"] if datetime.fromisoformat(c["starts"]) <= frame.time]
+    return begun[-1]["name"]
+
+
+def similarity(a, b):
+    seconds = (a.time - b.time).total_seconds()
+    mean_square = sum((x - y) ** 2 for x, y in zip(a.colors, b.colors)) / len(a.colors)
+    return (
+        0.45 / (1 + seconds**2 / 30**2)
+        + 0.33 / (1 + mean_square / 24**2)
+        + 0.20 * (len(a.guests & b.guests) + 1) / (len(a.guests | b.guests) + 1)
+    )
+
+
+def check_rules(album, frames, plan):
+    ids = [picture.id for picture in album]
+    shown = ids + [id for picture in album for id in picture.alternates]
+    assert len(set(shown)) == len(shown) == 240
+    assert set(plan["favorites"]) <= set(ids) and not set(plan["rejections"]) & set(shown)
+    assert set(plan["guests"]) <= {guest for id in ids for guest in frames[id].guests}
+    assert ids == sorted(ids, key=lambda id: frames[id].time)
+    assert Counter(p.chapter for p in album) == {c["name"]: c["pictures"] for c in plan["chapters"]}
+    for picture in album:
+        for id in [picture.id, *picture.alternates]:
+            assert chapter_of(frames[id], plan) == picture.chapter
+
+
+def check_gains(album, frames, plan):
+    """Replays the turns in double precision."""
+    chapters = {id: chapter_of(frame, plan) for id, frame in frames.items()}
+    room = {chapter["name"]: chapter["pictures"] for chapter in plan["chapters"]}
+    novelty = {id: 1.0 for id in frames if id not in plan["rejections"]}
+    factor = {id: [] for id in novelty}
+    missing_guests = set(plan["guests"])
+    for picture in sorted(album, key=lambda picture: picture.turn):
+        gains = {id: 2 ** frames[id].rating * novelty[id] for id in novelty}
+        assert abs(picture.gain - gains[picture.id]) <= TOLERANCE * gains[picture.id] + ROUNDING
+        if picture.id not in plan["favorites"] and not missing_guests:
+            best = max(gain for id, gain in gains.items() if room[chapters[id]] > 0)
+            assert gains[picture.id] >= best * (1 - TOLERANCE), picture
+
+        room[picture.chapter] -= 1
+        missing_guests -= frames[picture.id].guests
+        pivot = novelty.pop(picture.id) ** 0.5
+        for id in novelty:
+            explained = sum(map(mul, factor[id], factor[picture.id]))
+            factor[id].append((similarity(frames[id], frames[picture.id]) - explained) / pivot)
+            novelty[id] -= factor[id][-1] ** 2
+
+
+def count_retakes(ids, frames):
+    return sum(
+        any(similarity(frames[id], frames[earlier]) > 0.9 for earlier in ids[:at])
+        for at, id in enumerate(ids)
+    )
+
+
+def check_duplicates():
+    """Rounding hurts most when all frames are the same, and then the gains have a closed form."""
+    rows = "".join(f"IMG_{number},2026-06-20 14:00:00,5,Ana,808080\n" for number in range(4000))
+    Path("frames.csv").write_text("id,time,rating,guests,colors\n" + rows)
+    chapter = {"name": "Day", "starts": "2026-06-20 14:00:00", "pictures": 4000}
+    Path("plan.json").write_text(json.dumps({"chapters": [chapter]}))
+    album = run_album("--star-weight", "10")
+    assert len({picture.id for picture in album}) == 4000
+    for picture in album:
+        exact = 10**5 * 0.02 * (1 + 0.98 * (picture.turn - 1)) / (1 + 0.98 * (picture.turn - 2))
+        assert abs(picture.gain - exact) <= TOLERANCE * exact, (picture, exact)
+
+
+def main():
+    inventor = Path(__file__).resolve().parent.parent / "demo" / "invent_wedding.py"
+    subprocess.run([sys.executable, inventor, "."], check=True)
+    frames, plan = read_frames(), json.loads(Path("plan.json").read_text())
+    album = run_album()
+    check_rules(album, frames, plan)
+    check_gains(album, frames, plan)
+
+    top_rated = sorted(frames, key=lambda id: -frames[id].rating)[:80]
+    assert count_retakes(top_rated, frames) >= 20
+    assert count_retakes([picture.id for picture in album], frames) == 0
+    check_duplicates()
+
+
+main()
