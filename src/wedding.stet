@@ -17,6 +17,29 @@ pub type Wedding {
   pub readonly standings: List<Standing>,
   pub readonly guests: List<Guest>,
 }
+  claim @standings.size == @frames.size
+  claim every i, frame in @frames {
+    (@standings[i].verdict is :favorite) == @plan.favorites.has(frame.id)
+      and (@standings[i].verdict is :rejected) == @plan.rejections.has(frame.id)
+  }
+  claim every i, frame in @frames { is_during(frame.taken, @plan, @standings[i].chapter) }
+  claim every id in @plan.favorites { @frames.any(frame => frame.id == id) }
+  claim has_distinct_ids(@frames)
+  claim every j in 0..@frames.size {
+    every i in 0..j { @frames[i].taken <= @frames[j].taken }
+  }
+
+spec fn is_during(moment: Moment, plan: Plan, chapter: Int) -> Bool {
+  0 <= chapter < plan.chapters.size
+    and plan.chapters[chapter].starts <= moment
+    and every later in chapter + 1..plan.chapters.size { moment < plan.chapters[later].starts }
+}
+
+spec fn has_distinct_ids(frames: [Frame]) -> Bool {
+  every j in 0..frames.size {
+    every i in 0..j { frames[i].id != frames[j].id }
+  }
+}
 
 // Each case holds a frame's id.
 pub type Mismatch =
@@ -37,6 +60,10 @@ pub fn Mismatch.message(self) -> Text {
 }
 
 pub fn Wedding.new(take frames: List<Frame>, take plan: Plan) -> Wedding {
+  claim if succeeds {
+    identical(result.plan, old plan) and is_permutation(result.frames, old frames)
+  }
+
   // Ids settle ties, so that the order of the file's rows can't change the album.
   frames.sort_by(frame => (frame.taken, frame.id[..]))
   check_ids(frames, plan)
@@ -46,8 +73,18 @@ pub fn Wedding.new(take frames: List<Frame>, take plan: Plan) -> Wedding {
 }
 
 fn check_ids(frames: [Frame], plan: Plan) {
+  claim succeeds
+    == (has_distinct_ids(frames)
+      and every id in plan.favorites {
+        frames.any(frame => frame.id == id) and not plan.rejections.has(id)
+      }
+      and every id in plan.rejections { frames.any(frame => frame.id == id) })
+
   var ids = Set<Text>()
-  for frame in frames {
+  for at, frame in frames {
+    invariant has_distinct_ids(frames[..at])
+    invariant every id: Text { ids.has(id) == frames[..at].any(seen => seen.id == id) }
+
     if not ids.add(frame.id) { fail Mismatch.repeated_id(frame.id) }
   }
 
