@@ -22,8 +22,67 @@ type Draft {
   chapter_sizes: List<Int>,
   missing_guests: Set<Text>,
 }
+  claim @is_chosen.size == @wedding.frames.size
+    and @chapter_sizes.size == @wedding.plan.chapters.size
+  claim are_usable(@pictures, @wedding)
+  claim every frame in 0..@is_chosen.size { @is_chosen[frame] == has_frame(@pictures, frame) }
+  claim every j in 0..@pictures.size {
+    every i in 0..j { @pictures[i].frame != @pictures[j].frame }
+  }
+  claim every chapter in 0..@chapter_sizes.size {
+    @chapter_sizes[chapter] == chapter_size(@pictures, @wedding, chapter)
+  }
+  claim only_favorites_overflow(@pictures, @wedding)
+
+pub spec fn has_frame(pictures: [Picture], frame: Int) -> Bool {
+  pictures.any(picture => picture.frame == frame)
+}
+
+pub spec fn chapter_size(pictures: [Picture], wedding: Wedding, chapter: Int) -> Int {
+  pictures.count(picture => wedding.standings.get(picture.frame)?.chapter == chapter)
+}
+
+pub spec fn are_usable(pictures: [Picture], wedding: Wedding) -> Bool {
+  every picture in pictures {
+    picture.frame < wedding.frames.size
+      and wedding.standings[picture.frame].verdict is not :rejected
+  }
+}
+
+pub spec fn has_favorites(pictures: [Picture], wedding: Wedding) -> Bool {
+  every frame, standing in wedding.standings {
+    if standing.verdict is :favorite { has_frame(pictures, frame) }
+  }
+}
+
+// A chapter that's over its limit has nothing but favorites.
+pub spec fn only_favorites_overflow(pictures: [Picture], wedding: Wedding) -> Bool {
+  every frame, standing in wedding.standings {
+    if has_frame(pictures, frame) and standing.verdict is not :favorite {
+      chapter_size(pictures, wedding, standing.chapter)
+        <= wedding.plan.chapters[standing.chapter].pictures
+    }
+  }
+}
+
+// A chapter that's under its limit has all of its frames that weren't rejected.
+pub spec fn fills_chapters(pictures: [Picture], wedding: Wedding) -> Bool {
+  every frame, standing in wedding.standings {
+    if not has_frame(pictures, frame) and standing.verdict is not :rejected {
+      chapter_size(pictures, wedding, standing.chapter)
+        >= wedding.plan.chapters[standing.chapter].pictures
+    }
+  }
+}
 
 pub fn select(wedding: Wedding, star_weight: StarWeight) -> Selection {
+  claim are_usable(result.pictures, wedding) and has_favorites(result.pictures, wedding)
+  claim only_favorites_overflow(result.pictures, wedding)
+    and fills_chapters(result.pictures, wedding)
+  claim every j in 0..result.pictures.size {
+    every i in 0..j { result.pictures[i].frame < result.pictures[j].frame }
+  }
+
   var draft = draft_requests(wedding, star_weight, :most_gain)
 
   // If there wasn't room for everyone's best frame, group shots may fit more of them in.
@@ -32,7 +91,12 @@ pub fn select(wedding: Wedding, star_weight: StarWeight) -> Selection {
     if grouped.missing_guests.size < draft.missing_guests.size { draft = grouped }
   }
 
-  while draft.best_open_frame() is some(frame) { draft.add(frame) }
+  while draft.best_open_frame() is some(frame) {
+    decreases draft.is_chosen.count(is_chosen => not is_chosen)
+
+    draft.add(frame)
+  }
+
   Selection {
     pictures: draft.pictures.sorted_by(picture => picture.frame),
     similarities: take draft.similarities,
@@ -42,8 +106,15 @@ pub fn select(wedding: Wedding, star_weight: StarWeight) -> Selection {
 
 // Returns a draft with the favorites, and as many of the requested guests as it finds room for.
 fn draft_requests(wedding: Wedding, star_weight: StarWeight, preference: Preference) -> Draft {
+  claim identical(result.wedding, wedding) and has_favorites(result.pictures, wedding)
+
   var draft = Draft.new(wedding, star_weight)
   for frame, standing in wedding.standings {
+    invariant identical(draft.wedding, wedding)
+    invariant every other in 0..wedding.frames.size {
+      draft.is_chosen[other] == (other < frame and wedding.standings[other].verdict is :favorite)
+    }
+
     if standing.verdict is :favorite { draft.add(frame) }
   }
 
@@ -80,6 +151,12 @@ fn Draft.is_open(self, frame: Size) -> Bool {
 
 // The earliest frame wins a tie.
 fn Draft.best_open_frame(self) -> Size? {
+  claim if result is some(frame) {
+    frame < @is_chosen.size and @is_open(frame)
+  } else {
+    every frame in 0..@is_chosen.size { not @is_open(frame) }
+  }
+
   var best: Size? = none, best_gain = F32(0)
   for frame in 0..@is_chosen.size {
     gain = @gains.gain(frame)
@@ -102,6 +179,18 @@ fn Draft.missing_in(self, frame: Size) -> Int {
 }
 
 fn Draft.add(edit self, frame: Size) {
+  proved require frame < @is_chosen.size and not @is_chosen[frame]
+
+  // A favorite may break its chapter's limit, so nothing else can have been chosen before it.
+  proved require @is_open(frame) or every other, standing in @wedding.standings {
+    if other == frame or @is_chosen[other] { standing.verdict is :favorite }
+  }
+
+  claim identical(@wedding, old @wedding)
+  claim every other in 0..@is_chosen.size {
+    @is_chosen[other] == (other == frame or (old @is_chosen)[other])
+  }
+
   turn = @pictures.size + 1
   @pictures.push(Picture { frame, turn, novelty: @gains.novelty(frame), gain: @gains.gain(frame) })
   @is_chosen[frame] = true
