@@ -8,6 +8,40 @@ import ./wedding { Wedding }
 pub data Album { pictures: List<Picture>, alternates: List<Alternate>, unmet: List<Unmet> }
 
 pub fn Album.new(wedding: Wedding, star_weight: StarWeight, alternates_each: Size) -> Album {
+  // Every favorite is in the album.
+  claim every id in wedding.plan.favorites {
+    result.pictures.any(picture => wedding.frames[picture.frame].id == id)
+  }
+
+  // No rejection is a picture or an alternate.
+  claim every picture in result.pictures {
+    not wedding.plan.rejections.has(wedding.frames[picture.frame].id)
+  }
+
+  claim every alternate in result.alternates {
+    not wedding.plan.rejections.has(wedding.frames[alternate.frame].id)
+  }
+
+  // The pictures are in time order, and no frame appears twice.
+  claim every j in 0..result.pictures.size {
+    every i in 0..j {
+      earlier = wedding.frames[result.pictures[i].frame]
+      later = wedding.frames[result.pictures[j].frame]
+      earlier.taken <= later.taken and earlier.id != later.id
+    }
+  }
+
+  claim alternates.are_spare(result.alternates, result.pictures, wedding)
+
+  // A chapter has exactly its limit, unless it can't, and then that's reported.
+  claim selection.fills_chapters(result.pictures, wedding)
+  claim selection.only_favorites_overflow(result.pictures, wedding)
+  claim every at, chapter in wedding.plan.chapters {
+    size = selection.chapter_size(result.pictures, wedding, at)
+    unmet.reports_shortfall(result.unmet, at) == (size < chapter.pictures)
+      and unmet.reports_excess(result.unmet, at) == (size > chapter.pictures)
+  }
+
   chosen = selection.select(wedding, star_weight)
   Album {
     pictures: chosen.pictures,

@@ -1,6 +1,6 @@
 // Frames that could stand in for each picture. Swapping any one of them in keeps its chapter's
 // size, and loses no requested guest.
-import ./selection { Selection }
+import ./selection { Picture, Selection, has_frame }
 import ./wedding { Wedding }
 
 // Both are positions in the wedding's frames.
@@ -15,14 +15,32 @@ type Rankings { by_picture: List<List<Size>>, by_chapter: List<List<Size>> }
 
 type Pool {
   wedding: read Wedding,
+  pictures: [Picture],
+  dealt: List<Alternate>,
   is_used: List<Bool>,
   appearances: Map<Text, Int>,  // How many pictures show each requested guest.
+}
+  claim are_spare(@dealt, @pictures, @wedding)
+  claim every picture in @pictures { @is_used.get(picture.frame) == true }
+  claim every alternate in @dealt { @is_used.get(alternate.frame) == true }
+
+// No alternate is rejected, in the album, from another chapter or listed twice.
+pub spec fn are_spare(alternates: [Alternate], pictures: [Picture], wedding: Wedding) -> Bool {
+  every at, alternate in alternates {
+    wedding.standings.get(alternate.frame) is some(standing)
+      and standing.verdict is not :rejected
+      and not has_frame(pictures, alternate.frame)
+      and wedding.standings.get(alternate.stands_in_for)?.chapter == standing.chapter
+      and every earlier in 0..at { alternates[earlier].frame != alternate.frame }
+  }
 }
 
 // Returns up to `count` alternates for each picture, with each picture's best first.
 pub fn find(wedding: Wedding, chosen: Selection, count: Size) -> List<Alternate> {
+  claim are_spare(result, chosen.pictures, wedding)
+
   rankings = Rankings.new(wedding, chosen)
-  var pool = Pool.new(wedding, chosen), alternates = List<Alternate>()
+  var pool = Pool.new(wedding, chosen.pictures)
 
   // They're dealt in rounds, so that no picture gets a second that another needs as its first.
   for _ in 0..count {
@@ -35,29 +53,36 @@ pub fn find(wedding: Wedding, chosen: Selection, count: Size) -> List<Alternate>
           :whole_chapter => rankings.by_chapter[wedding.standings[picture.frame].chapter][..]
         }
 
-        frame = ranking.first_where(frame => pool.can_stand_in(frame, picture.frame)) else continue
-        alternates.push(Alternate { frame, stands_in_for: picture.frame })
-        pool.is_used[frame] = true
-        is_served[at] = true
+        is_served[at] = pool.deal(picture.frame, ranking)
       }
     }
 
     if not is_served.has(true) { break }
   }
 
-  alternates
+  take pool.dealt
 }
 
-fn Pool.new(wedding: Wedding, chosen: Selection) -> Pool {
+fn Pool.new(wedding: Wedding, pictures: [Picture]) -> Pool {
   var is_used = List.filled(wedding.frames.size, false), appearances = Map<Text, Int>()
-  for picture in chosen.pictures {
+  for picture in pictures {
     is_used[picture.frame] = true
     for guest in wedding.frames[picture.frame].guests {
       if wedding.plan.guests.has(guest) { appearances.increment(guest) }
     }
   }
 
-  Pool { wedding, is_used, appearances }
+  Pool { wedding, pictures, dealt: [], is_used, appearances }
+}
+
+// Gives the picture the first frame that can stand in for it, or returns false if there's none.
+fn Pool.deal(edit self, picture: Size, ranking: [Size]) -> Bool {
+  claim identical(@wedding, old @wedding) and identical(@pictures, old @pictures)
+
+  frame = ranking.first_where(frame => @can_stand_in(frame, picture)) else return false
+  @dealt.push(Alternate { frame, stands_in_for: picture })
+  @is_used[frame] = true
+  true
 }
 
 fn Pool.can_stand_in(self, frame: Size, picture: Size) -> Bool {

@@ -1,6 +1,6 @@
 // The requests that an album doesn't meet, and why. They're worked out from the finished pictures,
 // so a change to the selection can't leave one unreported.
-import ./selection { Picture }
+import ./selection { Picture, chapter_size }
 import ./wedding { Guest, Standing, Wedding }
 
 pub type Unmet =
@@ -14,9 +14,30 @@ pub table Absence | message: Str {
   no_room         | "favorites and other guests left no room in the chapters with a usable frame"
 }
 
+pub spec fn reports_shortfall(unmet: [Unmet], chapter: Int) -> Bool {
+  unmet.any(request => request is :too_few_frames(at, _, _) and at == chapter)
+}
+
+pub spec fn reports_excess(unmet: [Unmet], chapter: Int) -> Bool {
+  unmet.any(request => request is :too_many_favorites(at, _) and at == chapter)
+}
+
 pub fn find(wedding: Wedding, pictures: [Picture]) -> List<Unmet> {
+  claim every chapter in 0..wedding.plan.chapters.size {
+    size = chapter_size(pictures, wedding, chapter)
+    limit = wedding.plan.chapters[chapter].pictures
+    reports_shortfall(result, chapter) == (size < limit)
+      and reports_excess(result, chapter) == (size > limit)
+  }
+
   var unmet = List<Unmet>()
   for chapter in 0..wedding.plan.chapters.size {
+    invariant every at in 0..wedding.plan.chapters.size {
+      excess = chapter_size(pictures, wedding, at) - wedding.plan.chapters[at].pictures
+      reports_shortfall(unmet, at) == (at < chapter and excess < 0)
+        and reports_excess(unmet, at) == (at < chapter and excess > 0)
+    }
+
     if chapter_problem(wedding, pictures, chapter) is some(problem) { unmet.push(problem) }
   }
 
@@ -35,6 +56,15 @@ fn absence_of(guest: Guest, wedding: Wedding) -> Absence {
 }
 
 fn chapter_problem(wedding: Wedding, pictures: [Picture], chapter: Size) -> Unmet? {
+  require chapter < wedding.plan.chapters.size
+  spec excess = chapter_size(pictures, wedding, chapter) - wedding.plan.chapters[chapter].pictures
+  claim match result {
+    none => excess == 0
+    some(:too_few_frames(at, _, _)) => at == chapter and excess < 0
+    some(:too_many_favorites(at, _)) => at == chapter and excess > 0
+    some(:missing_guest(_, _)) => false
+  }
+
   size = pictures.count(picture => wedding.standings[picture.frame].chapter == chapter)
   limit = wedding.plan.chapters[chapter].pictures
   if size == limit { return none }
