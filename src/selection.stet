@@ -119,9 +119,8 @@ fn draft_requests(wedding: Wedding, star_weight: StarWeight, preference: Prefere
   }
 
   // Those with the fewest frames go first, before their chapters fill up.
-  for guest in wedding.guests.sorted_by(
-    guest => guest.frames.count(frame => draft.is_open(frame))
-  ) {
+  guests = wedding.guests.sorted_by(guest => guest.frames.count(frame => draft.is_open(frame)))
+  for guest in guests {
     if not draft.missing_guests.has(guest.key) { continue }
     if draft.best_frame_of(guest, preference) is some(frame) { draft.add(frame) }
   }

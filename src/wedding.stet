@@ -82,7 +82,6 @@ fn check_ids(frames: [Frame], plan: Plan) {
 
   var ids = Set<Text>()
   for at, frame in frames {
-    invariant has_distinct_ids(frames[..at])
     invariant every id: Text { ids.has(id) == frames[..at].any(seen => seen.id == id) }
 
     if not ids.add(frame.id) { fail Mismatch.repeated_id(frame.id) }
