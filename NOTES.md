@@ -14,3 +14,12 @@
 4. Each chapter has exactly the number of pictures that we asked for, or we're told why not.
 5. The album runs in the order that the day did.
 6. Each free choice is the frame that adds the most, and every gain is within 0.1% of the one that plain determinants give.
+
+## Other rules
+- A favorite or a rejection that names no frame is refused, and so is an unknown field in the plan, since a typing mistake could let a rejected frame in.
+- A frame from before the first chapter is refused, since it usually means that a camera's clock is wrong. The last chapter has no end.
+- Ids must match exactly. Guests' names match whatever their case, and the spaces around them.
+- Of frames that gain the same, the earliest wins. Frames with the same time are ordered by id.
+- Guests with the fewest usable frames are placed first, each by their best frame. Group shots are preferred instead if that gets more of the guests in.
+- A picture's alternates are the frames that are more like it than like any other picture in its chapter, ranked by likeness and rating. When those run out, it gets the chapter's frames that would add the most. It gets fewer if no frame is left.
+- Swapping in any one alternate loses no requested guest. Swapping in several may.

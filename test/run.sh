@@ -35,3 +35,8 @@ expect_text err 'no such file or folder'
 
 expect_exit 0 "$PROGRAM" --help
 expect_text out usage
+
+# The demo prints what README.md says that it does.
+project=$(dirname "$0")/..
+expect_exit 1 "$PROGRAM" "$project/demo/frames.csv" "$project/demo/plan.json"
+sed -n '/^```text$/,/^```$/p' "$project/README.md" | grep -v '^```' | diff - out
