@@ -1,0 +1,5 @@
+# Runs the load of TICKET.md, on a folder that invent_season.py wrote.
+# usage: PROGRAM=tmp/album sh bench/season.sh FOLDER
+for wedding in "$1"/*/; do
+  "$PROGRAM" "$wedding/frames.csv" "$wedding/plan.json" || [ $? = 1 ] || exit
+done

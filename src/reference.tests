@@ -1,0 +1,159 @@
+// The whole album, made the plain way: every frame is updated at every turn, and every ranking is
+// sorted in full. Unlike plain.tests, it rounds as the program does, so the two agree to the bit.
+import ./frames { Frame }
+import ./plan { Plan }
+
+pub data Line { id: Text, turn: Int, novelty: F32, gain: F32, alternates: List<Text> = [] }
+
+type Candidate {
+  frame: Frame,
+  chapter: Int,
+  quality: F32,
+  is_usable: Bool,
+  novelty: F32 = 1.0,
+  factor: List<F32> = [],
+  line: Line? = none,
+}
+
+type Draft { candidates: List<Candidate>, room: List<Int>, missing: Set<Text>, turn: Int = 0 }
+
+pub fn album(frames: [Frame], plan: Plan, star_weight: F64, alternates_each: Size) -> List<Line> {
+  candidates = frames.sorted_by(frame => (frame.taken, frame.id[..])).map(frame => Candidate {
+    frame,
+    chapter: plan.chapters.count(chapter => chapter.starts <= frame.taken) - 1,
+    quality: F32(star_weight.pow(frame.rating)),
+    is_usable: not plan.rejections.has(frame.id),
+  })
+
+  var draft = draft_requests(candidates, plan, prefers_groups: false)
+  if not draft.missing.is_empty() {
+    grouped = draft_requests(candidates, plan, prefers_groups: true)
+    if grouped.missing.size < draft.missing.size { draft = grouped }
+  }
+
+  while draft.best(one => draft.is_open(one), one => (0, one.gain())) is some(at) { draft.add(at) }
+  draft.deal_alternates(plan, alternates_each)
+  draft.candidates.filter_map(one => one.line)
+}
+
+pub fn similarity(a: Frame, b: Frame) -> F32 {
+  var distance = F32(0)
+  for channel, level in a.colors { distance += (F32(level) - F32(b.colors[channel])).powi(2) }
+  gap = F32((a.taken - Moment.epoch()).float_seconds() - (b.taken - Moment.epoch()).float_seconds())
+  in_both = a.guests.count(guest => b.guests.has(guest))
+  in_either = a.guests.size + b.guests.size - in_both
+  color_scale = F32(576 * a.colors.size)
+
+  F32(0.45) * 900.0 / gap.mul_add(gap, 900.0)
+    + 0.33 * color_scale / (color_scale + distance)
+    + 0.20 * F32(in_both + 1) / F32(in_either + 1)
+}
+
+fn Candidate.gain(self) -> F32 { @quality * @novelty }
+
+fn draft_requests(candidates: [Candidate], plan: Plan, prefers_groups: Bool) -> Draft {
+  room = plan.chapters.map(chapter => Int(chapter.pictures))
+  var draft = Draft { candidates, room, missing: Set.of(plan.guests.keys()) }
+  for at, one in candidates {
+    if plan.favorites.has(one.frame.id) { draft.add(at) }
+  }
+
+  keys = plan.guests.keys().sorted_by(key => {
+    draft.candidates.count(one => draft.is_open(one) and one.frame.guests.has(key))
+  })
+
+  for key in keys {
+    if not draft.missing.has(key) { continue }
+    best = draft.best(
+      one => draft.is_open(one) and one.frame.guests.has(key),
+      one => {
+        missing = one.frame.guests.count(guest => draft.missing.has(guest))
+        (if prefers_groups { missing } else { 0 }, one.gain())
+      },
+    )
+    if best is some(at) { draft.add(at) }
+  }
+
+  draft
+}
+
+fn Draft.is_open(self, one: Candidate) -> Bool { one.is_usable and @room[one.chapter] > 0 }
+
+// The earliest frame wins a tie.
+fn Draft.best(self, fits: fn(Candidate) -> Bool, score: fn(Candidate) -> (Int, F32)) -> Int? {
+  var best: Int? = none
+  for at, one in @candidates {
+    if not fits(one) { continue }
+    if best is not some(leader) or score(one) > score(@candidates[leader]) { best = at }
+  }
+
+  best
+}
+
+fn Draft.add(edit self, at: Int) {
+  chosen = copy @candidates[at]
+  @turn += 1
+  @room[chosen.chapter] -= 1
+  for guest in chosen.frame.guests { _ = @missing.swap_remove(guest) }
+  @candidates[at].is_usable = false
+  @candidates[at].line = Line {
+    id: chosen.frame.id,
+    turn: @turn,
+    novelty: chosen.novelty,
+    gain: chosen.gain(),
+  }
+
+  scale = 1.0 / chosen.novelty.sqrt()
+  for edit one in @candidates {
+    var entry = similarity(one.frame, chosen.frame)
+    for step, earlier in one.factor { entry = earlier.mul_add(-chosen.factor[step], entry) }
+    entry *= scale
+    one.novelty -= entry * entry
+    one.factor.push(entry)
+  }
+}
+
+fn Draft.deal_alternates(edit self, plan: Plan, count: Size) {
+  pictures = @candidates.filter(one => one.line is not none)
+  var closest = Map<Text, (Text, F32)>()
+  for one in @candidates {
+    for picture in pictures {
+      likeness = similarity(one.frame, picture.frame)
+      if picture.chapter == one.chapter and likeness > (closest.get(one.frame.id)?.1 else 0.0) {
+        closest[one.frame.id] = (picture.frame.id, likeness)
+      }
+    }
+  }
+
+  for _ in 0..min(count, @candidates.size) {
+    var served = Set<Text>()
+    for wants_lookalike in [true, false] {
+      for picture in pictures {
+        if served.has(picture.frame.id) { continue }
+        needed = picture.frame.guests.filter(guest => {
+          plan.guests.has(guest) and pictures.count(other => other.frame.guests.has(guest)) == 1
+        })
+
+        at = @best(
+          one => one.is_usable
+            and one.chapter == picture.chapter
+            and needed.all(guest => one.frame.guests.has(guest))
+            and (not wants_lookalike or closest[one.frame.id].0 == picture.frame.id),
+          one => {
+            lookalike_score = one.quality * closest[one.frame.id].1.powi(4)
+            (0, if wants_lookalike { lookalike_score } else { one.gain() })
+          },
+        ) else continue
+
+        served.add(picture.frame.id)
+        @candidates[at].is_usable = false
+        id = copy @candidates[at].frame.id
+        for edit one in @candidates {
+          if edit one.line is some(line) and line.id == picture.frame.id {
+            line.alternates.push(id)
+          }
+        }
+      }
+    }
+  }
+}
