@@ -9,25 +9,25 @@ pub data Album { pictures: List<Picture>, alternates: List<Alternate>, unmet: Li
 
 pub fn Album.new(wedding: Wedding, star_weight: StarWeight, alternates_each: Size) -> Album {
   // Every favorite is in the album.
-  claim every id in wedding.plan.favorites {
-    result.pictures.any(picture => wedding.frames[picture.frame].id == id)
+  tested claim every id in wedding.plan.favorites {
+    result.pictures.any(picture => wedding.frames.id(picture.frame) == id)
   }
 
   // No rejection is a picture or an alternate.
-  claim every picture in result.pictures {
-    not wedding.plan.rejections.has(wedding.frames[picture.frame].id)
+  tested claim every picture in result.pictures {
+    not wedding.plan.rejections.has(wedding.frames.id(picture.frame))
   }
 
-  claim every alternate in result.alternates {
-    not wedding.plan.rejections.has(wedding.frames[alternate.frame].id)
+  tested claim every alternate in result.alternates {
+    not wedding.plan.rejections.has(wedding.frames.id(alternate.frame))
   }
 
   // The pictures are in time order, and no frame appears twice.
-  claim every j in 0..result.pictures.size {
+  tested claim every j in 0..result.pictures.size {
     every i in 0..j {
-      earlier = wedding.frames[result.pictures[i].frame]
-      later = wedding.frames[result.pictures[j].frame]
-      earlier.taken <= later.taken and earlier.id != later.id
+      (earlier, later) = (result.pictures[i].frame, result.pictures[j].frame)
+      wedding.frames.taken(earlier) <= wedding.frames.taken(later)
+        and wedding.frames.id(earlier) != wedding.frames.id(later)
     }
   }
 

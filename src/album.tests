@@ -5,16 +5,16 @@ import ./reference { Line }
 import ./samples
 
 fn expect_reference_album(frames: [Frame], plan: Plan, star_weight: StarWeight, count: Size) {
-  wedding = Wedding.new(frames, plan)
+  wedding = samples.wedding(frames, plan)
   album = Album.new(wedding, star_weight, count)
   lines = album.pictures.map(picture => Line {
-    id: wedding.frames[picture.frame].id,
+    id: wedding.frames.id(picture.frame),
     turn: picture.turn,
     novelty: picture.novelty,
     gain: picture.gain,
     alternates: album.alternates
       .filter(alternate => alternate.stands_in_for == picture.frame)
-      .map(alternate => wedding.frames[alternate.frame].id),
+      .map(alternate => wedding.frames.id(alternate.frame)),
   })
 
   expect lines == reference.album(frames, plan, star_weight, count)
@@ -22,7 +22,7 @@ fn expect_reference_album(frames: [Frame], plan: Plan, star_weight: StarWeight, 
 
 test "small albums are exactly the reference's" (seed: u64, star_weight: StarWeight, count: u8) {
   wedding = samples.random_wedding(seed, samples.guest_names)
-  expect_reference_album(wedding.frames, wedding.plan, star_weight, count % 5)
+  expect_reference_album(samples.unpacked(wedding.frames), wedding.plan, star_weight, count % 5)
 }
 
 test "larger albums are exactly the reference's" {

@@ -18,7 +18,7 @@ type Pool {
   pictures: [Picture],
   dealt: List<Alternate>,
   is_used: List<Bool>,
-  appearances: Map<Text, Int>,  // How many pictures show each requested guest.
+  appearances: Map<u32, Int>,  // How many pictures show each requested guest.
 }
   claim are_spare(@dealt, @pictures, @wedding)
   claim every picture in @pictures { @is_used.get(picture.frame) == true }
@@ -64,11 +64,12 @@ pub fn find(wedding: Wedding, chosen: Selection, count: Size) -> List<Alternate>
 }
 
 fn Pool.new(wedding: Wedding, pictures: [Picture]) -> Pool {
-  var is_used = List.filled(wedding.frames.size, false), appearances = Map<Text, Int>()
+  var is_used = List.filled(wedding.frames.size, false), appearances = Map<u32, Int>()
+  requested = Set.of(wedding.guests.filter_map(guest => guest.number))
   for picture in pictures {
     is_used[picture.frame] = true
-    for guest in wedding.frames[picture.frame].guests {
-      if wedding.plan.guests.has(guest) { appearances.increment(guest) }
+    for guest in wedding.frames.guests(picture.frame) {
+      if requested.has(guest) { appearances.increment(guest) }
     }
   }
 
@@ -89,8 +90,8 @@ fn Pool.can_stand_in(self, frame: Size, picture: Size) -> Bool {
   not @is_used[frame]
     and @wedding.standings[frame].verdict is not :rejected
     and @wedding.standings[frame].chapter == @wedding.standings[picture].chapter
-    and @wedding.frames[picture].guests.all(guest => {
-      @appearances.get(guest) != 1 or @wedding.frames[frame].guests.has(guest)
+    and @wedding.frames.guests(picture).all(guest => {
+      @appearances.get(guest) != 1 or @wedding.frames.guests(frame).has(guest)
     })
 }
 
@@ -111,7 +112,7 @@ fn ranked_lookalikes(
   var closest = List<Size?>.filled(wedding.frames.size, none)
   var likeness = List.filled(wedding.frames.size, F32(0))
   for at, picture in chosen.pictures {
-    row = chosen.similarities.row(wedding.frames[picture.frame])
+    row = chosen.similarities.row(wedding.frames, picture.frame)
     for frame in by_chapter[wedding.standings[picture.frame].chapter] {
       if row.at(frame) > likeness[frame] { (closest[frame], likeness[frame]) = (at, row.at(frame)) }
     }

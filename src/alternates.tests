@@ -4,14 +4,14 @@ import ./samples { chapter }
 
 // The album is just the favorites.
 fn offers(frames: [Frame], favorites: [Text], count: Size, guests: [Text] = []) -> List<Text> {
-  wedding = Wedding.new(frames, Plan {
+  wedding = samples.wedding(frames, Plan {
     chapters: [chapter("Day", 0, favorites.size)],
     favorites: Set.of(favorites),
     guests: Map.of(guests, key => (key, key)),
   })
 
   find(wedding, selection.select(wedding, 2.0), count).map(alternate => {
-    "{wedding.frames[alternate.frame].id} for {wedding.frames[alternate.stands_in_for].id}"
+    "{wedding.frames.id(alternate.frame)} for {wedding.frames.id(alternate.stands_in_for)}"
   })
 }
 
@@ -47,7 +47,7 @@ test "any one alternate can be swapped in without harm" (seed: u64, count: u8) {
   var seen = Set.of(pictures)
   for alternate in alternates {
     expect seen.add(alternate.frame)
-    expect not wedding.plan.rejections.has(wedding.frames[alternate.frame].id)
+    expect not wedding.plan.rejections.has(wedding.frames.id(alternate.frame))
     expect wedding.standings[alternate.frame].chapter
       == wedding.standings[alternate.stands_in_for].chapter
     expect alternates.count(other => other.stands_in_for == alternate.stands_in_for) <= count

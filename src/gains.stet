@@ -4,7 +4,7 @@
 // chosen frames. That's also the square of the diagonal entry that it would get in the Cholesky
 // factor of S, so each choice extends the factor by one column and no determinant is computed
 // (Chen, Zhang and Zhou, "Fast Greedy MAP Inference for Determinantal Point Process", 2018).
-import ./frames { Frame }
+import ./catalog { Catalog }
 import ./similarity { Lanes, lane_count }
 
 // What one more star multiplies a frame's gain by. At 1, ratings don't count.
@@ -20,8 +20,9 @@ type Block {
 // that has been chosen is meaningless.
 pub type Gains { blocks: List<Block> }
 
-pub fn Gains.new(frames: [Frame], star_weight: StarWeight) -> Gains {
-  Gains { blocks: frames.chunks(lane_count).map(chunk => Block.new(chunk, star_weight)) }
+pub fn Gains.new(frames: Catalog, star_weight: StarWeight) -> Gains {
+  ratings = List.filled_by(frames.size, frame => F64(frames.rating(Size(frame))))
+  Gains { blocks: ratings.chunks(lane_count).map(chunk => Block.new(chunk, star_weight)) }
 }
 
 pub fn Gains.quality(self, index: Size) -> F32 {
@@ -44,11 +45,11 @@ pub fn Gains.record_choice(edit self, chosen: Size, row: similarity.Row) {
   for at, edit block in @blocks { block.add_column(row.blocks[at], chosen_factor, scale) }
 }
 
-fn Block.new(frames: [Frame], star_weight: StarWeight) -> Block {
-  require frames.size <= lane_count
+fn Block.new(ratings: [F64], star_weight: StarWeight) -> Block {
+  require ratings.size <= lane_count
 
   var quality = [F32(0); lane_count]
-  for lane, frame in frames { quality[lane] = F32(star_weight.pow(frame.rating)) }
+  for lane, rating in ratings { quality[lane] = F32(star_weight.pow(rating)) }
   Block { quality, novelty: [F32(1); lane_count], factor: [] }
 }
 

@@ -1,12 +1,14 @@
 import random
+import ./frames { Frame }
 import ./plain
 import ./samples
 
 fn gains_after(frames: [Frame], choices: [Size], star_weight: StarWeight = 2.0) -> Gains {
-  similarities = similarity.Table.new(frames)
-  var gains = Gains.new(frames, star_weight)
+  catalog = Catalog.of(frames)
+  similarities = similarity.Table.new(catalog)
+  var gains = Gains.new(catalog, star_weight)
   for chosen in choices {
-    gains.record_choice(chosen, similarities.row(frames[chosen]))
+    gains.record_choice(chosen, similarities.row(catalog, chosen))
   }
 
   gains
@@ -32,7 +34,7 @@ test "gains match plain determinants" (
   chosen: ChoiceCount,
   star_weight: StarWeight,
 ) {
-  frames = samples.shoot(seed, remaining + chosen)
+  frames = samples.unpacked(Catalog.of(samples.shoot(seed, remaining + chosen)))
   var rng = random.new(seed)
   expect_plain_gains(frames, rng.sample(first_positions(frames.size), chosen), star_weight)
 }

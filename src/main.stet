@@ -5,6 +5,7 @@ import cli
 import io
 import system
 import ./album { Album }
+import ./catalog { Catalog }
 import ./frames { BadInput }
 import ./gains { StarWeight }
 import ./plan
@@ -33,7 +34,9 @@ fn read_file<T: Owned>(file: cli.File, parse: fn(Str) -> T fails BadInput) -> T 
 fn read_wedding(options: Options) -> Wedding {
   shot = read_file(options.frames, frames.parse)
   planned = read_file(options.plan, plan.parse)
-  Wedding.new(shot, planned) catch mismatch { fail BadInput { message: mismatch.message() } }
+  Wedding.new(Catalog.of(shot), planned) catch mismatch {
+    fail BadInput { message: mismatch.message() }
+  }
 }
 
 fn main() -> u8 {

@@ -38,20 +38,19 @@ pub fn render(wedding: Wedding, album: Album) -> Text {
 }
 
 fn cell(column: Column, wedding: Wedding, album: Album, picture: Picture) -> Text {
-  frame = wedding.frames[picture.frame]
   standing = wedding.standings[picture.frame]
   match column {
     :chapter => wedding.plan.chapters[standing.chapter].name
-    :time => clock.time_of_day(frame.taken)
-    :frame => frame.id
-    :stars => frame.rating.to_fixed(1)
+    :time => clock.time_of_day(wedding.frames.taken(picture.frame))
+    :frame => wedding.frames.id(picture.frame)
+    :stars => wedding.frames.rating(picture.frame).to_fixed(1)
     :turn => "{picture.turn}"
     :novelty => "{(picture.novelty * 100.0).to_fixed(0)}%"
     :gain => picture.gain.to_fixed(2)
     :note => if standing.verdict is :favorite { "favorite" } else { "" }
     :alternates => album.alternates
       .filter(alternate => alternate.stands_in_for == picture.frame)
-      .map(alternate => wedding.frames[alternate.frame].id)
+      .map(alternate => wedding.frames.id(alternate.frame))
       .join(", ")
   }
 }

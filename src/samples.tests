@@ -1,5 +1,6 @@
 // Frames for the other tests to use.
 import random
+import ./catalog { Catalog }
 import ./frames { Frame, Rating }
 import ./plan { Chapter, Plan }
 import ./wedding { Wedding }
@@ -58,5 +59,22 @@ pub fn random_wedding(seed: u64, guests: [Text] = []) -> Wedding {
   }
 
   plan.guests = Map.of(guests, key => (key, key))
-  Wedding.new(frames, plan)
+  wedding(frames, plan)
+}
+
+pub fn wedding(frames: [Frame], plan: Plan) -> Wedding { Wedding.new(Catalog.of(frames), plan) }
+
+// Returns the catalog's frames as records, in time order.
+pub fn unpacked(frames: Catalog) -> List<Frame> {
+  keys = frames.guest_numbers.keys()
+  List.filled_by(frames.size, at => {
+    frame = Size(at)
+    Frame {
+      id: frames.id(frame),
+      taken: frames.taken(frame),
+      rating: frames.rating(frame),
+      guests: frames.guests(frame).map(number => keys[number]).sorted(),
+      colors: frames.colors(frame),
+    }
+  })
 }

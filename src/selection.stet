@@ -20,7 +20,7 @@ type Draft {
   pictures: List<Picture>,
   is_chosen: List<Bool>,
   chapter_sizes: List<Int>,
-  missing_guests: Set<Text>,
+  missing_guests: Set<u32>,
 }
   claim @is_chosen.size == @wedding.frames.size
     and @chapter_sizes.size == @wedding.plan.chapters.size
@@ -121,7 +121,7 @@ fn draft_requests(wedding: Wedding, star_weight: StarWeight, preference: Prefere
   // Those with the fewest frames go first, before their chapters fill up.
   guests = wedding.guests.sorted_by(guest => guest.frames.count(frame => draft.is_open(frame)))
   for guest in guests {
-    if not draft.missing_guests.has(guest.key) { continue }
+    if guest.number is not some(number) or not draft.missing_guests.has(number) { continue }
     if draft.best_frame_of(guest, preference) is some(frame) { draft.add(frame) }
   }
 
@@ -136,7 +136,7 @@ fn Draft.new(wedding: Wedding, star_weight: StarWeight) -> Draft {
     pictures: [],
     is_chosen: List.filled(wedding.frames.size, false),
     chapter_sizes: List.filled(wedding.plan.chapters.size, 0),
-    missing_guests: Set.of(wedding.plan.guests.keys()),
+    missing_guests: Set.of(wedding.guests.filter_map(guest => guest.number)),
   }
 }
 
@@ -166,7 +166,7 @@ fn Draft.best_open_frame(self) -> Size? {
 }
 
 fn Draft.best_frame_of(self, guest: Guest, preference: Preference) -> Size? {
-  open = guest.frames.filter(frame => @is_open(frame))
+  open = guest.frames.map(frame => Size(frame)).filter(frame => @is_open(frame))
   match preference {
     :most_gain => open.max_by(frame => (@gains.gain(frame), -frame))
     :most_missing_guests => open.max_by(frame => (@missing_in(frame), @gains.gain(frame), -frame))
@@ -174,7 +174,7 @@ fn Draft.best_frame_of(self, guest: Guest, preference: Preference) -> Size? {
 }
 
 fn Draft.missing_in(self, frame: Size) -> Int {
-  @wedding.frames[frame].guests.count(guest => @missing_guests.has(guest))
+  @wedding.frames.guests(frame).count(guest => @missing_guests.has(guest))
 }
 
 fn Draft.add(edit self, frame: Size) {
@@ -194,6 +194,6 @@ fn Draft.add(edit self, frame: Size) {
   @pictures.push(Picture { frame, turn, novelty: @gains.novelty(frame), gain: @gains.gain(frame) })
   @is_chosen[frame] = true
   @chapter_sizes[@wedding.standings[frame].chapter] += 1
-  for guest in @wedding.frames[frame].guests { _ = @missing_guests.swap_remove(guest) }
-  @gains.record_choice(frame, @similarities.row(@wedding.frames[frame]))
+  for guest in @wedding.frames.guests(frame) { _ = @missing_guests.swap_remove(guest) }
+  @gains.record_choice(frame, @similarities.row(@wedding.frames, frame))
 }

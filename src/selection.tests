@@ -14,8 +14,8 @@ fn kiss_and_toast() -> List<Frame> {
 }
 
 fn chosen_ids(frames: [Frame], plan: Plan, star_weight: StarWeight = 2.0) -> List<Text> {
-  wedding = Wedding.new(frames, plan)
-  select(wedding, star_weight).pictures.map(picture => wedding.frames[picture.frame].id)
+  wedding = samples.wedding(frames, plan)
+  select(wedding, star_weight).pictures.map(picture => wedding.frames.id(picture.frame))
 }
 
 test "a new scene beats a better take of an old one, unless stars weigh a lot" {
@@ -50,12 +50,13 @@ test "each turn takes the frame that plain determinants say is best" (
   star_weight: StarWeight,
 ) {
   wedding = samples.random_wedding(seed)
+  frames = samples.unpacked(wedding.frames)
   var chosen = List<Frame>(), room = wedding.plan.chapters.map(part => Int(part.pictures))
   for picture in select(wedding, star_weight).pictures.sorted_by(picture => picture.turn) {
-    frame = wedding.frames[picture.frame]
+    frame = frames[picture.frame]
     expect plain.is_close(picture.gain, plain.gain(chosen, frame, star_weight))
     expect wedding.plan.favorites.has(frame.id) == (picture.turn <= wedding.plan.favorites.size)
-    for index, rival in wedding.frames {
+    for index, rival in frames {
       if wedding.plan.favorites.has(frame.id) or wedding.plan.rejections.has(rival.id) { continue }
       if chosen.has(rival) or room[wedding.standings[index].chapter] <= 0 { continue }
       expect F64(picture.gain) >= plain.gain(chosen, rival, star_weight) * (1.0 - plain.tolerance)

@@ -2,7 +2,7 @@
 //
 // It's a weighted sum of three measures, each from 0 to 1. Each is a positive semidefinite kernel,
 // and any new one has to be too, or the determinants in gains.stet could be negative.
-import ./frames { Frame }
+import ./catalog { Catalog }
 
 // A block is eight AVX2 vectors wide, which is enough to hide the latency of a multiply-add.
 pub const lane_count = 64
@@ -26,7 +26,7 @@ type Block {
   seconds: [F64; lane_count],  // An F32 couldn't tell the seconds of a day apart.
   channels: List<Lanes>,
   guest_counts: Lanes,
-  appearances: Map<Text, [u8; lane_count]>,  // A guest has a 1 for each frame that shows them.
+  appearances: Map<u32, [u8; lane_count]>,  // A guest has a 1 for each frame that shows them.
 }
 
 // The similarity of every frame to every other. A row is only built when it's asked for.
@@ -37,32 +37,34 @@ pub data Row { blocks: List<Lanes> }
 
 pub fn Row.at(self, index: Size) -> F32 { @blocks[index / lane_count][index % lane_count] }
 
-pub fn Table.new(frames: [Frame]) -> Table {
-  Table { blocks: frames.chunks(lane_count).map(chunk => Block.new(chunk)) }
+pub fn Table.new(frames: Catalog) -> Table {
+  count = frames.size.ceil_div(lane_count)
+  Table { blocks: List.filled_by(count, at => Block.new(frames, at * lane_count)) }
 }
 
 // The frame's own entry is that of an exact duplicate, and not 1.
-pub fn Table.row(self, frame: Frame) -> Row {
-  Row { blocks: @blocks.map(block => block.similarity_to(frame)) }
+pub fn Table.row(self, frames: Catalog, frame: Size) -> Row {
+  Row { blocks: @blocks.map(block => block.similarity_to(frames, frame)) }
 }
 
-fn seconds_of(frame: Frame) -> F64 { (frame.taken - Moment.epoch()).float_seconds() }
+fn seconds_of(frames: Catalog, frame: Size) -> F64 {
+  (frames.taken(frame) - Moment.epoch()).float_seconds()
+}
 
-fn Block.new(frames: [Frame]) -> Block {
-  require 1 <= frames.size <= lane_count
-
+fn Block.new(frames: Catalog, first: Int) -> Block {
   var block = Block {
     seconds: [0.0; lane_count],
-    channels: List.filled(frames[0].colors.size, [F32(0); lane_count]),
+    channels: List.filled(frames.channel_count, [F32(0); lane_count]),
     guest_counts: [F32(0); lane_count],
     appearances: Map(),
   }
 
-  for lane, frame in frames {
-    block.seconds[lane] = seconds_of(frame)
-    block.guest_counts[lane] = F32(frame.guests.size)
-    for channel, level in frame.colors { block.channels[channel][lane] = F32(level) }
-    for guest in frame.guests {
+  for lane in 0..min(lane_count, frames.size - first) {
+    frame = Size(first + lane)
+    block.seconds[lane] = seconds_of(frames, frame)
+    block.guest_counts[lane] = F32(frames.guests(frame).size)
+    for channel, level in frames.colors(frame) { block.channels[channel][lane] = F32(level) }
+    for guest in frames.guests(frame) {
       block.appearances.get_or_insert(guest, [u8(0); lane_count])[lane] = 1
     }
   }
@@ -70,12 +72,11 @@ fn Block.new(frames: [Frame]) -> Block {
   block
 }
 
-simd fn Block.similarity_to(self, frame: Frame) -> Lanes {
-  require frame.colors.size == @channels.size
-
+simd fn Block.similarity_to(self, frames: Catalog, frame: Size) -> Lanes {
+  (colors, guests) = (frames.colors(frame), frames.guests(frame))
   var color_distance = [F32(0); lane_count]
   for channel, levels in @channels {
-    level = F32(frame.colors[channel])
+    level = F32(colors[channel])
     for lane in 0..lane_count {
       difference = levels[lane] - level
       color_distance[lane] = difference.mul_add(difference, color_distance[lane])
@@ -83,13 +84,13 @@ simd fn Block.similarity_to(self, frame: Frame) -> Lanes {
   }
 
   var shared = [F32(0); lane_count]
-  for guest in frame.guests {
+  for guest in guests {
     appears = @appearances.get(guest) else continue
     for lane in 0..lane_count { shared[lane] += F32(appears[lane]) }
   }
 
-  seconds = seconds_of(frame)
-  guest_count = F32(frame.guests.size)
+  seconds = seconds_of(frames, frame)
+  guest_count = F32(guests.size)
   time_scale = half_alike_seconds * half_alike_seconds
   color_scale = half_alike_levels * half_alike_levels * F32(@channels.size)
   var similarity = [F32(0); lane_count]

@@ -1,9 +1,13 @@
+import ./frames { Frame }
 import ./plain
 import ./samples
 
 fn expect_plain_row(frames: [Frame], frame: Frame) {
-  row = Table.new(frames).row(frame)
-  for index, other in frames {
+  catalog = Catalog.of(frames)
+  in_order = samples.unpacked(catalog)
+  at = in_order.find_where(other => other.id == frame.id) else panic("it's one of the frames")
+  row = Table.new(catalog).row(catalog, Size(at))
+  for index, other in in_order {
     expect (F64(row.at(index)) - plain.similarity(frame, other)).abs() < 1e-6
   }
 }
@@ -37,6 +41,6 @@ test "a burst is alike, and another scene isn't" {
     samples.frame("toast", 7200, guests: ["cleo"], gray: 30),
   ]
 
-  row = Table.new(frames).row(frames[0])
+  row = Table.new(Catalog.of(frames)).row(Catalog.of(frames), 0)
   expect row.at(0).is_near(0.98, 1e-6) and row.at(1) > 0.97 and row.at(2) < 0.1
 }

@@ -1,7 +1,7 @@
 // The requests that an album doesn't meet, and why. They're worked out from the finished pictures,
 // so a change to the selection can't leave one unreported.
 import ./selection { Picture, chapter_size }
-import ./wedding { Guest, Standing, Wedding }
+import ./wedding { Guest, Wedding }
 
 pub type Unmet =
   | too_few_frames(chapter: Size, shot: Int, rejected: Int)
@@ -41,8 +41,13 @@ pub fn find(wedding: Wedding, pictures: [Picture]) -> List<Unmet> {
     if chapter_problem(wedding, pictures, chapter) is some(problem) { unmet.push(problem) }
   }
 
+  var shown = List.filled(wedding.frames.guest_numbers.size, false)
+  for picture in pictures {
+    for number in wedding.frames.guests(picture.frame) { shown[number] = true }
+  }
+
   for guest in wedding.guests {
-    if pictures.any(picture => wedding.frames[picture.frame].guests.has(guest.key)) { continue }
+    if guest.number is some(number) and shown[number] { continue }
     unmet.push(:missing_guest(guest.name, absence_of(guest, wedding)))
   }
 
@@ -69,12 +74,12 @@ fn chapter_problem(wedding: Wedding, pictures: [Picture], chapter: Size) -> Unme
   limit = wedding.plan.chapters[chapter].pictures
   if size == limit { return none }
   if size > limit {
-    favorites = wedding.standings.count(one => one == Standing { chapter, verdict: :favorite })
+    favorites = wedding.standings.count(one => one.chapter == chapter and one.verdict is :favorite)
     return :too_many_favorites(chapter, favorites)
   }
 
   shot = wedding.standings.count(one => one.chapter == chapter)
-  rejected = wedding.standings.count(one => one == Standing { chapter, verdict: :rejected })
+  rejected = wedding.standings.count(one => one.chapter == chapter and one.verdict is :rejected)
   :too_few_frames(chapter, shot, rejected)
 }
 

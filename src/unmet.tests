@@ -18,7 +18,7 @@ test "each chapter that misses its limit is explained" {
     rejections: Set.of(["c"]),
   }
 
-  wedding = Wedding.new(
+  wedding = samples.wedding(
     [frame("a", 0), frame("b", 1), frame("c", 100), frame("d", 101), frame("e", 200)],
     plan,
   )
@@ -59,7 +59,7 @@ test "each requested guest who isn't seen is explained" {
     frame("b", 1, guests: ["ben"]),
     frame("c", 2, guests: ["cleo"]),
   ]
-  expect explanations(Wedding.new(frames, plan)) == [
+  expect explanations(samples.wedding(frames, plan)) == [
     "Ben isn't in the album: every frame with that tag was rejected",
     "Cleo isn't in the album: {Absence.no_room.message}",
     "Dev isn't in the album: no frame has that tag",
@@ -68,15 +68,16 @@ test "each requested guest who isn't seen is explained" {
 
 test "a missing guest never lost their place to a picture that nobody asked for" (seed: u64) {
   wedding = samples.random_wedding(seed, ["ana", "ben"])
+  frames = samples.unpacked(wedding.frames)
   pictures = selection.select(wedding, 2.0).pictures
   for unmet in find(wedding, pictures) {
     :missing_guest(name, reason) = unmet else continue
     for index, standing in wedding.standings {
-      if standing.verdict is :rejected or not wedding.frames[index].guests.has(name) { continue }
+      if standing.verdict is :rejected or not frames[index].guests.has(name) { continue }
       expect reason is :no_room
       for picture in pictures {
         if wedding.standings[picture.frame].chapter != standing.chapter { continue }
-        rival = wedding.frames[picture.frame]
+        rival = frames[picture.frame]
         expect wedding.plan.favorites.has(rival.id)
           or rival.guests.any(key => wedding.plan.guests.has(key))
       }

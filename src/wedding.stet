@@ -1,32 +1,36 @@
 // The frames and the plan, once they've been checked against each other.
-import ./frames { Frame }
+import ./catalog { Catalog }
+import ./id_index { IdIndex }
 import ./plan { Plan }
 
 pub type Verdict = favorite | rejected | undecided
 
 // What the plan says about one frame. The chapter is a position in the plan's list.
-pub data Standing { chapter: Size, verdict: Verdict }
+pub data Standing { chapter: u32, verdict: Verdict }
 
-// A guest whom the couple want to see, and all the frames that show them, rejected or not.
-pub data Guest { key: Text, name: Text, frames: List<Size> }
+// A guest whom the couple want to see, and all the frames that show them, rejected or not. They
+// have a number in the catalog unless no frame shows them.
+pub data Guest { name: Text, number: u32?, frames: List<u32> }
 
-// From here on, a frame is named by its position in `frames`, which is also its standing's.
+// A frame's position in `frames` is also its standing's.
 pub type Wedding {
   pub readonly plan: Plan,
-  pub readonly frames: List<Frame>,
+  pub readonly frames: Catalog,
   pub readonly standings: List<Standing>,
   pub readonly guests: List<Guest>,
 }
   claim @standings.size == @frames.size
-  claim every i, frame in @frames {
-    (@standings[i].verdict is :favorite) == @plan.favorites.has(frame.id)
-      and (@standings[i].verdict is :rejected) == @plan.rejections.has(frame.id)
+  tested claim every frame, standing in @standings {
+    (standing.verdict is :favorite) == @plan.favorites.has(@frames.id(frame))
+      and (standing.verdict is :rejected) == @plan.rejections.has(@frames.id(frame))
   }
-  claim every i, frame in @frames { is_during(frame.taken, @plan, @standings[i].chapter) }
-  claim every id in @plan.favorites { @frames.any(frame => frame.id == id) }
-  claim has_distinct_ids(@frames)
-  claim every j in 0..@frames.size {
-    every i in 0..j { @frames[i].taken <= @frames[j].taken }
+  tested claim every frame, standing in @standings {
+    is_during(@frames.taken(frame), @plan, standing.chapter)
+  }
+  tested claim every id in @plan.favorites { has_id(@frames, id) }
+  tested claim has_distinct_ids(@frames)
+  tested claim every j in 0..@frames.size {
+    every i in 0..j { @frames.taken(i) <= @frames.taken(j) }
   }
 
 spec fn is_during(moment: Moment, plan: Plan, chapter: Int) -> Bool {
@@ -35,9 +39,13 @@ spec fn is_during(moment: Moment, plan: Plan, chapter: Int) -> Bool {
     and every later in chapter + 1..plan.chapters.size { moment < plan.chapters[later].starts }
 }
 
-spec fn has_distinct_ids(frames: [Frame]) -> Bool {
+spec fn has_id(frames: Catalog, id: Str) -> Bool {
+  not every frame in 0..frames.size { frames.id(frame) != id }
+}
+
+spec fn has_distinct_ids(frames: Catalog) -> Bool {
   every j in 0..frames.size {
-    every i in 0..j { frames[i].id != frames[j].id }
+    every i in 0..j { frames.id(i) != frames.id(j) }
   }
 }
 
@@ -59,64 +67,65 @@ pub fn Mismatch.message(self) -> Text {
   }
 }
 
-pub fn Wedding.new(take frames: List<Frame>, take plan: Plan) -> Wedding {
+pub fn Wedding.new(take frames: Catalog, take plan: Plan) -> Wedding {
   claim if succeeds {
-    identical(result.plan, old plan) and is_permutation(result.frames, old frames)
+    identical(result.plan, old plan) and identical(result.frames, old frames)
   }
 
-  // Ids settle ties, so that the order of the file's rows can't change the album.
-  frames.sort_by(frame => (frame.taken, frame.id[..]))
-  check_ids(frames, plan)
-  standings = frames.map(frame => standing_of(frame, plan))
+  var standings = List.filled(frames.size, Standing { chapter: 0, verdict: :undecided })
+  mark_verdicts(edit standings, frames, plan)
+  mark_chapters(edit standings, frames, plan)
   guests = requested_guests(frames, plan)
   Wedding { plan, frames, standings, guests }
 }
 
-fn check_ids(frames: [Frame], plan: Plan) {
-  claim succeeds
+fn mark_verdicts(edit standings: [Standing], frames: Catalog, plan: Plan) {
+  tested claim succeeds
     == (has_distinct_ids(frames)
-      and every id in plan.favorites {
-        frames.any(frame => frame.id == id) and not plan.rejections.has(id)
-      }
-      and every id in plan.rejections { frames.any(frame => frame.id == id) })
+      and every id in plan.favorites { has_id(frames, id) and not plan.rejections.has(id) }
+      and every id in plan.rejections { has_id(frames, id) })
 
-  var ids = Set<Text>()
-  for at, frame in frames {
-    invariant every id: Text { ids.has(id) == frames[..at].any(seen => seen.id == id) }
-
-    if not ids.add(frame.id) { fail Mismatch.repeated_id(frame.id) }
-  }
-
+  index = IdIndex.new(frames)
+  if index.first_repeat() is some(frame) { fail Mismatch.repeated_id(frames.id(frame)) }
   for id in plan.favorites {
-    if not ids.has(id) { fail Mismatch.unknown_favorite(id) }
+    frame = index.find(id) else fail Mismatch.unknown_favorite(id)
     if plan.rejections.has(id) { fail Mismatch.favorite_and_rejected(id) }
+    standings[frame].verdict = :favorite
   }
 
-  // This may be a typing mistake for a frame that would then get into the album.
+  // An unknown one may be a typing mistake for a frame that would then get into the album.
   for id in plan.rejections {
-    if not ids.has(id) { fail Mismatch.unknown_rejection(id) }
+    frame = index.find(id) else fail Mismatch.unknown_rejection(id)
+    standings[frame].verdict = :rejected
   }
 }
 
-fn standing_of(frame: Frame, plan: Plan) -> Standing {
-  chapter = plan.chapters.find_last_where(chapter => chapter.starts <= frame.taken)
-    else fail Mismatch.before_first_chapter(frame.id)
-  Standing { chapter, verdict: verdict_on(frame, plan) }
+fn mark_chapters(edit standings: [Standing], frames: Catalog, plan: Plan) {
+  var end: Size = frames.size
+  for number, chapter in reverse plan.chapters {
+    start = frames.count_before(chapter.starts)
+    for frame in start..end { standings[frame].chapter = u32(number) }
+    end = min(start, end)
+  }
+
+  if end > 0 { fail Mismatch.before_first_chapter(frames.id(0)) }
 }
 
-fn verdict_on(frame: Frame, plan: Plan) -> Verdict {
-  if plan.rejections.has(frame.id) { return :rejected }
-  if plan.favorites.has(frame.id) { :favorite } else { :undecided }
-}
+fn requested_guests(frames: Catalog, plan: Plan) -> List<Guest> {
+  var guests = plan.guests.map((key, name) => {
+    Guest { name, number: frames.guest_numbers.get(key), frames: [] }
+  })
 
-fn requested_guests(frames: [Frame], plan: Plan) -> List<Guest> {
-  var guests = Map<Text, Guest>()
-  for key, name in plan.guests { guests[key] = Guest { key, name, frames: [] } }
-  for index, frame in frames {
-    for key in frame.guests {
-      if edit guests.get(key) is some(guest) { guest.frames.push(index) }
+  var requests = List<Size?>.filled(frames.guest_numbers.size, none)
+  for at, guest in guests {
+    if guest.number is some(number) { requests[number] = at }
+  }
+
+  for frame in 0..frames.size {
+    for number in frames.guests(frame) {
+      if requests[number] is some(at) { guests[at].frames.push(u32(frame)) }
     }
   }
 
-  guests.values()
+  guests
 }

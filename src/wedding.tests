@@ -1,3 +1,4 @@
+import ./frames { Frame }
 import ./samples { chapter, frame }
 
 fn two_chapters(favorites: List<Text> = [], rejections: List<Text> = []) -> Plan {
@@ -10,8 +11,8 @@ fn two_chapters(favorites: List<Text> = [], rejections: List<Text> = []) -> Plan
 
 test "frames are put in time order, and a chapter begins at its very first second" {
   frames: List<Frame> = [frame("d", 999_999), frame("c", 100), frame("b", 100), frame("a", 99)]
-  wedding = Wedding.new(frames, two_chapters(["c"], ["a"]))
-  expect wedding.frames.map(each_frame => each_frame.id) == ["a", "b", "c", "d"]
+  wedding = samples.wedding(frames, two_chapters(["c"], ["a"]))
+  expect samples.unpacked(wedding.frames).map(each_frame => each_frame.id) == ["a", "b", "c", "d"]
   expect wedding.standings == [
     Standing { chapter: 0, verdict: :rejected },
     Standing { chapter: 1, verdict: :undecided },
@@ -22,9 +23,9 @@ test "frames are put in time order, and a chapter begins at its very first secon
 
 test "frames and a plan that don't fit together are refused" {
   a = frame("a", 0)
-  expect Wedding.new([a, frame("a", 500)], two_chapters()) fails :repeated_id("a")
-  expect Wedding.new([a, frame("b", -1)], two_chapters()) fails :before_first_chapter("b")
-  expect Wedding.new([a], two_chapters(["A"])) fails :unknown_favorite("A")
-  expect Wedding.new([a], two_chapters([], ["A"])) fails :unknown_rejection("A")
-  expect Wedding.new([a], two_chapters(["a"], ["a"])) fails :favorite_and_rejected("a")
+  expect samples.wedding([a, frame("a", 500)], two_chapters()) fails :repeated_id("a")
+  expect samples.wedding([a, frame("b", -1)], two_chapters()) fails :before_first_chapter("b")
+  expect samples.wedding([a], two_chapters(["A"])) fails :unknown_favorite("A")
+  expect samples.wedding([a], two_chapters([], ["A"])) fails :unknown_rejection("A")
+  expect samples.wedding([a], two_chapters(["a"], ["a"])) fails :favorite_and_rejected("a")
 }
