@@ -1,6 +1,7 @@
 // Frames that could stand in for each picture. Swapping any one of them in keeps its chapter's
 // size, and loses no requested guest.
 import ./selection { Picture, Selection, has_frame }
+import ./similarity { Block, Probe, lane_count }
 import ./wedding { Wedding }
 
 // Both are positions in the wedding's frames.
@@ -111,10 +112,19 @@ fn ranked_lookalikes(
 ) -> List<List<Size>> {
   var closest = List<Size?>.filled(wedding.frames.size, none)
   var likeness = List.filled(wedding.frames.size, F32(0))
-  for at, picture in chosen.pictures {
-    row = chosen.similarities.row(wedding.frames, picture.frame)
-    for frame in by_chapter[wedding.standings[picture.frame].chapter] {
-      if row.at(frame) > likeness[frame] { (closest[frame], likeness[frame]) = (at, row.at(frame)) }
+  var block = Block.new(wedding.frames)
+  for chapter, frames in by_chapter {
+    own = List
+      .filled_by(chosen.pictures.size, at => Size(at))
+      .filter(at => wedding.standings[chosen.pictures[at].frame].chapter == chapter)
+    probes = own.map(at => Probe.new(wedding.frames, chosen.pictures[at].frame))
+    if probes.is_empty() { continue }
+    for members in frames.chunks(lane_count) {
+      block.load(wedding.frames, members.map(frame => u32(frame)))
+      found = block.closest(probes)
+      for lane, frame in members {
+        (closest[frame], likeness[frame]) = (own[found.probe[lane]], found.likeness[lane])
+      }
     }
   }
 

@@ -5,11 +5,8 @@ import ./samples
 
 fn gains_after(frames: [Frame], choices: [Size], star_weight: StarWeight = 2.0) -> Gains {
   catalog = Catalog.of(frames)
-  similarities = similarity.Table.new(catalog)
   var gains = Gains.new(catalog, star_weight)
-  for chosen in choices {
-    gains.record_choice(chosen, similarities.row(catalog, chosen))
-  }
+  for chosen in choices { gains.record_choice(chosen, Probe.new(catalog, chosen)) }
 
   gains
 }

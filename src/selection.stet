@@ -1,21 +1,20 @@
 // Greedy selection. The favorites go in first, then a frame for each requested guest who's still
 // missing, and then whichever frame gains most, until none fits.
 import ./gains { Gains, StarWeight }
-import ./similarity
+import ./similarity { Probe }
 import ./wedding { Guest, Wedding }
 
 // A chosen frame, with its novelty and gain as they were when its turn came. The first turn is 1.
 pub data Picture { frame: Size, turn: Int, novelty: F32, gain: F32 }
 
 // The pictures are in time order, and the gains are what's left once they've all been chosen.
-pub data Selection { pictures: List<Picture>, similarities: similarity.Table, gains: Gains }
+pub data Selection { pictures: List<Picture>, gains: Gains }
 
 // How to choose among the frames that show a missing guest.
 type Preference = most_gain | most_missing_guests
 
 type Draft {
   wedding: read Wedding,
-  similarities: similarity.Table,
   gains: Gains,
   pictures: List<Picture>,
   is_chosen: List<Bool>,
@@ -99,7 +98,6 @@ pub fn select(wedding: Wedding, star_weight: StarWeight) -> Selection {
 
   Selection {
     pictures: draft.pictures.sorted_by(picture => picture.frame),
-    similarities: take draft.similarities,
     gains: take draft.gains,
   }
 }
@@ -131,7 +129,6 @@ fn draft_requests(wedding: Wedding, star_weight: StarWeight, preference: Prefere
 fn Draft.new(wedding: Wedding, star_weight: StarWeight) -> Draft {
   Draft {
     wedding,
-    similarities: similarity.Table.new(wedding.frames),
     gains: Gains.new(wedding.frames, star_weight),
     pictures: [],
     is_chosen: List.filled(wedding.frames.size, false),
@@ -195,5 +192,5 @@ fn Draft.add(edit self, frame: Size) {
   @is_chosen[frame] = true
   @chapter_sizes[@wedding.standings[frame].chapter] += 1
   for guest in @wedding.frames.guests(frame) { _ = @missing_guests.swap_remove(guest) }
-  @gains.record_choice(frame, @similarities.row(@wedding.frames, frame))
+  @gains.record_choice(frame, Probe.new(@wedding.frames, frame))
 }

@@ -4,8 +4,8 @@
 // and any new one has to be too, or the determinants in gains.stet could be negative.
 import ./catalog { Catalog }
 
-// A block is eight AVX2 vectors wide, which is enough to hide the latency of a multiply-add.
-pub const lane_count = 64
+// A block is one AVX-512 vector wide, or two for AVX2.
+pub const lane_count = 16
 
 // One number for each frame of a block.
 pub type Lanes = [F32; lane_count]
@@ -21,78 +21,184 @@ const guest_weight: F32 = 0.20
 const half_alike_seconds: F32 = 30.0
 const half_alike_levels: F32 = 24.0
 
-// Up to `lane_count` frames, with one in each lane. A spare lane is a black frame with no guests.
-type Block {
-  seconds: [F64; lane_count],  // An F32 couldn't tell the seconds of a day apart.
-  channels: List<Lanes>,
-  guest_counts: Lanes,
-  appearances: Map<u32, [u8; lane_count]>,  // A guest has a 1 for each frame that shows them.
+// Color channels go four to a word, as the instruction for dot products takes them. The squared
+// differences in a run of this many words still add up to an i32.
+const words_per_run = 8192
+
+// Guests with numbers below this have a bit in every lane of a block. The rest are listed.
+const common_guests = 1024
+
+type RareGuest { number: u32, lane: Int where 0 <= it < lane_count }
+
+// Up to `lane_count` frames, with one in each lane. What's in a spare lane is meaningless.
+pub type Block {
+  seconds: [F64; lane_count] = [0.0; lane_count],  // An F32 couldn't tell a day's seconds apart.
+  guest_counts: Lanes = [F32(0); lane_count],
+  color_words: List<[u8; 4 * lane_count]>,
+  color_terms: List<[i32; lane_count]>,  // For each run. See `Block.color_distance`.
+  guest_bits: List<[u32; lane_count]>,
+  rare_guests: List<RareGuest> = [],
 }
 
-// The similarity of every frame to every other. A row is only built when it's asked for.
-pub type Table { blocks: List<Block> }
-
-// The similarity of one frame to each of a table's.
-pub data Row { blocks: List<Lanes> }
-
-pub fn Row.at(self, index: Size) -> F32 { @blocks[index / lane_count][index % lane_count] }
-
-pub fn Table.new(frames: Catalog) -> Table {
-  count = frames.size.ceil_div(lane_count)
-  Table { blocks: List.filled_by(count, at => Block.new(frames, at * lane_count)) }
+// One frame, made ready to be compared with many blocks.
+pub type Probe {
+  seconds: F64,
+  guest_count: F32,
+  color_scale: F32,
+  color_words: List<[i8; 4]>,  // Each level is less 128.
+  color_squares: List<i32>,    // For each run, the sum of the squares of the levels.
+  guest_bits: List<u32>,
 }
 
-// The frame's own entry is that of an exact duplicate, and not 1.
-pub fn Table.row(self, frames: Catalog, frame: Size) -> Row {
-  Row { blocks: @blocks.map(block => block.similarity_to(frames, frame)) }
-}
-
-fn seconds_of(frames: Catalog, frame: Size) -> F64 {
+inline fn seconds_of(frames: Catalog, frame: Size) -> F64 {
   (frames.taken(frame) - Moment.epoch()).float_seconds()
 }
 
-fn Block.new(frames: Catalog, first: Int) -> Block {
-  var block = Block {
-    seconds: [0.0; lane_count],
-    channels: List.filled(frames.channel_count, [F32(0); lane_count]),
-    guest_counts: [F32(0); lane_count],
-    appearances: Map(),
+// The last word is filled up with zeros.
+inline fn color_word(colors: [u8], word: Size) -> u32 {
+  if 4 * word + 4 <= colors.size { return colors.load_le32(4 * word) }
+  u32(colors[4 * word..].load_le64_padded())
+}
+
+pub fn Probe.new(frames: Catalog, frame: Size) -> Probe {
+  (colors, guests) = (frames.colors(frame), frames.guests(frame))
+  var guest_bits = List.filled(frames.guest_numbers.size.ceil_div(32), u32(0))
+  for guest in guests { guest_bits[guest / 32] |= u32(1) << (guest % 32) }
+
+  var color_words = List.filled(colors.size.ceil_div(4), [i8(-128); 4])
+  for at, level in colors { color_words[at / 4][at % 4] = i8(Int(level) - 128) }
+
+  Probe {
+    seconds: seconds_of(frames, frame),
+    guest_count: F32(guests.size),
+    color_scale: half_alike_levels * half_alike_levels * F32(colors.size),
+    color_words,
+    color_squares: colors.chunks(4 * words_per_run)
+      .map(run => { i32(run.sum(level => Int(level) * Int(level))) }),
+    guest_bits,
+  }
+}
+
+// Returns a block with no frames in it.
+pub fn Block.new(frames: Catalog) -> Block {
+  words = frames.channel_count.ceil_div(4)
+  guest_words = min(frames.guest_numbers.size, common_guests).ceil_div(32)
+  Block {
+    color_words: List.filled(words, [u8(0); 4 * lane_count]),
+    color_terms: List.filled(words.ceil_div(words_per_run), [i32(0); lane_count]),
+    guest_bits: List.filled(guest_words, [u32(0); lane_count]),
+  }
+}
+
+// Replaces the block's frames.
+pub simd fn Block.load(edit self, frames: Catalog, members: [u32]) {
+  require members.size <= lane_count
+
+  @guest_bits.fill([u32(0); lane_count])
+  @rare_guests.clear()
+
+  // The frames are scattered in memory. This short loop lets their cache misses overlap.
+  for lane, frame in members {
+    @seconds[lane] = seconds_of(frames, frame)
+    frames.colors(frame).prefetch(0)
+    frames.guests(frame).prefetch(0)
   }
 
-  for lane in 0..min(lane_count, frames.size - first) {
-    frame = Size(first + lane)
-    block.seconds[lane] = seconds_of(frames, frame)
-    block.guest_counts[lane] = F32(frames.guests(frame).size)
-    for channel, level in frames.colors(frame) { block.channels[channel][lane] = F32(level) }
-    for guest in frames.guests(frame) {
-      block.appearances.get_or_insert(guest, [u8(0); lane_count])[lane] = 1
+  for lane, frame in members {
+    (colors, guests) = (frames.colors(frame), frames.guests(frame))
+    for at, edit word in @color_words {
+      word[..].store_le32(4 * lane, color_word(colors, Size(at)))
+    }
+
+    @guest_counts[lane] = F32(guests.size)
+    for number in guests {
+      if number < common_guests {
+        @guest_bits[number / 32][lane] |= u32(1) << (number % 32)
+      } else {
+        @rare_guests.push(RareGuest { number, lane })
+      }
     }
   }
 
-  block
+  for run, edit terms in @color_terms {
+    var sums = [i32(0); lane_count]
+    for word in @color_words.chunk_up_to(run, words_per_run) {
+      var lowered = [i8(0); 4 * lane_count]
+      for at in 0..4 * lane_count { lowered[at] = i8(Int(word[at]) - 128) }
+      add_dot_products(edit sums, word, lowered)
+      add_dot_products(edit sums, word, [i8(-128); 4 * lane_count])
+    }
+
+    terms = sums
+  }
 }
 
-simd fn Block.similarity_to(self, frames: Catalog, frame: Size) -> Lanes {
-  (colors, guests) = (frames.colors(frame), frames.guests(frame))
-  var color_distance = [F32(0); lane_count]
-  for channel, levels in @channels {
-    level = F32(colors[channel])
+// A run is too short for these sums to wrap.
+inline fn add_dot_products(
+  edit sums: [i32; lane_count],
+  a: [u8; 4 * lane_count],
+  b: [i8; 4 * lane_count],
+) {
+  for lane in 0..lane_count {
+    sums[lane] = sums[lane] +% (
+      i32(a[4 * lane]) * i32(b[4 * lane]) + i32(a[4 * lane + 1]) * i32(b[4 * lane + 1])
+        + i32(a[4 * lane + 2]) * i32(b[4 * lane + 2]) + i32(a[4 * lane + 3]) * i32(b[4 * lane + 3])
+    )
+  }
+}
+
+// With a for a lane's level and b for the probe's, (a - b)² is a(a - 256) + b² - 2a(b - 128). Only
+// the last term needs both frames. The whole is exact, even if a partial sum wraps.
+inline fn Block.color_distance(self, probe: Probe) -> Lanes {
+  var distance = [F32(0); lane_count]
+  for run, terms in @color_terms {
+    words = @color_words.chunk_up_to(run, words_per_run)
+    probe_words = probe.color_words[run * words_per_run..][..words.size]
+    var products = [i32(0); lane_count]
+    for at, word in words {
+      var repeated = [i8(0); 4 * lane_count]
+      for k in 0..4 * lane_count { repeated[k] = probe_words[at][k % 4] }
+      add_dot_products(edit products, word, repeated)
+    }
+
+    squares = probe.color_squares[run]
     for lane in 0..lane_count {
-      difference = levels[lane] - level
-      color_distance[lane] = difference.mul_add(difference, color_distance[lane])
+      distance[lane] += F32(terms[lane] +% squares -% products[lane] -% products[lane])
+    }
+  }
+
+  distance
+}
+
+inline fn Block.shared_guests(self, probe: Probe) -> Lanes {
+  probe_bits = probe.guest_bits[..@guest_bits.size]
+  var counts = [i32(0); lane_count]
+  for at, bits in @guest_bits {
+    wanted = probe_bits[at]
+    for lane in 0..lane_count {
+      counts[lane] = counts[lane] +% i32((bits[lane] & wanted).count_ones())
     }
   }
 
   var shared = [F32(0); lane_count]
-  for guest in guests {
-    appears = @appearances.get(guest) else continue
-    for lane in 0..lane_count { shared[lane] += F32(appears[lane]) }
+  for lane in 0..lane_count { shared[lane] = F32(counts[lane]) }
+  for guest in @rare_guests {
+    if (probe.guest_bits[guest.number / 32] >> (guest.number % 32)) & 1 == 0 { continue }
+    for lane in 0..lane_count {
+      shared[lane] += if lane == guest.lane { 1.0 } else { 0.0 }
+    }
   }
 
-  seconds = seconds_of(frames, frame)
-  guest_count = F32(guests.size)
+  shared
+}
+
+// A frame's similarity to itself is that of an exact duplicate, and not 1. Call this from a
+// `simd fn`.
+pub inline fn Block.similarity_to(self, probe: Probe) -> Lanes {
+  color_distance = @color_distance(probe)
+  shared = @shared_guests(probe)
   time_scale = half_alike_seconds * half_alike_seconds
-  color_scale = half_alike_levels * half_alike_levels * F32(@channels.size)
+  (seconds, guest_count, color_scale) = (probe.seconds, probe.guest_count, probe.color_scale)
   var similarity = [F32(0); lane_count]
   for lane in 0..lane_count {
     gap = F32(@seconds[lane] - seconds)
@@ -105,4 +211,22 @@ simd fn Block.similarity_to(self, frames: Catalog, frame: Size) -> Lanes {
   }
 
   similarity
+}
+
+// For each lane, the position of the probe that's most like it, and their similarity.
+pub data Closest { probe: [u32; lane_count], likeness: Lanes }
+
+// The first probe wins a tie.
+pub simd fn Block.closest(self, probes: [Probe]) -> Closest {
+  var closest = [u32(0); lane_count], likeness = [F32(0); lane_count]
+  for at, probe in probes {
+    (position, similarity) = (u32(at), @similarity_to(probe))
+    for lane in 0..lane_count {
+      is_closer = similarity[lane] > likeness[lane]
+      closest[lane] = if is_closer { position } else { closest[lane] }
+      likeness[lane] = if is_closer { similarity[lane] } else { likeness[lane] }
+    }
+  }
+
+  Closest { probe: closest, likeness }
 }
