@@ -42,10 +42,10 @@ pub fn Album.new(wedding: Wedding, star_weight: StarWeight, alternates_each: Siz
       and unmet.reports_excess(result.unmet, at) == (size > chapter.pictures)
   }
 
-  chosen = selection.select(wedding, star_weight)
+  var chosen = selection.select(wedding, star_weight)
   Album {
-    pictures: chosen.pictures,
-    alternates: alternates.find(wedding, chosen, alternates_each),
+    alternates: alternates.find(wedding, chosen.pictures, edit chosen.gains, alternates_each),
     unmet: unmet.find(wedding, chosen.pictures),
+    pictures: chosen.pictures,
   }
 }

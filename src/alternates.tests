@@ -10,7 +10,8 @@ fn offers(frames: [Frame], favorites: [Text], count: Size, guests: [Text] = []) 
     guests: Map.of(guests, key => (key, key)),
   })
 
-  find(wedding, selection.select(wedding, 2.0), count).map(alternate => {
+  var chosen = selection.select(wedding, 2.0)
+  find(wedding, chosen.pictures, edit chosen.gains, count).map(alternate => {
     "{wedding.frames.id(alternate.frame)} for {wedding.frames.id(alternate.stands_in_for)}"
   })
 }
@@ -41,9 +42,9 @@ test "the only picture of a requested guest has only alternates that show them" 
 
 test "any one alternate can be swapped in without harm" (seed: u64, count: u8) {
   wedding = samples.random_wedding(seed, ["ana", "ben"])
-  chosen = selection.select(wedding, 2.0)
+  var chosen = selection.select(wedding, 2.0)
   pictures = chosen.pictures.map(picture => picture.frame)
-  alternates = find(wedding, chosen, count)
+  alternates = find(wedding, chosen.pictures, edit chosen.gains, count)
   var seen = Set.of(pictures)
   for alternate in alternates {
     expect seen.add(alternate.frame)
@@ -63,8 +64,8 @@ test "any one alternate can be swapped in without harm" (seed: u64, count: u8) {
 
 test "a picture lacks an alternate only when its chapter has run out" (seed: u64) {
   wedding = samples.random_wedding(seed)
-  chosen = selection.select(wedding, 2.0)
-  alternates = find(wedding, chosen, 2)
+  var chosen = selection.select(wedding, 2.0)
+  alternates = find(wedding, chosen.pictures, edit chosen.gains, 2)
   used = chosen.pictures.map(picture => picture.frame) + alternates.map(other => other.frame)
   for picture in chosen.pictures {
     if alternates.count(other => other.stands_in_for == picture.frame) == 2 { continue }

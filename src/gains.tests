@@ -1,14 +1,16 @@
 import random
+import ./catalog { Catalog }
 import ./frames { Frame }
 import ./plain
+import ./plan { Plan }
 import ./samples
 
-fn gains_after(frames: [Frame], choices: [Size], star_weight: StarWeight = 2.0) -> Gains {
-  catalog = Catalog.of(frames)
-  var gains = Gains.new(catalog, star_weight)
-  for chosen in choices { gains.record_choice(chosen, Probe.new(catalog, chosen)) }
-
-  gains
+// Returns the gain of each frame. They have to be in time order.
+fn gains_after(frames: [Frame], choices: [Size], star_weight: StarWeight = 2.0) -> List<F32> {
+  wedding = samples.wedding(frames, Plan { chapters: [samples.chapter("Day", 0, choices.size)] })
+  var gains = Gains.new(wedding, star_weight)
+  for chosen in choices { gains.record_choice(wedding, chosen) }
+  first_positions(frames.size).map(frame => gains.gain(wedding, frame))
 }
 
 fn expect_plain_gains(frames: [Frame], choices: [Size], star_weight: StarWeight) {
@@ -16,7 +18,7 @@ fn expect_plain_gains(frames: [Frame], choices: [Size], star_weight: StarWeight)
   chosen = choices.map(index => frames[index])
   for index, frame in frames {
     if choices.has(index) { continue }
-    expect plain.is_close(gains.gain(index), plain.gain(chosen, frame, star_weight))
+    expect plain.is_close(gains[index], plain.gain(chosen, frame, star_weight))
   }
 }
 
@@ -37,7 +39,7 @@ test "gains match plain determinants" (
 }
 
 test "gains match plain determinants when every frame is the same" {
-  frames = List.filled(82, samples.frame("same", 0))
+  frames = List.filled_by(82, number => samples.frame("same {number}", 0))
   expect_plain_gains(frames, first_positions(80), 2.0)
 }
 
@@ -49,7 +51,7 @@ test "a fair picture of a new scene gains more than a great one of the same mome
   ]
 
   before = gains_after(frames, [])
-  expect before.gain(1) == 32.0 and before.gain(2) == 8.0
+  expect before[1] == 32.0 and before[2] == 8.0
   after = gains_after(frames, [0])
-  expect after.gain(1) < 2.0 and after.gain(2) > 7.9
+  expect after[1] < 2.0 and after[2] > 7.9
 }

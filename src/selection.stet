@@ -1,7 +1,6 @@
 // Greedy selection. The favorites go in first, then a frame for each requested guest who's still
 // missing, and then whichever frame gains most, until none fits.
 import ./gains { Gains, StarWeight }
-import ./similarity { Probe }
 import ./wedding { Guest, Wedding }
 
 // A chosen frame, with its novelty and gain as they were when its turn came. The first turn is 1.
@@ -90,11 +89,7 @@ pub fn select(wedding: Wedding, star_weight: StarWeight) -> Selection {
     if grouped.missing_guests.size < draft.missing_guests.size { draft = grouped }
   }
 
-  while draft.best_open_frame() is some(frame) {
-    decreases draft.is_chosen.count(is_chosen => not is_chosen)
-
-    draft.add(frame)
-  }
+  while draft.best_open_frame() is some(frame) { draft.add(frame) }
 
   Selection {
     pictures: draft.pictures.sorted_by(picture => picture.frame),
@@ -117,10 +112,16 @@ fn draft_requests(wedding: Wedding, star_weight: StarWeight, preference: Prefere
   }
 
   // Those with the fewest frames go first, before their chapters fill up.
-  guests = wedding.guests.sorted_by(guest => guest.frames.count(frame => draft.is_open(frame)))
-  for guest in guests {
-    if guest.number is not some(number) or not draft.missing_guests.has(number) { continue }
-    if draft.best_frame_of(guest, preference) is some(frame) { draft.add(frame) }
+  var queue = List<(Int, Int)>()
+  for at, guest in wedding.guests {
+    if draft.lacks(guest) {
+      queue.push((guest.frames.count(frame => draft.is_open(frame)), at))
+    }
+  }
+
+  for (_, at) in queue.sorted() {
+    if not draft.lacks(wedding.guests[at]) { continue }
+    if draft.best_frame_of(wedding.guests[at], preference) is some(frame) { draft.add(frame) }
   }
 
   draft
@@ -129,7 +130,7 @@ fn draft_requests(wedding: Wedding, star_weight: StarWeight, preference: Prefere
 fn Draft.new(wedding: Wedding, star_weight: StarWeight) -> Draft {
   Draft {
     wedding,
-    gains: Gains.new(wedding.frames, star_weight),
+    gains: Gains.new(wedding, star_weight),
     pictures: [],
     is_chosen: List.filled(wedding.frames.size, false),
     chapter_sizes: List.filled(wedding.plan.chapters.size, 0),
@@ -145,29 +146,41 @@ fn Draft.is_open(self, frame: Size) -> Bool {
     and @chapter_sizes[standing.chapter] < @wedding.plan.chapters[standing.chapter].pictures
 }
 
-// The earliest frame wins a tie.
-fn Draft.best_open_frame(self) -> Size? {
+fn Draft.lacks(self, guest: Guest) -> Bool {
+  guest.number is some(number) and @missing_guests.has(number)
+}
+
+// The earliest frame wins a tie. The gains only propose a frame, and what they say is checked here.
+fn Draft.best_open_frame(edit self) -> Size? {
   claim if result is some(frame) {
     frame < @is_chosen.size and @is_open(frame)
   } else {
     every frame in 0..@is_chosen.size { not @is_open(frame) }
   }
 
-  var best: Size? = none, best_gain = F32(0)
-  for frame in 0..@is_chosen.size {
-    gain = @gains.gain(frame)
-    if (gain > best_gain or best is none) and @is_open(frame) { (best, best_gain) = (frame, gain) }
+  (sizes, chapters) = (@chapter_sizes[..], @wedding.plan.chapters[..])
+  if @gains.best(@wedding, chapter => sizes[chapter] < chapters[chapter].pictures) is some(frame) {
+    if not @is_open(frame) { panic("the gains proposed a frame that can't be added") }
+    return frame
   }
 
-  best
+  for frame in 0..@is_chosen.size {
+    if @is_open(frame) { panic("the gains overlooked a frame") }
+  }
+
+  none
 }
 
-fn Draft.best_frame_of(self, guest: Guest, preference: Preference) -> Size? {
-  open = guest.frames.map(frame => Size(frame)).filter(frame => @is_open(frame))
-  match preference {
-    :most_gain => open.max_by(frame => (@gains.gain(frame), -frame))
-    :most_missing_guests => open.max_by(frame => (@missing_in(frame), @gains.gain(frame), -frame))
+fn Draft.best_frame_of(edit self, guest: Guest, preference: Preference) -> Size? {
+  var open = guest.frames.filter(frame => @is_open(frame))
+  if preference is :most_missing_guests {
+    most = open.map(frame => @missing_in(frame)).max()
+    open.retain(frame => @missing_in(frame) == most)
   }
+
+  frame = try @gains.best_of(@wedding, open, _ => true)
+  if not @is_open(frame) { panic("the gains proposed a frame that can't be added") }
+  frame
 }
 
 fn Draft.missing_in(self, frame: Size) -> Int {
@@ -188,9 +201,10 @@ fn Draft.add(edit self, frame: Size) {
   }
 
   turn = @pictures.size + 1
-  @pictures.push(Picture { frame, turn, novelty: @gains.novelty(frame), gain: @gains.gain(frame) })
+  (novelty, gain) = (@gains.novelty(@wedding, frame), @gains.gain(@wedding, frame))
+  @pictures.push(Picture { frame, turn, novelty, gain })
   @is_chosen[frame] = true
   @chapter_sizes[@wedding.standings[frame].chapter] += 1
   for guest in @wedding.frames.guests(frame) { _ = @missing_guests.swap_remove(guest) }
-  @gains.record_choice(frame, Probe.new(@wedding.frames, frame))
+  @gains.record_choice(@wedding, frame)
 }

@@ -79,6 +79,13 @@ pub fn Wedding.new(take frames: Catalog, take plan: Plan) -> Wedding {
   Wedding { plan, frames, standings, guests }
 }
 
+// Returns the chapter's first frame, and the one after its last.
+pub fn Wedding.frames_of(self, chapter: Int) -> (Size, Size) {
+  start = @standings.partition_point(standing => standing.chapter < chapter)
+  end = @standings.partition_point(standing => standing.chapter <= chapter)
+  (Size(start), Size(end))
+}
+
 fn mark_verdicts(edit standings: [Standing], frames: Catalog, plan: Plan) {
   tested claim succeeds
     == (has_distinct_ids(frames)

@@ -1,0 +1,95 @@
+// The novelty of up to 16 frames, which is brought up to date only when somebody asks for it.
+//
+// A frame's novelty is det(S with it) / det(S without it), where S is the similarity table of the
+// chosen frames. That's also the square of the diagonal entry that it would get in the Cholesky
+// factor of S, so each choice extends the factor by one column and no determinant is computed
+// (Chen, Zhang and Zhou, "Fast Greedy MAP Inference for Determinantal Point Process", 2018).
+//
+// Each entry takes the same steps in the same order, however many columns are added at once. So
+// when a group catches up can't change a bit of the album.
+import ./catalog { Catalog }
+import ./similarity { Block, Lanes, Probe, lane_count }
+
+// This many columns are worked out together, to hide the latency of a multiply-add.
+const panel_width = 8
+
+// What a chosen frame does to the others.
+pub type Pivot {
+  probe: Probe,
+  weights: List<F32>,  // Its row of the factor, negated.
+  scale: F32,
+}
+
+pub type Group {
+  pub readonly novelty: Lanes = [F32(1); lane_count],
+  features: Block,
+  factor: List<Lanes>,  // A column for each pivot that the group has caught up with.
+}
+
+pub fn Group.new(frames: Catalog, members: [u32], most_pivots: Size) -> Group {
+  var group = Group { features: Block.new(frames), factor: [] }
+  group.features.load(frames, members)
+  group.factor.reserve_exact(most_pivots)
+  group
+}
+
+pub fn Group.pivots_seen(self) -> Size { @factor.size }
+
+// The group has to have caught up.
+pub fn Group.pivot(self, lane: Size, take probe: Probe) -> Pivot {
+  Pivot { probe, weights: @factor.map(column => -column[lane]), scale: 1.0 / @novelty[lane].sqrt() }
+}
+
+pub simd fn Group.catch_up(edit self, pivots: [Pivot]) {
+  var panel = [[F32(0); lane_count]; panel_width], novelty = @novelty
+  while @factor.size < pivots.size {
+    first = @factor.size
+    next = pivots[first..].first_items(panel_width)
+    for at, pivot in next { panel[at] = @features.similarity_to(pivot.probe) }
+    subtract_explained(edit panel, @factor, next)
+
+    for at, pivot in next {
+      var column = panel[at]
+      for step in first..first + at {
+        (earlier, weight) = (@factor[step], pivot.weights[step])
+        for lane in 0..lane_count { column[lane] = earlier[lane].mul_add(weight, column[lane]) }
+      }
+
+      for lane in 0..lane_count { column[lane] *= pivot.scale }
+      for lane in 0..lane_count { novelty[lane] -= column[lane] * column[lane] }
+      @factor.push(column)
+    }
+  }
+
+  @novelty = novelty
+}
+
+// Takes away the part of each similarity that the factor already accounts for. If there are too
+// few pivots, the last is repeated, and the panel's spare columns are meaningless.
+inline fn subtract_explained(edit panel: [Lanes; panel_width], factor: [Lanes], pivots: [Pivot]) {
+  var sums = [[F32(0); lane_count]; panel_width]
+  for at in 0..panel_width {
+    for lane in 0..lane_count { sums[at][lane] = panel[at][lane] }
+  }
+
+  (a, b) = (weights_of(pivots, 0, factor.size), weights_of(pivots, 1, factor.size))
+  (c, d) = (weights_of(pivots, 2, factor.size), weights_of(pivots, 3, factor.size))
+  (e, f) = (weights_of(pivots, 4, factor.size), weights_of(pivots, 5, factor.size))
+  (g, h) = (weights_of(pivots, 6, factor.size), weights_of(pivots, 7, factor.size))
+  for step, earlier in factor {
+    weights = [a[step], b[step], c[step], d[step], e[step], f[step], g[step], h[step]]
+    for at in 0..panel_width {
+      for lane in 0..lane_count {
+        sums[at][lane] = earlier[lane].mul_add(weights[at], sums[at][lane])
+      }
+    }
+  }
+
+  for at in 0..panel_width {
+    for lane in 0..lane_count { panel[at][lane] = sums[at][lane] }
+  }
+}
+
+inline fn weights_of(pivots: [Pivot], at: Size, count: Size) -> [F32] {
+  pivots[min(at, pivots.size - 1)].weights[..count]
+}
