@@ -62,7 +62,7 @@ fn to_frame(take row: Row, line: Int) -> Frame {
 
 fn bad_line(line: Int, message: Str) -> BadInput { BadInput { message: "line {line}: {message}" } }
 
-fn parse_guests(cell: Str) -> List<Text> {
+pub fn parse_guests(cell: Str) -> List<Text> {
   var guests = List<Text>()
   for name in cell.split(';') {
     key = guest_key(name)
@@ -74,7 +74,7 @@ fn parse_guests(cell: Str) -> List<Text> {
   guests
 }
 
-fn parse_colors(cell: Str) -> List<u8>? {
+pub fn parse_colors(cell: Str) -> List<u8>? {
   var channels = List<u8>()
   for word in cell.words() {
     color = try codec.from_hex(word.trim_prefix("#"))
