@@ -58,6 +58,6 @@ pub inline fn hash(bytes: [u8]) -> u64 {
   mix(state, bytes.load_le64(bytes.size - 8))
 }
 
-inline fn mix(state: u64, word: u64) -> u64 {
+pub inline fn mix(state: u64, word: u64) -> u64 {
   (state.rotate_left(29) ^ word) *% 0x9e37_79b9_7f4a_7c15
 }
