@@ -15,6 +15,8 @@ pub type Calendar { days: [Day; 16] = [Day {}; 16] }
 
 type Day { year_and_month: u64 = 0, day: u16 = 0, start: Moment? = none }
 
+pub fn Calendar.new() -> Calendar { Calendar {} }
+
 pub inline fn Calendar.read_time(edit self, text: [u8], start: Size, end: Size) -> Moment? {
   cell = text[start..end]
   if cell.size >= 19 and cell[10] is ' ' | 'T' {

@@ -1,6 +1,6 @@
 // album FRAMES PLAN
 //
-// Reads the two files, and prints the album. This is the only module that uses ports.
+// Reads the two files, and prints the album. Only this module and the loader use ports.
 import cli
 import io
 import system
@@ -8,6 +8,7 @@ import ./album { Album }
 import ./catalog { Catalog }
 import ./frames { BadInput }
 import ./gains { StarWeight }
+import ./loader
 import ./plan
 import ./report
 import ./wedding { Wedding }
@@ -32,11 +33,10 @@ fn read_file<T: Owned>(file: cli.File, parse: fn(Str) -> T fails BadInput) -> T 
 }
 
 fn read_wedding(options: Options) -> Wedding {
-  shot = read_file(options.frames, frames.parse)
+  shot = loader.read_in_pieces(options.frames.path())
+    else Catalog.of(read_file(options.frames, frames.parse))
   planned = read_file(options.plan, plan.parse)
-  Wedding.new(Catalog.of(shot), planned) catch mismatch {
-    fail BadInput { message: mismatch.message() }
-  }
+  Wedding.new(shot, planned) catch mismatch { fail BadInput { message: mismatch.message() } }
 }
 
 fn main() -> u8 {

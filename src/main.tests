@@ -90,6 +90,17 @@ test "bad input is refused, and no album is printed" with scenarios {
   })
 }
 
+test "a file that the scanner leaves is read by the general reader" with scenarios {
+  with_tool(() => {
+    usual = run_command("frames.csv plan.json")
+    write_file("frames.csv", frames_csv.replace("Gran", "\"Gran\n\""))
+    expect run_command("frames.csv plan.json") == usual
+    write_file("frames.csv", frames_csv.replace("604020", "6040"))
+    expect run_command("frames.csv plan.json")
+      == refused("frames.csv: line 6: expected colors like e8d9c0 4a5d23")
+  })
+}
+
 test "a damaged file never crashes the program" (in_plan: Bool, position: u16, new_byte: u8?)
     with scenarios {
   var contents = copy (if in_plan { plan_json } else { frames_csv }).bytes

@@ -27,6 +27,8 @@ pub type Roster {
   last_cell_of: List<Size> = [],  // For each guest, the last cell that named them.
 }
 
+pub fn Roster.new() -> Roster { Roster {} }
+
 // Adds the cell's guests to the list, each once. It returns false if a name isn't UTF-8. The text
 // has to go on for `cells.margin` bytes after the cell.
 pub inline fn Roster.read_guests(

@@ -1,0 +1,114 @@
+import random
+import ./frames { Frame }
+import ./samples
+
+fn read_from(file: [u8], at: Int, edit buffer: [u8]) -> Int {
+  part = file[min(at, file.size)..].first_items(buffer.size)
+  buffer[..part.size].copy_from(part)
+  part.size
+}
+
+fn scanned(file: [u8], piece_size: Size, buffer_size: Size) -> List<Frame>? {
+  {
+    columns = columns_of((at, edit buffer) => read_from(file, at, edit buffer))
+    var batches = List<Batch>()
+    for after in 0..file.size by piece_size {
+      until = Size(min(after + piece_size, file.size))
+      batches.push(
+        read_piece(
+          (at, edit buffer) => read_from(file, at, edit buffer),
+          columns,
+          Size(after),
+          until,
+          buffer_size,
+        )
+      )
+    }
+
+    samples.unpacked(join(batches))
+  } catch _ {
+    none
+  }
+}
+
+fn parsed(file: [u8]) -> List<Frame>? {
+  all = frames.parse(try file.utf8()) catch _ { return none }
+  all.sorted_by(frame => (frame.taken, frame.id[..]))
+}
+
+// Returns a valid file, in one of the many ways that the scanner should be able to read.
+fn any_file(edit rng: random.Rng) -> List<u8> {
+  var columns: List<Text> = ["id", "time", "rating", "guests", "colors", "lens"]
+  rng.shuffle(edit columns)
+  ending = if rng.chance(0.5) { "\n" } else { "\r\n" }
+  var file = "{if rng.chance(0.2) { "\u{feff}" } else { "" }}{columns.join(",")}"
+  color_count = 1 + rng.below(10)
+  for number in 0..rng.below(6) {
+    file.add(ending.repeat(1 + rng.below(2)))
+    file.add(
+      columns
+        .map(column => {
+          text = match column {
+            "id" => "Süd {number}"
+            "time" => "2026-06-2{rng.below(2)} 14:03:0{rng.below(3)}.{rng.below(3)}"
+            "rating" => "{F64(rng.below(21)) / 4.0}"
+            "guests" => rng.sample(samples.guest_names, rng.below(4)).join("; ")
+            "colors" => List.filled_by(color_count, _ => rng.below(1 << 24).hex(6)).join(" ")
+            else => "é".repeat(rng.below(50))
+          }
+
+          match rng.below(6) {
+            0 => "\"{text}{if column == "guests" { ";Lee, Jo" } else { " " }}\""
+            1 => " {text}\t"
+            else => text
+          }
+        })
+        .join(",")
+    )
+  }
+
+  if rng.chance(0.5) or not file.has('\n') { file.add(ending) }
+  file.into_bytes()
+}
+
+test "a usual file gives the same frames, wherever it's cut" (seed: u64) {
+  var rng = random.new(seed)
+  file = any_file(edit rng)
+  expect parsed(file) is not none
+  expect scanned(file, 20 + rng.below(600), 1 + rng.below(400)) == parsed(file)
+}
+
+test "a piece or a buffer may end at any byte" {
+  file = "id,time,rating,guests,colors\na,2026-06-20 14:00:00,1,,000000\r\n\n"
+    + "b,2026-06-20 14:00:00,2,Al,ffffff"
+  size = each(1..100)
+  expect scanned(file, size, 100) == parsed(file) and scanned(file, 50, size) == parsed(file)
+}
+
+test "a damaged file is never read differently" (seed: u64) {
+  var rng = random.new(seed), file = any_file(edit rng)
+  for _ in 0..=rng.below(2) {
+    at = rng.below(file.size)
+    if rng.chance(0.5) { file.remove(at) }
+    byte = if rng.chance(0.8) { ",,\"\"\r\n; \t"[rng.below(9)] } else { u8(rng.below(256)) }
+    if rng.chance(0.8) { file.insert(at, byte) }
+  }
+
+  if scanned(file, 20 + rng.below(600), 1 + rng.below(400)) is some(found) {
+    expect found == parsed(file)
+  }
+}
+
+test "these are left to the general reader" {
+  row = "a,2026-06-20 14:00:00,1,,000000"
+  file = each(
+    "id,time,rating,guests,colors\n{row}\r",
+    "id,time,rating,guests,colors\n{row}\n{row} 000000\n",
+    "id,time,rating,guests,colors, id\n{row},b\n",
+    "id,time,rating,guests,colors,note\n{row},\"two\n{row},lines\"\n",
+    "\nid,time,rating,guests,colors\n{row}\n",
+    "",
+  )
+
+  expect scanned(file, each(7, 1000), 100) is none
+}
