@@ -1,7 +1,7 @@
 // Frames that could stand in for each picture. Swapping any one of them in keeps its chapter's
 // size, and loses no requested guest.
 import ./gains { Gains, Rank, frame_of, no_rank }
-import ./lookalikes
+import ./lookalikes { Lookalikes }
 import ./selection { Picture, has_frame }
 import ./wedding { Wedding }
 
@@ -42,7 +42,7 @@ pub fn find(
   claim are_spare(result, pictures, wedding)
 
   if count == 0 { return [] }
-  ranks = lookalikes.of(wedding, pictures, gains)
+  lookalikes = Lookalikes.new(wedding, pictures, gains)
   var pool = Pool.new(wedding, pictures)
 
   // They're dealt in rounds, so that no picture gets a second that another needs as its first.
@@ -51,7 +51,9 @@ pub fn find(
     var unserved = List<Size>()
     for at in waiting {
       picture = pictures[at].frame
-      if not pool.deal(pool.best_lookalike(picture, ranks[at]), picture) { unserved.push(at) }
+      if not pool.deal(pool.best_lookalike(picture, lookalikes.of(at)), picture) {
+        unserved.push(at)
+      }
     }
 
     // Frames only run out, so a picture that gets nothing now never will.

@@ -37,6 +37,12 @@ pub fn Batch.end_row(edit self, taken: Moment, rating: Rating) {
   @rows.push(Row { taken, rating, id_end: @ids.size, guests_end: @guests.size })
 }
 
+// Gives the guests the numbers that all batches share, and forgets the batch's own.
+pub fn Batch.renumber_guests(edit self, shared_numbers: [u32]) {
+  for edit guest in @guests { guest = shared_numbers[guest] }
+  @guest_numbers = Map()
+}
+
 pub fn Batch.id_of(self, row: Size) -> [u8] {
   @ids[(if row == 0 { 0 } else { @rows[row - 1].id_end })..@rows[row].id_end]
 }

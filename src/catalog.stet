@@ -4,6 +4,9 @@ import sorted/numbers
 import ./batch { Batch, number_in }
 import ./frames { Frame, Rating }
 
+// How many frames a core takes at a time, when each needs little work.
+pub const frames_per_job = 512
+
 pub type BitCount = Int where 0 <= it < 64
 
 pub type Catalog {
@@ -24,11 +27,11 @@ pub fn Catalog.of(frames: [Frame]) -> Catalog { Catalog.new([Batch.of(frames)]) 
 pub fn Catalog.new(take batches: List<Batch>) -> Catalog {
   batches.retain(batch => not batch.rows.is_empty())
   var guest_numbers = Map<Text, u32>()
-  for edit batch in batches {
-    shared_numbers = batch.guest_numbers.map((key, _) => number_in(edit guest_numbers, key))
-    for edit guest in batch.guests { guest = shared_numbers[guest] }
-    batch.guest_numbers = Map()
-  }
+  shared_numbers = batches.map(batch => {
+    batch.guest_numbers.map((key, _) => number_in(edit guest_numbers, key))
+  })
+
+  batches.parallel_each((at, edit batch) => batch.renumber_guests(shared_numbers[at]))
 
   row_bits = BitCount(u64(batches.map(batch => batch.rows.size).max() else 0).bit_width())
   place_bits = BitCount(row_bits + u64(batches.size).bit_width())

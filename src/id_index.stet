@@ -1,6 +1,6 @@
 // Finds frames by their ids.
 import sorted/numbers
-import ./catalog { BitCount, Catalog, low_part, sort_ties }
+import ./catalog { BitCount, Catalog, frames_per_job, low_part, sort_ties }
 
 // A key has a frame in its low bits, and the hash of that frame's id in the rest. They're sorted by
 // hash, then by id and then by frame, so ids whose hashes collide only cost some comparisons.
@@ -8,8 +8,12 @@ pub type IdIndex { frames: read Catalog, keys: List<u64>, frame_bits: BitCount }
 
 pub fn IdIndex.new(frames: Catalog) -> IdIndex {
   frame_bits = BitCount(u64(frames.size).bit_width())
-  var keys = List.filled_by(frames.size, frame => {
-    ((hash(frames.id_bytes(Size(frame))) >> frame_bits) << frame_bits) | u64(frame)
+  var keys = List.filled(frames.size, u64(0))
+  keys.parallel_chunks(frames_per_job, (first, edit part) => {
+    for at, edit key in part {
+      frame = Size(first + at)
+      key = ((hash(frames.id_bytes(frame)) >> frame_bits) << frame_bits) | u64(frame)
+    }
   })
 
   numbers.sort_u64s(edit keys)

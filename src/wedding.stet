@@ -1,5 +1,6 @@
 // The frames and the plan, once they've been checked against each other.
-import ./catalog { Catalog }
+import parallel
+import ./catalog { Catalog, frames_per_job }
 import ./id_index { IdIndex }
 import ./plan { Plan }
 
@@ -73,9 +74,12 @@ pub fn Wedding.new(take frames: Catalog, take plan: Plan) -> Wedding {
   }
 
   var standings = List.filled(frames.size, Standing { chapter: 0, verdict: :undecided })
-  mark_verdicts(edit standings, frames, plan)
+  (_, guests) = parallel.both_complete(
+    () => mark_verdicts(edit standings, frames, plan),
+    () => requested_guests(frames, plan),
+  )
+
   mark_chapters(edit standings, frames, plan)
-  guests = requested_guests(frames, plan)
   Wedding { plan, frames, standings, guests }
 }
 
@@ -123,16 +127,54 @@ fn requested_guests(frames: Catalog, plan: Plan) -> List<Guest> {
     Guest { name, number: frames.guest_numbers.get(key), frames: [] }
   })
 
-  var requests = List<Size?>.filled(frames.guest_numbers.size, none)
+  // For each guest in the catalog, their position in `guests`, counted from 1.
+  var requests = List.filled(frames.guest_numbers.size, u32(0))
   for at, guest in guests {
-    if guest.number is some(number) { requests[number] = at }
+    if guest.number is some(number) { requests[number] = u32(at + 1) }
   }
 
-  for frame in 0..frames.size {
-    for number in frames.guests(frame) {
-      if requests[number] is some(at) { guests[at].frames.push(u32(frame)) }
-    }
+  if guests.is_empty() { return guests }
+  found = parallel.filled_by(frames.size.ceil_div(frames_per_job), job => {
+    sightings_in(frames, job * frames_per_job, requests)
+  })
+
+  var counts = List.filled(guests.size, 0)
+  for sightings in found {
+    for sighting in sightings { counts[sighting.request - 1] += 1 }
+  }
+
+  for at, edit guest in guests { guest.frames.reserve_exact(counts[at]) }
+  for sightings in found {
+    for sighting in sightings { guests[sighting.request - 1].frames.push(sighting.frame) }
   }
 
   guests
+}
+
+type Sighting { request: u32, frame: u32 }
+
+fn sightings_in(frames: Catalog, first: Int, requests: [u32]) -> List<Sighting> {
+  var sightings = List<Sighting>(), count = 0
+
+  // Finding all the lists first lets their cache misses overlap.
+  lists = List.filled_by(min(frames_per_job, frames.size - first), at => {
+    guests = frames.guests(Size(first + at))
+    guests.prefetch(0)
+    guests
+  })
+
+  for at, guests in lists {
+    if sightings.size < count + guests.size {
+      sightings.grow_by(guests.size + frames_per_job, Sighting { request: 0, frame: 0 })
+    }
+
+    // Every guest is stored and only some are kept, since a branch here would be unpredictable.
+    for number in guests {
+      sightings[count] = Sighting { request: requests[number], frame: u32(first + at) }
+      count += Int(requests[number] != 0)
+    }
+  }
+
+  sightings.truncate(count)
+  sightings
 }
