@@ -1,7 +1,8 @@
 // Frames that could stand in for each picture. Swapping any one of them in keeps its chapter's
 // size, and loses no requested guest.
-import ./gains { Gains, Rank, frame_of, no_rank }
+import ./gains { Gains, Queue }
 import ./lookalikes { Lookalikes }
+import ./rank { Rank, frame_of, no_rank }
 import ./selection { Picture, has_frame }
 import ./wedding { Wedding }
 
@@ -43,7 +44,7 @@ pub fn find(
 
   if count == 0 { return [] }
   lookalikes = Lookalikes.new(wedding, pictures, gains)
-  var pool = Pool.new(wedding, pictures)
+  var pool = Pool.new(wedding, pictures), queues = Map<u32, Queue>()
 
   // They're dealt in rounds, so that no picture gets a second that another needs as its first.
   var waiting = List.filled_by(pictures.size, at => Size(at))
@@ -60,7 +61,9 @@ pub fn find(
     var is_finished = List.filled(pictures.size, false)
     for at in unserved {
       picture = pictures[at].frame
-      is_finished[at] = not pool.deal(pool.best_of_chapter(picture, edit gains), picture)
+      chapter = wedding.standings[picture].chapter
+      edit queue = queues.get_or_insert_by(chapter, () => queue_of(chapter, wedding, gains))
+      is_finished[at] = not pool.deal(pool.best_in(edit queue, picture, edit gains), picture)
     }
 
     waiting.retain(at => not is_finished[at])
@@ -95,10 +98,15 @@ fn Pool.best_lookalike(self, picture: Size, ranks: [Rank]) -> Size? {
   if best == no_rank { none } else { Size(frame_of(best)) }
 }
 
-fn Pool.best_of_chapter(self, picture: Size, edit gains: Gains) -> Size? {
-  (start, end) = @wedding.frames_of(@wedding.standings[picture].chapter)
-  frames = List.filled_by(end - start, at => u32(start + at))
-  gains.best_of(@wedding, frames, frame => @can_stand_in(frame, picture))
+fn queue_of(chapter: u32, wedding: Wedding, gains: Gains) -> Queue {
+  (start, end) = wedding.frames_of(chapter)
+  gains.queue(List.filled_by(end - start, at => u32(start + at)))
+}
+
+fn Pool.best_in(self, edit queue: Queue, picture: Size, edit gains: Gains) -> Size? {
+  gains.best_in(@wedding, edit queue, frame => {
+    if @is_used[frame] { :gone } else if @can_stand_in(frame, picture) { :fits } else { :unfit }
+  })
 }
 
 // Gives the picture the frame, or returns false if there's none that can stand in for it.

@@ -3,74 +3,60 @@
 // A choice can only lower a gain, even after rounding. So a gain that's out of date is an upper
 // bound, and a frame needn't be updated while a better one is known (Minoux's lazy greedy method).
 // Frames of like quality are grouped together, and most groups are never updated at all.
+//
+// Work goes in rounds. Each shard finds its best few frames, on a core of its own. Then frames are
+// chosen from those shortlists alone, for as long as they beat all that were left off.
+import parallel
 import sorted/numbers
-import ./group { Group, Pivot }
-import ./similarity { Lanes, Probe, lane_count }
+import ./rank { Rank, frame_of, is_higher, no_rank, rank_of }
+import ./shard { Ledger, Shard, shard_count }
+import ./similarity { Probe, lane_count }
 import ./wedding { Wedding }
 
 // What one more star multiplies a frame's gain by. At 1, ratings don't count.
 pub type StarWeight = F64 where 1.0 <= it <= 1000.0, "must be from 1 to 1000"
 
-// A frame and its score, as one number. A higher score ranks higher, and then an earlier frame.
-pub type Rank = u64
+// How many frames' groups a search of a queue updates at once.
+const batch_size = 16
 
-pub const no_rank: Rank = 0
-
-pub inline fn rank_of(score: F32, frame: u32) -> Rank {
-  (u64(score.ordered_bits()) << 32) | u64(~frame)
-}
-
-pub inline fn frame_of(rank: Rank) -> u32 { ~u32.wrap(rank) }
-
-// The frames of one group are `members[start..end]`, and they're all in one chapter.
-type Seats { start: u32, end: u32, chapter: u32, started: Box<Started>? = none }
-
-// A lane's rank is `no_rank` unless it has a frame that's neither rejected nor chosen.
-type Started { group: Group, quality: Lanes, ranks: [Rank; lane_count] }
-
-// No frame of the group ranks higher than this.
-type Bound { rank: Rank, group: u32 }
-
-pub type Gains {
-  qualities: List<F32>,
-  members: List<u32>,  // Each chapter's frames, from the highest quality down.
-  seat_of: List<u32>,  // For each frame, its group × `lane_count` + its lane.
-  groups: List<Seats>,
-  bounds: Heap<Bound>,
-  pivots: List<Pivot> = [],
-  most_pivots: Size,
-}
-
-fn is_higher(a: Bound, b: Bound) -> Bool { a.rank > b.rank }
+pub type Gains { ledger: Ledger, shards: List<Shard> }
 
 pub fn Gains.new(wedding: Wedding, star_weight: StarWeight) -> Gains {
   qualities = qualities_of(wedding, star_weight)
-  var members = List<u32>(), seat_of = List.filled(qualities.size, u32(0)), groups = List<Seats>()
-  var most_pivots: Size = wedding.plan.favorites.size, ranks = List<Rank>()
-  members.reserve_exact(qualities.size)
-  for chapter, planned in wedding.plan.chapters {
-    (start, end) = wedding.frames_of(chapter)
-    most_pivots += min(planned.pictures, end - start)
-    ranks.clear()
-    for frame in start..end { ranks.push(rank_of(qualities[frame], u32(frame))) }
-    numbers.sort_u64s(edit ranks)
-    for rank in reverse ranks { members.push(frame_of(rank)) }
+  spans = List.filled_by(wedding.plan.chapters.size, chapter => wedding.frames_of(chapter))
+  var most_pivots: Size = wedding.plan.favorites.size
+  for chapter, (start, end) in spans {
+    most_pivots += min(wedding.plan.chapters[chapter].pictures, end - start)
+  }
+
+  var ledger = Ledger {
+    is_out: wedding.standings.map(standing => standing.verdict is :rejected),
+    members: parallel.map(spans, ((start, end)) => by_quality(qualities, start, end)).flatten(),
+    seats: List.filled(qualities.size, u32(0)),
+    qualities,
+    most_pivots,
+  }
+
+  var shards = List.filled_by(shard_count, _ => Shard.new(wedding)), turn = 0
+  for chapter, (start, end) in spans {
     for first in start..end by lane_count {
       last = min(first + lane_count, end)
-      for lane, frame in members[first..last] {
-        seat_of[frame] = u32(groups.size * lane_count + lane)
+      for at in first..last {
+        ledger.seats[ledger.members[at]] = u32(turn * lane_count + at - first)
       }
 
-      groups.push(Seats { start: u32(first), end: u32(last), chapter: u32(chapter) })
+      shards[turn % shard_count].add_group(ledger, first, last, chapter)
+      turn += 1
     }
   }
 
-  bounds = List.filled_by(groups.size, group => {
-    leader = members[groups[group].start]
-    Bound { rank: rank_of(qualities[leader], leader), group: u32(group) }
-  })
+  Gains { ledger, shards }
+}
 
-  Gains { qualities, members, seat_of, groups, bounds: Heap.of(bounds, is_higher), most_pivots }
+fn by_quality(qualities: [F32], start: Size, end: Size) -> List<u32> {
+  var flipped = List.filled_by(end - start, at => ~rank_of(qualities[start + at], u32(start + at)))
+  numbers.sort_u64s(edit flipped)
+  flipped.map(rank => frame_of(~rank))
 }
 
 // Powers are slow, and nearly every rating is a whole number of tenths.
@@ -85,104 +71,121 @@ fn qualities_of(wedding: Wedding, star_weight: StarWeight) -> List<F32> {
   })
 }
 
-pub fn Gains.quality(self, frame: Size) -> F32 { @qualities[frame] }
+pub fn Gains.quality(self, frame: Size) -> F32 { @ledger.qualities[frame] }
 
 // The share of the frame that's new material. It starts at 1, and can fall to about 0.02. It's
 // meaningless for a frame that has been chosen.
 pub fn Gains.novelty(edit self, wedding: Wedding, frame: Size) -> F32 {
-  seat = @seat_of[frame]
-  @update(wedding, seat / lane_count)
-  @started(seat / lane_count).group.novelty[seat % lane_count]
-}
-
-pub fn Gains.gain(edit self, wedding: Wedding, frame: Size) -> F32 {
-  @qualities[frame] * @novelty(wedding, frame)
+  edit shard = @shards[@ledger.seat_of(frame).shard]
+  shard.update_frame(wedding, @ledger, frame)
+  (group, lane) = shard.find(@ledger, frame)
+  group.novelty[lane]
 }
 
 pub fn Gains.record_choice(edit self, wedding: Wedding, chosen: Size) {
-  (group, lane) = (@seat_of[chosen] / lane_count, @seat_of[chosen] % lane_count)
-  @update(wedding, group)
-  edit started = @groups[group].started else panic("an update starts a group")
-  started.ranks[lane] = no_rank
-  @pivots.push(started.group.pivot(lane, Probe.new(wedding.frames, chosen)))
+  seat = @ledger.seat_of(chosen)
+  edit shard = @shards[seat.shard]
+  shard.update_frame(wedding, @ledger, chosen)
+  (group, lane) = shard.find(@ledger, chosen)
+  pivot = group.pivot(lane, Probe.new(wedding.frames, chosen))
+  @ledger.pivots.push(pivot)
+  @ledger.is_out[chosen] = true
+  shard.rule_out(chosen, seat)
 }
 
 // Returns the frame with the highest gain, of those that are neither rejected nor chosen, in the
 // chapters that have room. A chapter that has once had no room is never looked at again.
 pub fn Gains.best(edit self, wedding: Wedding, has_room: fn(Size) -> Bool) -> Size? {
-  while @bounds.peek() is some(top) {
-    Bound { rank: bound, group } = top
-    if bound == no_rank or not has_room(@groups[group].chapter) {
-      @bounds.pop(is_higher)
+  loop {
+    var best = no_rank, floor = no_rank, owner = 0
+    for at, shard in @shards {
+      floor = max(floor, shard.floor)
+      if shard.shortlist.best() > best { (best, owner) = (shard.shortlist.best(), at) }
+    }
+
+    if best <= floor {
+      if floor == no_rank { return none }
+      rooms = List.filled_by(wedding.plan.chapters.size, chapter => has_room(Size(chapter)))
+      ledger = @ledger
+      @shards.parallel_each((_, edit shard) => shard.renew(wedding, ledger, rooms))
       continue
     }
 
-    @update(wedding, group)
-    rank = @started(group).ranks.max() else no_rank
-    if rank == bound { return Size(frame_of(rank)) }
-    @bounds.replace_first(Bound { rank, group }, is_higher)
-  }
-
-  none
-}
-
-// Returns the frame with the highest gain of those that fit, and aren't rejected or chosen.
-pub fn Gains.best_of(edit self, wedding: Wedding, frames: [u32], fits: fn(Size) -> Bool) -> Size? {
-  var ranks = frames.map(frame => @last_known_rank(frame))
-  var bounds = Heap.of(ranks, (a, b) => a > b)
-  while bounds.peek() is some(top) and top != no_rank {
-    (bound, frame) = (copy top, frame_of(top))
-    if not fits(frame) {
-      bounds.pop((a, b) => a > b)
-      continue
-    }
-
-    @update(wedding, @seat_of[frame] / lane_count)
-    rank = @last_known_rank(frame)
-    if rank == bound { return Size(frame) }
-    bounds.replace_first(rank, (a, b) => a > b)
-  }
-
-  none
-}
-
-fn Gains.last_known_rank(self, frame: u32) -> Rank {
-  seat = @seat_of[frame]
-  started = @groups[seat / lane_count].started else return rank_of(@qualities[frame], frame)
-  started.ranks[seat % lane_count]
-}
-
-fn Gains.started(self, group: Size) -> read Started {
-  @groups[group].started else panic("an update starts a group")
-}
-
-fn Gains.update(edit self, wedding: Wedding, group: Size) {
-  edit seats = @groups[group]
-  if seats.started is none {
-    members = @members[seats.start..seats.end]
-    seats.started = Box.of(Started.new(wedding, members, @qualities, @most_pivots))
-  }
-
-  if edit seats.started is some(started) { started.catch_up(@pivots) }
-}
-
-fn Started.new(wedding: Wedding, members: [u32], qualities: [F32], most_pivots: Size) -> Started {
-  var quality = [F32(0); lane_count], ranks = [no_rank; lane_count]
-  for lane, frame in members {
-    quality[lane] = qualities[frame]
-    if wedding.standings[frame].verdict is not :rejected {
-      ranks[lane] = rank_of(quality[lane], frame)
+    frame = frame_of(best)
+    edit shortlist = @shards[owner].shortlist
+    if not has_room(wedding.standings[frame].chapter) {
+      shortlist.rule_out(shortlist.lane_of(frame) else panic("its rank came from there"))
+    } else if shortlist.has_seen(@ledger.pivots) {
+      return Size(frame)
+    } else {
+      shortlist.catch_up(@ledger.pivots)
     }
   }
-
-  Started { group: Group.new(wedding.frames, members, most_pivots), quality, ranks }
 }
 
-simd fn Started.catch_up(edit self, pivots: [Pivot]) {
-  if @group.pivots_seen() == pivots.size { return }
-  @group.catch_up(pivots)
-  for lane in 0..lane_count {
-    rank = rank_of(@quality[lane] * @group.novelty[lane], frame_of(@ranks[lane]))
-    @ranks[lane] = if @ranks[lane] == no_rank { no_rank } else { rank }
+// Some frames to choose among. Each is there by a rank that may be out of date.
+pub type Queue { ranks: Heap<Rank> }
+
+pub fn Gains.queue(self, frames: [u32]) -> Queue {
+  Queue { ranks: Heap.of(frames.map(frame => @last_known_rank(frame).0), is_higher) }
+}
+
+// How a frame in a queue suits a search. One that's gone is dropped from the queue.
+pub type Fit = fits | unfit | gone
+
+// Returns the queue's frame with the highest gain, of those that fit and are neither rejected nor
+// chosen.
+pub fn Gains.best_in(
+  edit self,
+  wedding: Wedding,
+  edit queue: Queue,
+  fit: fn(Size) -> Fit,
+) -> Size? {
+  var set_aside = List<Rank>(), stale = List<u32>(), best = no_rank
+  loop {
+    while stale.size < batch_size and queue.ranks.peek() is some(top) and top > best {
+      frame = frame_of(top)
+      queue.ranks.pop(is_higher)
+      (rank, is_current) = @last_known_rank(frame)
+      match fit(frame) {
+        :gone => {}
+        :fits if not is_current => stale.push(frame)
+        :fits => {
+          best = max(best, rank)
+          set_aside.push(rank)
+        }
+        :unfit => set_aside.push(rank)
+      }
+    }
+
+    if stale.is_empty() { break }
+    @update_all(wedding, stale)
+    for frame in stale {
+      best = max(best, @last_known_rank(frame).0)
+      set_aside.push(@last_known_rank(frame).0)
+    }
+
+    stale.clear()
   }
+
+  for rank in set_aside { queue.ranks.push(rank, is_higher) }
+  if best == no_rank { none } else { Size(frame_of(best)) }
+}
+
+fn Gains.update_all(edit self, wedding: Wedding, frames: [u32]) {
+  ledger = @ledger
+  @shards.parallel_each((number, edit shard) => {
+    for frame in frames {
+      seat = ledger.seat_of(frame)
+      if seat.shard == number { shard.update(wedding, ledger, seat.group) }
+    }
+  })
+}
+
+// Also returns whether it's up to date.
+fn Gains.last_known_rank(self, frame: u32) -> (Rank, Bool) {
+  seat = @ledger.seat_of(frame)
+  group = @shards[seat.shard].group(seat.group)
+    else return (rank_of(@ledger.qualities[frame], frame), false)
+  (group.ranks[seat.lane], group.has_seen(@ledger.pivots))
 }

@@ -10,7 +10,7 @@ fn gains_after(frames: [Frame], choices: [Size], star_weight: StarWeight = 2.0) 
   wedding = samples.wedding(frames, Plan { chapters: [samples.chapter("Day", 0, choices.size)] })
   var gains = Gains.new(wedding, star_weight)
   for chosen in choices { gains.record_choice(wedding, chosen) }
-  first_positions(frames.size).map(frame => gains.gain(wedding, frame))
+  first_positions(frames.size).map(frame => gains.quality(frame) * gains.novelty(wedding, frame))
 }
 
 fn expect_plain_gains(frames: [Frame], choices: [Size], star_weight: StarWeight) {
@@ -54,4 +54,30 @@ test "a fair picture of a new scene gains more than a great one of the same mome
   expect before[1] == 32.0 and before[2] == 8.0
   after = gains_after(frames, [0])
   expect after[1] < 2.0 and after[2] > 7.9
+}
+
+test "the best frame, and the best in a queue, are those that updating every frame would find" (
+  seed: u64,
+) {
+  var rng = random.new(seed)
+  plan = Plan { chapters: [samples.chapter("Day", 0, 12)] }
+  wedding = samples.wedding(samples.shoot(seed, 12 + rng.below(150)), plan)
+  var lazy = Gains.new(wedding, 2.0), eager = Gains.new(wedding, 2.0)
+  var left = List.filled_by(wedding.frames.size, frame => u32(frame)), queue = lazy.queue(left)
+  for _ in 0..12 {
+    ranks = left.map(frame => rank_of(eager.quality(frame) * eager.novelty(wedding, frame), frame))
+    var best = frame_of(ranks.max() else no_rank)
+    if rng.chance(0.7) {
+      expect lazy.best(wedding, _ => true) == best
+    } else {
+      unfit = best
+      best = frame_of(ranks.filter(rank => frame_of(rank) != unfit).max() else break)
+      expect lazy.best_in(wedding, edit queue, frame => if frame == unfit { :unfit } else { :fits })
+        == best
+    }
+
+    lazy.record_choice(wedding, best)
+    eager.record_choice(wedding, best)
+    left.retain(frame => frame != best)
+  }
 }

@@ -8,6 +8,7 @@
 // Each entry takes the same steps in the same order, however many columns are added at once. So
 // when a group catches up can't change a bit of the album.
 import ./catalog { Catalog }
+import ./rank { Rank, frame_of, no_rank, rank_of }
 import ./similarity { Block, Lanes, Probe, lane_count }
 
 // This many columns are worked out together, to hide the latency of a multiply-add.
@@ -22,18 +23,59 @@ pub type Pivot {
 
 pub type Group {
   pub readonly novelty: Lanes = [F32(1); lane_count],
+
+  // Each frame's rank by its gain. It's `no_rank` in a lane that's spare or has been ruled out.
+  pub readonly ranks: [Rank; lane_count] = [no_rank; lane_count],
+
+  quality: Lanes = [F32(0); lane_count],
   features: Block,
-  factor: List<Lanes>,  // A column for each pivot that the group has caught up with.
+  factor: List<Lanes> = [],  // A column for each pivot that the group has caught up with.
 }
 
-pub fn Group.new(frames: Catalog, members: [u32], most_pivots: Size) -> Group {
-  var group = Group { features: Block.new(frames), factor: [] }
-  group.features.load(frames, members)
+// Returns a group with no frames.
+pub fn Group.new(frames: Catalog, most_pivots: Size) -> Group {
+  var group = Group { features: Block.new(frames) }
   group.factor.reserve_exact(most_pivots)
   group
 }
 
-pub fn Group.pivots_seen(self) -> Size { @factor.size }
+// Replaces the group's frames with these, as they were before anything was chosen.
+pub fn Group.load(edit self, frames: Catalog, members: [u32], qualities: [F32]) {
+  @features.load(frames, members)
+  @factor.clear()
+  @novelty = [F32(1); lane_count]
+  @ranks = [no_rank; lane_count]
+  for lane, frame in members {
+    @quality[lane] = qualities[frame]
+    @ranks[lane] = rank_of(qualities[frame], frame)
+  }
+}
+
+// Takes a frame's progress from another group that has it. Every lane has to be given as much.
+pub fn Group.copy_lane(edit self, lane: Size, source: Group, source_lane: Size) {
+  require lane < lane_count, source_lane < lane_count
+
+  @novelty[lane] = source.novelty[source_lane]
+  @ranks[lane] = source.ranks[source_lane]
+  @factor.grow_to(source.factor.size, [F32(0); lane_count])
+  for step, edit column in @factor[..source.factor.size] {
+    column[lane] = source.factor[step][source_lane]
+  }
+}
+
+pub fn Group.rule_out(edit self, lane: Size) { @ranks[lane] = no_rank }
+
+pub fn Group.lane_of(self, frame: Size) -> Int? {
+  @ranks.find_where(rank => rank != no_rank and frame_of(rank) == frame)
+}
+
+pub fn Group.best(self) -> Rank {
+  var best = no_rank
+  for rank in @ranks { best = max(best, rank) }
+  best
+}
+
+pub fn Group.has_seen(self, pivots: [Pivot]) -> Bool { @factor.size == pivots.size }
 
 // The group has to have caught up.
 pub fn Group.pivot(self, lane: Size, take probe: Probe) -> Pivot {
@@ -62,6 +104,10 @@ pub simd fn Group.catch_up(edit self, pivots: [Pivot]) {
   }
 
   @novelty = novelty
+  for lane in 0..lane_count {
+    rank = rank_of(@quality[lane] * novelty[lane], frame_of(@ranks[lane]))
+    @ranks[lane] = if @ranks[lane] == no_rank { no_rank } else { rank }
+  }
 }
 
 // Takes away the part of each similarity that the factor already accounts for. If there are too

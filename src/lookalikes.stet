@@ -1,6 +1,7 @@
 // A frame is a lookalike of the one picture in its chapter that it's most like.
 import parallel
-import ./gains { Gains, Rank, no_rank, rank_of }
+import ./gains { Gains }
+import ./rank { Rank, no_rank, rank_of }
 import ./selection { Picture }
 import ./similarity { Block, Probe, lane_count }
 import ./wedding { Wedding }

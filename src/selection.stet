@@ -178,7 +178,8 @@ fn Draft.best_frame_of(edit self, guest: Guest, preference: Preference) -> Size?
     open.retain(frame => @missing_in(frame) == most)
   }
 
-  frame = try @gains.best_of(@wedding, open, _ => true)
+  var queue = @gains.queue(open)
+  frame = try @gains.best_in(@wedding, edit queue, _ => :fits)
   if not @is_open(frame) { panic("the gains proposed a frame that can't be added") }
   frame
 }
@@ -201,8 +202,8 @@ fn Draft.add(edit self, frame: Size) {
   }
 
   turn = @pictures.size + 1
-  (novelty, gain) = (@gains.novelty(@wedding, frame), @gains.gain(@wedding, frame))
-  @pictures.push(Picture { frame, turn, novelty, gain })
+  novelty = @gains.novelty(@wedding, frame)
+  @pictures.push(Picture { frame, turn, novelty, gain: @gains.quality(frame) * novelty })
   @is_chosen[frame] = true
   @chapter_sizes[@wedding.standings[frame].chapter] += 1
   for guest in @wedding.frames.guests(frame) { _ = @missing_guests.swap_remove(guest) }

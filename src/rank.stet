@@ -1,0 +1,16 @@
+// A frame and its score, as one number. A higher score ranks higher, and then an earlier frame.
+pub type Rank = u64
+
+// This is below every frame's rank.
+pub const no_rank: Rank = 0
+
+pub inline fn rank_of(score: F32, frame: u32) -> Rank {
+  (u64(score.ordered_bits()) << 32) | u64(~frame)
+}
+
+pub inline fn frame_of(rank: Rank) -> u32 { ~u32.wrap(rank) }
+
+pub fn is_higher(a: Rank, b: Rank) -> Bool { a > b }
+
+expect rank_of(2.0, 9) > rank_of(1.0, 3) > rank_of(1.0, 4) > rank_of(0.0, 4) > no_rank
+expect frame_of(rank_of(1.5, 7)) == 7
