@@ -90,9 +90,17 @@ fn Pool.new(wedding: Wedding, pictures: [Picture]) -> Pool {
 }
 
 fn Pool.best_lookalike(self, picture: Size, ranks: [Rank]) -> Size? {
+  // The best that's unused will nearly always do, and can be found with no branch to mispredict.
   var best = no_rank
   for rank in ranks {
-    if rank > best and @can_stand_in(frame_of(rank), picture) { best = rank }
+    best = max(best, if @is_used[frame_of(rank)] { no_rank } else { rank })
+  }
+
+  if best != no_rank and not @can_stand_in(frame_of(best), picture) {
+    best = no_rank
+    for rank in ranks {
+      if rank > best and @can_stand_in(frame_of(rank), picture) { best = rank }
+    }
   }
 
   if best == no_rank { none } else { Size(frame_of(best)) }

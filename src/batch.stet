@@ -37,18 +37,27 @@ pub fn Batch.end_row(edit self, taken: Moment, rating: Rating) {
   @rows.push(Row { taken, rating, id_end: @ids.size, guests_end: @guests.size })
 }
 
+// Makes room for this many times what the batch has, and a little more. Growing a list as it fills
+// would touch twice the memory, and room that's never used costs none.
+pub fn Batch.reserve(edit self, times: Int) {
+  @rows.reserve_exact(@rows.size * times * 9 / 8)
+  @ids.reserve_exact(@ids.size * times * 9 / 8)
+  @colors.reserve_exact(@colors.size * times * 9 / 8)
+  @guests.reserve_exact(@guests.size * times * 5 / 4)
+}
+
 // Gives the guests the numbers that all batches share, and forgets the batch's own.
 pub fn Batch.renumber_guests(edit self, shared_numbers: [u32]) {
   for edit guest in @guests { guest = shared_numbers[guest] }
   @guest_numbers = Map()
 }
 
-pub fn Batch.id_of(self, row: Size) -> [u8] {
+pub inline fn Batch.id_of(self, row: Size) -> [u8] {
   @ids[(if row == 0 { 0 } else { @rows[row - 1].id_end })..@rows[row].id_end]
 }
 
-pub fn Batch.guests_of(self, row: Size) -> [u32] {
+pub inline fn Batch.guests_of(self, row: Size) -> [u32] {
   @guests[(if row == 0 { 0 } else { @rows[row - 1].guests_end })..@rows[row].guests_end]
 }
 
-pub fn Batch.colors_of(self, row: Size) -> [u8] { @colors.chunk(row, @channel_count) }
+pub inline fn Batch.colors_of(self, row: Size) -> [u8] { @colors.chunk(row, @channel_count) }

@@ -13,6 +13,10 @@ pub type Catalog {
   pub readonly size: Size,
   pub readonly channel_count: Size,
   pub readonly guest_numbers: Map<Text, u32>,  // All the batches use these.
+
+  // All the frames, in the order that they lie in memory, which is the quickest to visit them in.
+  pub readonly stored: List<u32>,
+
   batches: List<Batch>,
 
   // From the lowest bits up, each has a row, a batch, and as much of the time as there's room for.
@@ -45,8 +49,23 @@ pub fn Catalog.new(take batches: List<Batch>) -> Catalog {
       < (batches[b_batch].rows[b_row].taken, batches[b_batch].id_of(b_row))
   })
 
-  channel_count = batches.first()?.channel_count else 0
-  Catalog { size: places.size, channel_count, guest_numbers, batches, places, row_bits, place_bits }
+  var firsts = List<Int>.filled(batches.size, 0), stored = List.filled(places.size, u32(0))
+  for at in 1..batches.size { firsts[at] = firsts[at - 1] + batches[at - 1].rows.size }
+  for frame, place in places {
+    (batch, row) = unpack(place, row_bits, place_bits)
+    stored[firsts[batch] + row] = u32(frame)
+  }
+
+  Catalog {
+    size: places.size,
+    channel_count: batches.first()?.channel_count else 0,
+    guest_numbers,
+    stored,
+    batches,
+    places,
+    row_bits,
+    place_bits,
+  }
 }
 
 fn roughly_sorted_places(batches: [Batch], row_bits: BitCount, place_bits: BitCount) -> List<u64> {
@@ -125,7 +144,28 @@ pub inline fn Catalog.guests(self, frame: Size) -> [u32] {
   @batches[batch].guests_of(row)
 }
 
-pub inline fn Catalog.colors(self, frame: Size) -> [u8] {
-  (batch, row) = @place(frame)
-  @batches[batch].colors_of(row)
+// Starts to fetch the frames' looks. They're scattered, and often in another core's cache, so this
+// saves waiting for each in turn.
+pub fn Catalog.prefetch(self, frames: [u32]) {
+  for frame in frames { @places.prefetch(frame) }
+  for frame in frames {
+    (batch, row) = @place(frame)
+    @batches[batch].rows.prefetch(row)
+    @batches[batch].colors.prefetch(row * @channel_count)
+    @batches[batch].colors.prefetch((row + 1) * @channel_count - 1)
+  }
+
+  for frame in frames {
+    (batch, row) = @place(frame)
+    @batches[batch].guests.prefetch(@batches[batch].rows[row].guests_end - 1)
+  }
+}
+
+// All that a frame is compared by.
+pub data Looks { taken: Moment, colors: [u8], guests: [u32] }
+
+pub inline fn Catalog.looks(self, frame: Size) -> Looks {
+  (number, row) = @place(frame)
+  batch = @batches[number]
+  Looks { taken: batch.rows[row].taken, colors: batch.colors_of(row), guests: batch.guests_of(row) }
 }

@@ -8,7 +8,7 @@
 // chosen from those shortlists alone, for as long as they beat all that were left off.
 import parallel
 import sorted/numbers
-import ./rank { Rank, frame_of, is_higher, no_rank, rank_of }
+import ./rank { Rank, frame_of, is_higher, no_rank, rank_of, score_of }
 import ./shard { Ledger, Shard, shard_count }
 import ./similarity { Probe, lane_count }
 import ./wedding { Wedding }
@@ -16,8 +16,8 @@ import ./wedding { Wedding }
 // What one more star multiplies a frame's gain by. At 1, ratings don't count.
 pub type StarWeight = F64 where 1.0 <= it <= 1000.0, "must be from 1 to 1000"
 
-// How many frames' groups a search of a queue updates at once.
-const batch_size = 16
+// A search of a queue updates at once all the frames that have this share of the leader's gain.
+const close_share: F32 = 0.9
 
 pub type Gains { ledger: Ledger, shards: List<Shard> }
 
@@ -70,6 +70,9 @@ fn qualities_of(wedding: Wedding, star_weight: StarWeight) -> List<F32> {
     if rating == nearest { quality } else { F32(star_weight.pow(rating)) }
   })
 }
+
+// The probe of the frame that was chosen at this turn. The first turn is 1.
+pub fn Gains.probe(self, turn: Int) -> read Probe { @ledger.pivots[turn - 1].probe }
 
 pub fn Gains.quality(self, frame: Size) -> F32 { @ledger.qualities[frame] }
 
@@ -143,13 +146,17 @@ pub fn Gains.best_in(
 ) -> Size? {
   var set_aside = List<Rank>(), stale = List<u32>(), best = no_rank
   loop {
-    while stale.size < batch_size and queue.ranks.peek() is some(top) and top > best {
-      frame = frame_of(top)
+    var least_score = F32(0)
+    while queue.ranks.peek() is some(top) and top > best and score_of(top) >= least_score {
+      (frame, score) = (frame_of(top), score_of(top))
       queue.ranks.pop(is_higher)
       (rank, is_current) = @last_known_rank(frame)
       match fit(frame) {
         :gone => {}
-        :fits if not is_current => stale.push(frame)
+        :fits if not is_current => {
+          stale.push(frame)
+          least_score = max(least_score, score * close_share)
+        }
         :fits => {
           best = max(best, rank)
           set_aside.push(rank)

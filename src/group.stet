@@ -16,7 +16,7 @@ const panel_width = 8
 
 // What a chosen frame does to the others.
 pub type Pivot {
-  probe: Probe,
+  pub probe: Probe,
   weights: List<F32>,  // Its row of the factor, negated.
   scale: F32,
 }
@@ -123,6 +123,7 @@ inline fn subtract_explained(edit panel: [Lanes; panel_width], factor: [Lanes], 
   (e, f) = (weights_of(pivots, 4, factor.size), weights_of(pivots, 5, factor.size))
   (g, h) = (weights_of(pivots, 6, factor.size), weights_of(pivots, 7, factor.size))
   for step, earlier in factor {
+    factor.prefetch(step + 32)
     weights = [a[step], b[step], c[step], d[step], e[step], f[step], g[step], h[step]]
     for at in 0..panel_width {
       for lane in 0..lane_count {

@@ -11,7 +11,7 @@ pub fn IdIndex.new(frames: Catalog) -> IdIndex {
   var keys = List.filled(frames.size, u64(0))
   keys.parallel_chunks(frames_per_job, (first, edit part) => {
     for at, edit key in part {
-      frame = Size(first + at)
+      frame = frames.stored[first + at]
       key = ((hash(frames.id_bytes(frame)) >> frame_bits) << frame_bits) | u64(frame)
     }
   })

@@ -1,28 +1,33 @@
 // A frame is a lookalike of the one picture in its chapter that it's most like.
 import parallel
+import sorted/numbers
 import ./gains { Gains }
 import ./rank { Rank, no_rank, rank_of }
 import ./selection { Picture }
 import ./similarity { Block, Probe, lane_count }
 import ./wedding { Wedding }
 
-// How many frames a core takes at a time.
-const span_size = 16 * lane_count
+// How many frames a core takes at a time. It's enough to fill several blocks for each chapter.
+const job_size = 1024
 
 // The ranks of picture p's lookalikes are `ranks[starts[p]..starts[p + 1]]`, unsorted.
 pub type Lookalikes { starts: List<Size>, ranks: List<Rank> }
 
-// Some frames of a chapter, and all of its pictures.
-type Span { start: Int, end: Int, first_picture: Int, picture_count: Int }
+// A frame, the picture that it's most like, and its score as a stand-in for that picture.
+type Match { frame: u32, picture: u32, score: F32 }
 
-// A frame's score as a stand-in for the picture that it's most like.
-type Match { picture: u32, score: F32 }
-
-// The pictures have to be in time order.
+// The pictures have to be in time order, and the gains have to be those that chose them.
 pub fn Lookalikes.new(wedding: Wedding, pictures: [Picture], gains: Gains) -> Lookalikes {
-  probes = pictures.map(picture => Probe.new(wedding.frames, picture.frame))
-  spans = spans_of(wedding, pictures)
-  found = parallel.map(spans, span => matches_in(span, wedding, probes, gains))
+  probes = pictures.map(picture => gains.probe(picture.turn))
+
+  // Chapter c's pictures are those in `firsts[c]..firsts[c + 1]`.
+  firsts = List.filled_by(wedding.plan.chapters.size + 1, chapter => {
+    pictures.partition_point(picture => wedding.standings[picture.frame].chapter < chapter)
+  })
+
+  found = parallel.map(wedding.frames.stored.chunks(job_size).list(), frames => {
+    matches_in(frames, wedding, probes, firsts, gains)
+  })
 
   // A counting sort by picture, which fills each picture's part from its end.
   var starts = List<Size>.filled(pictures.size + 1, 0)
@@ -32,10 +37,10 @@ pub fn Lookalikes.new(wedding: Wedding, pictures: [Picture], gains: Gains) -> Lo
 
   for at in 1..starts.size { starts[at] += starts[at - 1] }
   var ranks = List.filled(starts[pictures.size], no_rank)
-  for number, matches in found {
-    for at, one in matches {
+  for matches in found {
+    for one in matches {
       starts[one.picture] -= 1
-      ranks[starts[one.picture]] = rank_of(one.score, u32(spans[number].start + at))
+      ranks[starts[one.picture]] = rank_of(one.score, one.frame)
     }
   }
 
@@ -46,32 +51,28 @@ pub fn Lookalikes.of(self, picture: Size) -> [Rank] {
   @ranks[@starts[picture]..@starts[picture + 1]]
 }
 
-fn spans_of(wedding: Wedding, pictures: [Picture]) -> List<Span> {
-  var spans = List<Span>(), first_picture = 0
-  for own in pictures.chunks_by(picture => wedding.standings[picture.frame].chapter) {
-    (first, last) = wedding.frames_of(wedding.standings[own[0].frame].chapter)
-    for start in first..last by span_size {
-      end = min(start + span_size, last)
-      spans.push(Span { start, end, first_picture, picture_count: own.size })
-    }
-
-    first_picture += own.size
-  }
-
-  spans
-}
-
-fn matches_in(span: Span, wedding: Wedding, probes: [Probe], gains: Gains) -> List<Match> {
-  frames = List.filled_by(span.end - span.start, at => u32(span.start + at))
-  var matches = List<Match>(), block = Block.new(wedding.frames)
+fn matches_in(
+  frames: [u32],
+  wedding: Wedding,
+  probes: [read Probe],
+  firsts: [Int],
+  gains: Gains,
+) -> List<Match> {
+  var matches = List<Match>(), block = Block.new(wedding.frames), sorted = copy frames
   matches.reserve_exact(frames.size)
-  for members in frames.chunks(lane_count) {
-    block.load(wedding.frames, members)
-    closest = block.closest(probes[span.first_picture..][..span.picture_count])
-    for lane, frame in members {
-      // The fourth power puts a fair take of the same moment above a fine one of a nearby moment.
-      score = gains.quality(frame) * closest.likeness[lane].powi(4)
-      matches.push(Match { picture: u32(span.first_picture) + closest.probe[lane], score })
+  numbers.sort_u32s(edit sorted)
+  for own in sorted.chunks_by(frame => wedding.standings[frame].chapter) {
+    chapter = wedding.standings[own[0]].chapter
+    (first, end) = (firsts[chapter], firsts[chapter + 1])
+    if first == end { continue }
+    for members in own.chunks(lane_count) {
+      block.load(wedding.frames, members)
+      closest = block.closest(probes[first..end])
+      for lane, frame in members {
+        // The fourth power puts a fair take of the same moment above a fine one of a nearby moment.
+        score = gains.quality(frame) * closest.likeness[lane].powi(4)
+        matches.push(Match { frame, picture: u32(first) + closest.probe[lane], score })
+      }
     }
   }
 

@@ -10,7 +10,9 @@ pub inline fn rank_of(score: F32, frame: u32) -> Rank {
 
 pub inline fn frame_of(rank: Rank) -> u32 { ~u32.wrap(rank) }
 
+pub fn score_of(rank: Rank) -> F32 { F32.from_ordered_bits(u32(rank >> 32)) }
+
 pub fn is_higher(a: Rank, b: Rank) -> Bool { a > b }
 
 expect rank_of(2.0, 9) > rank_of(1.0, 3) > rank_of(1.0, 4) > rank_of(0.0, 4) > no_rank
-expect frame_of(rank_of(1.5, 7)) == 7
+expect frame_of(rank_of(1.5, 7)) == 7 and score_of(rank_of(1.5, 7)) == 1.5

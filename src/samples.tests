@@ -74,7 +74,7 @@ pub fn unpacked(frames: Catalog) -> List<Frame> {
       taken: frames.taken(frame),
       rating: frames.rating(frame),
       guests: frames.guests(frame).map(number => keys[number]).sorted(),
-      colors: frames.colors(frame),
+      colors: frames.looks(frame).colors,
     }
   })
 }

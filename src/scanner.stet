@@ -58,7 +58,12 @@ pub fn read_piece<E>(
 
     start = if is_at_row { 0 } else { buffer[..size].find_or_end('\n') + 1 }
     if buffer[..size].find_last('\n') is some(last) {
+      was_empty = scanner.batch.rows.is_empty()
       scanner.read_rows(buffer, Size(start), Size(min(last + 1, until + 1 - offset)))
+      if was_empty {
+        scanner.batch.reserve(times: (until - after) / (last + 1) + 1)
+      }
+
       (offset, is_at_row) = (offset + last + 1, true)
     } else if is_at_row {
       buffer = List.filled(buffer.size * 2, u8(0))

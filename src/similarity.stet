@@ -2,7 +2,7 @@
 //
 // It's a weighted sum of three measures, each from 0 to 1. Each is a positive semidefinite kernel,
 // and any new one has to be too, or the determinants in gains.stet could be negative.
-import ./catalog { Catalog }
+import ./catalog { Catalog, Looks }
 
 // A block is one AVX-512 vector wide, or two for AVX2.
 pub const lane_count = 16
@@ -45,34 +45,26 @@ pub type Probe {
   seconds: F64,
   guest_count: F32,
   color_scale: F32,
-  color_words: List<[i8; 4]>,  // Each level is less 128.
-  color_squares: List<i32>,    // For each run, the sum of the squares of the levels.
+  lowered: List<i8>,         // Each level less 128, in whole words.
+  color_squares: List<i32>,  // For each run, the sum of the squares of the levels.
   guest_bits: List<u32>,
 }
 
-inline fn seconds_of(frames: Catalog, frame: Size) -> F64 {
-  (frames.taken(frame) - Moment.epoch()).float_seconds()
-}
-
-// The last word is filled up with zeros.
-inline fn color_word(colors: [u8], word: Size) -> u32 {
-  if 4 * word + 4 <= colors.size { return colors.load_le32(4 * word) }
-  u32(colors[4 * word..].load_le64_padded())
-}
+inline fn seconds_of(taken: Moment) -> F64 { (taken - Moment.epoch()).float_seconds() }
 
 pub fn Probe.new(frames: Catalog, frame: Size) -> Probe {
-  (colors, guests) = (frames.colors(frame), frames.guests(frame))
+  Looks { taken, colors, guests } = frames.looks(frame)
   var guest_bits = List.filled(frames.guest_numbers.size.ceil_div(32), u32(0))
   for guest in guests { guest_bits[guest / 32] |= u32(1) << (guest % 32) }
 
-  var color_words = List.filled(colors.size.ceil_div(4), [i8(-128); 4])
-  for at, level in colors { color_words[at / 4][at % 4] = i8(Int(level) - 128) }
+  var lowered = List.filled(colors.size.round_up(4), i8(-128))
+  for at, edit level in lowered[..colors.size] { level = i8(Int(colors[at]) - 128) }
 
   Probe {
-    seconds: seconds_of(frames, frame),
+    seconds: seconds_of(taken),
     guest_count: F32(guests.size),
     color_scale: half_alike_levels * half_alike_levels * F32(colors.size),
-    color_words,
+    lowered,
     color_squares: colors.chunks(4 * words_per_run)
       .map(run => { i32(run.sum(level => Int(level) * Int(level))) }),
     guest_bits,
@@ -96,18 +88,18 @@ pub simd fn Block.load(edit self, frames: Catalog, members: [u32]) {
 
   @guest_bits.fill([u32(0); lane_count])
   @rare_guests.clear()
-
-  // The frames are scattered in memory. This short loop lets their cache misses overlap.
+  frames.prefetch(members)
   for lane, frame in members {
-    @seconds[lane] = seconds_of(frames, frame)
-    frames.colors(frame).prefetch(0)
-    frames.guests(frame).prefetch(0)
-  }
+    Looks { taken, colors, guests } = frames.looks(frame)
+    @seconds[lane] = seconds_of(taken)
+    whole = colors.size / 4
+    for at, edit word in @color_words[..whole] {
+      word[..].store_le32(4 * lane, colors.load_le32(4 * at))
+    }
 
-  for lane, frame in members {
-    (colors, guests) = (frames.colors(frame), frames.guests(frame))
-    for at, edit word in @color_words {
-      word[..].store_le32(4 * lane, color_word(colors, Size(at)))
+    // The last word is filled up with zeros.
+    if 4 * whole < colors.size {
+      @color_words[whole][..].store_le32(4 * lane, u32(colors[4 * whole..].load_le64_padded()))
     }
 
     @guest_counts[lane] = F32(guests.size)
@@ -153,11 +145,11 @@ inline fn Block.color_distance(self, probe: Probe) -> Lanes {
   var distance = [F32(0); lane_count]
   for run, terms in @color_terms {
     words = @color_words.chunk_up_to(run, words_per_run)
-    probe_words = probe.color_words[run * words_per_run..][..words.size]
+    probe_words = probe.lowered[4 * run * words_per_run..][..4 * words.size]
     var products = [i32(0); lane_count]
     for at, word in words {
       var repeated = [i8(0); 4 * lane_count]
-      for k in 0..4 * lane_count { repeated[k] = probe_words[at][k % 4] }
+      for k in 0..4 * lane_count { repeated[k] = probe_words[4 * at + k % 4] }
       add_dot_products(edit products, word, repeated)
     }
 
@@ -217,7 +209,7 @@ pub inline fn Block.similarity_to(self, probe: Probe) -> Lanes {
 pub data Closest { probe: [u32; lane_count], likeness: Lanes }
 
 // The first probe wins a tie.
-pub simd fn Block.closest(self, probes: [Probe]) -> Closest {
+pub simd fn Block.closest(self, probes: [read Probe]) -> Closest {
   var closest = [u32(0); lane_count], likeness = [F32(0); lane_count]
   for at, probe in probes {
     (position, similarity) = (u32(at), @similarity_to(probe))

@@ -9,8 +9,8 @@ pub type Verdict = favorite | rejected | undecided
 // What the plan says about one frame. The chapter is a position in the plan's list.
 pub data Standing { chapter: u32, verdict: Verdict }
 
-// A guest whom the couple want to see, and all the frames that show them, rejected or not. They
-// have a number in the catalog unless no frame shows them.
+// A guest whom the couple want to see, and all the frames that show them, rejected or not and in
+// no order. They have a number in the catalog unless no frame shows them.
 pub data Guest { name: Text, number: u32?, frames: List<u32> }
 
 // A frame's position in `frames` is also its standing's.
@@ -134,8 +134,8 @@ fn requested_guests(frames: Catalog, plan: Plan) -> List<Guest> {
   }
 
   if guests.is_empty() { return guests }
-  found = parallel.filled_by(frames.size.ceil_div(frames_per_job), job => {
-    sightings_in(frames, job * frames_per_job, requests)
+  found = parallel.map(frames.stored.chunks(frames_per_job).list(), part => {
+    sightings_in(part, frames, requests)
   })
 
   var counts = List.filled(guests.size, 0)
@@ -153,24 +153,17 @@ fn requested_guests(frames: Catalog, plan: Plan) -> List<Guest> {
 
 type Sighting { request: u32, frame: u32 }
 
-fn sightings_in(frames: Catalog, first: Int, requests: [u32]) -> List<Sighting> {
+fn sightings_in(part: [u32], frames: Catalog, requests: [u32]) -> List<Sighting> {
   var sightings = List<Sighting>(), count = 0
-
-  // Finding all the lists first lets their cache misses overlap.
-  lists = List.filled_by(min(frames_per_job, frames.size - first), at => {
-    guests = frames.guests(Size(first + at))
-    guests.prefetch(0)
-    guests
-  })
-
-  for at, guests in lists {
+  for frame in part {
+    guests = frames.guests(frame)
     if sightings.size < count + guests.size {
-      sightings.grow_by(guests.size + frames_per_job, Sighting { request: 0, frame: 0 })
+      sightings.grow_by(guests.size + part.size, Sighting { request: 0, frame: 0 })
     }
 
     // Every guest is stored and only some are kept, since a branch here would be unpredictable.
     for number in guests {
-      sightings[count] = Sighting { request: requests[number], frame: u32(first + at) }
+      sightings[count] = Sighting { request: requests[number], frame }
       count += Int(requests[number] != 0)
     }
   }
