@@ -6,6 +6,8 @@ pub data Row { taken: Moment, rating: Rating, id_end: Size, guests_end: Size }
 
 pub data Batch {
   channel_count: Size,
+  earliest: Int = Int.max_value(),  // These two are in microseconds.
+  latest: Int = Int.min_value(),
   rows: List<Row> = [],
   ids: List<u8> = [],
   colors: List<u8> = [],                  // Each row has `channel_count` of these.
@@ -33,7 +35,8 @@ pub fn number_in(edit numbers: Map<Text, u32>, key: Str) -> u32 {
 }
 
 // Adds a row, which has the id, colors and guests that were added since the last one.
-pub fn Batch.end_row(edit self, taken: Moment, rating: Rating) {
+pub inline fn Batch.end_row(edit self, taken: Moment, rating: Rating) {
+  (@earliest, @latest) = (min(@earliest, taken.micros()), max(@latest, taken.micros()))
   @rows.push(Row { taken, rating, id_end: @ids.size, guests_end: @guests.size })
 }
 

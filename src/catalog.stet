@@ -1,171 +1,121 @@
 // All of a wedding's frames, in time order. From here on, a frame is named by its position in that
-// order. The frames stay in the batches that they were read into, and only their places are sorted.
-import sorted/numbers
-import ./batch { Batch, number_in }
+// order.
+import parallel
+import ./batch { Batch }
 import ./frames { Frame, Rating }
-
-// How many frames a core takes at a time, when each needs little work.
-pub const frames_per_job = 512
-
-pub type BitCount = Int where 0 <= it < 64
+import ./id_index { IdIndex }
+import ./store { Key, Store }
 
 pub type Catalog {
   pub readonly size: Size,
   pub readonly channel_count: Size,
-  pub readonly guest_numbers: Map<Text, u32>,  // All the batches use these.
 
   // All the frames, in the order that they lie in memory, which is the quickest to visit them in.
   pub readonly stored: List<u32>,
 
-  batches: List<Batch>,
-
-  // From the lowest bits up, each has a row, a batch, and as much of the time as there's room for.
-  places: List<u64>,
-  row_bits: BitCount,
-  place_bits: BitCount,
+  store: Store,
+  keys: List<Key>,
+  ids: IdIndex,
 }
 
 pub fn Catalog.of(frames: [Frame]) -> Catalog { Catalog.new([Batch.of(frames)]) }
 
 // The batches all have to have the same number of channels, unless they're empty.
 pub fn Catalog.new(take batches: List<Batch>) -> Catalog {
-  batches.retain(batch => not batch.rows.is_empty())
-  var guest_numbers = Map<Text, u32>()
-  shared_numbers = batches.map(batch => {
-    batch.guest_numbers.map((key, _) => number_in(edit guest_numbers, key))
-  })
+  store = Store.new(batches)
+  (keys, ids) = parallel.both_complete(() => in_time_order(store), () => IdIndex.new(store))
+  var stored = List.filled(keys.size, u32(0))
+  for frame, key in keys { stored[store.position(key)] = u32(frame) }
+  channel_count = store.batches.first()?.channel_count else 0
+  Catalog { size: keys.size, channel_count, stored, store, keys, ids }
+}
 
-  batches.parallel_each((at, edit batch) => batch.renumber_guests(shared_numbers[at]))
-
-  row_bits = BitCount(u64(batches.map(batch => batch.rows.size).max() else 0).bit_width())
-  place_bits = BitCount(row_bits + u64(batches.size).bit_width())
-  var places = roughly_sorted_places(batches, row_bits, place_bits)
+fn in_time_order(store: Store) -> List<Key> {
+  earliest = store.batches.map(batch => batch.earliest).min() else return []
+  latest = store.batches.map(batch => batch.latest).max() else return []
+  spare_bits = (u64(latest - earliest) | 1).leading_zeros()
 
   // Ids settle ties, so that the order of the file's rows can't change the album.
-  sort_ties(edit places, place_bits, (a, b) => {
-    (a_batch, a_row) = unpack(a, row_bits, place_bits)
-    (b_batch, b_row) = unpack(b, row_bits, place_bits)
-    (batches[a_batch].rows[a_row].taken, batches[a_batch].id_of(a_row))
-      < (batches[b_batch].rows[b_row].taken, batches[b_batch].id_of(b_row))
-  })
-
-  var firsts = List<Int>.filled(batches.size, 0), stored = List.filled(places.size, u32(0))
-  for at in 1..batches.size { firsts[at] = firsts[at - 1] + batches[at - 1].rows.size }
-  for frame, place in places {
-    (batch, row) = unpack(place, row_bits, place_bits)
-    stored[firsts[batch] + row] = u32(frame)
-  }
-
-  Catalog {
-    size: places.size,
-    channel_count: batches.first()?.channel_count else 0,
-    guest_numbers,
-    stored,
-    batches,
-    places,
-    row_bits,
-    place_bits,
-  }
+  store.sorted_keys(
+    (batch, row) => u64(batch.rows[row].taken.micros() - earliest) << spare_bits,
+    (a, b) => (store.taken(a), store.id(a)) < (store.taken(b), store.id(b)),
+  )
 }
 
-fn roughly_sorted_places(batches: [Batch], row_bits: BitCount, place_bits: BitCount) -> List<u64> {
-  var earliest = Int.max_value(), latest = Int.min_value()
-  for batch in batches {
-    for row in batch.rows {
-      (earliest, latest) = (min(earliest, row.taken.micros()), max(latest, row.taken.micros()))
-    }
-  }
+// Guests are numbered from 0, and are found here by their `guest_key`.
+pub fn Catalog.guest_numbers(self) -> read Map<Text, u32> { @store.guest_numbers }
 
-  if batches.is_empty() { return [] }
-  dropped_bits = max(u64(latest - earliest).bit_width() + place_bits - 64, 0)
-  var places = List<u64>()
-  places.reserve_exact(batches.sum(batch => batch.rows.size))
-  for number, batch in batches {
-    for at, row in batch.rows {
-      time = u64(row.taken.micros() - earliest) >> dropped_bits
-      places.push((time << place_bits) | (u64(number) << row_bits) | u64(at))
-    }
-  }
+pub fn Catalog.has_repeated_ids(self) -> Bool { @ids.has_repeats }
 
-  numbers.sort_u64s(edit places)
-  places
-}
-
-// Sorts each run of keys that differ only in their low bits.
-pub fn sort_ties(edit keys: [u64], low_bits: BitCount, before: fn(u64, u64) -> Bool) {
-  var start = 0
-  for end in 1..=keys.size {
-    if end < keys.size and keys[end] >> low_bits == keys[start] >> low_bits { continue }
-    if end - start > 1 { keys[start..end].sort_with(before) }
-    start = end
-  }
-}
-
-inline fn unpack(place: u64, row_bits: BitCount, place_bits: BitCount) -> (Size, Size) {
-  (Size(low_part(place, place_bits) >> row_bits), Size(low_part(place, row_bits)))
-}
-
-pub inline fn low_part(key: u64, bits: BitCount) -> u64 { key & ((u64(1) << bits) - 1) }
-
-inline fn Catalog.place(self, frame: Size) -> (Size, Size) {
-  unpack(@places[frame], @row_bits, @place_bits)
+pub fn Catalog.find(self, id: Str) -> Size? {
+  Size(@stored[@store.position(try @ids.find(@store, id))])
 }
 
 // Returns how many frames were taken before the moment.
 pub fn Catalog.count_before(self, moment: Moment) -> Size {
-  Size(@places.partition_point(place => {
-    (batch, row) = unpack(place, @row_bits, @place_bits)
-    @batches[batch].rows[row].taken < moment
-  }))
+  Size(@keys.partition_point(key => @store.taken(key) < moment))
 }
 
 pub fn Catalog.id(self, frame: Size) -> Str {
-  @id_bytes(frame).utf8() else panic("ids are checked as they're read")
+  @store.id(@keys[frame]).utf8() else panic("ids are checked as they're read")
 }
 
-pub inline fn Catalog.id_bytes(self, frame: Size) -> [u8] {
-  (batch, row) = @place(frame)
-  @batches[batch].id_of(row)
+pub fn Catalog.taken(self, frame: Size) -> Moment { @store.taken(@keys[frame]) }
+
+pub fn Catalog.rating(self, frame: Size) -> Rating {
+  (batch, row) = @store.place(@keys[frame])
+  @store.batches[batch].rows[row].rating
 }
 
-pub inline fn Catalog.taken(self, frame: Size) -> Moment {
-  (batch, row) = @place(frame)
-  @batches[batch].rows[row].taken
+// Returns what each frame's rating maps to. It's much quicker than asking for each rating in turn.
+pub fn Catalog.map_ratings(self, f: fn(Rating) -> F32) -> List<F32> {
+  var results = List.filled(@size, F32(0)), first = 0
+  for batch in @store.batches {
+    for at, row in batch.rows { results[@stored[first + at]] = f(row.rating) }
+    first += batch.rows.size
+  }
+
+  results
 }
 
-pub inline fn Catalog.rating(self, frame: Size) -> Rating {
-  (batch, row) = @place(frame)
-  @batches[batch].rows[row].rating
-}
-
-// Each guest is here once, by their number in `guest_numbers`.
+// Each guest is here once, by number.
 pub inline fn Catalog.guests(self, frame: Size) -> [u32] {
-  (batch, row) = @place(frame)
-  @batches[batch].guests_of(row)
-}
-
-// Starts to fetch the frames' looks. They're scattered, and often in another core's cache, so this
-// saves waiting for each in turn.
-pub fn Catalog.prefetch(self, frames: [u32]) {
-  for frame in frames { @places.prefetch(frame) }
-  for frame in frames {
-    (batch, row) = @place(frame)
-    @batches[batch].rows.prefetch(row)
-    @batches[batch].colors.prefetch(row * @channel_count)
-    @batches[batch].colors.prefetch((row + 1) * @channel_count - 1)
-  }
-
-  for frame in frames {
-    (batch, row) = @place(frame)
-    @batches[batch].guests.prefetch(@batches[batch].rows[row].guests_end - 1)
-  }
+  (batch, row) = @store.place(@keys[frame])
+  @store.batches[batch].guests_of(row)
 }
 
 // All that a frame is compared by.
 pub data Looks { taken: Moment, colors: [u8], guests: [u32] }
 
 pub inline fn Catalog.looks(self, frame: Size) -> Looks {
-  (number, row) = @place(frame)
-  batch = @batches[number]
+  (number, row) = @store.place(@keys[frame])
+  batch = @store.batches[number]
   Looks { taken: batch.rows[row].taken, colors: batch.colors_of(row), guests: batch.guests_of(row) }
 }
+
+// Starts to fetch the frames' looks. They're scattered, and often in another core's cache, so this
+// saves waiting for each in turn.
+pub fn Catalog.prefetch(self, frames: [u32]) {
+  for frame in frames { @keys.prefetch(frame) }
+  for frame in frames {
+    (number, row) = @store.place(@keys[frame])
+    batch = @store.batches[number]
+    batch.rows.prefetch(row)
+    batch.colors.prefetch(row * @channel_count)
+    batch.colors.prefetch((row + 1) * @channel_count - 1)
+  }
+
+  for frame in frames {
+    (number, row) = @store.place(@keys[frame])
+    batch = @store.batches[number]
+    batch.guests.prefetch(batch.rows[row].guests_end - 1)
+  }
+}
+
+// Calls `f` with each frame of one batch, and its guests. Batches can be visited in parallel.
+pub inline fn Catalog.visit_guests(self, number: Int, f: fn(u32, [u32])) {
+  (batch, first) = (@store.batches[number], @store.firsts[number])
+  for row in 0..batch.rows.size { f(@stored[first + row], batch.guests_of(row)) }
+}
+
+pub fn Catalog.batch_count(self) -> Size { @store.batches.size }

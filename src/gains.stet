@@ -64,8 +64,7 @@ fn qualities_of(wedding: Wedding, star_weight: StarWeight) -> List<F32> {
   usual = List
     .filled_by(51, tenths => F64(tenths) / 10.0)
     .map(rating => (rating, F32(star_weight.pow(rating))))
-  List.filled_by(wedding.frames.size, frame => {
-    rating = wedding.frames.rating(Size(frame))
+  wedding.frames.map_ratings(rating => {
     (nearest, quality) = usual[(rating * 10.0 + 0.5).to_int_clamped(0, 50)]
     if rating == nearest { quality } else { F32(star_weight.pow(rating)) }
   })

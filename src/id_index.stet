@@ -1,54 +1,30 @@
 // Finds frames by their ids.
-import sorted/numbers
-import ./catalog { BitCount, Catalog, frames_per_job, low_part, sort_ties }
+import ./store { Key, Store }
 
-// A key has a frame in its low bits, and the hash of that frame's id in the rest. They're sorted by
-// hash, then by id and then by frame, so ids whose hashes collide only cost some comparisons.
-pub type IdIndex { frames: read Catalog, keys: List<u64>, frame_bits: BitCount }
+// The keys are sorted by hash and then by id, so ids whose hashes collide only cost comparisons.
+pub type IdIndex { keys: List<Key>, pub readonly has_repeats: Bool }
 
-pub fn IdIndex.new(frames: Catalog) -> IdIndex {
-  frame_bits = BitCount(u64(frames.size).bit_width())
-  var keys = List.filled(frames.size, u64(0))
-  keys.parallel_chunks(frames_per_job, (first, edit part) => {
-    for at, edit key in part {
-      frame = frames.stored[first + at]
-      key = ((hash(frames.id_bytes(frame)) >> frame_bits) << frame_bits) | u64(frame)
-    }
-  })
-
-  numbers.sort_u64s(edit keys)
-  sort_ties(edit keys, frame_bits, (a, b) => {
-    frames.id_bytes(Size(low_part(a, frame_bits))) < frames.id_bytes(Size(low_part(b, frame_bits)))
-  })
-
-  IdIndex { frames, keys, frame_bits }
-}
-
-pub fn IdIndex.find(self, id: Str) -> Size? {
-  wanted = hash(id) >> @frame_bits
-  at = @keys.partition_point(key => {
-    if key >> @frame_bits != wanted { key >> @frame_bits < wanted } else { @id_in(key) < id.bytes }
-  })
-
-  key = try @keys.get(at)
-  if @id_in(key) == id.bytes { @frame_in(key) } else { none }
-}
-
-// Returns the first frame whose id an earlier frame has too.
-pub fn IdIndex.first_repeat(self) -> Size? {
-  var repeats = List<Size>()
-  for at in 1..@keys.size {
-    (before, key) = (@keys[at - 1], @keys[at])
-    if before >> @frame_bits == key >> @frame_bits and @id_in(before) == @id_in(key) {
-      repeats.push(@frame_in(key))
-    }
+pub fn IdIndex.new(store: Store) -> IdIndex {
+  var has_repeats = false
+  keys =
+    store.sorted_keys((batch, row) => hash(batch.id_of(row)), (a, b) => store.id(a) < store.id(b))
+  for at in 1..keys.size {
+    (a, b) = (keys[at - 1], keys[at])
+    if store.high_part(a ^ b) == 0 and store.id(a) == store.id(b) { has_repeats = true }
   }
 
-  repeats.min()
+  IdIndex { keys, has_repeats }
 }
 
-fn IdIndex.frame_in(self, key: u64) -> Size { Size(low_part(key, @frame_bits)) }
-fn IdIndex.id_in(self, key: u64) -> [u8] { @frames.id_bytes(@frame_in(key)) }
+pub fn IdIndex.find(self, store: Store, id: [u8]) -> Key? {
+  wanted = store.high_part(hash(id))
+  rest = @keys[@keys.partition_point(key => key < wanted)..]
+  if rest.first() is some(key) and store.id(key) == id { return key }
+  key = try rest.get(
+    rest.partition_point(key => store.high_part(key) == wanted and store.id(key) < id)
+  )
+  if store.id(key) == id { key } else { none }
+}
 
 // Only the high bits are well mixed.
 pub inline fn hash(bytes: [u8]) -> u64 {

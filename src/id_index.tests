@@ -1,3 +1,4 @@
+import ./catalog { Catalog }
 import ./samples
 
 fn catalog_of(ids: [Text]) -> Catalog {
@@ -11,10 +12,8 @@ test "it agrees with a search of the list" (ids: List<Text>, repeats: List<u8>, 
   }
 
   frames = catalog_of(all)
-  index = IdIndex.new(frames)
-  for id in all + [other] { expect index.find(id) == all.find(id) }
-  repeated = List.filled_by(all.size, at => all[..at].has(all[at]))
-  expect index.first_repeat() == repeated.find(true)
+  for id in all + [other] { expect frames.find(id) == all.find(id) }
+  expect frames.has_repeated_ids() == (Set.of(all).size < all.size)
 }
 
 test "ids with the same hash are told apart" {
@@ -22,7 +21,7 @@ test "ids with the same hash are told apart" {
   (short, long) = ("aaaaa", "aaa\u{1}a\u{0}")
   expect hash(short) == hash(long)
   frames = catalog_of([short, long])
-  index = IdIndex.new(frames)
-  expect index.find(short) == 0 and index.find(long) == 1 and index.first_repeat() is none
-  expect IdIndex.new(catalog_of([long, short, long])).first_repeat() == 2
+  expect frames.find(short) == 0 and frames.find(long) == 1 and not frames.has_repeated_ids()
+  expect catalog_of([long, short, long]).has_repeated_ids()
+  expect catalog_of([short]).find(long) is none and catalog_of([long]).find(short) is none
 }

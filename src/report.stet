@@ -20,8 +20,15 @@ table Column | alignment: unicode.Align {
 
 pub fn render(wedding: Wedding, album: Album) -> Text {
   var rows: List<List<Text>> = [Column.all.map(column => "{column.name}")]
+  var alternates = Map<Size, Text>()
+  for alternate in album.alternates {
+    edit ids = alternates.get_or_insert(alternate.stands_in_for, "")
+    if not ids.is_empty() { ids.add(", ") }
+    ids.add(wedding.frames.id(alternate.frame))
+  }
+
   for picture in album.pictures {
-    rows.push(Column.all.map(column => cell(column, wedding, album, picture)))
+    rows.push(Column.all.map(column => cell(column, wedding, picture, alternates)))
   }
 
   var text = "{album.pictures.size.with_noun("picture", "pictures")} from "
@@ -37,7 +44,7 @@ pub fn render(wedding: Wedding, album: Album) -> Text {
   text
 }
 
-fn cell(column: Column, wedding: Wedding, album: Album, picture: Picture) -> Text {
+fn cell(column: Column, wedding: Wedding, picture: Picture, alternates: Map<Size, Text>) -> Text {
   standing = wedding.standings[picture.frame]
   match column {
     :chapter => wedding.plan.chapters[standing.chapter].name
@@ -48,9 +55,6 @@ fn cell(column: Column, wedding: Wedding, album: Album, picture: Picture) -> Tex
     :novelty => "{(picture.novelty * 100.0).to_fixed(0)}%"
     :gain => picture.gain.to_fixed(2)
     :note => if standing.verdict is :favorite { "favorite" } else { "" }
-    :alternates => album.alternates
-      .filter(alternate => alternate.stands_in_for == picture.frame)
-      .map(alternate => wedding.frames.id(alternate.frame))
-      .join(", ")
+    :alternates => alternates.get(picture.frame) else ""
   }
 }

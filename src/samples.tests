@@ -66,7 +66,7 @@ pub fn wedding(frames: [Frame], plan: Plan) -> Wedding { Wedding.new(Catalog.of(
 
 // Returns the catalog's frames as records, in time order.
 pub fn unpacked(frames: Catalog) -> List<Frame> {
-  keys = frames.guest_numbers.keys()
+  keys = frames.guest_numbers().keys()
   List.filled_by(frames.size, at => {
     frame = Size(at)
     Frame {

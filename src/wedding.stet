@@ -1,7 +1,6 @@
 // The frames and the plan, once they've been checked against each other.
 import parallel
-import ./catalog { Catalog, frames_per_job }
-import ./id_index { IdIndex }
+import ./catalog { Catalog }
 import ./plan { Plan }
 
 pub type Verdict = favorite | rejected | undecided
@@ -96,17 +95,22 @@ fn mark_verdicts(edit standings: [Standing], frames: Catalog, plan: Plan) {
       and every id in plan.favorites { has_id(frames, id) and not plan.rejections.has(id) }
       and every id in plan.rejections { has_id(frames, id) })
 
-  index = IdIndex.new(frames)
-  if index.first_repeat() is some(frame) { fail Mismatch.repeated_id(frames.id(frame)) }
+  if frames.has_repeated_ids() {
+    var seen = Set<Text>()
+    for frame in 0..frames.size {
+      if not seen.add(frames.id(frame)) { fail Mismatch.repeated_id(frames.id(frame)) }
+    }
+  }
+
   for id in plan.favorites {
-    frame = index.find(id) else fail Mismatch.unknown_favorite(id)
+    frame = frames.find(id) else fail Mismatch.unknown_favorite(id)
     if plan.rejections.has(id) { fail Mismatch.favorite_and_rejected(id) }
     standings[frame].verdict = :favorite
   }
 
   // An unknown one may be a typing mistake for a frame that would then get into the album.
   for id in plan.rejections {
-    frame = index.find(id) else fail Mismatch.unknown_rejection(id)
+    frame = frames.find(id) else fail Mismatch.unknown_rejection(id)
     standings[frame].verdict = :rejected
   }
 }
@@ -124,20 +128,17 @@ fn mark_chapters(edit standings: [Standing], frames: Catalog, plan: Plan) {
 
 fn requested_guests(frames: Catalog, plan: Plan) -> List<Guest> {
   var guests = plan.guests.map((key, name) => {
-    Guest { name, number: frames.guest_numbers.get(key), frames: [] }
+    Guest { name, number: frames.guest_numbers().get(key), frames: [] }
   })
 
   // For each guest in the catalog, their position in `guests`, counted from 1.
-  var requests = List.filled(frames.guest_numbers.size, u32(0))
+  var requests = List.filled(frames.guest_numbers().size, u32(0))
   for at, guest in guests {
     if guest.number is some(number) { requests[number] = u32(at + 1) }
   }
 
   if guests.is_empty() { return guests }
-  found = parallel.map(frames.stored.chunks(frames_per_job).list(), part => {
-    sightings_in(part, frames, requests)
-  })
-
+  found = parallel.filled_by(frames.batch_count(), batch => sightings_in(frames, batch, requests))
   var counts = List.filled(guests.size, 0)
   for sightings in found {
     for sighting in sightings { counts[sighting.request - 1] += 1 }
@@ -153,12 +154,11 @@ fn requested_guests(frames: Catalog, plan: Plan) -> List<Guest> {
 
 type Sighting { request: u32, frame: u32 }
 
-fn sightings_in(part: [u32], frames: Catalog, requests: [u32]) -> List<Sighting> {
+fn sightings_in(frames: Catalog, batch: Int, requests: [u32]) -> List<Sighting> {
   var sightings = List<Sighting>(), count = 0
-  for frame in part {
-    guests = frames.guests(frame)
+  frames.visit_guests(batch, (frame, guests) => {
     if sightings.size < count + guests.size {
-      sightings.grow_by(guests.size + part.size, Sighting { request: 0, frame: 0 })
+      sightings.grow_by(guests.size + 2048, Sighting { request: 0, frame: 0 })
     }
 
     // Every guest is stored and only some are kept, since a branch here would be unpredictable.
@@ -166,7 +166,7 @@ fn sightings_in(part: [u32], frames: Catalog, requests: [u32]) -> List<Sighting>
       sightings[count] = Sighting { request: requests[number], frame }
       count += Int(requests[number] != 0)
     }
-  }
+  })
 
   sightings.truncate(count)
   sightings

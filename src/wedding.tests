@@ -24,6 +24,8 @@ test "frames are put in time order, and a chapter begins at its very first secon
 test "frames and a plan that don't fit together are refused" {
   a = frame("a", 0)
   expect samples.wedding([a, frame("a", 500)], two_chapters()) fails :repeated_id("a")
+  twice: List<Frame> = [frame("a", 900), frame("b", 2), frame("b", 1), a]
+  expect samples.wedding(twice, two_chapters()) fails :repeated_id("b")
   expect samples.wedding([a, frame("b", -1)], two_chapters()) fails :before_first_chapter("b")
   expect samples.wedding([a], two_chapters(["A"])) fails :unknown_favorite("A")
   expect samples.wedding([a], two_chapters([], ["A"])) fails :unknown_rejection("A")
