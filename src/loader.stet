@@ -7,7 +7,10 @@ import ./scanner
 
 // A buffer stays in the cache, and a piece is enough work to pay for a thread.
 const buffer_size = 32 * 1024
-const least_piece_size = 256 * 1024
+const least_piece_size = 128 * 1024
+
+// A smaller wedding is usually finished sooner than threads can be started and stopped.
+const least_size_for_threads = 128 * 1024
 
 // Returns none unless the scanner can read the file as it stands. Nothing has then been taken
 // from a pipe, so the caller can read the file whole, and report whatever goes wrong.
@@ -23,8 +26,9 @@ pub fn read_in_pieces(path: Path) -> Catalog? {
 
 fn read_batches(file: io.File) -> List<Batch> {
   size = file.size()
+  if size < least_size_for_threads { cores.at_most(1) }
   columns = scanner.columns_of((at, edit buffer) => file.read_at(at, edit buffer))
-  count = if size < 2 * least_piece_size { 1 } else { min(size / least_piece_size, cores.count()) }
+  count = min(size / least_piece_size + 1, cores.count())
   cores.map(List.filled_by(count, piece => piece), piece => {
     (after, until) = (Size(size * piece / count), Size(size * (piece + 1) / count))
     scanner.read_piece(

@@ -111,7 +111,7 @@ inline fn Scanner.read_row(edit self, text: [u8], row_start: Size) -> Size {
     at = next
     match column {
       :id => {
-        if start == end or text[start..end].utf8() is none { fail Unusual {} }
+        if start == end or not is_utf8(text, start, end) { fail Unusual {} }
         @batch.ids.extend(text[start..end])
       }
       :time => taken = @calendar.read_time(text, start, end) else fail Unusual {}
@@ -120,7 +120,7 @@ inline fn Scanner.read_row(edit self, text: [u8], row_start: Size) -> Size {
         fail Unusual {}
       }
       :colors => if not cells.read_colors(text, start, end, edit @batch.colors) { fail Unusual {} }
-      :ignored => if text[start..end].utf8() is none { fail Unusual {} }
+      :ignored => if not is_utf8(text, start, end) { fail Unusual {} }
     }
   }
 
@@ -129,6 +129,12 @@ inline fn Scanner.read_row(edit self, text: [u8], row_start: Size) -> Size {
   if channel_count != @batch.channel_count or channel_count == 0 { fail Unusual {} }
   @batch.end_row(taken, rating)
   line_ending_at(text, at) else fail Unusual {}
+}
+
+inline fn is_utf8(text: [u8], start: Size, end: Size) -> Bool {
+  window = text[start..start + 64]
+  ascii_size = masks.bitmask_x64(k => window[k] >= 0x80).trailing_zeros()
+  ascii_size >= end - start or text[start..end].utf8() is not none
 }
 
 // If a line ending begins there, returns where it ends.

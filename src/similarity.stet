@@ -2,6 +2,7 @@
 //
 // It's a weighted sum of three measures, each from 0 to 1. Each is a positive semidefinite kernel,
 // and any new one has to be too, or the determinants in gains.stet could be negative.
+import hint
 import ./catalog { Catalog, Looks }
 
 // A block is one AVX-512 vector wide, or two for AVX2.
@@ -35,7 +36,7 @@ pub type Block {
   seconds: [F64; lane_count] = [0.0; lane_count],  // An F32 couldn't tell a day's seconds apart.
   guest_counts: Lanes = [F32(0); lane_count],
   color_words: List<[u8; 4 * lane_count]>,
-  color_terms: List<[i32; lane_count]>,  // For each run. See `Block.color_distance`.
+  color_terms: List<[i32; lane_count]>,  // For each run. See `Block.distance_in_run`.
   guest_bits: List<[u32; lane_count]>,
   rare_guests: List<RareGuest> = [],
 }
@@ -139,24 +140,33 @@ inline fn add_dot_products(
   }
 }
 
+inline fn Block.color_distance(self, probe: Probe) -> Lanes {
+  var distance = @distance_in_run(probe, 0)
+  for run in 1..@color_terms.size {
+    hint.cold_path()
+    more = @distance_in_run(probe, run)
+    for lane in 0..lane_count { distance[lane] += more[lane] }
+  }
+
+  distance
+}
+
 // With a for a lane's level and b for the probe's, (a - b)² is a(a - 256) + b² - 2a(b - 128). Only
 // the last term needs both frames. The whole is exact, even if a partial sum wraps.
-inline fn Block.color_distance(self, probe: Probe) -> Lanes {
-  var distance = [F32(0); lane_count]
-  for run, terms in @color_terms {
-    words = @color_words.chunk_up_to(run, words_per_run)
-    probe_words = probe.lowered[4 * run * words_per_run..][..4 * words.size]
-    var products = [i32(0); lane_count]
-    for at, word in words {
-      var repeated = [i8(0); 4 * lane_count]
-      for k in 0..4 * lane_count { repeated[k] = probe_words[4 * at + k % 4] }
-      add_dot_products(edit products, word, repeated)
-    }
+inline fn Block.distance_in_run(self, probe: Probe, run: Size) -> Lanes {
+  words = @color_words.chunk_up_to(run, words_per_run)
+  probe_words = probe.lowered[4 * run * words_per_run..][..4 * words.size]
+  var products = [i32(0); lane_count]
+  for at, word in words {
+    var repeated = [i8(0); 4 * lane_count]
+    for k in 0..4 * lane_count { repeated[k] = probe_words[4 * at + k % 4] }
+    add_dot_products(edit products, word, repeated)
+  }
 
-    squares = probe.color_squares[run]
-    for lane in 0..lane_count {
-      distance[lane] += F32(terms[lane] +% squares -% products[lane] -% products[lane])
-    }
+  (terms, squares) = (@color_terms[run], probe.color_squares[run])
+  var distance = [F32(0); lane_count]
+  for lane in 0..lane_count {
+    distance[lane] = F32(terms[lane] +% squares -% products[lane] -% products[lane])
   }
 
   distance
@@ -175,6 +185,7 @@ inline fn Block.shared_guests(self, probe: Probe) -> Lanes {
   var shared = [F32(0); lane_count]
   for lane in 0..lane_count { shared[lane] = F32(counts[lane]) }
   for guest in @rare_guests {
+    hint.cold_path()
     if (probe.guest_bits[guest.number / 32] >> (guest.number % 32)) & 1 == 0 { continue }
     for lane in 0..lane_count {
       shared[lane] += if lane == guest.lane { 1.0 } else { 0.0 }
