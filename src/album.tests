@@ -22,7 +22,7 @@ fn expect_reference_album(frames: [Frame], plan: Plan, star_weight: StarWeight, 
 
 test "small albums are exactly the reference's" (seed: u64, star_weight: StarWeight, count: u8) {
   wedding = samples.random_wedding(seed, samples.guest_names)
-  expect_reference_album(samples.unpacked(wedding.frames), wedding.plan, star_weight, count % 5)
+  expect_reference_album(samples.unpacked(wedding.frames), wedding.plan, star_weight, count % 9)
 }
 
 test "larger albums are exactly the reference's" {
@@ -41,5 +41,5 @@ test "larger albums are exactly the reference's" {
     guests: Map.of_pairs(List.filled_by(Int(seed) * 15, n => ("guest {n}", "Guest {n}"))),
   }
 
-  expect_reference_album(frames, plan, if seed == 3 { 1.0 } else { 2.0 }, 3)
+  expect_reference_album(frames, plan, if seed == 3 { 1.0 } else { 2.0 }, 7)
 }

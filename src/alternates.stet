@@ -2,7 +2,6 @@
 // size, and loses no requested guest.
 import ./gains { Gains, Queue }
 import ./lookalikes { Lookalikes }
-import ./rank { Rank, frame_of, no_rank }
 import ./selection { Picture, has_frame }
 import ./wedding { Wedding }
 
@@ -43,7 +42,7 @@ pub fn find(
   claim are_spare(result, pictures, wedding)
 
   if count == 0 { return [] }
-  lookalikes = Lookalikes.new(wedding, pictures, gains)
+  var lookalikes = Lookalikes.new(wedding, pictures, gains)
   var pool = Pool.new(wedding, pictures), queues = Map<u32, Queue>()
 
   // They're dealt in rounds, so that no picture gets a second that another needs as its first.
@@ -52,9 +51,7 @@ pub fn find(
     var unserved = List<Size>()
     for at in waiting {
       picture = pictures[at].frame
-      if not pool.deal(pool.best_lookalike(picture, lookalikes.of(at)), picture) {
-        unserved.push(at)
-      }
+      if not pool.deal(pool.best_lookalike(edit lookalikes, at), picture) { unserved.push(at) }
     }
 
     // Frames only run out, so a picture that gets nothing now never will.
@@ -89,21 +86,13 @@ fn Pool.new(wedding: Wedding, pictures: [Picture]) -> Pool {
   Pool { wedding, pictures, dealt: [], is_used, is_seen_once }
 }
 
-fn Pool.best_lookalike(self, picture: Size, ranks: [Rank]) -> Size? {
-  // The best that's unused will nearly always do, and can be found with no branch to mispredict.
-  var best = no_rank
-  for rank in ranks {
-    best = max(best, if @is_used[frame_of(rank)] { no_rank } else { rank })
+// A frame that can't stand in for the picture now never will, so it's dropped.
+fn Pool.best_lookalike(self, edit lookalikes: Lookalikes, at: Size) -> Size? {
+  while lookalikes.take_best(at) is some(frame) {
+    if @can_stand_in(frame, @pictures[at].frame) { return frame }
   }
 
-  if best != no_rank and not @can_stand_in(frame_of(best), picture) {
-    best = no_rank
-    for rank in ranks {
-      if rank > best and @can_stand_in(frame_of(rank), picture) { best = rank }
-    }
-  }
-
-  if best == no_rank { none } else { Size(frame_of(best)) }
+  none
 }
 
 fn queue_of(chapter: u32, wedding: Wedding, gains: Gains) -> Queue {

@@ -40,13 +40,13 @@ pub inline fn Batch.end_row(edit self, taken: Moment, rating: Rating) {
   @rows.push(Row { taken, rating, id_end: @ids.size, guests_end: @guests.size })
 }
 
-// Makes room for this many times what the batch has, and a little more. Growing a list as it fills
+// Makes a generous guess at the room that so much of a file needs. Growing a list as it fills
 // would touch twice the memory, and room that's never used costs none.
-pub fn Batch.reserve(edit self, times: Int) {
-  @rows.reserve_exact(@rows.size * times * 9 / 8)
-  @ids.reserve_exact(@ids.size * times * 9 / 8)
-  @colors.reserve_exact(@colors.size * times * 9 / 8)
-  @guests.reserve_exact(@guests.size * times * 5 / 4)
+pub fn Batch.reserve_for(edit self, file_bytes: Size) {
+  @rows.reserve_exact(file_bytes / 64)
+  @ids.reserve_exact(file_bytes / 4)
+  @colors.reserve_exact(file_bytes / 2)
+  @guests.reserve_exact(file_bytes / 10)
 }
 
 // Gives the guests the numbers that all batches share, and forgets the batch's own.

@@ -2,7 +2,7 @@
 import parallel
 import sorted/numbers
 import ./gains { Gains }
-import ./rank { Rank, no_rank, rank_of }
+import ./rank { Rank, frame_of, no_rank, rank_of }
 import ./selection { Picture }
 import ./similarity { Block, Probe, lane_count }
 import ./wedding { Wedding }
@@ -10,8 +10,11 @@ import ./wedding { Wedding }
 // How many frames a core takes at a time. It's enough to fill several blocks for each chapter.
 const job_size = 1024
 
-// The ranks of picture p's lookalikes are `ranks[starts[p]..starts[p + 1]]`, unsorted.
-pub type Lookalikes { starts: List<Size>, ranks: List<Rank> }
+// Few pictures are asked for more lookalikes than this, so these are found without sorting.
+const found_by_search = 4
+
+// The ranks of the lookalikes that picture p has left are `ranks[starts[p]..ends[p]]`.
+pub type Lookalikes { starts: List<Size>, ends: List<Size>, ranks: List<Rank> }
 
 // A frame, the picture that it's most like, and its score as a stand-in for that picture.
 type Match { frame: u32, picture: u32, score: F32 }
@@ -44,11 +47,24 @@ pub fn Lookalikes.new(wedding: Wedding, pictures: [Picture], gains: Gains) -> Lo
     }
   }
 
-  Lookalikes { starts, ranks }
+  Lookalikes { ends: starts[1..], starts, ranks }
 }
 
-pub fn Lookalikes.of(self, picture: Size) -> [Rank] {
-  @ranks[@starts[picture]..@starts[picture + 1]]
+// Removes the best lookalike that the picture has left, and returns it.
+pub fn Lookalikes.take_best(edit self, picture: Size) -> Size? {
+  edit left = @ranks[@starts[picture]..@ends[picture]]
+  if left.is_empty() { return none }
+  taken = @starts[picture + 1] - @ends[picture]
+  if taken < found_by_search {
+    var best = no_rank
+    for rank in left { best = max(best, rank) }
+    left.swap(left.find(best) else panic("it came from there"), left.size - 1)
+  } else if taken == found_by_search {
+    numbers.sort_u64s(edit left)
+  }
+
+  @ends[picture] -= 1
+  Size(frame_of(left[left.size - 1]))
 }
 
 fn matches_in(

@@ -6,6 +6,9 @@ import ./batch { number_in }
 import ./frames { guest_key }
 import ./id_index { mix }
 
+const usual_spellings = 256
+const slots_per_spelling = 8
+
 // A spelling's first 16 bytes, filled up with zeros, tell most names apart.
 type Spelling {
   head: (u64, u64),
@@ -21,13 +24,19 @@ pub type Roster {
 
   // A hash table of positions in `spellings`, counted from 1. It's kept sparse, since a second
   // probe is a mispredicted branch.
-  slots: List<u32> = List.filled(2048, u32(0)),
+  slots: List<u32> = List.filled(usual_spellings * slots_per_spelling, u32(0)),
 
   cells_read: Size = 0,
   last_cell_of: List<Size> = [],  // For each guest, the last cell that named them.
 }
 
-pub fn Roster.new() -> Roster { Roster {} }
+pub fn Roster.new() -> Roster {
+  var roster = Roster {}
+  roster.numbers.reserve(usual_spellings)
+  roster.spellings.reserve_exact(usual_spellings)
+  roster.last_cell_of.reserve_exact(usual_spellings)
+  roster
+}
 
 // Adds the cell's guests to the list, each once. It returns false if a name isn't UTF-8. The text
 // has to go on for `cells.margin` bytes after the cell.
@@ -101,7 +110,7 @@ fn Roster.add(edit self, name: Str, head: (u64, u64)) -> u32 {
   @spellings.push(Spelling { head, size: name.size, tail_start: @tails.size, guest })
   @tails.extend(name.bytes[min(name.size, 16)..])
 
-  if @spellings.size * 8 <= @slots.size {
+  if @spellings.size * slots_per_spelling <= @slots.size {
     @put_in_slot(@spellings.size - 1)
   } else {
     @slots = List.filled(@slots.size * 2, u32(0))

@@ -45,6 +45,7 @@ pub fn read_piece<E>(
   buffer_size: Size,
 ) -> Batch {
   var scanner = Scanner { columns }, buffer = List.filled(buffer_size + 2 + margin, u8(0))
+  scanner.batch.reserve_for(file_bytes: Size(until - after))
   var offset: Int = after, is_at_row = false
   while offset < until + Int(is_at_row) {
     room = buffer.size - 2 - margin
@@ -58,11 +59,7 @@ pub fn read_piece<E>(
 
     start = if is_at_row { 0 } else { buffer[..size].find_or_end('\n') + 1 }
     if buffer[..size].find_last('\n') is some(last) {
-      was_empty = scanner.batch.rows.is_empty()
       scanner.read_rows(buffer, Size(start), Size(min(last + 1, until + 1 - offset)))
-      if was_empty {
-        scanner.batch.reserve(times: (until - after) / (last + 1) + 1)
-      }
 
       (offset, is_at_row) = (offset + last + 1, true)
     } else if is_at_row {
