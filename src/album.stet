@@ -9,7 +9,7 @@ pub data Album { pictures: List<Picture>, alternates: List<Alternate>, unmet: Li
 
 pub fn Album.new(wedding: Wedding, star_weight: StarWeight, alternates_each: Size) -> Album {
   // Every favorite is in the album.
-  tested claim every id in wedding.plan.favorites {
+  claim every id in wedding.plan.favorites {
     result.pictures.any(picture => wedding.frames.id(picture.frame) == id)
   }
 
@@ -29,6 +29,12 @@ pub fn Album.new(wedding: Wedding, star_weight: StarWeight, alternates_each: Siz
       wedding.frames.taken(earlier) <= wedding.frames.taken(later)
         and wedding.frames.id(earlier) != wedding.frames.id(later)
     }
+  }
+
+  // The same, given that the wedding has put its frames in order and marked the rejected ones.
+  claim selection.are_usable(result.pictures, wedding)
+  claim every j in 0..result.pictures.size {
+    every i in 0..j { result.pictures[i].frame < result.pictures[j].frame }
   }
 
   claim alternates.are_spare(result.alternates, result.pictures, wedding)

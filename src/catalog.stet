@@ -17,6 +17,15 @@ pub type Catalog {
   keys: List<Key>,
   ids: IdIndex,
 }
+  tested claim every frame in 1..@size { @taken(frame - 1) <= @taken(frame) }
+  tested claim every frame in 0..@size { @find(@id(frame)) is not none }
+  tested claim @has_repeated_ids() != has_distinct_ids(self)
+
+pub spec fn has_distinct_ids(frames: Catalog) -> Bool {
+  every j in 0..frames.size {
+    every i in 0..j { frames.id(i) != frames.id(j) }
+  }
+}
 
 pub fn Catalog.of(frames: [Frame]) -> Catalog { Catalog.new([Batch.of(frames)]) }
 
@@ -48,7 +57,10 @@ pub fn Catalog.guest_numbers(self) -> read Map<Text, u32> { @store.guest_numbers
 pub fn Catalog.has_repeated_ids(self) -> Bool { @ids.has_repeats }
 
 pub fn Catalog.find(self, id: Str) -> Size? {
-  Size(@stored[@store.position(try @ids.find(@store, id))])
+  claim if result is some(frame) { @id(frame) == id }
+
+  frame = @stored[@store.position(try @ids.nearest(@store, id))]
+  if @id(frame) == id { frame } else { none }
 }
 
 // Returns how many frames were taken before the moment.

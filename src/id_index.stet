@@ -16,14 +16,14 @@ pub fn IdIndex.new(store: Store) -> IdIndex {
   IdIndex { keys, has_repeats }
 }
 
-pub fn IdIndex.find(self, store: Store, id: [u8]) -> Key? {
+// Returns the key of the first row that has the id. If none has, it may return any key.
+pub fn IdIndex.nearest(self, store: Store, id: [u8]) -> Key? {
   wanted = store.high_part(hash(id))
-  rest = @keys[@keys.partition_point(key => key < wanted)..]
-  if rest.first() is some(key) and store.id(key) == id { return key }
-  key = try rest.get(
-    rest.partition_point(key => store.high_part(key) == wanted and store.id(key) < id)
-  )
-  if store.id(key) == id { key } else { none }
+  at = @keys.partition_point(key => {
+    key < wanted or (store.high_part(key) == wanted and store.id(key) < id)
+  })
+
+  @keys.get(at)
 }
 
 // Only the high bits are well mixed.

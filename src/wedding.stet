@@ -1,6 +1,6 @@
 // The frames and the plan, once they've been checked against each other.
 import parallel
-import ./catalog { Catalog }
+import ./catalog { Catalog, has_distinct_ids }
 import ./plan { Plan }
 
 pub type Verdict = favorite | rejected | undecided
@@ -20,6 +20,7 @@ pub type Wedding {
   pub readonly guests: List<Guest>,
 }
   claim @standings.size == @frames.size
+  claim every standing in @standings { standing.chapter < @plan.chapters.size }
   tested claim every frame, standing in @standings {
     (standing.verdict is :favorite) == @plan.favorites.has(@frames.id(frame))
       and (standing.verdict is :rejected) == @plan.rejections.has(@frames.id(frame))
@@ -27,7 +28,7 @@ pub type Wedding {
   tested claim every frame, standing in @standings {
     is_during(@frames.taken(frame), @plan, standing.chapter)
   }
-  tested claim every id in @plan.favorites { has_id(@frames, id) }
+  claim marks_favorites(@standings, @frames, @plan)
   tested claim has_distinct_ids(@frames)
   tested claim every j in 0..@frames.size {
     every i in 0..j { @frames.taken(i) <= @frames.taken(j) }
@@ -39,14 +40,17 @@ spec fn is_during(moment: Moment, plan: Plan, chapter: Int) -> Bool {
     and every later in chapter + 1..plan.chapters.size { moment < plan.chapters[later].starts }
 }
 
-spec fn has_id(frames: Catalog, id: Str) -> Bool {
-  not every frame in 0..frames.size { frames.id(frame) != id }
+// Every favorite's id is that of a frame that's marked as one.
+spec fn marks_favorites(standings: [Standing], frames: Catalog, plan: Plan) -> Bool {
+  every id in plan.favorites { is_marked(id, :favorite, standings, frames) }
 }
 
-spec fn has_distinct_ids(frames: Catalog) -> Bool {
-  every j in 0..frames.size {
-    every i in 0..j { frames.id(i) != frames.id(j) }
-  }
+spec fn is_marked(id: Str, verdict: Verdict, standings: [Standing], frames: Catalog) -> Bool {
+  not every frame, standing in standings { standing.verdict != verdict or frames.id(frame) != id }
+}
+
+spec fn has_id(frames: Catalog, id: Str) -> Bool {
+  not every frame in 0..frames.size { frames.id(frame) != id }
 }
 
 // Each case holds a frame's id.
@@ -90,6 +94,7 @@ pub fn Wedding.frames_of(self, chapter: Int) -> (Size, Size) {
 }
 
 fn mark_verdicts(edit standings: [Standing], frames: Catalog, plan: Plan) {
+  claim if succeeds { marks_favorites(standings, frames, plan) }
   tested claim succeeds
     == (has_distinct_ids(frames)
       and every id in plan.favorites { has_id(frames, id) and not plan.rejections.has(id) }
@@ -116,8 +121,16 @@ fn mark_verdicts(edit standings: [Standing], frames: Catalog, plan: Plan) {
 }
 
 fn mark_chapters(edit standings: [Standing], frames: Catalog, plan: Plan) {
+  require standings.size == frames.size
+  claim every frame, standing in standings { standing.verdict == (old standings)[frame].verdict }
+  claim if succeeds {
+    every frame in 0..frames.size { standings[frame].chapter < plan.chapters.size }
+  }
+
   var end: Size = frames.size
   for number, chapter in reverse plan.chapters {
+    invariant every frame in end..frames.size { standings[frame].chapter < plan.chapters.size }
+
     start = frames.count_before(chapter.starts)
     for frame in start..end { standings[frame].chapter = u32(number) }
     end = min(start, end)
