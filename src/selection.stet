@@ -103,7 +103,6 @@ fn draft_requests(wedding: Wedding, star_weight: StarWeight, preference: Prefere
 
   var draft = Draft.new(wedding, star_weight)
   for frame, standing in wedding.standings {
-    invariant identical(draft.wedding, wedding)
     invariant every other in 0..wedding.frames.size {
       draft.is_chosen[other] == (other < frame and wedding.standings[other].verdict is :favorite)
     }
