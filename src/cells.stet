@@ -3,7 +3,6 @@
 //
 // A cell is `text[start..end]`, and the text has to go on for `margin` bytes after it, so that
 // whole vectors can be loaded.
-import hint
 import masks
 import ./clock
 import ./frames { Rating, parse_colors }
@@ -25,7 +24,6 @@ pub inline fn Calendar.read_time(edit self, text: [u8], start: Size, end: Size) 
     }
   }
 
-  hint.cold_path()
   clock.parse(try cell.utf8())
 }
 
@@ -33,7 +31,6 @@ inline fn Calendar.start_of(edit self, date: [u8]) -> Moment? {
   (year_and_month, day) = (date.load_le64(0), date.load_le16(8))
   edit known = @days[date[9] & 15]
   if known.year_and_month != year_and_month or known.day != day {
-    hint.cold_path()
     known = Day { year_and_month, day, start: clock.parse("{try date.utf8()} 00:00:00") }
   }
 
@@ -89,7 +86,6 @@ pub inline fn read_colors(text: [u8], start: Size, end: Size, edit channels: Lis
   }
 
   if is_read { return true }
-  hint.cold_path()
   channels.truncate(size)
   cell = text[start..end].utf8() else return false
   channels.extend(parse_colors(cell) else return false)

@@ -1,6 +1,5 @@
 // Numbers the guests in a frames file. Finding a name's key is slow, so it's done once for each
 // way that the name is spelled.
-import hint
 import masks
 import ./batch { number_in }
 import ./frames { guest_key }
@@ -88,7 +87,6 @@ inline fn Roster.find(edit self, text: [u8], start: Size, end: Size) -> u32? {
     slot = (slot + 1) & (@slots.size - 1)
   }
 
-  hint.cold_path()
   @add(try name.utf8(), head)
 }
 
@@ -103,7 +101,6 @@ fn Roster.tail_of(self, spelling: Spelling) -> [u8] {
 }
 
 fn Roster.add(edit self, name: Str, head: (u64, u64)) -> u32 {
-  hint.no_inline()
   key = guest_key(name)
   guest: u32? = if key.is_empty() { none } else { number_in(edit @numbers, key) }
   @last_cell_of.grow_to(@numbers.size, 0)

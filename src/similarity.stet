@@ -2,7 +2,6 @@
 //
 // It's a weighted sum of three measures, each from 0 to 1. Each is a positive semidefinite kernel,
 // and any new one has to be too, or the determinants in gains.stet could be negative.
-import hint
 import ./catalog { Catalog, Looks }
 
 // A block is one AVX-512 vector wide, or two for AVX2.
@@ -143,7 +142,6 @@ inline fn add_dot_products(
 inline fn Block.color_distance(self, probe: Probe) -> Lanes {
   var distance = @distance_in_run(probe, 0)
   for run in 1..@color_terms.size {
-    hint.cold_path()
     more = @distance_in_run(probe, run)
     for lane in 0..lane_count { distance[lane] += more[lane] }
   }
@@ -185,7 +183,6 @@ inline fn Block.shared_guests(self, probe: Probe) -> Lanes {
   var shared = [F32(0); lane_count]
   for lane in 0..lane_count { shared[lane] = F32(counts[lane]) }
   for guest in @rare_guests {
-    hint.cold_path()
     if (probe.guest_bits[guest.number / 32] >> (guest.number % 32)) & 1 == 0 { continue }
     for lane in 0..lane_count {
       shared[lane] += if lane == guest.lane { 1.0 } else { 0.0 }
