@@ -5,7 +5,7 @@
 - **What if a frame is both a favorite and a rejection?** No album can honor both, so the plan is refused.
 - **What is a chapter?** The spec gives frames no chapter, so it's taken to be a stretch of the day, with the number of pictures that it should have.
 - **What can be requested?** Chapter sizes, and guests who should be seen at least once. A guest never breaks a chapter's limit. Guests are placed greedily, so when places are scarce, one may be reported missing though some other album would show everyone.
-- **Is the whole similarity table needed?** Selection only reads the rows of chosen frames, so only those are built.
+- **Is the whole similarity table needed?** Selection only compares the chosen frames with those that might be chosen next, so only those entries are built. Likewise, a frame's gain is only updated while it might be the best. The album is the same as if all were.
 
 ## Rules that must always hold
 1. Every one of our favorites is in the album.

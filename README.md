@@ -54,21 +54,40 @@ The favorites go in first, then a frame for each requested guest who's still mis
                + 0.33 / (1 + (RMS difference of the color channels / 24)²)
                + 0.20 × (guests in both + 1) / (guests in either + 1)
 
-S is the table of similarities, with 1 on its diagonal. At each turn, SIMD code builds the chosen frame's row and updates every frame's novelty, 64 frames at a time. **Each gain is within 0.1%** of what these formulas give in double precision.
+S is the table of similarities, with 1 on its diagonal. SIMD code builds its entries and updates the novelties, 16 frames at a time. A choice can only lower a gain, so a frame is only updated while it might still be the best, which gives the same album as updating them all. **Each gain is within 0.1%** of what these formulas give in double precision.
 
-Choosing 80 from 4,000 frames takes about 6 ms on one core of an AMD EPYC, including reading the files. Time grows with frames × pictures², so 1,000 from 100,000 takes 7 to 10 s and 450 MB. To try an invented wedding at full size:
+To try an invented wedding at full size:
 
     python3 demo/invent_wedding.py tmp/wedding 4000 80
     tmp/album tmp/wedding/frames.csv tmp/wedding/plan.json
 
+## Speed
+These are for whole runs on four shared cores of a Xeon with AVX-512, where times vary with the machine's load.
+
+| Pictures | Frames | Time | Memory |
+|-|-|-|-|
+| 80 | 4,000 | 3 to 4 ms | 5 MB |
+| 200 | 12,000 | 6 to 11 ms | 8 MB |
+| 800 | 60,000 | 50 to 90 ms | 38 MB |
+| 1,000 | 100,000 | 170 ms | 75 MB |
+
+Time grows with pictures² × the frames that are rated well enough to compete, so it's two or more times longer if all are rated alike, or with `--star-weight 1`. `STET_CORES=1` keeps it to one core. The frames are read by slower code, which takes about four times as long in all, if they come from a pipe, or have a quote or a line break inside a cell, or a rating with a sign or an exponent. To time a season of 100 weddings and an enlarged one:
+
+    python3 bench/invent_season.py tmp/season
+    time PROGRAM=tmp/album sh bench/season.sh tmp/season > /dev/null
+
 ## What's proved, and what's tested
-These are proved of every album that's made, whatever the vector code computes (src/album.stet):
-- Every favorite is a picture, and no rejection is a picture or an alternate.
-- The pictures are in time order, and no frame appears twice among the pictures and alternates.
+Before it chooses, the program puts the frames in time order, checks that their ids differ, finds each one's chapter and marks the rejected ones. **That step is only tested.** These are proved of every album that's made, whatever the vector code computes (src/album.stet):
+- Every favorite is a picture.
+- No frame that was marked as rejected is a picture or an alternate.
+- The pictures follow the order that the frames were put in, and no frame appears twice among the pictures and alternates.
 - An alternate comes from its picture's chapter.
 - A chapter falls short only if it has all of its frames that weren't rejected, and goes over only if it has nothing but favorites. It's reported as short or over exactly when it is.
 
-These are only tested:
-- The 0.1% tolerance, and that each turn takes the best frame. Small weddings are compared with plain determinants. The built program is compared with a double-precision replay of 4,000 frames, and with the exact gains for 4,000 duplicates.
+Some of those hold because they're checked on every run: the program would stop rather than take a frame that the search for the best one shouldn't have proposed, or leave a place that it could have filled.
+
+These are only tested too:
+- The 0.1% tolerance, and that each turn takes the best frame. Small weddings are compared with plain determinants, and to the bit with a plain version that updates every frame at every turn. The built program is compared with a double-precision replay of 4,000 frames, and with the exact gains for 4,000 duplicates.
 - Everything about requested guests, and how many alternates a picture gets and in what order.
+- That the fast reader agrees with the general one, and that the number of cores doesn't change the album.
 - Reading the files, printing the album, the numbers in its explanations, and that the program doesn't crash.
