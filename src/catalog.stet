@@ -119,8 +119,7 @@ pub fn Catalog.prefetch(self, frames: [u32]) {
 
   for frame in frames {
     (number, row) = @store.place(@keys[frame])
-    batch = @store.batches[number]
-    batch.guests.prefetch(batch.rows[row].guests_end - 1)
+    @store.batches[number].prefetch_guests(row)
   }
 }
 

@@ -1,7 +1,7 @@
 // Numbers the guests in a frames file. Finding a name's key is slow, so it's done once for each
 // way that the name is spelled.
 import masks
-import ./batch { number_in }
+import ./batch { Batch, number_in }
 import ./frames { guest_key }
 import ./id_index { mix }
 
@@ -37,14 +37,14 @@ pub fn Roster.new() -> Roster {
   roster
 }
 
-// Adds the cell's guests to the list, each once. It returns false if a name isn't UTF-8. The text
+// Adds the cell's guests to the batch, each once. It returns false if a name isn't UTF-8. The text
 // has to go on for `cells.margin` bytes after the cell.
 pub inline fn Roster.read_guests(
   edit self,
   text: [u8],
   start: Size,
   end: Size,
-  edit guests: List<u32>,
+  edit batch: Batch,
 ) -> Bool {
   @cells_read += 1
   var name_start = start
@@ -61,7 +61,7 @@ pub inline fn Roster.read_guests(
       spelling = @find(text, name_start, name_end) else return false
       if @spellings[spelling].guest is some(guest) and @last_cell_of[guest] != @cells_read {
         @last_cell_of[guest] = @cells_read
-        guests.push(guest)
+        batch.add_guest(guest)
       }
 
       name_start = name_end + 1

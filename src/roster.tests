@@ -3,11 +3,12 @@ import ./cells
 import ./frames { parse_guests }
 
 fn keys_in(edit roster: Roster, cell: [u8]) -> List<Text>? {
-  var guests = List<u32>()
+  var batch = Batch.new()
   text = concat(["a;", cell, ";b".repeat(cells.margin / 2)])
-  if not roster.read_guests(text, 2, 2 + cell.size, edit guests) { return none }
+  if not roster.read_guests(text, 2, 2 + cell.size, edit batch) { return none }
   keys = roster.numbers.keys()
-  guests.map(number => keys[number]).sorted()
+  batch.end_row("id", Moment.epoch(), 0.0)
+  batch.guests_of(0).map(number => keys[number]).sorted()
 }
 
 const names: List<Text> = [

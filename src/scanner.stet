@@ -83,7 +83,7 @@ pub fn join(take batches: List<Batch>) -> Catalog {
 
 type Scanner {
   columns: [Column],
-  batch: Batch = Batch { channel_count: 0 },
+  batch: Batch = Batch.new(),
   calendar: Calendar = Calendar.new(),
   roster: Roster = Roster.new(),
 }
@@ -96,9 +96,11 @@ simd fn Scanner.read_rows(edit self, text: [u8], start: Size, limit: Size) {
 
 // Returns where the next row begins.
 inline fn Scanner.read_row(edit self, text: [u8], row_start: Size) -> Size {
-  var taken = Moment.epoch(), rating: Rating = 0.0, at = row_start
+  var id = text[..0], taken = Moment.epoch(), rating: Rating = 0.0, at = row_start
   colors_before = @batch.colors.size
   for position, column in @columns {
+    invariant is_utf8(id)
+
     if position > 0 {
       if text[at] != ',' { fail Unusual {} }
       at += 1
@@ -108,27 +110,28 @@ inline fn Scanner.read_row(edit self, text: [u8], row_start: Size) -> Size {
     at = next
     match column {
       :id => {
-        if start == end or not is_utf8(text, start, end) { fail Unusual {} }
-        @batch.ids.extend(text[start..end])
+        if start == end or not is_text(text, start, end) { fail Unusual {} }
+        id = text[start..end]
       }
       :time => taken = @calendar.read_time(text, start, end) else fail Unusual {}
       :rating => rating = cells.read_rating(text[start..end]) else fail Unusual {}
-      :guests => if not @roster.read_guests(text, start, end, edit @batch.guests) {
-        fail Unusual {}
-      }
+      :guests => if not @roster.read_guests(text, start, end, edit @batch) { fail Unusual {} }
       :colors => if not cells.read_colors(text, start, end, edit @batch.colors) { fail Unusual {} }
-      :ignored => if not is_utf8(text, start, end) { fail Unusual {} }
+      :ignored => if not is_text(text, start, end) { fail Unusual {} }
     }
   }
 
   channel_count = @batch.colors.size - colors_before
   if @batch.rows.is_empty() { @batch.channel_count = channel_count }
   if channel_count != @batch.channel_count or channel_count == 0 { fail Unusual {} }
-  @batch.end_row(taken, rating)
+  @batch.end_row(id, taken, rating)
   line_ending_at(text, at) else fail Unusual {}
 }
 
-inline fn is_utf8(text: [u8], start: Size, end: Size) -> Bool {
+inline fn is_text(text: [u8], start: Size, end: Size) -> Bool {
+  proved require start <= end <= text.size
+  claim result == is_utf8(text[start..end])
+
   window = text[start..start + 64]
   ascii_size = masks.bitmask_x64(k => window[k] >= 0x80).trailing_zeros()
   ascii_size >= end - start or text[start..end].utf8() is not none
@@ -142,6 +145,8 @@ inline fn line_ending_at(text: [u8], at: Size) -> Size? {
 
 // Returns where the cell's contents start and end, without quotes or spaces, and where it ends.
 inline fn cell_at(text: [u8], at: Size) -> (Size, Size, Size) {
+  claim if succeeds { at <= result.0 <= result.1 <= result.2 <= text.size }
+
   var start = at, end = find_stop(text, at, ',')
   var next = end
   if end == at and text[at] == '"' {
@@ -155,8 +160,13 @@ inline fn cell_at(text: [u8], at: Size) -> (Size, Size, Size) {
   (start, end, next)
 }
 
+spec fn is_stop(byte: u8, stop: u8) -> Bool { byte == stop or byte is '"' | '\r' | '\n' }
+
 // Finds the next quote, line ending or `stop`.
 inline fn find_stop(text: [u8], from: Size, stop: u8) -> Size {
+  claim from <= result < text.size and is_stop(text[result], stop)
+  claim every at in from..result { not is_stop(text[at], stop) }
+
   var at = from
   loop {
     window = text[at..at + 64]
