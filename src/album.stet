@@ -14,16 +14,16 @@ pub fn Album.new(wedding: Wedding, star_weight: StarWeight, alternates_each: Siz
   }
 
   // No rejection is a picture or an alternate.
-  tested claim every picture in result.pictures {
+  claim every picture in result.pictures {
     not wedding.plan.rejections.has(wedding.frames.id(picture.frame))
   }
 
-  tested claim every alternate in result.alternates {
+  claim every alternate in result.alternates {
     not wedding.plan.rejections.has(wedding.frames.id(alternate.frame))
   }
 
   // The pictures are in time order, and no frame appears twice.
-  tested claim every j in 0..result.pictures.size {
+  claim every j in 0..result.pictures.size {
     every i in 0..j {
       (earlier, later) = (result.pictures[i].frame, result.pictures[j].frame)
       wedding.frames.taken(earlier) <= wedding.frames.taken(later)
@@ -31,12 +31,7 @@ pub fn Album.new(wedding: Wedding, star_weight: StarWeight, alternates_each: Siz
     }
   }
 
-  // The same, given that the wedding has put its frames in order and marked the rejected ones.
-  claim selection.are_usable(result.pictures, wedding)
-  claim every j in 0..result.pictures.size {
-    every i in 0..j { result.pictures[i].frame < result.pictures[j].frame }
-  }
-
+  // An alternate is from its picture's chapter, and isn't a picture or another alternate.
   claim alternates.are_spare(result.alternates, result.pictures, wedding)
 
   // A chapter has exactly its limit, unless it can't, and then that's reported.

@@ -4,7 +4,8 @@ import parallel
 import ./batch { Batch }
 import ./frames { Frame, Rating }
 import ./id_index { IdIndex }
-import ./store { Key, Store }
+import ./keys { Key }
+import ./store { Store }
 
 pub type Catalog {
   pub readonly size: Size,
@@ -17,14 +18,27 @@ pub type Catalog {
   keys: List<Key>,
   ids: IdIndex,
 }
-  tested claim every frame in 1..@size { @taken(frame - 1) <= @taken(frame) }
-  tested claim every frame in 0..@size { @find(@id(frame)) is not none }
-  tested claim @has_repeated_ids() != has_distinct_ids(self)
+  claim @size == @keys.size and @size == @stored.size
+  claim @store.is_listed_by(@keys) and @ids.is_of(@store)
+  claim every frame, key in @keys { @stored.get(@store.position(key)) == frame }
+  claim is_in_time_order(@keys, @store)
+
+spec fn is_in_time_order(keys: [Key], store: Store) -> Bool {
+  every j in 0..keys.size {
+    every i in 0..j {
+      store.has(keys[i]) and store.has(keys[j]) and store.taken(keys[i]) <= store.taken(keys[j])
+    }
+  }
+}
 
 pub spec fn has_distinct_ids(frames: Catalog) -> Bool {
   every j in 0..frames.size {
     every i in 0..j { frames.id(i) != frames.id(j) }
   }
+}
+
+pub spec fn has_id(frames: Catalog, id: Str) -> Bool {
+  any frame in 0..frames.size { frames.id(frame) == id }
 }
 
 pub fn Catalog.of(frames: [Frame]) -> Catalog { Catalog.new([Batch.of(frames)]) }
@@ -34,37 +48,107 @@ pub fn Catalog.new(take batches: List<Batch>) -> Catalog {
   store = Store.new(batches)
   (keys, ids) = parallel.both_complete(() => in_time_order(store), () => IdIndex.new(store))
   var stored = List.filled(keys.size, u32(0))
-  for frame, key in keys { stored[store.position(key)] = u32(frame) }
-  channel_count = store.batches.first()?.channel_count else 0
+  for frame, key in keys {
+    invariant every done in 0..frame { stored.get(store.position(keys[done])) == done }
+
+    stored[store.position(key)] = u32(frame)
+  }
+
+  channel_count =
+    store.batches.first_where(batch => not batch.rows.is_empty())?.channel_count else 0
   Catalog { size: keys.size, channel_count, stored, store, keys, ids }
 }
 
 fn in_time_order(store: Store) -> List<Key> {
-  earliest = store.batches.map(batch => batch.earliest).min() else return []
-  latest = store.batches.map(batch => batch.latest).max() else return []
-  spare_bits = (u64(latest - earliest) | 1).leading_zeros()
+  claim store.is_listed_by(result)
+  claim is_in_time_order(result, store)
 
-  // Ids settle ties, so that the order of the file's rows can't change the album.
-  store.sorted_keys(
-    (batch, row) => u64(batch.rows[row].taken.micros() - earliest) << spare_bits,
-    (a, b) => (store.taken(a), store.id(a)) < (store.taken(b), store.id(b)),
-  )
+  if store.row_count() == 0 { return [] }
+  earliest = store.batches.map(batch => batch.earliest).min() else never
+  latest = store.batches.map(batch => batch.latest).max() else never
+  prove every batch in store.batches {
+    every row in batch.rows { earliest <= row.taken.micros() <= latest }
+  }
+
+  var keys = store.keys_by((batch, row) => rough_time(batch.rows[row].taken, earliest, latest))
+  spec unsorted = keys
+  prove every key in keys {
+    earliest <= store.taken(key).micros() <= latest
+      and store.layout.high_part(key)
+        == store.layout.high_part(rough_time(store.taken(key), earliest, latest))
+  }
+
+  prove every a in keys {
+    every b in keys {
+      if store.taken(a) <= store.taken(b) { store.layout.high_part(a) <= store.layout.high_part(b) }
+    }
+  } by {
+    rough_times_keep_order(store.taken(a), store.taken(b), earliest, latest)
+    store.layout.high_parts_keep_order(
+      rough_time(store.taken(a), earliest, latest),
+      rough_time(store.taken(b), earliest, latest),
+    )
+  }
+
+  store.layout.sort(edit keys, (a, b) => is_earlier(store, a, b))
+  proof store.is_listed_in_any_order(unsorted, keys)
+  keys
+}
+
+// Ids settle ties, so that the order of the file's rows can't change the album.
+fn is_earlier(store: Store, a: Key, b: Key) -> Bool {
+  (store.taken(a), store.id(a)) < (store.taken(b), store.id(b))
+}
+
+// The time since the earliest frame, moved up to a word's high bits, where a key has room for it.
+inline fn rough_time(taken: Moment, earliest: Int, latest: Int) -> u64 {
+  u64(taken.micros() - earliest) <<% (u64(latest - earliest) | 1).leading_zeros()
+}
+
+proof fn rough_times_keep_order(a: Moment, b: Moment, earliest: Int, latest: Int) {
+  require earliest <= a.micros() <= b.micros() <= latest, latest - earliest <= Int.max_value()
+  claim rough_time(a, earliest, latest) <= rough_time(b, earliest, latest)
+
+  shift_keeps_order(u64(a.micros() - earliest), u64(b.micros() - earliest), u64(latest - earliest))
+}
+
+proof fn shift_keeps_order(a: u64, b: u64, most: u64) {
+  require a <= b <= most
+  claim a <<% (most | 1).leading_zeros() <= b <<% (most | 1).leading_zeros() by bits
 }
 
 // Guests are numbered from 0, and are found here by their `guest_key`.
 pub fn Catalog.guest_numbers(self) -> read Map<Text, u32> { @store.guest_numbers }
 
-pub fn Catalog.has_repeated_ids(self) -> Bool { @ids.has_repeats }
+pub fn Catalog.has_repeated_ids(self) -> Bool {
+  claim result != has_distinct_ids(self)
+
+  proof @store.lists_ids(@keys)
+  prove every frame, key in @keys { @id(frame).bytes == @store.id(key) }
+  @ids.has_repeats
+}
 
 pub fn Catalog.find(self, id: Str) -> Size? {
-  claim if result is some(frame) { @id(frame) == id }
+  claim if result is some(frame) {
+    frame < @size and @id(frame) == id
+  } else {
+    not has_id(self, id)
+  }
 
-  frame = @stored[@store.position(try @ids.nearest(@store, id))]
+  prove every frame, key in @keys { @id(frame).bytes == @store.id(key) }
+  key = try @ids.nearest(@store, id)
+  proof @store.positions_differ(key, key)
+  frame = @stored[@store.position(key)]
+  prove frame < @size and @store.position(@keys[frame]) == @store.position(key)
+  proof @store.positions_differ(key, @keys[frame])
   if @id(frame) == id { frame } else { none }
 }
 
 // Returns how many frames were taken before the moment.
 pub fn Catalog.count_before(self, moment: Moment) -> Size {
+  claim result <= @size and every frame in 0..@size { (@taken(frame) < moment) == (frame < result) }
+
+  prove every frame, key in @keys { @taken(frame) == @store.taken(key) }
   Size(@keys.partition_point(key => @store.taken(key) < moment))
 }
 
@@ -75,7 +159,7 @@ pub fn Catalog.id(self, frame: Size) -> Str {
 pub fn Catalog.taken(self, frame: Size) -> Moment { @store.taken(@keys[frame]) }
 
 pub fn Catalog.rating(self, frame: Size) -> Rating {
-  (batch, row) = @store.place(@keys[frame])
+  (batch, row) = @store.layout.place(@keys[frame])
   @store.batches[batch].rows[row].rating
 }
 
@@ -92,7 +176,7 @@ pub fn Catalog.map_ratings(self, f: fn(Rating) -> F32) -> List<F32> {
 
 // Each guest is here once, by number.
 pub inline fn Catalog.guests(self, frame: Size) -> [u32] {
-  (batch, row) = @store.place(@keys[frame])
+  (batch, row) = @store.layout.place(@keys[frame])
   @store.batches[batch].guests_of(row)
 }
 
@@ -100,7 +184,7 @@ pub inline fn Catalog.guests(self, frame: Size) -> [u32] {
 pub data Looks { taken: Moment, colors: [u8], guests: [u32] }
 
 pub inline fn Catalog.looks(self, frame: Size) -> Looks {
-  (number, row) = @store.place(@keys[frame])
+  (number, row) = @store.layout.place(@keys[frame])
   batch = @store.batches[number]
   Looks { taken: batch.rows[row].taken, colors: batch.colors_of(row), guests: batch.guests_of(row) }
 }
@@ -110,7 +194,7 @@ pub inline fn Catalog.looks(self, frame: Size) -> Looks {
 pub fn Catalog.prefetch(self, frames: [u32]) {
   for frame in frames { @keys.prefetch(frame) }
   for frame in frames {
-    (number, row) = @store.place(@keys[frame])
+    (number, row) = @store.layout.place(@keys[frame])
     batch = @store.batches[number]
     batch.rows.prefetch(row)
     batch.colors.prefetch(row * @channel_count)
@@ -118,7 +202,7 @@ pub fn Catalog.prefetch(self, frames: [u32]) {
   }
 
   for frame in frames {
-    (number, row) = @store.place(@keys[frame])
+    (number, row) = @store.layout.place(@keys[frame])
     @store.batches[number].prefetch_guests(row)
   }
 }

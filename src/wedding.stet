@@ -1,6 +1,6 @@
 // The frames and the plan, once they've been checked against each other.
 import parallel
-import ./catalog { Catalog, has_distinct_ids }
+import ./catalog { Catalog, has_distinct_ids, has_id }
 import ./plan { Plan }
 
 pub type Verdict = favorite | rejected | undecided
@@ -21,18 +21,21 @@ pub type Wedding {
 }
   claim @standings.size == @frames.size
   claim every standing in @standings { standing.chapter < @plan.chapters.size }
-  tested claim every frame, standing in @standings {
-    (standing.verdict is :favorite) == @plan.favorites.has(@frames.id(frame))
-      and (standing.verdict is :rejected) == @plan.rejections.has(@frames.id(frame))
+  claim every frame, standing in @standings {
+    is_verdict_on(@frames.id(frame), @plan, standing.verdict)
   }
-  tested claim every frame, standing in @standings {
+  claim every frame, standing in @standings {
     is_during(@frames.taken(frame), @plan, standing.chapter)
   }
-  claim marks_favorites(@standings, @frames, @plan)
-  tested claim has_distinct_ids(@frames)
-  tested claim every j in 0..@frames.size {
+  claim ids_fit(@frames, @plan)
+  claim every j in 0..@frames.size {
     every i in 0..j { @frames.taken(i) <= @frames.taken(j) }
   }
+
+spec fn is_verdict_on(id: Str, plan: Plan, verdict: Verdict) -> Bool {
+  (verdict is :favorite) == plan.favorites.has(id)
+    and (verdict is :rejected) == plan.rejections.has(id)
+}
 
 spec fn is_during(moment: Moment, plan: Plan, chapter: Int) -> Bool {
   0 <= chapter < plan.chapters.size
@@ -40,17 +43,17 @@ spec fn is_during(moment: Moment, plan: Plan, chapter: Int) -> Bool {
     and every later in chapter + 1..plan.chapters.size { moment < plan.chapters[later].starts }
 }
 
-// Every favorite's id is that of a frame that's marked as one.
-spec fn marks_favorites(standings: [Standing], frames: Catalog, plan: Plan) -> Bool {
-  every id in plan.favorites { is_marked(id, :favorite, standings, frames) }
+spec fn ids_fit(frames: Catalog, plan: Plan) -> Bool {
+  has_distinct_ids(frames)
+    and every id in plan.favorites { has_id(frames, id) and not plan.rejections.has(id) }
+    and every id in plan.rejections { has_id(frames, id) }
 }
 
-spec fn is_marked(id: Str, verdict: Verdict, standings: [Standing], frames: Catalog) -> Bool {
-  not every frame, standing in standings { standing.verdict != verdict or frames.id(frame) != id }
-}
-
-spec fn has_id(frames: Catalog, id: Str) -> Bool {
-  not every frame in 0..frames.size { frames.id(frame) != id }
+// No frame is from before the first chapter.
+spec fn times_fit(frames: Catalog, plan: Plan) -> Bool {
+  every frame in 0..frames.size {
+    plan.chapters.any(chapter => chapter.starts <= frames.taken(frame))
+  }
 }
 
 // Each case holds a frame's id.
@@ -72,6 +75,7 @@ pub fn Mismatch.message(self) -> Text {
 }
 
 pub fn Wedding.new(take frames: Catalog, take plan: Plan) -> Wedding {
+  claim succeeds == (ids_fit(old frames, old plan) and times_fit(old frames, old plan))
   claim if succeeds {
     identical(result.plan, old plan) and identical(result.frames, old frames)
   }
@@ -94,20 +98,25 @@ pub fn Wedding.frames_of(self, chapter: Int) -> (Size, Size) {
 }
 
 fn mark_verdicts(edit standings: [Standing], frames: Catalog, plan: Plan) {
-  claim if succeeds { marks_favorites(standings, frames, plan) }
-  tested claim succeeds
-    == (has_distinct_ids(frames)
-      and every id in plan.favorites { has_id(frames, id) and not plan.rejections.has(id) }
-      and every id in plan.rejections { has_id(frames, id) })
-
-  if frames.has_repeated_ids() {
-    var seen = Set<Text>()
-    for frame in 0..frames.size {
-      if not seen.add(frames.id(frame)) { fail Mismatch.repeated_id(frames.id(frame)) }
-    }
+  proved require standings.size == frames.size
+  proved require every standing in standings { standing.verdict is :undecided }
+  claim succeeds == ids_fit(frames, plan)
+  claim if succeeds {
+    every frame, standing in standings { is_verdict_on(frames.id(frame), plan, standing.verdict) }
   }
 
+  if frames.has_repeated_ids() { fail Mismatch.repeated_id(first_repeated_id(frames)) }
+
   for id in plan.favorites {
+    invariant every done in plan.favorites {
+      _rest.has(done) or (has_id(frames, done) and not plan.rejections.has(done))
+    }
+
+    invariant every frame, standing in standings {
+      is_done = plan.favorites.has(frames.id(frame)) and not _rest.has(frames.id(frame))
+      standing.verdict == if is_done { Verdict.favorite } else { :undecided }
+    }
+
     frame = frames.find(id) else fail Mismatch.unknown_favorite(id)
     if plan.rejections.has(id) { fail Mismatch.favorite_and_rejected(id) }
     standings[frame].verdict = :favorite
@@ -115,21 +124,47 @@ fn mark_verdicts(edit standings: [Standing], frames: Catalog, plan: Plan) {
 
   // An unknown one may be a typing mistake for a frame that would then get into the album.
   for id in plan.rejections {
+    invariant every done in plan.rejections { _rest.has(done) or has_id(frames, done) }
+    invariant every frame, standing in standings {
+      is_done = plan.rejections.has(frames.id(frame)) and not _rest.has(frames.id(frame))
+      (standing.verdict is :favorite) == plan.favorites.has(frames.id(frame))
+        and (standing.verdict is :rejected) == is_done
+    }
+
     frame = frames.find(id) else fail Mismatch.unknown_rejection(id)
     standings[frame].verdict = :rejected
   }
 }
 
+fn first_repeated_id(frames: Catalog) -> Text {
+  var seen = Set<Text>()
+  for frame in 0..frames.size {
+    if not seen.add(frames.id(frame)) { return frames.id(frame) }
+  }
+
+  panic("the catalog is proved to know whether an id repeats")
+}
+
 fn mark_chapters(edit standings: [Standing], frames: Catalog, plan: Plan) {
   require standings.size == frames.size
   claim every frame, standing in standings { standing.verdict == (old standings)[frame].verdict }
+  claim succeeds == times_fit(frames, plan)
   claim if succeeds {
-    every frame in 0..frames.size { standings[frame].chapter < plan.chapters.size }
+    every frame, standing in standings { is_during(frames.taken(frame), plan, standing.chapter) }
   }
 
   var end: Size = frames.size
   for number, chapter in reverse plan.chapters {
-    invariant every frame in end..frames.size { standings[frame].chapter < plan.chapters.size }
+    invariant end <= frames.size
+    invariant every frame in end..frames.size {
+      is_during(frames.taken(frame), plan, standings[frame].chapter)
+    }
+
+    invariant every frame in 0..end {
+      every later in number..plan.chapters.size {
+        frames.taken(frame) < plan.chapters[later].starts
+      }
+    }
 
     start = frames.count_before(chapter.starts)
     for frame in start..end { standings[frame].chapter = u32(number) }
