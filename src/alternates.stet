@@ -72,7 +72,7 @@ pub fn find(
 
 fn Pool.new(wedding: Wedding, pictures: [Picture]) -> Pool {
   var is_used = List.filled(wedding.frames.size, false)
-  var appearances = List.filled(wedding.frames.guest_numbers().size, 0)
+  var appearances = List.filled(wedding.frames.guest_numbers().count(), 0)
   for picture in pictures {
     is_used[picture.frame] = true
     for guest in wedding.frames.guests(picture.frame) { appearances[guest] += 1 }

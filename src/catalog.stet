@@ -2,7 +2,8 @@
 // order.
 import parallel
 import ./batch { Batch }
-import ./frames { Frame, Rating }
+import ./frames { Frame, Rating, have_same_color_count }
+import ./guest_numbers { GuestNumbers }
 import ./id_index { IdIndex }
 import ./keys { Key }
 import ./store { Store }
@@ -41,10 +42,65 @@ pub spec fn has_id(frames: Catalog, id: Str) -> Bool {
   any frame in 0..frames.size { frames.id(frame) == id }
 }
 
-pub fn Catalog.of(frames: [Frame]) -> Catalog { Catalog.new([Batch.of(frames)]) }
+// The frame that a batch's row became.
+pub spec fn Catalog.frame_from(self, number: Int, row: Int) -> Int {
+  @stored.get((@store.firsts.get(number) else 0) + row) else -1
+}
+
+// The batch and the row that a frame came from.
+pub spec fn Catalog.source_of(self, frame: Int) -> (Int, Int) {
+  @store.layout.place(@keys.get(frame) else 0)
+}
+
+pub spec fn Catalog.holds(self, frame: Int, shot: Frame) -> Bool {
+  (number, row) = @source_of(frame)
+  0 <= frame < @size
+    and @store.batches.get(number) is some(batch)
+    and batch.holds(row, @store.guest_numbers, shot)
+}
+
+// All that the catalog tells of a frame is what it holds.
+pub proof fn Catalog.tells_truly(self, frame: Size, shot: Frame) {
+  require @holds(frame, shot)
+  claim @id(frame) == shot.id
+    and @taken(frame) == shot.taken
+    and identical(@rating(frame), shot.rating)
+  claim @guest_numbers().names(@guests(frame), shot.guests)
+  claim @looks(frame).taken == shot.taken and @looks(frame).guests == @guests(frame)
+  claim @looks(frame).colors == shot.colors
+}
+
+pub fn Catalog.of(frames: [Frame]) -> Catalog {
+  proved require have_same_color_count(frames)
+
+  // No frame is lost, added or changed.
+  claim result.size == frames.size
+  claim every at, shot in frames {
+    frame = result.frame_from(0, at)
+    result.holds(frame, shot) and result.source_of(frame) == (0, at)
+  }
+
+  Catalog.new([Batch.of(frames)])
+}
 
 // The batches all have to have the same number of channels, unless they're empty.
 pub fn Catalog.new(take batches: List<Batch>) -> Catalog {
+  // Each row becomes a frame of its own, which is just like it, and there are no other frames.
+  claim result.size == (old batches).sum(batch => batch.rows.size)
+  claim every number, batch in old batches {
+    every row in 0..batch.rows.size {
+      frame = result.frame_from(number, row)
+      0 <= frame < result.size and result.source_of(frame) == (number, row)
+    }
+  }
+
+  claim every frame in 0..result.size {
+    (number, row) = result.source_of(frame)
+    (old batches).get(number) is some(batch) and every shot: Frame {
+      if batch.holds(row, batch.guest_numbers, shot) { result.holds(frame, shot) }
+    }
+  }
+
   store = Store.new(batches)
   (keys, ids) = parallel.both_complete(() => in_time_order(store), () => IdIndex.new(store))
   var stored = List.filled(keys.size, u32(0))
@@ -52,6 +108,16 @@ pub fn Catalog.new(take batches: List<Batch>) -> Catalog {
     invariant every done in 0..frame { stored.get(store.position(keys[done])) == done }
 
     stored[store.position(key)] = u32(frame)
+  }
+
+  prove every number, batch in store.batches {
+    every row in 0..batch.rows.size {
+      stored.get(store.firsts[number] + row) is some(frame)
+        and frame < keys.size
+        and store.layout.place(keys[frame]) == (number, row)
+    }
+  } by {
+    store.lists_row(keys, number, row)
   }
 
   channel_count =
@@ -117,8 +183,7 @@ proof fn shift_keeps_order(a: u64, b: u64, most: u64) {
   claim a <<% (most | 1).leading_zeros() <= b <<% (most | 1).leading_zeros() by bits
 }
 
-// Guests are numbered from 0, and are found here by their `guest_key`.
-pub fn Catalog.guest_numbers(self) -> read Map<Text, u32> { @store.guest_numbers }
+pub fn Catalog.guest_numbers(self) -> read GuestNumbers { @store.guest_numbers }
 
 pub fn Catalog.has_repeated_ids(self) -> Bool {
   claim result != has_distinct_ids(self)

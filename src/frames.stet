@@ -23,8 +23,14 @@ Row is csv.Csv
 // Two spellings of a name are the same guest if they have the same key.
 pub fn guest_key(name: Str) -> Text { unicode.name_key(name) }
 
-// Returns the frames in the file's order. Their color summaries all have the same size.
+pub spec fn have_same_color_count(frames: [Frame]) -> Bool {
+  every frame in frames { frame.colors.size == frames[0].colors.size }
+}
+
+// Returns the frames in the file's order.
 pub fn parse(text: Str) -> List<Frame> {
+  claim if succeeds { have_same_color_count(result) }
+
   parse_rows(text) catch e {
     fail match e {
       BadInput(mistake) => mistake
@@ -35,6 +41,8 @@ pub fn parse(text: Str) -> List<Frame> {
 }
 
 fn parse_rows(text: Str) -> List<Frame> {
+  claim if succeeds { have_same_color_count(result) }
+
   var reader = csv.named_reader(text, ',')
   for column in csv.column_names<Row>() {
     if not reader.names.has(column) { fail bad_line(1, "there's no column called {column}") }

@@ -1,8 +1,9 @@
 // Numbers the guests in a frames file. Finding a name's key is slow, so it's done once for each
 // way that the name is spelled.
 import masks
-import ./batch { Batch, number_in }
+import ./batch { Batch }
 import ./frames { guest_key }
+import ./guest_numbers { GuestNumbers }
 import ./id_index { mix }
 
 const usual_spellings = 256
@@ -17,7 +18,7 @@ type Spelling {
 }
 
 pub type Roster {
-  pub readonly numbers: Map<Text, u32> = Map(),
+  pub readonly numbers: GuestNumbers = GuestNumbers.new(usual_spellings),
   spellings: List<Spelling> = [],
   tails: List<u8> = [],
 
@@ -31,7 +32,6 @@ pub type Roster {
 
 pub fn Roster.new() -> Roster {
   var roster = Roster {}
-  roster.numbers.reserve(usual_spellings)
   roster.spellings.reserve_exact(usual_spellings)
   roster.last_cell_of.reserve_exact(usual_spellings)
   roster
@@ -102,8 +102,8 @@ fn Roster.tail_of(self, spelling: Spelling) -> [u8] {
 
 fn Roster.add(edit self, name: Str, head: (u64, u64)) -> u32 {
   key = guest_key(name)
-  guest: u32? = if key.is_empty() { none } else { number_in(edit @numbers, key) }
-  @last_cell_of.grow_to(@numbers.size, 0)
+  guest: u32? = if key.is_empty() { none } else { @numbers.add(key) }
+  @last_cell_of.grow_to(@numbers.count(), 0)
   @spellings.push(Spelling { head, size: name.size, tail_start: @tails.size, guest })
   @tails.extend(name.bytes[min(name.size, 16)..])
 

@@ -54,7 +54,7 @@ inline fn seconds_of(taken: Moment) -> F64 { (taken - Moment.epoch()).float_seco
 
 pub fn Probe.new(frames: Catalog, frame: Size) -> Probe {
   Looks { taken, colors, guests } = frames.looks(frame)
-  var guest_bits = List.filled(frames.guest_numbers().size.ceil_div(32), u32(0))
+  var guest_bits = List.filled(frames.guest_numbers().count().ceil_div(32), u32(0))
   for guest in guests { guest_bits[guest / 32] |= u32(1) << (guest % 32) }
 
   var lowered = List.filled(colors.size.round_up(4), i8(-128))
@@ -74,7 +74,7 @@ pub fn Probe.new(frames: Catalog, frame: Size) -> Probe {
 // Returns a block with no frames in it.
 pub fn Block.new(frames: Catalog) -> Block {
   words = frames.channel_count.ceil_div(4)
-  guest_words = min(frames.guest_numbers().size, common_guests).ceil_div(32)
+  guest_words = min(frames.guest_numbers().count(), common_guests).ceil_div(32)
   Block {
     color_words: List.filled(words, [u8(0); 4 * lane_count]),
     color_terms: List.filled(words.ceil_div(words_per_run), [i32(0); lane_count]),

@@ -1,12 +1,13 @@
 // The frames, left in the batches that they were read into.
 //
 // They're never moved. To put them in some order, a key is made for each and the keys are sorted.
-import ./batch { Batch, number_in }
+import ./batch { Batch }
+import ./guest_numbers { GuestNumbers }
 import ./keys { Key, KeyLayout }
 
 pub type Store {
   pub readonly batches: List<Batch>,
-  pub readonly guest_numbers: Map<Text, u32>,  // All the batches use these.
+  pub readonly guest_numbers: GuestNumbers,  // All the batches use these.
   // How many rows come before each batch, and then how many there are.
   pub readonly firsts: List<Int>,
   pub readonly layout: KeyLayout,
@@ -41,18 +42,23 @@ pub proof fn Store.is_listed_in_any_order(self, keys: [Key], shuffled: [Key]) {
   permutation_distinct(shuffled, keys, key => @position(key))
 }
 
+pub proof fn Store.lists_row(self, keys: [Key], batch: Int, row: Int) {
+  require @is_listed_by(keys), 0 <= batch < @batches.size, 0 <= row < @batches[batch].rows.size
+  claim keys.any(key => @layout.place(key) == (batch, row))
+
+  prove @firsts[batch + 1] <= @row_count()
+  prove is_listed_at(self, keys, @firsts[batch] + row)
+  prove every key in keys {
+    if @position(key) == @firsts[batch] + row { @layout.place(key) == (batch, row) }
+  }
+}
+
 // Any list of all the rows has a key for the same row.
 pub proof fn Store.lists(self, keys: [Key], wanted: Key) {
   require @is_listed_by(keys), @has(wanted)
   claim keys.any(key => @layout.place(key) == @layout.place(wanted))
 
-  @positions_differ(wanted, wanted)
-  prove is_listed_at(self, keys, @position(wanted))
-  prove every key in keys {
-    if @position(key) == @position(wanted) { @layout.place(key) == @layout.place(wanted) }
-  } by {
-    @positions_differ(key, wanted)
-  }
+  @lists_row(keys, @layout.place(wanted).0, @layout.place(wanted).1)
 }
 
 spec fn is_listed_at(store: Store, keys: [Key], at: Int) -> Bool {
@@ -84,14 +90,44 @@ pub proof fn Store.positions_differ(self, a: Key, b: Key) {
   claim (@position(a) == @position(b)) == (@layout.place(a) == @layout.place(b))
 }
 
+// The batch has the same frames as `given`, with the store's numbers for their guests.
+pub spec fn Store.keeps(self, number: Int, given: Batch) -> Bool {
+  @batches.get(number) is some(batch) and batch.is_same_as(@guest_numbers, given)
+}
+
 pub fn Store.new(take batches: List<Batch>) -> Store {
-  var guest_numbers = Map<Text, u32>(), firsts: List<Int> = [0]
-  shared_numbers = batches.map(batch => {
-    batch.guest_numbers.map((key, _) => number_in(edit guest_numbers, key))
+  claim result.batches.size == old batches.size
+  claim result.row_count() == (old batches).sum(batch => batch.rows.size)
+  claim every number, given in old batches { result.keeps(number, given) }
+
+  var guest_numbers = GuestNumbers.new(), shared_numbers = List<List<u32>>()
+  for at, batch in batches {
+    invariant shared_numbers.size == at
+    invariant every done in 0..at {
+      guest_numbers.translates(batches[done].guest_numbers, shared_numbers[done])
+    }
+
+    shared_numbers.push(guest_numbers.merge(batch.guest_numbers))
+  }
+
+  batches.parallel_each((at, edit batch) => {
+    invariant every done in 0..at {
+      batches[done].is_renumbered((old batches)[done], shared_numbers[done])
+    }
+
+    invariant every left in at..batches.size { identical(batches[left], (old batches)[left]) }
+
+    batch.renumber_guests(shared_numbers[at])
   })
 
-  batches.parallel_each((at, edit batch) => batch.renumber_guests(shared_numbers[at]))
-  for at, batch in batches { firsts.push(firsts[at] + batch.rows.size) }
+  var firsts: List<Int> = [0]
+  for at, batch in batches {
+    invariant firsts.size == at + 1
+      and firsts[at] == (old batches)[..at].sum(given => given.rows.size)
+
+    firsts.push(firsts[at] + batch.rows.size)
+  }
+
   layout = KeyLayout.new(batches.size, batches.map(batch => batch.rows.size).max() else 0)
   Store { batches, guest_numbers, firsts, layout }
 }

@@ -41,7 +41,7 @@ pub fn find(wedding: Wedding, pictures: [Picture]) -> List<Unmet> {
     if chapter_problem(wedding, pictures, chapter) is some(problem) { unmet.push(problem) }
   }
 
-  var shown = List.filled(wedding.frames.guest_numbers().size, false)
+  var shown = List.filled(wedding.frames.guest_numbers().count(), false)
   for picture in pictures {
     for number in wedding.frames.guests(picture.frame) { shown[number] = true }
   }

@@ -180,7 +180,7 @@ fn requested_guests(frames: Catalog, plan: Plan) -> List<Guest> {
   })
 
   // For each guest in the catalog, their position in `guests`, counted from 1.
-  var requests = List.filled(frames.guest_numbers().size, u32(0))
+  var requests = List.filled(frames.guest_numbers().count(), u32(0))
   for at, guest in guests {
     if guest.number is some(number) { requests[number] = u32(at + 1) }
   }
