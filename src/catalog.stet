@@ -239,8 +239,16 @@ pub fn Catalog.map_ratings(self, f: fn(Rating) -> F32) -> List<F32> {
   results
 }
 
+pub spec fn Catalog.shows(self, frame: Int, guest: Int) -> Bool {
+  opaque
+  (number, row) = @source_of(frame)
+  0 <= frame < @size and @store.batches[number].guests_of(row).any(one => one == guest)
+}
+
 // Each guest is here once, by number.
 pub inline fn Catalog.guests(self, frame: Size) -> [u32] {
+  claim every guest: Int { @shows(frame, guest) == result.any(one => one == guest) }
+
   (batch, row) = @store.layout.place(@keys[frame])
   @store.batches[batch].guests_of(row)
 }
@@ -272,10 +280,25 @@ pub fn Catalog.prefetch(self, frames: [u32]) {
   }
 }
 
-// Calls `f` with each frame of one batch, and its guests. Batches can be visited in parallel.
-pub inline fn Catalog.visit_guests(self, number: Int, f: fn(u32, [u32])) {
-  (batch, first) = (@store.batches[number], @store.firsts[number])
-  for row in 0..batch.rows.size { f(@stored[first + row], batch.guests_of(row)) }
+pub fn Catalog.batch_count(self) -> Size { @store.batches.size }
+
+pub fn Catalog.rows_in(self, number: Int) -> Size { @store.batches[number].rows.size }
+
+// Returns the frame that a batch's row became, and its guests. This is the quick way to visit them
+// all, and batches can be visited in parallel.
+pub inline fn Catalog.guests_in_row(self, number: Int, row: Size) -> (u32, [u32]) {
+  proved require 0 <= number < @batch_count() and row < @rows_in(number)
+  claim result.0 == @frame_from(number, row)
+  claim every guest: Int { @shows(result.0, guest) == result.1.any(one => one == guest) }
+
+  proof @store.lists_row(@keys, number, row)
+  (@stored[@store.firsts[number] + row], @store.batches[number].guests_of(row))
 }
 
-pub fn Catalog.batch_count(self) -> Size { @store.batches.size }
+pub proof fn Catalog.has_a_source(self, frame: Int) {
+  require 0 <= frame < @size
+
+  spec source = @source_of(frame)
+  claim 0 <= source.0 < @batch_count() and 0 <= source.1 < @rows_in(source.0)
+  claim @frame_from(source.0, source.1) == frame
+}

@@ -1,7 +1,8 @@
 // Greedy selection. The favorites go in first, then a frame for each requested guest who's still
 // missing, and then whichever frame gains most, until none fits.
 import ./gains { Gains, StarWeight }
-import ./wedding { Guest, Wedding }
+import ./guests { Guest }
+import ./wedding { Wedding }
 
 // A chosen frame, with its novelty and gain as they were when its turn came. The first turn is 1.
 pub data Picture { frame: Size, turn: Int, novelty: F32, gain: F32 }

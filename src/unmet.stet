@@ -1,7 +1,8 @@
 // The requests that an album doesn't meet, and why. They're worked out from the finished pictures,
 // so a change to the selection can't leave one unreported.
 import ./selection { Picture, chapter_size }
-import ./wedding { Guest, Wedding }
+import ./guests { Guest }
+import ./wedding { Wedding }
 
 pub type Unmet =
   | too_few_frames(chapter: Size, shot: Int, rejected: Int)

@@ -1,16 +1,13 @@
 // The frames and the plan, once they've been checked against each other.
 import parallel
 import ./catalog { Catalog, has_distinct_ids, has_id }
+import ./guests { Guest, are_requested, have_their_frames }
 import ./plan { Plan }
 
 pub type Verdict = favorite | rejected | undecided
 
 // What the plan says about one frame. The chapter is a position in the plan's list.
 pub data Standing { chapter: u32, verdict: Verdict }
-
-// A guest whom the couple want to see, and all the frames that show them, rejected or not and in
-// no order. They have a number in the catalog unless no frame shows them.
-pub data Guest { name: Text, number: u32?, frames: List<u32> }
 
 // A frame's position in `frames` is also its standing's.
 pub type Wedding {
@@ -28,6 +25,7 @@ pub type Wedding {
     is_during(@frames.taken(frame), @plan, standing.chapter)
   }
   claim ids_fit(@frames, @plan)
+  claim are_requested(@guests, @frames, @plan) and have_their_frames(@guests, @frames)
   claim every j in 0..@frames.size {
     every i in 0..j { @frames.taken(i) <= @frames.taken(j) }
   }
@@ -81,13 +79,13 @@ pub fn Wedding.new(take frames: Catalog, take plan: Plan) -> Wedding {
   }
 
   var standings = List.filled(frames.size, Standing { chapter: 0, verdict: :undecided })
-  (_, guests) = parallel.both_complete(
+  (_, requested) = parallel.both_complete(
     () => mark_verdicts(edit standings, frames, plan),
-    () => requested_guests(frames, plan),
+    () => guests.requested(frames, plan),
   )
 
   mark_chapters(edit standings, frames, plan)
-  Wedding { plan, frames, standings, guests }
+  Wedding { plan, frames, standings, guests: requested }
 }
 
 // Returns the chapter's first frame, and the one after its last.
@@ -172,50 +170,4 @@ fn mark_chapters(edit standings: [Standing], frames: Catalog, plan: Plan) {
   }
 
   if end > 0 { fail Mismatch.before_first_chapter(frames.id(0)) }
-}
-
-fn requested_guests(frames: Catalog, plan: Plan) -> List<Guest> {
-  var guests = plan.guests.map((key, name) => {
-    Guest { name, number: frames.guest_numbers().get(key), frames: [] }
-  })
-
-  // For each guest in the catalog, their position in `guests`, counted from 1.
-  var requests = List.filled(frames.guest_numbers().count(), u32(0))
-  for at, guest in guests {
-    if guest.number is some(number) { requests[number] = u32(at + 1) }
-  }
-
-  if guests.is_empty() { return guests }
-  found = parallel.filled_by(frames.batch_count(), batch => sightings_in(frames, batch, requests))
-  var counts = List.filled(guests.size, 0)
-  for sightings in found {
-    for sighting in sightings { counts[sighting.request - 1] += 1 }
-  }
-
-  for at, edit guest in guests { guest.frames.reserve_exact(counts[at]) }
-  for sightings in found {
-    for sighting in sightings { guests[sighting.request - 1].frames.push(sighting.frame) }
-  }
-
-  guests
-}
-
-type Sighting { request: u32, frame: u32 }
-
-fn sightings_in(frames: Catalog, batch: Int, requests: [u32]) -> List<Sighting> {
-  var sightings = List<Sighting>(), count = 0
-  frames.visit_guests(batch, (frame, guests) => {
-    if sightings.size < count + guests.size {
-      sightings.grow_by(guests.size + 2048, Sighting { request: 0, frame: 0 })
-    }
-
-    // Every guest is stored and only some are kept, since a branch here would be unpredictable.
-    for number in guests {
-      sightings[count] = Sighting { request: requests[number], frame }
-      count += Int(requests[number] != 0)
-    }
-  })
-
-  sightings.truncate(count)
-  sightings
 }
