@@ -125,6 +125,15 @@ pub fn Gains.best(edit self, wedding: Wedding, has_room: fn(Size) -> Bool) -> Si
   }
 }
 
+// Returns the frame with the highest gain. This is slow, but needs no bounds, shortlists or queues.
+pub fn Gains.best_by_updating_all(edit self, wedding: Wedding, frames: [u32]) -> Size {
+  proved require not frames.is_empty()
+  claim frames.any(frame => frame == result)
+
+  ranks = frames.map(frame => rank_of(@quality(frame) * @novelty(wedding, frame), frame))
+  frames[ranks.find_max_by(rank => rank) else never]
+}
+
 // Some frames to choose among. Each is there by a rank that may be out of date.
 pub type Queue { ranks: Heap<Rank> }
 

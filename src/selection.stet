@@ -82,6 +82,9 @@ pub fn select(wedding: Wedding, star_weight: StarWeight) -> Selection {
     every i in 0..j { result.pictures[i].frame < result.pictures[j].frame }
   }
 
+  // Otherwise a slip in the lazy searches would only show as lost speed.
+  tested claim Gains.best_by_updating_all never called
+
   var draft = draft_requests(wedding, star_weight, :most_gain)
 
   // If there wasn't room for everyone's best frame, group shots may fit more of them in.
@@ -150,7 +153,8 @@ fn Draft.lacks(self, guest: Guest) -> Bool {
   guest.number is some(number) and @missing_guests.has(number)
 }
 
-// The earliest frame wins a tie. The gains only propose a frame, and what they say is checked here.
+// The earliest frame wins a tie. The lazy search only proposes a frame. If it ever slipped, the
+// plain one would take over, so the chapters are filled whatever it says.
 fn Draft.best_open_frame(edit self) -> Size? {
   claim if result is some(frame) {
     frame < @is_chosen.size and @is_open(frame)
@@ -159,29 +163,37 @@ fn Draft.best_open_frame(edit self) -> Size? {
   }
 
   (sizes, chapters) = (@chapter_sizes[..], @wedding.plan.chapters[..])
-  if @gains.best(@wedding, chapter => sizes[chapter] < chapters[chapter].pictures) is some(frame) {
-    if not @is_open(frame) { panic("the gains proposed a frame that can't be added") }
-    return frame
-  }
+  proposed = @gains.best(@wedding, chapter => sizes[chapter] < chapters[chapter].pictures)
+  if proposed is some(frame) and frame < @is_chosen.size and @is_open(frame) { return frame }
 
+  var open = List<u32>()
   for frame in 0..@is_chosen.size {
-    if @is_open(frame) { panic("the gains overlooked a frame") }
+    if @is_open(frame) { open.push(u32(frame)) }
   }
 
-  none
+  if open.is_empty() { none } else { @gains.best_by_updating_all(@wedding, open) }
 }
 
+// The queue only proposes a frame, as above.
 fn Draft.best_frame_of(edit self, guest: Guest, preference: Preference) -> Size? {
+  proved require every frame in guest.frames { frame < @is_chosen.size }
+  claim if result is some(frame) {
+    guest.frames.any(listed => listed == frame) and @is_open(frame)
+  } else {
+    every frame in guest.frames { not @is_open(frame) }
+  }
+
   var open = guest.frames.filter(frame => @is_open(frame))
+  if open.is_empty() { return none }
   if preference is :most_missing_guests {
     most = open.map(frame => @missing_in(frame)).max()
     open.retain(frame => @missing_in(frame) == most)
   }
 
   var queue = @gains.queue(open)
-  frame = try @gains.best_in(@wedding, edit queue, _ => :fits)
-  if not @is_open(frame) { panic("the gains proposed a frame that can't be added") }
-  frame
+  proposed = @gains.best_in(@wedding, edit queue, _ => :fits)
+  if proposed is some(frame) and open.any(listed => listed == frame) { return frame }
+  @gains.best_by_updating_all(@wedding, open)
 }
 
 fn Draft.missing_in(self, frame: Size) -> Int {

@@ -103,3 +103,26 @@ test "a poor group shot is used only if there's no room for portraits" {
   expect chosen_ids(frames, plan_with_guests([chapter("Day", 0, 2)], guests)) == ["ana", "ben"]
   expect chosen_ids(frames, plan_with_guests([chapter("Day", 0, 1)], guests)) == ["both"]
 }
+
+// Each slip is in gains that were made for other rejections than the draft has.
+test "if the lazy search slips, the best frame is still found" {
+  plan = Plan {
+    ..plan_with_guests([chapter("Day", 0, 2)], ["ana"]),
+    rejections: Set.of(["kiss 2"]),
+  }
+
+  wedding = samples.wedding(kiss_and_toast(), plan)
+  proposes_a_rejection = Set<Text>()
+  overlooks_everything = Set.of(kiss_and_toast().map(frame => frame.id))
+  mistaken = samples.wedding(kiss_and_toast(), Plan {
+    ..plan,
+    rejections: each(proposes_a_rejection, overlooks_everything),
+  })
+
+  var draft = Draft.new(wedding, 2.0)
+  draft.gains = Gains.new(mistaken, 2.0)
+  expect draft.best_open_frame().map(frame => copy wedding.frames.id(frame)) == "kiss 3"
+  expect draft.best_frame_of(wedding.guests[0], :most_gain)
+      .map(frame => copy wedding.frames.id(frame))
+    == "kiss 3"
+}
