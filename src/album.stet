@@ -43,6 +43,15 @@ pub fn Album.new(wedding: Wedding, star_weight: StarWeight, alternates_each: Siz
       and unmet.reports_excess(result.unmet, at) == (size > chapter.pictures)
   }
 
+  // A requested guest is in a picture, or else is reported missing.
+  claim every key, name in wedding.plan.guests {
+    result.pictures.any(picture => wedding.frames.is_tagged(picture.frame, key))
+      or unmet.reports_missing(result.unmet, name)
+  }
+
+  // Each unmet request is really unmet, and has the right numbers or the right reason.
+  claim every request in result.unmet { request.is_true(wedding, result.pictures) }
+
   var chosen = selection.select(wedding, star_weight)
   Album {
     alternates: alternates.find(wedding, chosen.pictures, edit chosen.gains, alternates_each),

@@ -245,6 +245,13 @@ pub spec fn Catalog.shows(self, frame: Int, guest: Int) -> Bool {
   0 <= frame < @size and @store.batches[number].guests_of(row).any(one => one == guest)
 }
 
+// The frame has a guest whose `guest_key` is this.
+pub spec fn Catalog.is_tagged(self, frame: Int, key: Str) -> Bool {
+  any guest in 0..@guest_numbers().count() {
+    @guest_numbers().key_of(guest) == key and @shows(frame, guest)
+  }
+}
+
 // Each guest is here once, by number.
 pub inline fn Catalog.guests(self, frame: Size) -> [u32] {
   claim every guest: Int { @shows(frame, guest) == result.any(one => one == guest) }

@@ -32,6 +32,11 @@ type Draft {
     @chapter_sizes[chapter] == chapter_size(@pictures, @wedding, chapter)
   }
   claim only_favorites_overflow(@pictures, @wedding)
+  claim every guest in @wedding.guests {
+    if guest.number is some(number) {
+      @missing_guests.has(number) != is_seen(guest, @pictures, @wedding)
+    }
+  }
 
 pub spec fn has_frame(pictures: [Picture], frame: Int) -> Bool {
   pictures.any(picture => picture.frame == frame)
@@ -74,13 +79,59 @@ pub spec fn fills_chapters(pictures: [Picture], wedding: Wedding) -> Bool {
   }
 }
 
-pub fn select(wedding: Wedding, star_weight: StarWeight) -> Selection {
-  claim are_usable(result.pictures, wedding) and has_favorites(result.pictures, wedding)
-  claim only_favorites_overflow(result.pictures, wedding)
-    and fills_chapters(result.pictures, wedding)
-  claim every j in 0..result.pictures.size {
-    every i in 0..j { result.pictures[i].frame < result.pictures[j].frame }
+pub spec fn is_seen(guest: Guest, pictures: [Picture], wedding: Wedding) -> Bool {
+  pictures.any(picture => guest.is_in(wedding.frames, picture.frame))
+}
+
+// The frame is a favorite, or shows a requested guest.
+spec fn was_asked_for(frame: Int, wedding: Wedding) -> Bool {
+  wedding.standings.get(frame)?.verdict == :favorite
+    or wedding.guests.any(guest => guest.is_in(wedding.frames, frame))
+}
+
+// The chapter has no room left, and nothing in it but frames that were asked for.
+spec fn is_taken_up(chapter: Int, pictures: [Picture], wedding: Wedding) -> Bool {
+  wedding.plan.chapters.get(chapter) is some(planned)
+    and chapter_size(pictures, wedding, chapter) >= planned.pictures
+    and every picture in pictures {
+      if wedding.standings.get(picture.frame)?.chapter == chapter {
+        was_asked_for(picture.frame, wedding)
+      }
+    }
+}
+
+// Favorites and other guests have taken up every chapter that has a usable frame of the guest.
+pub spec fn is_crowded_out(guest: Guest, pictures: [Picture], wedding: Wedding) -> Bool {
+  every frame, standing in wedding.standings {
+    if guest.is_in(wedding.frames, frame) and standing.verdict is not :rejected {
+      is_taken_up(standing.chapter, pictures, wedding)
+    }
   }
+}
+
+pub spec fn places_guests(pictures: [Picture], wedding: Wedding) -> Bool {
+  every guest in wedding.guests {
+    is_seen(guest, pictures, wedding) or is_crowded_out(guest, pictures, wedding)
+  }
+}
+
+pub spec fn is_ascending(pictures: [Picture]) -> Bool {
+  every j in 0..pictures.size {
+    every i in 0..j { pictures[i].frame < pictures[j].frame }
+  }
+}
+
+pub spec fn follows_plan(pictures: [Picture], wedding: Wedding) -> Bool {
+  is_ascending(pictures)
+    and are_usable(pictures, wedding)
+    and has_favorites(pictures, wedding)
+    and only_favorites_overflow(pictures, wedding)
+    and fills_chapters(pictures, wedding)
+    and places_guests(pictures, wedding)
+}
+
+pub fn select(wedding: Wedding, star_weight: StarWeight) -> Selection {
+  claim follows_plan(result.pictures, wedding)
 
   // Otherwise a slip in the lazy searches would only show as lost speed.
   tested claim Gains.best_by_updating_all never called
@@ -93,7 +144,11 @@ pub fn select(wedding: Wedding, star_weight: StarWeight) -> Selection {
     if grouped.missing_guests.size < draft.missing_guests.size { draft = grouped }
   }
 
-  while draft.best_open_frame() is some(frame) { draft.add(frame) }
+  while draft.best_open_frame() is some(frame) {
+    invariant places_guests(draft.pictures, wedding)
+
+    draft.add(frame)
+  }
 
   Selection {
     pictures: draft.pictures.sorted_by(picture => picture.frame),
@@ -104,6 +159,7 @@ pub fn select(wedding: Wedding, star_weight: StarWeight) -> Selection {
 // Returns a draft with the favorites, and as many of the requested guests as it finds room for.
 fn draft_requests(wedding: Wedding, star_weight: StarWeight, preference: Preference) -> Draft {
   claim identical(result.wedding, wedding) and has_favorites(result.pictures, wedding)
+  claim places_guests(result.pictures, wedding)
 
   var draft = Draft.new(wedding, star_weight)
   for frame, standing in wedding.standings {
@@ -114,20 +170,47 @@ fn draft_requests(wedding: Wedding, star_weight: StarWeight, preference: Prefere
     if standing.verdict is :favorite { draft.add(frame) }
   }
 
-  // Those with the fewest frames go first, before their chapters fill up.
-  var queue = List<(Int, Int)>()
-  for at, guest in wedding.guests {
-    if draft.lacks(guest) {
-      queue.push((guest.frames.count(frame => draft.is_open(frame)), at))
+  spec order = draft.missing_guests_in_order()
+  for done, at in draft.missing_guests_in_order() {
+    invariant every picture in draft.pictures { was_asked_for(picture.frame, wedding) }
+    invariant every other, guest in wedding.guests {
+      draft.is_done_with(guest) or order[done..].has(other)
     }
-  }
 
-  for (_, at) in queue.sorted() {
-    if not draft.lacks(wedding.guests[at]) { continue }
-    if draft.best_frame_of(wedding.guests[at], preference) is some(frame) { draft.add(frame) }
+    guest = wedding.guests[at]
+    if not draft.lacks(guest) { continue }
+    if draft.best_frame_of(guest, preference) is some(frame) { draft.add(frame) }
   }
 
   draft
+}
+
+// Returns their positions in the wedding's guests. Those with the fewest frames go first, before
+// their chapters fill up.
+fn Draft.missing_guests_in_order(self) -> List<Int> {
+  claim every at, guest in @wedding.guests {
+    if @lacks(guest) { result.has(at) }
+  }
+
+  var queue = List<(Int, Int)>()
+  for at, guest in @wedding.guests {
+    invariant every done in 0..at {
+      if @lacks(@wedding.guests[done]) { queue.any(entry => entry.1 == done) }
+    }
+
+    if @lacks(guest) {
+      queue.push((guest.frames.count(frame => @is_open(frame)), at))
+    }
+  }
+
+  queue.sorted().map(((_, at)) => at)
+}
+
+// The guest is in the draft, or none of their frames can be added to it.
+spec fn Draft.is_done_with(self, guest: Guest) -> Bool {
+  is_seen(guest, @pictures, @wedding) or every frame in 0..@is_chosen.size {
+    if guest.is_in(@wedding.frames, frame) { not @is_open(frame) }
+  }
 }
 
 fn Draft.new(wedding: Wedding, star_weight: StarWeight) -> Draft {
@@ -209,6 +292,8 @@ fn Draft.add(edit self, frame: Size) {
   }
 
   claim identical(@wedding, old @wedding)
+  claim @pictures.size == old @pictures.size + 1 and @pictures[@pictures.size - 1].frame == frame
+  claim identical(@pictures[..@pictures.size - 1], old @pictures)
   claim every other in 0..@is_chosen.size {
     @is_chosen[other] == (other == frame or (old @is_chosen)[other])
   }
@@ -218,6 +303,14 @@ fn Draft.add(edit self, frame: Size) {
   @pictures.push(Picture { frame, turn, novelty, gain: @gains.quality(frame) * novelty })
   @is_chosen[frame] = true
   @chapter_sizes[@wedding.standings[frame].chapter] += 1
-  for guest in @wedding.frames.guests(frame) { _ = @missing_guests.swap_remove(guest) }
+  remove_all(edit @missing_guests, @wedding.frames.guests(frame))
   @gains.record_choice(@wedding, frame)
+}
+
+fn remove_all(edit guests: Set<u32>, seen: [u32]) {
+  claim every guest: u32 {
+    guests.has(guest) == ((old guests).has(guest) and not seen.has(guest))
+  }
+
+  for guest in seen { _ = guests.swap_remove(guest) }
 }

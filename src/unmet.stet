@@ -1,8 +1,8 @@
 // The requests that an album doesn't meet, and why. They're worked out from the finished pictures,
 // so a change to the selection can't leave one unreported.
-import ./selection { Picture, chapter_size }
+import ./selection { Picture, chapter_size, is_crowded_out, is_seen }
 import ./guests { Guest }
-import ./wedding { Wedding }
+import ./wedding { Standing, Verdict, Wedding }
 
 pub type Unmet =
   | too_few_frames(chapter: Size, shot: Int, rejected: Int)
@@ -23,7 +23,51 @@ pub spec fn reports_excess(unmet: [Unmet], chapter: Int) -> Bool {
   unmet.any(request => request is :too_many_favorites(at, _) and at == chapter)
 }
 
+pub spec fn reports_missing(unmet: [Unmet], guest: Str) -> Bool {
+  unmet.any(request => request is :missing_guest(name, _) and name == guest)
+}
+
+// All that the report says of the request is so.
+pub spec fn Unmet.is_true(self, wedding: Wedding, pictures: [Picture]) -> Bool {
+  match self {
+    :too_few_frames(chapter, shot, rejected) => shot
+        == wedding.standings.count(one => one.chapter == chapter)
+      and rejected == count_marked(wedding, chapter, :rejected)
+      and chapter_size(pictures, wedding, chapter) == shot - rejected
+      and wedding.plan.chapters.get(chapter) is some(planned)
+      and shot - rejected < planned.pictures
+    :too_many_favorites(chapter, favorites) => favorites
+        == count_marked(wedding, chapter, :favorite)
+      and chapter_size(pictures, wedding, chapter) == favorites
+      and wedding.plan.chapters.get(chapter) is some(planned)
+      and favorites > planned.pictures
+    :missing_guest(name, reason) => wedding.guests.any(guest => {
+      guest.name == name
+        and not is_seen(guest, pictures, wedding)
+        and reason.is_true(guest, wedding, pictures)
+    })
+  }
+}
+
+spec fn count_marked(wedding: Wedding, chapter: Int, verdict: Verdict) -> Int {
+  wedding.standings.count(one => one.chapter == chapter and one.verdict == verdict)
+}
+
+spec fn Absence.is_true(self, guest: Guest, wedding: Wedding, pictures: [Picture]) -> Bool {
+  is_tagged = any frame in 0..wedding.frames.size { guest.is_in(wedding.frames, frame) }
+  is_usable = any frame, standing in wedding.standings {
+    guest.is_in(wedding.frames, frame) and standing.verdict is not :rejected
+  }
+
+  match self {
+    :never_tagged => not is_tagged
+    :always_rejected => is_tagged and not is_usable
+    :no_room => is_usable and is_crowded_out(guest, pictures, wedding)
+  }
+}
+
 pub fn find(wedding: Wedding, pictures: [Picture]) -> List<Unmet> {
+  proved require selection.follows_plan(pictures, wedding)
   claim every chapter in 0..wedding.plan.chapters.size {
     size = chapter_size(pictures, wedding, chapter)
     limit = wedding.plan.chapters[chapter].pictures
@@ -31,8 +75,15 @@ pub fn find(wedding: Wedding, pictures: [Picture]) -> List<Unmet> {
       and reports_excess(result, chapter) == (size > limit)
   }
 
+  claim every guest in wedding.guests {
+    is_seen(guest, pictures, wedding) or reports_missing(result, guest.name)
+  }
+
+  claim every request in result { request.is_true(wedding, pictures) }
+
   var unmet = List<Unmet>()
   for chapter in 0..wedding.plan.chapters.size {
+    invariant every request in unmet { request.is_true(wedding, pictures) }
     invariant every at in 0..wedding.plan.chapters.size {
       excess = chapter_size(pictures, wedding, at) - wedding.plan.chapters[at].pictures
       reports_shortfall(unmet, at) == (at < chapter and excess < 0)
@@ -42,17 +93,61 @@ pub fn find(wedding: Wedding, pictures: [Picture]) -> List<Unmet> {
     if chapter_problem(wedding, pictures, chapter) is some(problem) { unmet.push(problem) }
   }
 
-  var shown = List.filled(wedding.frames.guest_numbers().count(), false)
-  for picture in pictures {
-    for number in wedding.frames.guests(picture.frame) { shown[number] = true }
+  unmet + missing_guests(wedding, pictures)
+}
+
+fn missing_guests(wedding: Wedding, pictures: [Picture]) -> List<Unmet> {
+  proved require selection.places_guests(pictures, wedding)
+  claim every guest in wedding.guests {
+    is_seen(guest, pictures, wedding) or reports_missing(result, guest.name)
   }
 
-  for guest in wedding.guests {
+  claim every request in result {
+    request is :missing_guest(_, _) and request.is_true(wedding, pictures)
+  }
+
+  shown = guests_shown(wedding, pictures)
+  var missing = List<Unmet>()
+  for at, guest in wedding.guests {
+    invariant every done in wedding.guests[..at] {
+      is_seen(done, pictures, wedding) or reports_missing(missing, done.name)
+    }
+
+    invariant every request in missing {
+      request is :missing_guest(_, _) and request.is_true(wedding, pictures)
+    }
+
     if guest.number is some(number) and shown[number] { continue }
-    unmet.push(:missing_guest(guest.name, absence_of(guest, wedding)))
+    missing.push(:missing_guest(guest.name, absence_of(guest, wedding)))
   }
 
-  unmet
+  missing
+}
+
+// Returns whether each guest is in a picture, by number.
+fn guests_shown(wedding: Wedding, pictures: [Picture]) -> List<Bool> {
+  claim every number, is_shown in result {
+    is_shown == pictures.any(picture => wedding.frames.shows(picture.frame, number))
+  }
+
+  var shown = List.filled(wedding.frames.guest_numbers().count(), false)
+  for at, picture in pictures {
+    invariant every number, is_shown in shown {
+      is_shown == pictures[..at].any(done => wedding.frames.shows(done.frame, number))
+    }
+
+    spec before = shown
+    guests = wedding.frames.guests(picture.frame)
+    for done, number in guests {
+      invariant every other, is_shown in shown {
+        is_shown == (before[other] or guests[..done].any(one => one == other))
+      }
+
+      shown[number] = true
+    }
+  }
+
+  shown
 }
 
 fn absence_of(guest: Guest, wedding: Wedding) -> Absence {
@@ -63,6 +158,7 @@ fn absence_of(guest: Guest, wedding: Wedding) -> Absence {
 
 fn chapter_problem(wedding: Wedding, pictures: [Picture], chapter: Size) -> Unmet? {
   require chapter < wedding.plan.chapters.size
+  proved require selection.follows_plan(pictures, wedding)
   spec excess = chapter_size(pictures, wedding, chapter) - wedding.plan.chapters[chapter].pictures
   claim match result {
     none => excess == 0
@@ -71,17 +167,50 @@ fn chapter_problem(wedding: Wedding, pictures: [Picture], chapter: Size) -> Unme
     some(:missing_guest(_, _)) => false
   }
 
+  claim if result is some(problem) { problem.is_true(wedding, pictures) }
+
   size = pictures.count(picture => wedding.standings[picture.frame].chapter == chapter)
   limit = wedding.plan.chapters[chapter].pictures
   if size == limit { return none }
   if size > limit {
+    proof counts_agree(pictures, wedding.standings, chapter, one => one.verdict == :favorite)
     favorites = wedding.standings.count(one => one.chapter == chapter and one.verdict is :favorite)
     return :too_many_favorites(chapter, favorites)
   }
 
+  proof counts_agree(pictures, wedding.standings, chapter, one => one.verdict != :rejected)
   shot = wedding.standings.count(one => one.chapter == chapter)
   rejected = wedding.standings.count(one => one.chapter == chapter and one.verdict is :rejected)
   :too_few_frames(chapter, shot, rejected)
+}
+
+// If a chapter's pictures are just its frames of some kind, it has as many of each.
+proof fn counts_agree(
+  pictures: [Picture],
+  standings: [Standing],
+  chapter: Int,
+  is_of_kind: fn(Standing) -> Bool,
+) {
+  require selection.is_ascending(pictures),
+    every picture in pictures { picture.frame < standings.size }
+  require every frame, one in standings {
+    if one.chapter == chapter { selection.has_frame(pictures, frame) == is_of_kind(one) }
+  }
+
+  claim pictures.count(picture => standings.get(picture.frame)?.chapter == chapter)
+    == standings.count(one => one.chapter == chapter and is_of_kind(one))
+  decreases standings.size
+
+  if standings.size > 0 {
+    last = standings.size - 1
+    is_pictured = pictures.last()?.frame == last
+    counts_agree(
+      pictures[..pictures.size - Int(is_pictured)],
+      standings[..last],
+      chapter,
+      is_of_kind,
+    )
+  }
 }
 
 pub fn Unmet.explanation(self, wedding: Wedding) -> Text {
