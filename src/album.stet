@@ -34,6 +34,9 @@ pub fn Album.new(wedding: Wedding, star_weight: StarWeight, alternates_each: Siz
   // An alternate is from its picture's chapter, and isn't a picture or another alternate.
   claim alternates.are_spare(result.alternates, result.pictures, wedding)
 
+  // Swapping in any one alternate loses no requested guest.
+  claim alternates.keep_guests(result.alternates, result.pictures, wedding)
+
   // A chapter has exactly its limit, unless it can't, and then that's reported.
   claim selection.fills_chapters(result.pictures, wedding)
   claim selection.only_favorites_overflow(result.pictures, wedding)

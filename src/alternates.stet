@@ -2,7 +2,7 @@
 // size, and loses no requested guest.
 import ./gains { Gains, Queue }
 import ./lookalikes { Lookalikes }
-import ./selection { Picture, has_frame }
+import ./selection { Picture, has_frame, is_seen }
 import ./wedding { Wedding }
 
 // Both are positions in the wedding's frames.
@@ -13,20 +13,56 @@ type Pool {
   pictures: [Picture],
   dealt: List<Alternate>,
   is_used: List<Bool>,
-  is_seen_once: List<Bool>,  // By number, whether a guest is requested and in just one picture.
+  is_at_risk: List<Bool>,  // By number, whether a guest is requested and not in two pictures.
 }
-  claim are_spare(@dealt, @pictures, @wedding)
+  claim are_spare(@dealt, @pictures, @wedding) and keep_guests(@dealt, @pictures, @wedding)
+  claim marks_risks(@is_at_risk, @pictures, @wedding)
   claim every picture in @pictures { @is_used.get(picture.frame) == true }
   claim every alternate in @dealt { @is_used.get(alternate.frame) == true }
 
-// No alternate is rejected, in the album, from another chapter or listed twice.
+// Each alternate is for a picture, and none is rejected, in the album, from another chapter or
+// listed twice.
 pub spec fn are_spare(alternates: [Alternate], pictures: [Picture], wedding: Wedding) -> Bool {
   every at, alternate in alternates {
     wedding.standings.get(alternate.frame) is some(standing)
       and standing.verdict is not :rejected
       and not has_frame(pictures, alternate.frame)
+      and has_frame(pictures, alternate.stands_in_for)
       and wedding.standings.get(alternate.stands_in_for)?.chapter == standing.chapter
       and every earlier in 0..at { alternates[earlier].frame != alternate.frame }
+  }
+}
+
+// A requested guest who's in the album still is, once any one alternate has been swapped in.
+pub spec fn keep_guests(alternates: [Alternate], pictures: [Picture], wedding: Wedding) -> Bool {
+  every alternate in alternates {
+    every guest in wedding.guests {
+      if is_seen(guest, pictures, wedding) {
+        pictures.any(picture => guest.is_in(wedding.frames, alternate.swapped_for(picture.frame)))
+      }
+    }
+  }
+}
+
+spec fn Alternate.swapped_for(self, frame: Int) -> Int {
+  if frame == @stands_in_for { @frame } else { frame }
+}
+
+spec fn is_in_two(guest: Int, pictures: [Picture], wedding: Wedding) -> Bool {
+  any a in pictures {
+    any b in pictures {
+      a.frame != b.frame
+        and wedding.frames.shows(a.frame, guest)
+        and wedding.frames.shows(b.frame, guest)
+    }
+  }
+}
+
+spec fn marks_risks(is_at_risk: [Bool], pictures: [Picture], wedding: Wedding) -> Bool {
+  every guest in wedding.guests {
+    if guest.number is some(number) {
+      is_at_risk.get(number) == true or is_in_two(number, pictures, wedding)
+    }
   }
 }
 
@@ -39,7 +75,7 @@ pub fn find(
   edit gains: Gains,
   count: Size,
 ) -> List<Alternate> {
-  claim are_spare(result, pictures, wedding)
+  claim are_spare(result, pictures, wedding) and keep_guests(result, pictures, wedding)
 
   if count == 0 { return [] }
   var lookalikes = Lookalikes.new(wedding, pictures, gains)
@@ -72,18 +108,65 @@ pub fn find(
 
 fn Pool.new(wedding: Wedding, pictures: [Picture]) -> Pool {
   var is_used = List.filled(wedding.frames.size, false)
-  var appearances = List.filled(wedding.frames.guest_numbers().count(), 0)
+  for picture in pictures { is_used[picture.frame] = true }
+  Pool { wedding, pictures, dealt: [], is_used, is_at_risk: guests_at_risk(wedding, pictures) }
+}
+
+fn guests_at_risk(wedding: Wedding, pictures: [Picture]) -> List<Bool> {
+  claim marks_risks(result, pictures, wedding)
+
+  is_seen_twice = guests_in_two(wedding, pictures)
+  var is_at_risk = List.filled(is_seen_twice.size, false)
+  for at, guest in wedding.guests {
+    invariant every done in wedding.guests[..at] {
+      if done.number is some(number) {
+        is_at_risk.get(number) == true or is_seen_twice.get(number) == true
+      }
+    }
+
+    if guest.number is some(number) { is_at_risk[number] = not is_seen_twice[number] }
+  }
+
+  is_at_risk
+}
+
+// Returns whether each guest is in more than one picture, by number.
+fn guests_in_two(wedding: Wedding, pictures: [Picture]) -> List<Bool> {
+  claim every guest, is_twice in result {
+    if is_twice { is_in_two(guest, pictures, wedding) }
+  }
+
+  count = wedding.frames.guest_numbers().count()
+  var last_seen_in = List<Size?>.filled(count, none), is_seen_twice = List.filled(count, false)
   for picture in pictures {
-    is_used[picture.frame] = true
-    for guest in wedding.frames.guests(picture.frame) { appearances[guest] += 1 }
+    invariant are_sightings(last_seen_in, pictures, wedding)
+    invariant every guest, is_twice in is_seen_twice {
+      if is_twice { is_in_two(guest, pictures, wedding) }
+    }
+
+    for guest in wedding.frames.guests(picture.frame) {
+      invariant are_sightings(last_seen_in, pictures, wedding)
+      invariant every other, is_twice in is_seen_twice {
+        if is_twice { is_in_two(other, pictures, wedding) }
+      }
+
+      if last_seen_in[guest] is some(frame) and frame != picture.frame {
+        is_seen_twice[guest] = true
+      }
+
+      last_seen_in[guest] = picture.frame
+    }
   }
 
-  var is_seen_once = List.filled(appearances.size, false)
-  for guest in wedding.guests {
-    if guest.number is some(number) { is_seen_once[number] = appearances[number] == 1 }
-  }
+  is_seen_twice
+}
 
-  Pool { wedding, pictures, dealt: [], is_used, is_seen_once }
+spec fn are_sightings(seen_in: [Size?], pictures: [Picture], wedding: Wedding) -> Bool {
+  every guest, seen in seen_in {
+    if seen is some(frame) {
+      has_frame(pictures, frame) and wedding.frames.shows(frame, guest)
+    }
+  }
 }
 
 // A frame that can't stand in for the picture now never will, so it's dropped.
@@ -108,6 +191,7 @@ fn Pool.best_in(self, edit queue: Queue, picture: Size, edit gains: Gains) -> Si
 
 // Gives the picture the frame, or returns false if there's none that can stand in for it.
 fn Pool.deal(edit self, proposed: Size?, picture: Size) -> Bool {
+  proved require has_frame(@pictures, picture)
   claim identical(@wedding, old @wedding) and identical(@pictures, old @pictures)
 
   if proposed is not some(frame) or not @can_stand_in(frame, picture) { return false }
@@ -121,6 +205,6 @@ fn Pool.can_stand_in(self, frame: Size, picture: Size) -> Bool {
     and @wedding.standings[frame].verdict is not :rejected
     and @wedding.standings[frame].chapter == @wedding.standings[picture].chapter
     and @wedding.frames.guests(picture).all(guest => {
-      not @is_seen_once[guest] or @wedding.frames.guests(frame).has(guest)
+      not @is_at_risk[guest] or @wedding.frames.guests(frame).has(guest)
     })
 }
