@@ -40,6 +40,14 @@ fn read_wedding(options: Options) -> Wedding {
 }
 
 fn main() -> u8 {
+  // What's printed is the album that was made, and the exit code says whether it meets the
+  // requests.
+  claim every Album.new(wedding, _, _) returned album {
+    result == exit_output_lost
+      or (io.printed() == report.render(wedding, album).bytes
+        and result == if album.unmet.is_empty() { 0 } else { exit_unmet_requests })
+  }
+
   options = cli.read<Options>("album") catch e { return cli.report(e) }
   wedding = read_wedding(options) catch e {
     return io.report(exit_bad_input, "album: {system.unquoted_line(e.message)}")

@@ -1,5 +1,11 @@
 // These tests run the real main on a simulated machine.
+import codec
+import time
 import server/scenarios { CommandResult, run_command, start_command, write_file }
+import ./frames { Frame }
+import ./plan { Plan }
+import ./reference
+import ./samples
 
 const frames_csv = """
   id,time,rating,guests,colors
@@ -54,6 +60,103 @@ test "the album is printed in time order" with scenarios {
     """
   with_tool(() => {
     expect run_command("frames.csv plan.json") == CommandResult { stdout: expected }
+  })
+}
+
+fn camera_time(moment: Moment) -> Text { time.format(moment).trim_suffix("Z") }
+
+fn csv_of(shot: [Frame]) -> Text {
+  "id,time,rating,guests,colors\n"
+    + shot
+      .map(frame => {
+        colors = frame.colors.chunks(3).map(color => codec.hex(color)).join(" ")
+        "{frame.id},{camera_time(frame.taken)},{frame.rating},{frame.guests.join(";")},{colors}\n"
+      })
+      .join("")
+}
+
+fn json_list(items: [Text]) -> Text { "[{items.map(item => "\"{item}\"").join(",")}]" }
+
+fn json_of(planned: Plan) -> Text {
+  chapters = planned.chapters.map(chapter => {
+    "\{\"name\": \"{chapter.name}\", \"starts\": \"{camera_time(chapter.starts)}\", "
+      + "\"pictures\": {chapter.pictures}}"
+  })
+
+  "\{\"chapters\": [{chapters.join(",")}], \"favorites\": {json_list(planned.favorites.keys())}, "
+    + "\"rejections\": {json_list(planned.rejections.keys())}, "
+    + "\"guests\": {json_list(planned.guests.values().map(name => name.upper_ascii()))}}"
+}
+
+fn chapter_of(frame: Frame, planned: Plan) -> Int {
+  planned.chapters.count(chapter => chapter.starts <= frame.taken) - 1
+}
+
+fn expected_row(line: reference.Line, frame: Frame, planned: Plan) -> Text {
+  "{planned.chapters[chapter_of(frame, planned)].name} {camera_time(frame.taken)[11..19]} {line.id} "
+    + "{frame.rating.to_fixed(1)} {line.turn} {(line.novelty * 100.0).to_fixed(0)}% {line.gain.to_fixed(2)} "
+    + "{if planned.favorites.has(line.id) { "favorite " } else { "" }}{line.alternates.join(", ")}"
+}
+
+fn expected_complaints(shot: [Frame], pictures: [Frame], planned: Plan) -> List<Text> {
+  var lines = List<Text>()
+  for at, chapter in planned.chapters {
+    size = pictures.count(frame => chapter_of(frame, planned) == at)
+    own = shot.filter(frame => chapter_of(frame, planned) == at)
+    rejected = own.count(frame => planned.rejections.has(frame.id))
+    if size < chapter.pictures {
+      lines.push(
+        "- {chapter.name} is {chapter.pictures - size} short of {chapter.pictures}: it has "
+          + own.size.with_noun("frame", "frames")
+          + if rejected == 0 { "" } else { ", with {rejected} rejected" }
+      )
+    } else if size > chapter.pictures {
+      lines.push(
+        "- {chapter.name} is {size - chapter.pictures} over its limit of {chapter.pictures}: it has "
+          + size.with_noun("favorite", "favorites")
+      )
+    }
+  }
+
+  for key, name in planned.guests {
+    if pictures.any(frame => frame.guests.has(key)) { continue }
+    tagged = shot.filter(frame => frame.guests.has(key))
+    reason = if tagged.is_empty() {
+      "no frame has that tag"
+    } else if tagged.all(frame => planned.rejections.has(frame.id)) {
+      "every frame with that tag was rejected"
+    } else {
+      "favorites and other guests left no room in the chapters with a usable frame"
+    }
+
+    lines.push("- {name.upper_ascii()} isn't in the album: {reason}")
+  }
+
+  lines
+}
+
+test "from the files to the page, it's the reference's album" (seed: u64, count: u8)
+    with scenarios {
+  wedding = samples.random_wedding(seed, samples.guest_names)
+  (shot, planned) = (samples.unpacked(wedding.frames).reversed(), wedding.plan)
+  lines = reference.album(shot, planned, 3.0, count % 4)
+  pictures = lines.filter_map(line => shot.first_where(frame => frame.id == line.id))
+  complaints = expected_complaints(shot, pictures, planned)
+  with_tool(() => {
+    write_file("frames.csv", csv_of(shot))
+    write_file("plan.json", json_of(planned))
+    outcome = run_command("frames.csv plan.json --star-weight 3 --alternates {count % 4}")
+    printed = outcome.stdout.lines().map(line => line.words().list().join(" "))
+    expect printed[0]
+      == "{lines.size.with_noun("picture", "pictures")} from {shot.size.with_noun("frame", "frames")}"
+    for at, line in lines {
+      expect printed[3 + at] == expected_row(line, pictures[at], planned).trim()
+    }
+
+    verdict = if complaints.is_empty() { "Every request was met." } else { "Unmet requests:" }
+    expect printed[3 + lines.size..].join("\n")
+      == (["", verdict].map(line => copy line) + complaints).join("\n")
+    expect outcome.exit_code == Int(not complaints.is_empty())
   })
 }
 

@@ -2,8 +2,10 @@
 import printf
 import unicode
 import ./album { Album }
+import ./alternates { Alternate }
 import ./clock
 import ./selection { Picture }
+import ./unmet { Unmet }
 import ./wedding { Wedding }
 
 table Column | alignment: unicode.Align {
@@ -19,32 +21,91 @@ table Column | alignment: unicode.Align {
 }
 
 pub fn render(wedding: Wedding, album: Album) -> Text {
-  var rows: List<List<Text>> = [Column.all.map(column => "{column.name}")]
-  var alternates = Map<Size, Text>()
-  for alternate in album.alternates {
-    edit ids = alternates.get_or_insert(alternate.stands_in_for, "")
-    if not ids.is_empty() { ids.add(", ") }
-    ids.add(wedding.frames.id(alternate.frame))
-  }
+  heading(wedding, album) + lined_up(rows_of(wedding, album)) + ending(wedding, album)
+}
 
-  for picture in album.pictures {
-    rows.push(Column.all.map(column => cell(column, wedding, picture, alternates)))
-  }
-
-  var text = "{album.pictures.size.with_noun("picture", "pictures")} from "
+fn heading(wedding: Wedding, album: Album) -> Text {
+  "{album.pictures.size.with_noun("picture", "pictures")} from "
     + "{wedding.frames.size.with_noun("frame", "frames")}\n\n"
-    + unicode.format_table(rows, Column.all.map(column => column.alignment))
-  text.add(
-    if album.unmet.is_empty() { "\nEvery request was met.\n" } else { "\nUnmet requests:\n" }
-  )
-  for request in album.unmet {
-    text.add("- {printf.replace_control_chars(request.explanation(wedding))}\n")
-  }
+}
 
+fn lined_up(rows: [List<Text>]) -> Text {
+  unicode.format_table(rows, Column.all.map(column => column.alignment))
+}
+
+fn ending(wedding: Wedding, album: Album) -> Text {
+  // Each unmet request has a line.
+  claim result
+    == if album.unmet.is_empty() {
+      "\nEvery request was met.\n".bytes
+    } else {
+      "\nUnmet requests:\n".bytes
+        + album.unmet.flat_map(request => line_for(request, wedding).bytes)
+    }
+
+  if album.unmet.is_empty() { return "\nEvery request was met.\n" }
+  var text = "\nUnmet requests:\n"
+  for request in album.unmet { text.add(line_for(request, wedding)) }
   text
 }
 
-fn cell(column: Column, wedding: Wedding, picture: Picture, alternates: Map<Size, Text>) -> Text {
+fn line_for(request: Unmet, wedding: Wedding) -> Text {
+  "- {printf.replace_control_chars(request.explanation(wedding))}\n"
+}
+
+fn rows_of(wedding: Wedding, album: Album) -> List<List<Text>> {
+  // Below the columns' names, each picture has one row, in the album's order.
+  claim result.size == album.pictures.size + 1
+  claim every column: Column { result[0].get(Int(column)) == column.name }
+  claim every at, picture in album.pictures {
+    (row, frame) = (result[at + 1], picture.frame)
+    row.size == Column.all.size
+      and row[Int(Column.frame)] == wedding.frames.id(frame)
+      and row[Int(Column.time)] == clock.time_of_day(wedding.frames.taken(frame))
+      and row[Int(Column.chapter)] == wedding.plan.chapters[wedding.standings[frame].chapter].name
+      and (row[Int(Column.note)] == "favorite")
+        == wedding.plan.favorites.has(wedding.frames.id(frame))
+      and row[Int(Column.alternates)] == listed(offered_for(frame, album.alternates), wedding)
+  }
+
+  var rows: List<List<Text>> = [Column.all.map(column => "{column.name}")]
+  offers = offers_by_picture(album.alternates)
+  for picture in album.pictures {
+    alternates = listed(offers.get(picture.frame) else [], wedding)
+    rows.push(Column.all.map(column => cell(column, wedding, picture, alternates)))
+  }
+
+  rows
+}
+
+spec fn offered_for(picture: Int, alternates: [Alternate]) -> [Size] {
+  alternates
+    .filter(alternate => alternate.stands_in_for == picture)
+    .map(alternate => alternate.frame)
+}
+
+fn offers_by_picture(alternates: [Alternate]) -> Map<Size, List<Size>> {
+  claim every picture: Size {
+    (result.get(picture) else []) == offered_for(picture, alternates)
+  }
+
+  var offers = Map<Size, List<Size>>()
+  for at, alternate in alternates {
+    invariant every picture: Size {
+      (offers.get(picture) else []) == offered_for(picture, alternates[..at])
+    }
+
+    offers.get_or_insert(alternate.stands_in_for, []).push(alternate.frame)
+  }
+
+  offers
+}
+
+fn listed(frames: [Size], wedding: Wedding) -> Text {
+  frames.map(frame => wedding.frames.id(frame)).join(", ")
+}
+
+fn cell(column: Column, wedding: Wedding, picture: Picture, alternates: Str) -> Text {
   standing = wedding.standings[picture.frame]
   match column {
     :chapter => wedding.plan.chapters[standing.chapter].name
@@ -55,6 +116,6 @@ fn cell(column: Column, wedding: Wedding, picture: Picture, alternates: Map<Size
     :novelty => "{(picture.novelty * 100.0).to_fixed(0)}%"
     :gain => picture.gain.to_fixed(2)
     :note => if standing.verdict is :favorite { "favorite" } else { "" }
-    :alternates => alternates.get(picture.frame) else ""
+    :alternates => alternates
   }
 }
