@@ -1,5 +1,6 @@
 import random
 import ./frames { Frame }
+import ./plain
 import ./plan { Plan }
 import ./reference { Line }
 import ./samples
@@ -42,4 +43,93 @@ test "larger albums are exactly the reference's" {
   }
 
   expect_reference_album(frames, plan, if seed == 3 { 1.0 } else { 2.0 }, 7)
+}
+
+// These are where the lazy search has least to go on, or where rounding is worst.
+type Ratings = mixed | alike | nearly_alike | worst_and_best
+type Scenes = bursts | three_repeated | all_the_same
+type Colors = few | many_and_far_apart
+
+// Returns more frames than the shortlists hold, so that every shard has to leave some off.
+fn hard_shoot(seed: u64, ratings: Ratings, scenes: Scenes, colors: Colors) -> List<Frame> {
+  var rng = random.stream(seed, 2), frames = samples.shoot(seed, 100 + rng.below(60))
+  if colors is :many_and_far_apart {
+    count = 87 + rng.below(30)
+    for edit frame in frames {
+      frame.colors =
+        List.filled_by(3 * count, at => frame.colors[0] / 128 * 252 + frame.colors[at % 6] % 4)
+    }
+  }
+
+  originals = copy frames
+  for edit frame in frames {
+    original = match scenes {
+      :bursts => copy frame
+      :three_repeated => originals[rng.below(3) * 45]
+      :all_the_same => originals[0]
+    }
+
+    rating = match ratings {
+      :mixed => frame.rating
+      :alike => 4.0
+      :nearly_alike => 4.0 + F64(rng.below(4)) * 1e-7
+      :worst_and_best => if rng.chance(0.1) { 5.0 } else { 0.0 }
+    }
+
+    frame = Frame { ..original, id: frame.id, rating }
+  }
+
+  frames
+}
+
+// The chapters fill up at different turns, and each has rejections among its best frames.
+fn hard_plan(seed: u64, frames: [Frame]) -> Plan {
+  var rng = random.stream(seed, 3)
+  marked = rng.sample(frames.map(frame => frame.id), 20)
+  Plan {
+    chapters: [
+      samples.chapter("Vows", 0, 8 + rng.below(12)),
+      samples.chapter("Toasts", 1500, rng.below(3)),
+      samples.chapter("Cake", 2000, rng.below(8)),
+    ],
+    favorites: Set.of(marked[..2]),
+    rejections: Set.of(marked[2..]),
+    guests: Map.of(samples.guest_names[..rng.below(4)], key => (key, key)),
+  }
+}
+
+fn expect_plain_gains(frames: [Frame], plan: Plan, star_weight: StarWeight) {
+  wedding = samples.wedding(frames, plan)
+  in_order = samples.unpacked(wedding.frames)
+  var chosen = List<Frame>()
+  for picture in Album.new(wedding, star_weight, 0).pictures.sorted_by(picture => picture.turn) {
+    expect plain.is_close(picture.gain, plain.gain(chosen, in_order[picture.frame], star_weight))
+    chosen.push(in_order[picture.frame])
+  }
+}
+
+test "ties, like ratings and extreme star weights give the reference's album" {
+  (ratings, scenes, star_weight) = (each(Ratings.all), each(Scenes.all), each(1.0, 2.0, 1000.0))
+  frames = hard_shoot(7, ratings, scenes, :few)
+  expect_reference_album(frames, hard_plan(7, frames), star_weight, 2)
+  expect_plain_gains(frames, hard_plan(7, frames), star_weight)
+}
+
+test "more than 86 colors, whose distances an F32 can't hold, give the reference's album" {
+  frames = hard_shoot(7, :alike, each(Scenes.bursts, :three_repeated), :many_and_far_apart)
+  star_weight = each(1.0, 1000.0)
+  expect_reference_album(frames, hard_plan(7, frames), star_weight, 2)
+  expect_plain_gains(frames, hard_plan(7, frames), star_weight)
+}
+
+test "any mix of hard cases gives the reference's album" (
+  seed: u64,
+  ratings: Ratings,
+  scenes: Scenes,
+  colors: Colors,
+  star_weight: StarWeight,
+) {
+  set_time_limit(120s)
+  frames = hard_shoot(seed, ratings, scenes, colors)
+  expect_reference_album(frames, hard_plan(seed, frames), star_weight, 2)
 }

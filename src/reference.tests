@@ -37,15 +37,15 @@ pub fn album(frames: [Frame], plan: Plan, star_weight: F64, alternates_each: Siz
 }
 
 pub fn similarity(a: Frame, b: Frame) -> F32 {
-  var distance = F32(0)
-  for channel, level in a.colors { distance += (F32(level) - F32(b.colors[channel])).powi(2) }
+  var squares = 0
+  for channel, level in a.colors { squares += (Int(level) - b.colors[channel]).pow(2) }
   gap = F32((a.taken - Moment.epoch()).float_seconds() - (b.taken - Moment.epoch()).float_seconds())
   in_both = a.guests.count(guest => b.guests.has(guest))
   in_either = a.guests.size + b.guests.size - in_both
   color_scale = F32(576 * a.colors.size)
 
   F32(0.45) * 900.0 / gap.mul_add(gap, 900.0)
-    + 0.33 * color_scale / (color_scale + distance)
+    + 0.33 * color_scale / (color_scale + F32(squares))
     + 0.20 * F32(in_both + 1) / F32(in_either + 1)
 }
 

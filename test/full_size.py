@@ -71,15 +71,16 @@ def check_rules(album, frames, plan):
             assert chapter_of(frames[id], plan) == picture.chapter
 
 
-def check_gains(album, frames, plan):
+def check_gains(album, frames, plan, star_weight=2):
     """Replays the turns in double precision."""
     chapters = {id: chapter_of(frame, plan) for id, frame in frames.items()}
     room = {chapter["name"]: chapter["pictures"] for chapter in plan["chapters"]}
     novelty = {id: 1.0 for id in frames if id not in plan["rejections"]}
     factor = {id: [] for id in novelty}
     missing_guests = set(plan["guests"])
+    assert len(album) == sum(room.values())
     for picture in sorted(album, key=lambda picture: picture.turn):
-        gains = {id: 2 ** frames[id].rating * novelty[id] for id in novelty}
+        gains = {id: star_weight ** frames[id].rating * novelty[id] for id in novelty}
         assert abs(picture.gain - gains[picture.id]) <= TOLERANCE * gains[picture.id] + ROUNDING
         if picture.id not in plan["favorites"] and not missing_guests:
             best = max(gain for id, gain in gains.items() if room[chapters[id]] > 0)
@@ -109,15 +110,47 @@ def check_duplicates():
     Path("plan.json").write_text(json.dumps({"chapters": [chapter]}))
     album = run_album("--star-weight", "10")
     assert len({picture.id for picture in album}) == 4000
+
+    # Every turn is a tie, which the earliest frame wins.
+    assert [picture.turn for picture in album] == list(range(1, 4001))
     for picture in album:
         exact = 10**5 * 0.02 * (1 + 0.98 * (picture.turn - 1)) / (1 + 0.98 * (picture.turn - 2))
         assert abs(picture.gain - exact) <= TOLERANCE * exact, (picture, exact)
 
 
-def main():
+def invent(*sizes, change_row=lambda row: {}):
     inventor = Path(__file__).resolve().parent.parent / "demo" / "invent_wedding.py"
-    subprocess.run([sys.executable, inventor, "."], check=True)
-    frames, plan = read_frames(), json.loads(Path("plan.json").read_text())
+    subprocess.run([sys.executable, inventor, ".", *map(str, sizes)], check=True)
+    with open("frames.csv") as file:
+        rows = [{**row, **change_row(row)} for row in csv.DictReader(file)]
+    with open("frames.csv", "w") as file:
+        writer = csv.DictWriter(file, rows[0].keys())
+        writer.writeheader()
+        writer.writerows(rows)
+    return read_frames(), json.loads(Path("plan.json").read_text())
+
+
+def rated_alike(row):
+    return {"rating": "4"}
+
+
+def with_many_colors(row):
+    """Each of 100 colors is nearly black or white, so the distances pass what a float holds."""
+    first = bytes.fromhex(row["colors"])
+    levels = bytes(first[0] // 128 * 252 + first[at % len(first)] % 4 for at in range(300))
+    return {"colors": levels.hex(" ", 3)}
+
+
+def check_hard_cases():
+    """In these, the lazy search has least to go on, or rounding is worst."""
+    for change_row in rated_alike, with_many_colors:
+        frames, plan = invent(1000, 40, change_row=change_row)
+        for star_weight in 1, 1000:
+            check_gains(run_album("--star-weight", str(star_weight)), frames, plan, star_weight)
+
+
+def main():
+    frames, plan = invent()
     album = run_album()
     check_rules(album, frames, plan)
     check_gains(album, frames, plan)
@@ -126,6 +159,7 @@ def main():
     assert count_retakes(top_rated, frames) >= 20
     assert count_retakes([picture.id for picture in album], frames) == 0
     check_duplicates()
+    check_hard_cases()
 
 
 main()
