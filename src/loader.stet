@@ -3,10 +3,11 @@ import cores
 import io
 import ./batch { Batch }
 import ./catalog { Catalog }
-import ./scanner
+import ./cells { margin }
+import ./scanner { Column, Scanner, Unusual, begins_line, begins_row, rows_in }
 
 // A buffer stays in the cache, and a piece is enough work to pay for a thread.
-const buffer_size = 32 * 1024
+const usual_buffer_size = 32 * 1024
 const least_piece_size = 128 * 1024
 
 // A smaller wedding is usually finished sooner than threads can be started and stopped.
@@ -18,25 +19,239 @@ pub fn read_in_pieces(path: Path) -> Catalog? {
   {
     if io.stat(path)?.kind is not some(:file) { return none }
     file = io.open(path)
-    scanner.join(file.fail_if_changed(() => read_batches(file)))
+    file.fail_if_changed(() => {
+      size = file.size()
+      if size < least_size_for_threads { cores.at_most(1) }
+      read(
+        file,
+        pieces: min(size / least_piece_size + 1, cores.count()),
+        buffer_size: usual_buffer_size,
+      )
+    })
   } catch _ {
     none
   }
 }
 
-fn read_batches(file: io.File) -> List<Batch> {
-  size = file.size()
-  if size < least_size_for_threads { cores.at_most(1) }
-  columns = scanner.columns_of((at, edit buffer) => file.read_at(at, edit buffer))
-  count = min(size / least_piece_size + 1, cores.count())
-  cores.map(List.filled_by(count, piece => piece), piece => {
-    (after, until) = (Size(size * piece / count), Size(size * (piece + 1) / count))
-    scanner.read_piece(
-      (at, edit buffer) => file.read_at(at, edit buffer),
-      columns,
-      after,
-      until,
-      buffer_size,
-    )
+fn read(file: io.File, pieces: Int, buffer_size: Size) -> Catalog {
+  claim never uses files except [files.read]
+
+  // Wherever the pieces and the buffers end, there's one frame for each row after the first line.
+  claim every contents: List<u8> {
+    if succeeds and io.holds(file.name, contents) {
+      result.size == rows_in(contents, 1, contents.size + 1)
+    }
+  }
+
+  cuts = cuts_of(file.size(), pieces)
+  columns = scanner.columns_of(first_line(file))
+  batches = read_between(cuts, file, columns, buffer_size)
+  prove every contents: List<u8> {
+    if io.holds(file.name, contents) {
+      batches.sum(batch => batch.rows.size) == rows_in(contents, 1, contents.size + 1)
+    }
+  } by {
+    pieces_add_up(contents, cuts, batches)
+  }
+
+  scanner.join(batches)
+}
+
+fn cuts_of(size: Size, pieces: Int) -> List<Size> {
+  require pieces > 0
+  claim result.size == pieces + 1 and result[0] == 0 and result[pieces] == size
+  claim every at in 0..pieces { result[at] <= result[at + 1] }
+
+  List.filled_by(pieces + 1, piece => Size(size * piece / pieces))
+}
+
+fn read_between(cuts: [Size], file: io.File, columns: [Column], buffer_size: Size) -> List<Batch> {
+  claim every contents: List<u8> {
+    if succeeds and io.holds(file.name, contents) { have_rows_between(result, contents, cuts) }
+  }
+
+  cores.map(List.filled_by(cuts.size - 1, piece => piece), piece => {
+    read_piece(file, columns, cuts[piece], cuts[piece + 1], buffer_size)
   })
+}
+
+spec fn have_rows_between(batches: [Batch], contents: [u8], cuts: [Size]) -> Bool {
+  cuts.size == batches.size + 1 and every at, batch in batches {
+    batch.rows.size == rows_in(contents, cuts[at] + 1, cuts[at + 1] + 1)
+  }
+}
+
+proof fn pieces_add_up(contents: [u8], cuts: [Size], batches: [Batch]) {
+  require have_rows_between(batches, contents, cuts)
+  require every at in 0..batches.size { cuts[at] <= cuts[at + 1] }
+  claim cuts[0] <= cuts[batches.size]
+  claim batches.sum(batch => batch.rows.size)
+    == rows_in(contents, cuts[0] + 1, cuts[batches.size] + 1)
+  decreases batches.size
+
+  if batches.size > 0 {
+    pieces_add_up(contents, cuts[..batches.size], batches[..batches.size - 1])
+  }
+}
+
+fn first_line(file: io.File) -> List<u8> {
+  var buffer = List.filled(512, u8(0))
+  while file.read_at(0, edit buffer) == buffer.size and not buffer.has('\n') {
+    buffer = List.filled(buffer.size * 2, u8(0))
+  }
+
+  line_end = buffer.find('\n') else fail Unusual {}
+  buffer.truncate(line_end + 1)
+  buffer
+}
+
+// Reads the rows that begin after the offset `after`, and no later than `until`.
+fn read_piece(
+  file: io.File,
+  columns: [Column],
+  after: Size,
+  until: Size,
+  buffer_size: Size,
+) -> Batch {
+  claim every contents: List<u8> {
+    if succeeds and io.holds(file.name, contents) {
+      result.rows.size == rows_in(contents, after + 1, until + 1)
+    }
+  }
+
+  var rows = Scanner.new(columns, file_bytes: Size(until - after))
+  var buffer = List.filled(buffer_size + 2 + margin, u8(0))
+  var offset: Int = after, is_at_row = false
+  while offset < until + Int(is_at_row) {
+    invariant offset >= after + Int(is_at_row)
+    invariant every contents: List<u8> {
+      if io.holds(file.name, contents) {
+        (not is_at_row or begins_line(contents, offset))
+          and rows.row_count() + rows_in(contents, offset + Int(not is_at_row), until + 1)
+            == rows_in(contents, after + 1, until + 1)
+      }
+    }
+
+    (size, is_last) = fill(edit buffer, file, offset)
+    start = if is_at_row { 0 } else { buffer[..size].find_or_end('\n') + 1 }
+    if buffer[..size].find_last('\n') is some(last) {
+      limit = min(last + 1, until + 1 - offset)
+      rows.read_rows(buffer, Size(start), Size(limit))
+      prove every contents: List<u8> {
+        if io.holds(file.name, contents) {
+          rows_in(contents, offset + Int(not is_at_row), until + 1)
+            == rows_in(buffer, start, limit) + rows_in(contents, offset + last + 1, until + 1)
+        }
+      } by {
+        buffer_has_the_rows(
+          contents,
+          buffer,
+          offset,
+          size,
+          Int(not is_at_row),
+          start,
+          last,
+          until + 1 - offset,
+        )
+      }
+
+      (offset, is_at_row) = (offset + last + 1, true)
+    } else if is_at_row {
+      buffer = List.filled(buffer.size * 2, u8(0))
+    } else {
+      prove every contents: List<u8> {
+        if io.holds(file.name, contents) {
+          rows_in(contents, offset + 1, until + 1)
+            == rows_in(contents, offset + size + 1, until + 1)
+        }
+      } by {
+        prove every at in offset + 1..offset + size + 1 { not begins_row(contents, at) }
+        skip_no_rows(contents, offset + 1, offset + size + 1, until + 1)
+      }
+
+      offset += size
+    }
+
+    if is_last {
+      prove every contents: List<u8> {
+        if io.holds(file.name, contents) {
+          is_at_row and offset >= contents.size and rows_in(contents, offset, until + 1) == 0
+        }
+      }
+
+      break
+    }
+  }
+
+  rows.into_batch()
+}
+
+// The last row may lack a line ending, so one is added. With only LF, a stray CR there would pass
+// for part of it.
+spec fn byte_at(contents: [u8], offset: Int, at: Int) -> u8 {
+  contents.get(offset + at) else if offset + at == max(contents.size, offset) { '\r' } else { '\n' }
+}
+
+spec fn is_filled_from(buffer: [u8], size: Int, contents: [u8], offset: Int) -> Bool {
+  0 <= size <= min(buffer.size, max(contents.size - offset, 0) + 2)
+    and every at in 0..size { buffer[at] == byte_at(contents, offset, at) }
+}
+
+// Returns how many bytes it put in the buffer, and whether they're the file's last.
+fn fill(edit buffer: [u8], file: io.File, offset: Int) -> (Int, Bool) {
+  claim every contents: List<u8> {
+    if succeeds and io.holds(file.name, contents) {
+      (size, is_last) = result
+      is_filled_from(buffer, size, contents, offset)
+        and if is_last {
+          size == max(contents.size - offset, 0) + 2
+        } else {
+          size == 0 or offset + size <= contents.size
+        }
+    }
+  }
+
+  room = buffer.size - 2 - margin
+  size = file.read_at(offset, edit buffer[..room])
+  if size == room { return (size, false) }
+  buffer[size..size + 2].copy_from("\r\n")
+  (size + 2, true)
+}
+
+proof fn skip_no_rows(text: [u8], start: Int, next: Int, end: Int) {
+  require start <= next, every at in start..next { not begins_row(text, at) }
+  claim rows_in(text, start, end) == rows_in(text, next, end)
+}
+
+proof fn same_rows(contents: [u8], buffer: [u8], offset: Int, start: Int, end: Int) {
+  require every at in start..end { begins_row(buffer, at) == begins_row(contents, offset + at) }
+  claim rows_in(buffer, start, end) == rows_in(contents, offset + start, offset + end)
+  decreases max(end - start, 0)
+
+  if start < end { same_rows(contents, buffer, offset, start, end - 1) }
+}
+
+// The buffer has whole lines from `start` to `last`, and no line begins in `from..start`.
+proof fn buffer_has_the_rows(
+  contents: [u8],
+  buffer: [u8],
+  offset: Int,
+  size: Int,
+  from: Int,
+  start: Int,
+  last: Int,
+  end: Int,
+) {
+  require offset >= 0, is_filled_from(buffer, size, contents, offset)
+  require 0 <= from <= start <= last + 1 <= size, last >= 0, buffer[last] == '\n'
+  require from > 0 or begins_line(contents, offset),
+    every at in from..start { not begins_line(buffer, at) }
+  claim rows_in(contents, offset + from, offset + end)
+    == rows_in(buffer, start, min(last + 1, end))
+      + rows_in(contents, offset + last + 1, offset + end)
+
+  prove every at in from..last + 1 { begins_row(buffer, at) == begins_row(contents, offset + at) }
+
+  same_rows(contents, buffer, offset, from, min(last + 1, end))
+  skip_no_rows(buffer, from, start, min(last + 1, end))
 }

@@ -1,4 +1,4 @@
-// Reads a frames file in pieces, straight into batches.
+// Reads the rows of a frames file straight into a batch.
 //
 // It takes files whose rows are each on one line, with no quote inside a cell. For any other file,
 // and for any mistake, it fails with `Unusual`. Then frames.stet, which defines the format, reads
@@ -7,7 +7,7 @@ import csv
 import masks
 import ./batch { Batch }
 import ./catalog { Catalog }
-import ./cells { Calendar, margin }
+import ./cells { Calendar }
 import ./frames { Rating }
 import ./roster { Roster }
 
@@ -15,15 +15,9 @@ pub data Unusual {}
 
 pub type Column = id | time | rating | guests | colors | ignored
 
-// `read_at` fills a buffer with the file's bytes from an offset, and returns how many there were.
-pub fn columns_of<E>(read_at: fn(Int, edit [u8]) -> Int fails E) -> List<Column> {
-  var buffer = List.filled(512, u8(0))
-  while read_at(0, edit buffer) == buffer.size and not buffer.has('\n') {
-    buffer = List.filled(buffer.size * 2, u8(0))
-  }
-
-  line_end = buffer.find('\n') else fail Unusual {}
-  header = buffer[..line_end + 1].utf8() else fail Unusual {}
+// The line includes its ending.
+pub fn columns_of(first_line: [u8]) -> List<Column> {
+  header = first_line.utf8() else fail Unusual {}
   names = (csv.named_reader(header, ',') catch _ { fail Unusual {} }).names
   columns = names.map(name => Column.from_name(name.trim()) else :ignored)
   for wanted in Column.all {
@@ -36,70 +30,93 @@ pub fn columns_of<E>(read_at: fn(Int, edit [u8]) -> Int fails E) -> List<Column>
   columns
 }
 
-// Reads the rows that begin after the offset `after`, and no later than `until`.
-pub fn read_piece<E>(
-  read_at: fn(Int, edit [u8]) -> Int fails E,
-  columns: [Column],
-  after: Size,
-  until: Size,
-  buffer_size: Size,
-) -> Batch {
-  var scanner = Scanner { columns }, buffer = List.filled(buffer_size + 2 + margin, u8(0))
-  scanner.batch.reserve_for(file_bytes: Size(until - after))
-  var offset: Int = after, is_at_row = false
-  while offset < until + Int(is_at_row) {
-    room = buffer.size - 2 - margin
-    var size = read_at(offset, edit buffer[..room])
-    is_last = size < room
-    if is_last {
-      // The last row may lack a line ending. With only LF, a stray CR there would pass for one.
-      buffer[size..size + 2].copy_from("\r\n")
-      size += 2
-    }
-
-    start = if is_at_row { 0 } else { buffer[..size].find_or_end('\n') + 1 }
-    if buffer[..size].find_last('\n') is some(last) {
-      scanner.read_rows(buffer, Size(start), Size(min(last + 1, until + 1 - offset)))
-
-      (offset, is_at_row) = (offset + last + 1, true)
-    } else if is_at_row {
-      buffer = List.filled(buffer.size * 2, u8(0))
-    } else {
-      offset += size
-    }
-
-    if is_last { break }
-  }
-
-  scanner.batch.guest_numbers = scanner.roster.numbers
-  take scanner.batch
-}
-
 pub fn join(take batches: List<Batch>) -> Catalog {
+  claim if succeeds { result.size == (old batches).sum(batch => batch.rows.size) }
+
   batches.retain(batch => not batch.rows.is_empty())
   if batches.any(batch => batch.channel_count != batches[0].channel_count) { fail Unusual {} }
   Catalog.new(batches)
 }
 
-type Scanner {
+pub type Scanner {
   columns: [Column],
   batch: Batch = Batch.new(),
   calendar: Calendar = Calendar.new(),
   roster: Roster = Roster.new(),
 }
 
+pub fn Scanner.new(columns: [Column], file_bytes: Size) -> Scanner {
+  claim result.row_count() == 0
+
+  var scanner = Scanner { columns }
+  scanner.batch.reserve_for(file_bytes)
+  scanner
+}
+
+pub spec fn Scanner.row_count(self) -> Int { @batch.rows.size }
+
+pub fn Scanner.into_batch(take self) -> Batch {
+  claim result.rows.size == (old self).row_count()
+
+  @batch.guest_numbers = @roster.numbers
+  take @batch
+}
+
+pub spec fn begins_line(text: [u8], at: Int) -> Bool { at == 0 or text.get(at - 1) == '\n' }
+
+// A row is a line that isn't blank.
+pub spec fn begins_row(text: [u8], at: Int) -> Bool {
+  begins_line(text, at)
+    and text.get(at) is some(first)
+    and first != '\n'
+    and not (first == '\r' and text.get(at + 1) == '\n')
+}
+
+// How many rows begin in `start..end`.
+pub spec fn rows_in(text: [u8], start: Int, end: Int) -> Int {
+  range_list(start, max(start, end)).count(at => begins_row(text, at))
+}
+
 // Reads the rows that begin in `start..limit`. Each has to end, with a margin after it.
-simd fn Scanner.read_rows(edit self, text: [u8], start: Size, limit: Size) {
+pub simd fn Scanner.read_rows(edit self, text: [u8], start: Size, limit: Size) {
+  proved require start >= limit or begins_line(text, start)
+  claim if succeeds {
+    @row_count() == (old self).row_count() + rows_in(text, start, limit)
+  }
+
   var at = start
-  while at < limit { at = line_ending_at(text, at) else @read_row(text, at) }
+  while at < limit {
+    invariant at >= start and (start >= limit or begins_line(text, at))
+    invariant @row_count() == (old self).row_count() + rows_in(text, start, min(at, limit))
+
+    next = line_ending_at(text, at) else @read_row(text, at)
+    prove every inside in at + 1..next { not begins_row(text, inside) }
+    prove rows_in(text, at + 1, min(next, limit)) == 0
+    prove rows_in(text, start, min(next, limit))
+      == rows_in(text, start, at) + Int(begins_row(text, at))
+    at = next
+  }
+}
+
+spec fn has_no_line_break(text: [u8], start: Int, end: Int) -> Bool {
+  every at in start..end { text.get(at) != '\n' }
 }
 
 // Returns where the next row begins.
 inline fn Scanner.read_row(edit self, text: [u8], row_start: Size) -> Size {
+  // It takes exactly one line.
+  claim if succeeds {
+    @row_count() == (old self).row_count() + 1
+      and result > row_start
+      and begins_line(text, result)
+      and has_no_line_break(text, row_start, result - 1)
+  }
+
   var id = text[..0], taken = Moment.epoch(), rating: Rating = 0.0, at = row_start
   colors_before = @batch.colors.size
   for position, column in @columns {
-    invariant is_utf8(id)
+    invariant is_utf8(id) and @row_count() == (old self).row_count()
+    invariant at >= row_start and has_no_line_break(text, row_start, at)
 
     if position > 0 {
       if text[at] != ',' { fail Unusual {} }
@@ -146,6 +163,7 @@ inline fn line_ending_at(text: [u8], at: Size) -> Size? {
 // Returns where the cell's contents start and end, without quotes or spaces, and where it ends.
 inline fn cell_at(text: [u8], at: Size) -> (Size, Size, Size) {
   claim if succeeds { at <= result.0 <= result.1 <= result.2 <= text.size }
+  claim if succeeds { has_no_line_break(text, at, result.2) }
 
   var start = at, end = find_stop(text, at, ',')
   var next = end

@@ -1,34 +1,13 @@
 import random
+import system { FakeDisk }
 import ./frames { Frame }
 import ./samples
 
-fn read_from(file: [u8], at: Int, edit buffer: [u8]) -> Int {
-  part = file[min(at, file.size)..].first_items(buffer.size)
-  buffer[..part.size].copy_from(part)
-  part.size
-}
+with Fs, Disk, FileInfo, FileControl = FakeDisk.new()
 
-fn scanned(file: [u8], piece_size: Size, buffer_size: Size) -> List<Frame>? {
-  {
-    columns = columns_of((at, edit buffer) => read_from(file, at, edit buffer))
-    var batches = List<Batch>()
-    for after in 0..file.size by piece_size {
-      until = Size(min(after + piece_size, file.size))
-      batches.push(
-        read_piece(
-          (at, edit buffer) => read_from(file, at, edit buffer),
-          columns,
-          Size(after),
-          until,
-          buffer_size,
-        )
-      )
-    }
-
-    samples.unpacked(join(batches))
-  } catch _ {
-    none
-  }
+fn scanned(contents: [u8], pieces: Int, buffer_size: Size) -> List<Frame>? {
+  Fs.files["frames.csv"] = contents
+  samples.unpacked(read(io.open("frames.csv"), pieces, buffer_size)) catch Unusual(_) { none }
 }
 
 fn parsed(file: [u8]) -> List<Frame>? {
@@ -75,14 +54,14 @@ test "a usual file gives the same frames, wherever it's cut" (seed: u64) {
   var rng = random.new(seed)
   file = any_file(edit rng)
   expect parsed(file) is not none
-  expect scanned(file, 20 + rng.below(600), 1 + rng.below(400)) == parsed(file)
+  expect scanned(file, 1 + rng.below(20), 1 + rng.below(400)) == parsed(file)
 }
 
 test "a piece or a buffer may end at any byte" {
   file = "id,time,rating,guests,colors\na,2026-06-20 14:00:00,1,,000000\r\n\n"
     + "b,2026-06-20 14:00:00,2,Al,ffffff"
   size = each(1..100)
-  expect scanned(file, size, 100) == parsed(file) and scanned(file, 50, size) == parsed(file)
+  expect scanned(file, size, 100) == parsed(file) and scanned(file, 2, size) == parsed(file)
 }
 
 test "a damaged file is never read differently" (seed: u64) {
@@ -94,7 +73,7 @@ test "a damaged file is never read differently" (seed: u64) {
     if rng.chance(0.8) { file.insert(at, byte) }
   }
 
-  if scanned(file, 20 + rng.below(600), 1 + rng.below(400)) is some(found) {
+  if scanned(file, 1 + rng.below(20), 1 + rng.below(400)) is some(found) {
     expect found == parsed(file)
   }
 }
@@ -110,5 +89,5 @@ test "these are left to the general reader" {
     "",
   )
 
-  expect scanned(file, each(7, 1000), 100) is none
+  expect scanned(file, each(1, 12), 100) is none
 }
