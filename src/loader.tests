@@ -64,6 +64,55 @@ test "a piece or a buffer may end at any byte" {
   expect scanned(file, size, 100) == parsed(file) and scanned(file, 2, size) == parsed(file)
 }
 
+// It has both line endings, blank lines, quoted cells with commas and a character of two bytes.
+const awkward_file = "id,time,rating,guests,colors,note\r\n"
+  + "\"a,1\",2026-06-20 14:00:00.5,1.5,\"Lee, Jo;Zoë\",#000000 #111111,\"\"\r\n\r\n\n"
+  + "b,2026-06-20T14:00:00,2,zoë,ffffff 123456,x\n"
+  + " c ,2026-06-21 09:59:59,\"4.25\",,ABCDEF 00ff00,"
+
+fn scanned_in_two(contents: [u8], cut: Size, buffer_size: Size) -> List<Frame>? {
+  Fs.files["frames.csv"] = contents
+  file = io.open("frames.csv")
+  columns = scanner.columns_of(first_line(file))
+  samples.unpacked(
+    scanner.join(read_between([0, cut, contents.size], file, columns, buffer_size))
+  ) catch Unusual(_) {
+    none
+  }
+}
+
+test "a cut and a buffer's end may fall together in a row, a quoted cell or a CRLF" {
+  set_time_limit(120s)
+  file = "{awkward_file}{each("", "\n", "\r\n", "\r\n\r\n")}"
+  expected = parsed(file) else panic("the file is valid")
+  for cut in 0..=file.size {
+    for buffer_size in 1..=80 { expect scanned_in_two(file, cut, buffer_size) == expected }
+  }
+}
+
+test "a cell of two lines that look like rows is never taken for them, wherever it's cut" {
+  row = "b,2026-06-20 14:00:00,1,,000000,"
+  file = "id,time,rating,guests,colors,note\na,2026-06-20 14:00:00,1,,000000,\"\n{row}\n{row}\"\n"
+  expect parsed(file)?.size == 1
+  expect scanned_in_two(file, Size(each(0..file.size + 1)), each(1, 16, 200)) is none
+}
+
+test "no one byte, changed or added anywhere, makes the readers differ" {
+  set_time_limit(120s)
+  (at, replaced) = (each(0..awkward_file.size), each(0, 1))
+  for byte in 0..256 {
+    file = concat([awkward_file.bytes[..at], [u8(byte)], awkward_file.bytes[at + replaced..]])
+    if scanned(file, 2, 100) is some(found) { expect found == parsed(file) }
+  }
+}
+
+test "the first line, and any cell, may be longer than a buffer or a vector" {
+  long = "é".repeat(each(31, 32, 33, 241, 242, 600))
+  file =
+    "id,time,rating,guests,colors,{long}\n{long},2026-06-20 14:00:00,1,\"{long}\",000000,{long}"
+  expect parsed(file) is not none and scanned(file, each(1, 5), 64) == parsed(file)
+}
+
 test "a damaged file is never read differently" (seed: u64) {
   var rng = random.new(seed), file = any_file(edit rng)
   for _ in 0..=rng.below(2) {
