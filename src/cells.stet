@@ -39,13 +39,33 @@ inline fn Calendar.start_of(edit self, date: [u8]) -> Moment? {
 
 // Reads HH:MM:SS, but not a leap second.
 inline fn second_of_day(word: u64) -> Int? {
+  claim if result is some(second) {
+    (word >> 16) & 255 == ':'
+      and (word >> 40) & 255 == ':'
+      and is_pair(word, 0, below: 24)
+      and is_pair(word, 3, below: 60)
+      and is_pair(word, 6, below: 60)
+      and second == 3600 * pair_at(word, 0) + 60 * pair_at(word, 3) + pair_at(word, 6)
+  }
+
   // A digit becomes its value, and a colon 0. Adding 0x76 then overflows any byte that's over 9.
   digits = word ^ 0x3030_3a30_303a_3030
   if ((digits +% 0x7676_7f76_767f_7676) | digits) & 0x8080_8080_8080_8080 != 0 { return none }
   pairs = (digits *% 10) +% (digits >> 8)
   (hour, minute, second) = (Int(pairs & 255), Int((pairs >> 24) & 255), Int((pairs >> 48) & 255))
+  prove hour == pair_at(word, 0) by bits
+  prove minute == pair_at(word, 3) by bits
+  prove second == pair_at(word, 6) by bits
   if hour > 23 or minute > 59 or second > 59 { return none }
   (hour * 60 + minute) * 60 + second
+}
+
+spec fn digit_at(word: u64, at: Int) -> Int { Int((word >> (8 * (at & 7))) & 255) - '0' }
+
+spec fn pair_at(word: u64, at: Int) -> Int { 10 * digit_at(word, at) + digit_at(word, at + 1) }
+
+spec fn is_pair(word: u64, at: Int, below: Int) -> Bool {
+  0 <= digit_at(word, at) <= 9 and 0 <= digit_at(word, at + 1) <= 9 and pair_at(word, at) < below
 }
 
 // Reads nothing, or a point and up to six digits.

@@ -83,14 +83,26 @@ pub fn Group.pivot(self, lane: Size, take probe: Probe) -> Pivot {
 }
 
 pub simd fn Group.catch_up(edit self, pivots: [Pivot]) {
+  // The lazy search rests on this: a choice never raises a novelty, even after rounding.
+  claim every lane in 0..lane_count { not (@novelty[lane] > (old @novelty)[lane]) }
+
+  // Each lane keeps its frame, and one that was ruled out stays out.
+  claim every lane, before in old @ranks {
+    frame_of(@ranks[lane]) == frame_of(before) and (before != no_rank or @ranks[lane] == no_rank)
+  }
+
   var panel = [[F32(0); lane_count]; panel_width], novelty = @novelty
   while @factor.size < pivots.size {
+    invariant is_no_higher(novelty, @novelty)
+
     first = @factor.size
     next = pivots[first..].first_items(panel_width)
     for at, pivot in next { panel[at] = @features.similarity_to(pivot.probe) }
     subtract_explained(edit panel, @factor, next)
 
     for at, pivot in next {
+      invariant is_no_higher(novelty, @novelty)
+
       var column = panel[at]
       for step in first..first + at {
         (earlier, weight) = (@factor[step], pivot.weights[step])
@@ -98,7 +110,12 @@ pub simd fn Group.catch_up(edit self, pivots: [Pivot]) {
       }
 
       for lane in 0..lane_count { column[lane] *= pivot.scale }
-      for lane in 0..lane_count { novelty[lane] -= column[lane] * column[lane] }
+      for lane in 0..lane_count {
+        invariant is_no_higher(novelty, @novelty)
+
+        novelty[lane] -= column[lane] * column[lane]
+      }
+
       @factor.push(column)
     }
   }
@@ -108,6 +125,10 @@ pub simd fn Group.catch_up(edit self, pivots: [Pivot]) {
     rank = rank_of(@quality[lane] * novelty[lane], frame_of(@ranks[lane]))
     @ranks[lane] = if @ranks[lane] == no_rank { no_rank } else { rank }
   }
+}
+
+spec fn is_no_higher(now: Lanes, before: Lanes) -> Bool {
+  every lane in 0..lane_count { now[lane] <= before[lane] or now[lane].is_nan() }
 }
 
 // Takes away the part of each similarity that the factor already accounts for. If there are too

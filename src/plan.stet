@@ -24,7 +24,23 @@ data PlanFile {
 
 PlanFile is Json
 
+spec fn is_in_order(chapters: [Chapter]) -> Bool {
+  every at in 1..chapters.size { chapters[at - 1].starts < chapters[at].starts }
+}
+
 pub fn parse(text: Str) -> Plan {
+  claim if succeeds { is_in_order(result.chapters) }
+
+  // It has every favorite and rejection that the file lists, and each chapter's limit.
+  claim if succeeds {
+    json.decode_strict<PlanFile>(text) returns file
+      and every id: Text {
+        result.favorites.has(id) == file.favorites.has(id)
+          and result.rejections.has(id) == file.rejections.has(id)
+      }
+      and result.chapters.map(one => one.pictures) == file.chapters.map(one => one.pictures)
+  }
+
   // This is strict so that a misspelled "rejections" can't let rejected frames in.
   file = json.decode_strict<PlanFile>(text) catch e { fail BadInput { message: "{e}" } }
   if file.chapters.is_empty() {

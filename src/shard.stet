@@ -126,6 +126,14 @@ pub fn Shard.renew(edit self, wedding: Wedding, ledger: Ledger, has_room: [Bool]
 
 // Each place takes the middle one of itself, the place before it and the new rank, with no branch.
 inline fn insert(edit leaders: [Rank; lane_count + 1], rank: Rank) {
+  proved require rank > leaders[lane_count]
+  proved require every at in 1..=lane_count { leaders[at - 1] >= leaders[at] }
+
+  // The new rank goes in its place, and only the last drops out.
+  claim every at in 1..=lane_count { leaders[at - 1] >= leaders[at] }
+  claim leaders.has(rank) and every kept in (old leaders)[..lane_count] { leaders.has(kept) }
+  claim every leader in leaders { leader == rank or (old leaders).has(leader) }
+
   for at in reverse 1..=lane_count { leaders[at] = max(leaders[at], min(leaders[at - 1], rank)) }
   leaders[0] = max(leaders[0], rank)
 }
