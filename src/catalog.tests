@@ -23,6 +23,7 @@ test "however they're batched, the frames are all there, by time and then by id"
   batches = frames.chunks(Int(batch_size) + 1).map(chunk => Batch.of(chunk))
   catalog = Catalog.new([Batch.of([])] + batches)
   expect samples.unpacked(catalog) == frames.sorted_by(frame => (frame.taken, frame.id[..]))
+  expect catalog.channel_count == (frames.first()?.colors.size else 0)
   for frame in frames.first_items(5) {
     expect catalog.count_before(frame.taken) == frames.count(other => other.taken < frame.taken)
   }

@@ -81,3 +81,13 @@ test "the best frame, and the best in a queue, are those that updating every fra
     left.retain(frame => frame != best)
   }
 }
+
+test "in a queue, the earliest frame wins a tie with frames that were out of date" {
+  frames = List.filled_by(100, number => samples.frame("same {number.zero_pad(2)}", 0))
+  wedding = samples.wedding(frames, Plan { chapters: [samples.chapter("Day", 0, 2)] })
+  var gains = Gains.new(wedding, 2.0)
+  gains.record_choice(wedding, 0)
+  _ = gains.novelty(wedding, each(1, 50, 99))
+  var queue = gains.queue(List.filled_by(99, at => u32(at + 1)))
+  expect gains.best_in(wedding, edit queue, _ => :fits) == 1
+}

@@ -33,3 +33,7 @@ test "chapters need times that are in order, and counts that aren't negative" {
 test "a guest who is listed twice is one request" {
   expect parse(`{"chapters": [` + vows + `], "guests": ["gran", "Gran"]}`).guests.keys() == ["gran"]
 }
+
+test "a requested name has the key that it would have as a tag" {
+  expect parse(`{"chapters": [` + vows + `], "guests": [" ZOË "]}`).guests.keys() == ["zoë"]
+}

@@ -52,3 +52,11 @@ test "a name has to be UTF-8" {
   var roster = Roster {}
   expect keys_in(edit roster, [0x41, 0xc3, ';', 0xab]) is none
 }
+
+test "names that differ only at their ends are told apart, even in the same slot" {
+  var roster = Roster {}
+  start = "x".repeat(each(0, 6, 7, 14, 15, 16, 17, 30))
+  endings = List.filled_by(94, n => "{Char(u8(33 + n))}")
+  cell = endings.flat_map(end => ["{start}{end}", "{start}y{end}"]).join(";")
+  expect keys_in(edit roster, cell) == parse_guests(cell)
+}

@@ -102,6 +102,11 @@ test "a poor group shot is used only if there's no room for portraits" {
   guests: List<Text> = ["ana", "ben", "never tagged"]
   expect chosen_ids(frames, plan_with_guests([chapter("Day", 0, 2)], guests)) == ["ana", "ben"]
   expect chosen_ids(frames, plan_with_guests([chapter("Day", 0, 1)], guests)) == ["both"]
+
+  // Gran is missing either way, so the group shot gets nobody else in.
+  plan = plan_with_guests([chapter("Day", 0, 2)], ["ana", "ben", "gran"])
+  with_gran = frames.list() + [samples.frame("gran", 950, 5.0, ["gran"])]
+  expect chosen_ids(with_gran, Plan { ..plan, rejections: Set.of(["gran"]) }) == ["ana", "ben"]
 }
 
 // Each slip is in gains that were made for other rejections than the draft has.

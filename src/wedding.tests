@@ -27,6 +27,8 @@ test "frames and a plan that don't fit together are refused" {
   twice: List<Frame> = [frame("a", 900), frame("b", 2), frame("b", 1), a]
   expect samples.wedding(twice, two_chapters()) fails :repeated_id("b")
   expect samples.wedding([a, frame("b", -1)], two_chapters()) fails :before_first_chapter("b")
+  early: List<Frame> = [frame("b", -1), frame("c", -2), a]
+  expect samples.wedding(early, two_chapters()) fails :before_first_chapter("c")
   expect samples.wedding([a], two_chapters(["A"])) fails :unknown_favorite("A")
   expect samples.wedding([a], two_chapters([], ["A"])) fails :unknown_rejection("A")
   expect samples.wedding([a], two_chapters(["a"], ["a"])) fails :favorite_and_rejected("a")
