@@ -117,13 +117,7 @@ fn guests_at_risk(wedding: Wedding, pictures: [Picture]) -> List<Bool> {
 
   is_seen_twice = guests_in_two(wedding, pictures)
   var is_at_risk = List.filled(is_seen_twice.size, false)
-  for at, guest in wedding.guests {
-    invariant every done in wedding.guests[..at] {
-      if done.number is some(number) {
-        is_at_risk.get(number) == true or is_seen_twice.get(number) == true
-      }
-    }
-
+  for guest in wedding.guests {
     if guest.number is some(number) { is_at_risk[number] = not is_seen_twice[number] }
   }
 
@@ -140,16 +134,8 @@ fn guests_in_two(wedding: Wedding, pictures: [Picture]) -> List<Bool> {
   var last_seen_in = List<Size?>.filled(count, none), is_seen_twice = List.filled(count, false)
   for picture in pictures {
     invariant are_sightings(last_seen_in, pictures, wedding)
-    invariant every guest, is_twice in is_seen_twice {
-      if is_twice { is_in_two(guest, pictures, wedding) }
-    }
 
     for guest in wedding.frames.guests(picture.frame) {
-      invariant are_sightings(last_seen_in, pictures, wedding)
-      invariant every other, is_twice in is_seen_twice {
-        if is_twice { is_in_two(other, pictures, wedding) }
-      }
-
       if last_seen_in[guest] is some(frame) and frame != picture.frame {
         is_seen_twice[guest] = true
       }

@@ -76,9 +76,8 @@ fn Batch.add(edit self, frame: Frame) {
   }
 
   @colors.extend(frame.colors)
-  for at, key in frame.guests {
+  for key in frame.guests {
     invariant @guest_numbers.extends(old @guest_numbers) and (old @guests).is_prefix_of(@guests)
-    invariant @guest_numbers.names(@guests[old @guests.size..], frame.guests[..at])
 
     @guests.push(@guest_numbers.add(key))
   }

@@ -205,7 +205,6 @@ pub fn Catalog.find(self, id: Str) -> Size? {
   proof @store.positions_differ(key, key)
   frame = @stored[@store.position(key)]
   prove frame < @size and @store.position(@keys[frame]) == @store.position(key)
-  proof @store.positions_differ(key, @keys[frame])
   if @id(frame) == id { frame } else { none }
 }
 

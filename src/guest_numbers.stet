@@ -52,16 +52,7 @@ pub fn GuestNumbers.merge(edit self, other: GuestNumbers) -> List<u32> {
   claim @translates(other, result) and @extends(old self)
 
   var numbers = List<u32>()
-  for key, _ in other.by_key {
-    invariant @extends(old self)
-    invariant every there, here in numbers {
-      here < @count() and @key_of(here) == other.key_of(there)
-    }
-
-    invariant numbers.size + _rest.size() == other.count()
-
-    numbers.push(@add(key))
-  }
+  for key, _ in other.by_key { numbers.push(@add(key)) }
 
   numbers
 }

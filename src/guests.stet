@@ -69,14 +69,6 @@ fn requests_by_number(guests: [Guest], count: Size) -> List<u32> {
 
   var requests = List.filled(count, u32(0))
   for at, guest in guests {
-    invariant every done in 0..at {
-      if guests[done].number is some(number) { requests.get(number) == done + 1 }
-    }
-
-    invariant every number, request in requests {
-      request == 0 or guests.get(request - 1)?.number == number
-    }
-
     if guest.number is some(number) { requests[number] = u32(at + 1) }
   }
 
@@ -111,12 +103,6 @@ fn sightings_in(frames: Catalog, batch: Int, requests: [u32]) -> List<Sighting> 
 
   var sightings = List<Sighting>(), count = 0
   for row in 0..frames.rows_in(batch) {
-    invariant 0 <= count <= sightings.size
-    invariant every one in sightings[..count] { one.is_true(frames, requests) }
-    invariant every done in 0..row {
-      covers(sightings[..count], frames, frames.frame_from(batch, done), requests)
-    }
-
     (frame, guests) = frames.guests_in_row(batch, row)
     count = note_guests(edit sightings, count, frame, guests, requests)
   }
@@ -152,19 +138,7 @@ inline fn note_guests(
 
   // Every guest is stored and only some are kept, since a branch here would be unpredictable.
   var end = count
-  for done, number in guests {
-    invariant count <= end <= sightings.size and sightings[..count] == (old sightings)[..count]
-    invariant every at in count..end {
-      sightings[at].frame == frame
-        and sightings[at].request != 0
-        and guests.any(other => requests.get(other) == sightings[at].request)
-    }
-
-    invariant every other in guests[..done] {
-      requests.get(other) is some(request)
-        and (request == 0 or has_sighting(sightings[..end], request, frame))
-    }
-
+  for number in guests {
     sightings[end] = Sighting { request: requests[number], frame }
     end += Int(requests[number] != 0)
   }

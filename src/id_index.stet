@@ -31,10 +31,6 @@ fn has_repeats(keys: [Key], store: Store) -> Bool {
   claim result != keys.all_distinct(key => store.id(key))
 
   for at in 1..keys.size {
-    invariant every j in 0..min(at, keys.size) {
-      every i in 0..j { store.id(keys[i]) != store.id(keys[j]) }
-    }
-
     (a, b) = (keys[at - 1], keys[at])
     if store.layout.high_part(a) == store.layout.high_part(b) and store.id(a) == store.id(b) {
       return true

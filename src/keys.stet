@@ -54,9 +54,6 @@ pub fn KeyLayout.sort(self, edit keys: [Key], before: fn(Key, Key) -> Bool) {
   claim is_permutation(keys, old keys) and @is_sorted(keys, before)
 
   numbers.sort_u64s(edit keys)
-  prove every j in 0..keys.size {
-    every i in 0..j { keys[i] <= keys[j] }
-  }
 
   prove every j in 0..keys.size {
     every i in 0..j { @high_part(keys[i]) <= @high_part(keys[j]) }
@@ -71,11 +68,9 @@ pub fn KeyLayout.sort(self, edit keys: [Key], before: fn(Key, Key) -> Bool) {
 
   var start = 0
   for end in 1..keys.size + 1 {
-    invariant is_permutation(keys, old keys)
     invariant 0 <= start < end and (start < keys.size or end == keys.size + 1)
     invariant end <= keys.size or start == keys.size
     invariant every i in 0..keys.size { @high_part(keys[i]) == highs[i] }
-    invariant every i in start..min(end, keys.size) { highs[i] == highs[start] }
     invariant start == keys.size or every i in 0..start { highs[i] < highs[start] }
     invariant every j in 0..start {
       every i in 0..j { highs[i] < highs[j] or not before(keys[j], keys[i]) }

@@ -250,8 +250,6 @@ proof fn buffer_has_the_rows(
     == rows_in(buffer, start, min(last + 1, end))
       + rows_in(contents, offset + last + 1, offset + end)
 
-  prove every at in from..last + 1 { begins_row(buffer, at) == begins_row(contents, offset + at) }
-
   same_rows(contents, buffer, offset, from, min(last + 1, end))
   skip_no_rows(buffer, from, start, min(last + 1, end))
 }

@@ -115,7 +115,6 @@ inline fn Scanner.read_row(edit self, text: [u8], row_start: Size) -> Size {
   var id = text[..0], taken = Moment.epoch(), rating: Rating = 0.0, at = row_start
   colors_before = @batch.colors.size
   for position, column in @columns {
-    invariant is_utf8(id) and @row_count() == (old self).row_count()
     invariant at >= row_start and has_no_line_break(text, row_start, at)
 
     if position > 0 {

@@ -38,7 +38,6 @@ pub proof fn Store.is_listed_in_any_order(self, keys: [Key], shuffled: [Key]) {
   require @is_listed_by(keys), is_permutation(shuffled, keys)
   claim @is_listed_by(shuffled)
 
-  permutation_has_same_items(shuffled, keys)
   permutation_distinct(shuffled, keys, key => @position(key))
 }
 
@@ -46,11 +45,7 @@ pub proof fn Store.lists_row(self, keys: [Key], batch: Int, row: Int) {
   require @is_listed_by(keys), 0 <= batch < @batches.size, 0 <= row < @batches[batch].rows.size
   claim keys.any(key => @layout.place(key) == (batch, row))
 
-  prove @firsts[batch + 1] <= @row_count()
   prove is_listed_at(self, keys, @firsts[batch] + row)
-  prove every key in keys {
-    if @position(key) == @firsts[batch] + row { @layout.place(key) == (batch, row) }
-  }
 }
 
 // Any list of all the rows has a key for the same row.
@@ -102,7 +97,6 @@ pub fn Store.new(take batches: List<Batch>) -> Store {
 
   var guest_numbers = GuestNumbers.new(), shared_numbers = List<List<u32>>()
   for at, batch in batches {
-    invariant shared_numbers.size == at
     invariant every done in 0..at {
       guest_numbers.translates(batches[done].guest_numbers, shared_numbers[done])
     }

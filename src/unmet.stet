@@ -108,11 +108,7 @@ fn missing_guests(wedding: Wedding, pictures: [Picture]) -> List<Unmet> {
 
   shown = guests_shown(wedding, pictures)
   var missing = List<Unmet>()
-  for at, guest in wedding.guests {
-    invariant every done in wedding.guests[..at] {
-      is_seen(done, pictures, wedding) or reports_missing(missing, done.name)
-    }
-
+  for guest in wedding.guests {
     invariant every request in missing {
       request is :missing_guest(_, _) and request.is_true(wedding, pictures)
     }
@@ -131,11 +127,7 @@ fn guests_shown(wedding: Wedding, pictures: [Picture]) -> List<Bool> {
   }
 
   var shown = List.filled(wedding.frames.guest_numbers().count(), false)
-  for at, picture in pictures {
-    invariant every number, is_shown in shown {
-      is_shown == pictures[..at].any(done => wedding.frames.shows(done.frame, number))
-    }
-
+  for picture in pictures {
     spec before = shown
     guests = wedding.frames.guests(picture.frame)
     for done, number in guests {

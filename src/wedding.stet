@@ -153,7 +153,6 @@ fn mark_chapters(edit standings: [Standing], frames: Catalog, plan: Plan) {
 
   var end: Size = frames.size
   for number, chapter in reverse plan.chapters {
-    invariant end <= frames.size
     invariant every frame in end..frames.size {
       is_during(frames.taken(frame), plan, standings[frame].chapter)
     }
