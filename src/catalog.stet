@@ -1,5 +1,7 @@
 // All of a wedding's frames, in time order. From here on, a frame is named by its position in that
 // order.
+part proofs/catalog
+
 import parallel
 import ./batch { Batch }
 import ./frames { Frame, Rating, have_same_color_count }
@@ -57,17 +59,6 @@ pub spec fn Catalog.holds(self, frame: Int, shot: Frame) -> Bool {
   0 <= frame < @size
     and @store.batches.get(number) is some(batch)
     and batch.holds(row, @store.guest_numbers, shot)
-}
-
-// All that the catalog tells of a frame is what it holds.
-pub proof fn Catalog.tells_truly(self, frame: Size, shot: Frame) {
-  require @holds(frame, shot)
-  claim @id(frame) == shot.id
-    and @taken(frame) == shot.taken
-    and identical(@rating(frame), shot.rating)
-  claim @guest_numbers().names(@guests(frame), shot.guests)
-  claim @looks(frame).taken == shot.taken and @looks(frame).guests == @guests(frame)
-  claim @looks(frame).colors == shot.colors
 }
 
 pub fn Catalog.of(frames: [Frame]) -> Catalog {
@@ -171,18 +162,6 @@ inline fn rough_time(taken: Moment, earliest: Int, latest: Int) -> u64 {
   u64(taken.micros() - earliest) <<% (u64(latest - earliest) | 1).leading_zeros()
 }
 
-proof fn rough_times_keep_order(a: Moment, b: Moment, earliest: Int, latest: Int) {
-  require earliest <= a.micros() <= b.micros() <= latest, latest - earliest <= Int.max_value()
-  claim rough_time(a, earliest, latest) <= rough_time(b, earliest, latest)
-
-  shift_keeps_order(u64(a.micros() - earliest), u64(b.micros() - earliest), u64(latest - earliest))
-}
-
-proof fn shift_keeps_order(a: u64, b: u64, most: u64) {
-  require a <= b <= most
-  claim a <<% (most | 1).leading_zeros() <= b <<% (most | 1).leading_zeros() by bits
-}
-
 pub fn Catalog.guest_numbers(self) -> read GuestNumbers { @store.guest_numbers }
 
 pub fn Catalog.has_repeated_ids(self) -> Bool {
@@ -217,7 +196,7 @@ pub fn Catalog.count_before(self, moment: Moment) -> Size {
 }
 
 pub fn Catalog.id(self, frame: Size) -> Str {
-  @store.id(@keys[frame]).utf8() else panic("ids are checked as they're read")
+  @store.id(@keys[frame]).utf8() else panic("a batch's ids are proved to be text")
 }
 
 pub fn Catalog.taken(self, frame: Size) -> Moment { @store.taken(@keys[frame]) }
@@ -299,12 +278,4 @@ pub inline fn Catalog.guests_in_row(self, number: Int, row: Size) -> (u32, [u32]
 
   proof @store.lists_row(@keys, number, row)
   (@stored[@store.firsts[number] + row], @store.batches[number].guests_of(row))
-}
-
-pub proof fn Catalog.has_a_source(self, frame: Int) {
-  require 0 <= frame < @size
-
-  spec source = @source_of(frame)
-  claim 0 <= source.0 < @batch_count() and 0 <= source.1 < @rows_in(source.0)
-  claim @frame_from(source.0, source.1) == frame
 }

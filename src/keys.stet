@@ -1,5 +1,7 @@
 // A key names a row of a batch in one word, so that rows can be put in order by sorting numbers.
 // From the lowest bits up, it has a row, a batch and as much to sort by as there's room for.
+part proofs/keys
+
 import sorted/numbers
 
 pub type Key = u64
@@ -100,24 +102,4 @@ fn KeyLayout.sort_run(self, edit keys: [Key], start: Int, end: Int, before: fn(K
   } by {
     prove keys[j] == run[j - start] and keys[i] == run[i - start]
   }
-}
-
-pub proof fn KeyLayout.high_parts_keep_order(self, a: u64, b: u64) {
-  claim if a <= b { @high_part(a) <= @high_part(b) }
-}
-
-proof fn parts_come_apart(
-  row_bits: BitCount,
-  place_bits: BitCount,
-  rough: u64,
-  batch: u64,
-  row: u64,
-) {
-  require row_bits <= place_bits, batch >> (place_bits - row_bits) == 0, row >> row_bits == 0
-
-  spec high = u64.max_value() <<% place_bits
-  spec key = (rough & high) | (batch <<% row_bits) | row
-  claim key & high == rough & high by bits
-  claim (key ^ (key & high)) >> row_bits == batch by bits
-  claim (key ^ (key & high)) & ~(u64.max_value() <<% row_bits) == row by bits
 }

@@ -1,4 +1,6 @@
 // Reads the frames file into a catalog, on all cores.
+part proofs/loader
+
 import cores
 import io
 import ./batch { Batch }
@@ -75,25 +77,6 @@ fn read_between(cuts: [Size], file: io.File, columns: [Column], buffer_size: Siz
   })
 }
 
-spec fn have_rows_between(batches: [Batch], contents: [u8], cuts: [Size]) -> Bool {
-  cuts.size == batches.size + 1 and every at, batch in batches {
-    batch.rows.size == rows_in(contents, cuts[at] + 1, cuts[at + 1] + 1)
-  }
-}
-
-proof fn pieces_add_up(contents: [u8], cuts: [Size], batches: [Batch]) {
-  require have_rows_between(batches, contents, cuts)
-  require every at in 0..batches.size { cuts[at] <= cuts[at + 1] }
-  claim cuts[0] <= cuts[batches.size]
-  claim batches.sum(batch => batch.rows.size)
-    == rows_in(contents, cuts[0] + 1, cuts[batches.size] + 1)
-  decreases batches.size
-
-  if batches.size > 0 {
-    pieces_add_up(contents, cuts[..batches.size], batches[..batches.size - 1])
-  }
-}
-
 fn first_line(file: io.File) -> List<u8> {
   var buffer = List.filled(512, u8(0))
   while file.read_at(0, edit buffer) == buffer.size and not buffer.has('\n') {
@@ -137,38 +120,12 @@ fn read_piece(
     if buffer[..size].find_last('\n') is some(last) {
       limit = min(last + 1, until + 1 - offset)
       rows.read_rows(buffer, Size(start), Size(limit))
-      prove every contents: List<u8> {
-        if io.holds(file.name, contents) {
-          rows_in(contents, offset + Int(not is_at_row), until + 1)
-            == rows_in(buffer, start, limit) + rows_in(contents, offset + last + 1, until + 1)
-        }
-      } by {
-        buffer_has_the_rows(
-          contents,
-          buffer,
-          offset,
-          size,
-          Int(not is_at_row),
-          start,
-          last,
-          until + 1 - offset,
-        )
-      }
-
+      proof buffer_has_the_rows(buffer, offset, size, Int(not is_at_row), start, last, until + 1)
       (offset, is_at_row) = (offset + last + 1, true)
     } else if is_at_row {
       buffer = List.filled(buffer.size * 2, u8(0))
     } else {
-      prove every contents: List<u8> {
-        if io.holds(file.name, contents) {
-          rows_in(contents, offset + 1, until + 1)
-            == rows_in(contents, offset + size + 1, until + 1)
-        }
-      } by {
-        prove every at in offset + 1..offset + size + 1 { not begins_row(contents, at) }
-        skip_no_rows(contents, offset + 1, offset + size + 1, until + 1)
-      }
-
+      proof buffer_has_no_rows(buffer, offset, size, until + 1)
       offset += size
     }
 
@@ -184,17 +141,6 @@ fn read_piece(
   }
 
   rows.into_batch()
-}
-
-// The last row may lack a line ending, so one is added. With only LF, a stray CR there would pass
-// for part of it.
-spec fn byte_at(contents: [u8], offset: Int, at: Int) -> u8 {
-  contents.get(offset + at) else if offset + at == max(contents.size, offset) { '\r' } else { '\n' }
-}
-
-spec fn is_filled_from(buffer: [u8], size: Int, contents: [u8], offset: Int) -> Bool {
-  0 <= size <= min(buffer.size, max(contents.size - offset, 0) + 2)
-    and every at in 0..size { buffer[at] == byte_at(contents, offset, at) }
 }
 
 // Returns how many bytes it put in the buffer, and whether they're the file's last.
@@ -214,42 +160,8 @@ fn fill(edit buffer: [u8], file: io.File, offset: Int) -> (Int, Bool) {
   room = buffer.size - 2 - margin
   size = file.read_at(offset, edit buffer[..room])
   if size == room { return (size, false) }
+
+  // The last row may lack a line ending. With only LF, a stray CR there would pass for one.
   buffer[size..size + 2].copy_from("\r\n")
   (size + 2, true)
-}
-
-proof fn skip_no_rows(text: [u8], start: Int, next: Int, end: Int) {
-  require start <= next, every at in start..next { not begins_row(text, at) }
-  claim rows_in(text, start, end) == rows_in(text, next, end)
-}
-
-proof fn same_rows(contents: [u8], buffer: [u8], offset: Int, start: Int, end: Int) {
-  require every at in start..end { begins_row(buffer, at) == begins_row(contents, offset + at) }
-  claim rows_in(buffer, start, end) == rows_in(contents, offset + start, offset + end)
-  decreases max(end - start, 0)
-
-  if start < end { same_rows(contents, buffer, offset, start, end - 1) }
-}
-
-// The buffer has whole lines from `start` to `last`, and no line begins in `from..start`.
-proof fn buffer_has_the_rows(
-  contents: [u8],
-  buffer: [u8],
-  offset: Int,
-  size: Int,
-  from: Int,
-  start: Int,
-  last: Int,
-  end: Int,
-) {
-  require offset >= 0, is_filled_from(buffer, size, contents, offset)
-  require 0 <= from <= start <= last + 1 <= size, last >= 0, buffer[last] == '\n'
-  require from > 0 or begins_line(contents, offset),
-    every at in from..start { not begins_line(buffer, at) }
-  claim rows_in(contents, offset + from, offset + end)
-    == rows_in(buffer, start, min(last + 1, end))
-      + rows_in(contents, offset + last + 1, offset + end)
-
-  same_rows(contents, buffer, offset, from, min(last + 1, end))
-  skip_no_rows(buffer, from, start, min(last + 1, end))
 }

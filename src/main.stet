@@ -48,6 +48,8 @@ fn main() -> u8 {
         and result == if album.unmet.is_empty() { 0 } else { exit_unmet_requests })
   }
 
+  claim if read_wedding returned _ { Album.new.calls.size == 1 }
+
   options = cli.read<Options>("album") catch e { return cli.report(e) }
   wedding = read_wedding(options) catch e {
     return io.report(exit_bad_input, "album: {system.unquoted_line(e.message)}")

@@ -1,5 +1,7 @@
 // The requests that an album doesn't meet, and why. They're worked out from the finished pictures,
 // so a change to the selection can't leave one unreported.
+part proofs/unmet
+
 import ./selection { Picture, chapter_size, is_crowded_out, is_seen }
 import ./guests { Guest }
 import ./wedding { Standing, Verdict, Wedding }
@@ -174,35 +176,6 @@ fn chapter_problem(wedding: Wedding, pictures: [Picture], chapter: Size) -> Unme
   shot = wedding.standings.count(one => one.chapter == chapter)
   rejected = wedding.standings.count(one => one.chapter == chapter and one.verdict is :rejected)
   :too_few_frames(chapter, shot, rejected)
-}
-
-// If a chapter's pictures are just its frames of some kind, it has as many of each.
-proof fn counts_agree(
-  pictures: [Picture],
-  standings: [Standing],
-  chapter: Int,
-  is_of_kind: fn(Standing) -> Bool,
-) {
-  require selection.is_ascending(pictures),
-    every picture in pictures { picture.frame < standings.size }
-  require every frame, one in standings {
-    if one.chapter == chapter { selection.has_frame(pictures, frame) == is_of_kind(one) }
-  }
-
-  claim pictures.count(picture => standings.get(picture.frame)?.chapter == chapter)
-    == standings.count(one => one.chapter == chapter and is_of_kind(one))
-  decreases standings.size
-
-  if standings.size > 0 {
-    last = standings.size - 1
-    is_pictured = pictures.last()?.frame == last
-    counts_agree(
-      pictures[..pictures.size - Int(is_pictured)],
-      standings[..last],
-      chapter,
-      is_of_kind,
-    )
-  }
 }
 
 pub fn Unmet.explanation(self, wedding: Wedding) -> Text {
