@@ -77,17 +77,29 @@ Time grows with pictures² × the frames that are rated well enough to compete, 
     time PROGRAM=tmp/album sh bench/season.sh tmp/season > /dev/null
 
 ## What's proved, and what's tested
-Before it chooses, the program puts the frames in time order, checks that their ids differ, finds each one's chapter and marks the rejected ones. **That step is only tested.** These are proved of every album that's made, whatever the vector code computes (src/album.stet):
+The proofs are about every run that finishes, and hold whatever the vector code computes. They start from the frames as they were read, and end at the table's cells. `stet prove --list-claims` lists them.
+
+**Proved of the album** (src/album.stet):
 - Every favorite is a picture.
-- No frame that was marked as rejected is a picture or an alternate.
-- The pictures follow the order that the frames were put in, and no frame appears twice among the pictures and alternates.
-- An alternate comes from its picture's chapter.
-- A chapter falls short only if it has all of its frames that weren't rejected, and goes over only if it has nothing but favorites. It's reported as short or over exactly when it is.
+- No picture or alternate has a rejected id.
+- The pictures are in time order, and no frame appears twice among the pictures and alternates.
+- A chapter falls short only if it has all of its frames that weren't rejected, and goes over only if it has nothing but favorites. It's reported as short or over exactly when it is, with the true counts of its frames, rejections or favorites.
+- A requested guest is in a picture or is reported missing, and the reason is true. "No room" means that each chapter with a usable frame of them is full, and has only favorites and pictures of requested guests. It doesn't mean that no other album could show them.
+- An alternate comes from its picture's chapter, and swapping in any one loses no requested guest.
 
-Some of those hold because they're checked on every run: the program would stop rather than take a frame that the search for the best one shouldn't have proposed, or leave a place that it could have filled.
+None of those leans on the lazy search. Each frame that it proposes is checked, and a plain search takes over if it proposes one that can't be added or overlooks an empty place.
 
-These are only tested too:
-- The 0.1% tolerance, and that each turn takes the best frame. Small weddings are compared with plain determinants, and to the bit with a plain version that updates every frame at every turn. The built program is compared with a double-precision replay of 4,000 frames, and with the exact gains for 4,000 duplicates.
-- Everything about requested guests, and how many alternates a picture gets and in what order.
-- That the fast reader agrees with the general one, and that the number of cores doesn't change the album.
-- Reading the files, printing the album, the numbers in its explanations, and that the program doesn't crash.
+**Proved of what comes before and after:**
+- The fast reader gives as many frames as the file has lines after the first that aren't blank, wherever its pieces and buffers end, if the file doesn't change meanwhile (src/loader.stet). What it finds in each row is only tested.
+- The plan has just the favorites and rejections that its JSON lists, and the same limits (src/plan.stet).
+- Putting the frames in order loses, adds and changes none of them (src/catalog.stet).
+- The frames and the plan are accepted together exactly when the ids all differ, every favorite and rejection names a frame, none is both, and no frame is from before the first chapter. Each frame is then in the chapter that its time falls in (src/wedding.stet).
+- The table has one row for each picture, in order, with its chapter, time, id, note and alternates, and each unmet request has a line (src/report.stet). Unless output is lost, the report is all that's printed, and the exit code is 1 exactly when a request is unmet (src/main.stet).
+
+**Only tested:**
+- That each free choice adds the most, and the 0.1% tolerance. Small weddings are compared with plain determinants, and to the bit with a plain version that updates every frame at every turn. The built program is compared with a double-precision replay of up to 4,000 frames, and with the exact gains for 4,000 duplicates. Both kinds of test include ties, frames all rated alike, star weights of 1 and 1000, and more than 86 colors. Only two steps of the argument are proved: a choice never raises a novelty, and ranks put the higher gain first and then the earlier frame.
+- That the plain search is never needed, and that the number of cores doesn't change the album.
+- Which frame a guest is given, and how many alternates a picture gets and in what order.
+- What the readers make of each cell, which spellings count as one guest, and that the two readers agree. They're compared on one awkward file with a cut at every byte and every buffer size up to 80, on every one-byte change to it, and on generated files.
+- The wording of explanations and refusals, including the sums in "2 short of 3", the other columns, and how the table is laid out and joined to the rest. Invented weddings are run from their files to the printed page, and compared word for word with the plain version.
+- That the program finishes and doesn't crash. Indexes and sums are checked as it runs, so a slip in the shards could still stop it with no album.
