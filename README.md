@@ -94,7 +94,7 @@ None of those leans on the lazy search. Each frame that it proposes is checked, 
 - The plan has just the favorites and rejections that its JSON lists, and the same limits (src/plan.stet).
 - Putting the frames in order loses, adds and changes none of them (src/catalog.stet).
 - The frames and the plan are accepted together exactly when the ids all differ, every favorite and rejection names a frame, none is both, and no frame is from before the first chapter. Each frame is then in the chapter that its time falls in (src/wedding.stet).
-- The table has one row for each picture, in order, with its chapter, time, id, note and alternates, and each unmet request has a line (src/report.stet). Unless output is lost, the report is all that's printed, and the exit code is 1 exactly when a request is unmet (src/main.stet).
+- The table has one row for each picture, in order, with its chapter, time, id, note and alternates, and each unmet request has a line (src/report.stet). Once an album is made, and unless output is lost, standard output has just its report, and the exit code is 1 exactly when a request is unmet (src/main.stet).
 
 **Only tested:**
 - That each free choice adds the most, and the 0.1% tolerance. Small weddings are compared with plain determinants, and to the bit with a plain version that updates every frame at every turn. The built program is compared with a double-precision replay of up to 4,000 frames, and with the exact gains for 4,000 duplicates. Both kinds of test include ties, frames all rated alike, star weights of 1 and 1000, and more than 86 colors. Only two steps of the argument are proved: a choice never raises a novelty, and ranks put the higher gain first and then the earlier frame.

@@ -115,8 +115,6 @@ inline fn Scanner.read_row(edit self, text: [u8], row_start: Size) -> Size {
   var id = text[..0], taken = Moment.epoch(), rating: Rating = 0.0, at = row_start
   colors_before = @batch.colors.size
   for position, column in @columns {
-    invariant at >= row_start and has_no_line_break(text, row_start, at)
-
     if position > 0 {
       if text[at] != ',' { fail Unusual {} }
       at += 1

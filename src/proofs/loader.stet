@@ -50,9 +50,6 @@ proof fn buffer_has_no_rows(buffer: [u8], offset: Int, size: Int, end: Int) {
     if is_filled_from(buffer, size, contents, offset) {
       rows_in(contents, offset + 1, end) == rows_in(contents, offset + size + 1, end)
     }
-  } by {
-    prove every at in offset + 1..offset + size + 1 { not begins_row(contents, at) }
-    skip_no_rows(contents, offset + 1, offset + size + 1, end)
   }
 }
 

@@ -14,8 +14,6 @@ spec fn Store.are_keys_by(self, keys: [Key], rough: fn(Batch, Size) -> u64) -> B
 pub proof fn Store.is_listed_in_any_order(self, keys: [Key], shuffled: [Key]) {
   require @is_listed_by(keys), is_permutation(shuffled, keys)
   claim @is_listed_by(shuffled)
-
-  permutation_distinct(shuffled, keys, key => @position(key))
 }
 
 pub proof fn Store.lists_row(self, keys: [Key], batch: Int, row: Int) {
