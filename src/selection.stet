@@ -174,7 +174,7 @@ fn draft_requests(wedding: Wedding, star_weight: StarWeight, preference: Prefere
   for done, at in draft.missing_guests_in_order() {
     invariant every picture in draft.pictures { was_asked_for(picture.frame, wedding) }
     invariant every other, guest in wedding.guests {
-      draft.is_done_with(guest) or order[done..].has(other)
+      draft.is_done_with(guest) or any later in done..order.size { order[later] == other }
     }
 
     guest = wedding.guests[at]
