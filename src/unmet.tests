@@ -66,6 +66,17 @@ test "each requested guest who isn't seen is explained" {
   ]
 }
 
+test "a guest who is only in a chapter of no pictures isn't said to be crowded out" {
+  plan = Plan {
+    chapters: [chapter("Rehearsal", 0, 0), chapter("Vows", 100, 1)],
+    guests: Map.of_pairs([("gran", "Gran")]),
+  }
+
+  frames: List<Frame> = [frame("a", 0, guests: ["gran"]), frame("b", 100)]
+  expect explanations(samples.wedding(frames, plan))
+    == ["Gran isn't in the album: every chapter with a usable frame has a limit of 0"]
+}
+
 test "a missing guest never lost their place to a picture that nobody asked for" (seed: u64) {
   wedding = samples.random_wedding(seed, ["ana", "ben"])
   frames = samples.unpacked(wedding.frames)
