@@ -61,10 +61,16 @@ spec fn Absence.is_true(self, guest: Guest, wedding: Wedding, pictures: [Picture
     guest.is_in(wedding.frames, frame) and standing.verdict is not :rejected
   }
 
+  has_rival = any frame, standing in wedding.standings {
+    guest.is_in(wedding.frames, frame)
+      and standing.verdict is not :rejected
+      and chapter_size(pictures, wedding, standing.chapter) > 0
+  }
+
   match self {
     :never_tagged => not is_tagged
     :always_rejected => is_tagged and not is_usable
-    :no_room => is_usable and is_crowded_out(guest, pictures, wedding)
+    :no_room => has_rival and is_crowded_out(guest, pictures, wedding)
   }
 }
 
