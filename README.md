@@ -84,7 +84,7 @@ The proofs are about every run that finishes, and hold whatever the vector code 
 - No picture or alternate has a rejected id.
 - The pictures are in time order, and no frame appears twice among the pictures and alternates.
 - A chapter falls short only if it has all of its frames that weren't rejected, and goes over only if it has nothing but favorites. It's reported as short or over exactly when it is, with the true counts of its frames, rejections or favorites.
-- A requested guest is in a picture or is reported missing, and the reason is true. "No room" means that each chapter with a usable frame of them is full, and has only favorites and pictures of requested guests. It doesn't mean that no other album could show them.
+- A requested guest is in a picture or is reported missing, and the reason is true. "No room" means that each chapter with a usable frame of them is full, and has only favorites and pictures of requested guests, and that there is at least one such picture. It doesn't mean that no other album could show them.
 - An alternate comes from its picture's chapter, and swapping in any one loses no requested guest.
 
 None of those leans on the lazy search. Each frame that it proposes is checked, and a plain search takes over if it proposes one that can't be added or overlooks an empty place.

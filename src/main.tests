@@ -121,10 +121,13 @@ fn expected_complaints(shot: [Frame], pictures: [Frame], planned: Plan) -> List<
   for key, name in planned.guests {
     if pictures.any(frame => frame.guests.has(key)) { continue }
     tagged = shot.filter(frame => frame.guests.has(key))
+    usable = tagged.filter(frame => not planned.rejections.has(frame.id))
     reason = if tagged.is_empty() {
       "no frame has that tag"
-    } else if tagged.all(frame => planned.rejections.has(frame.id)) {
+    } else if usable.is_empty() {
       "every frame with that tag was rejected"
+    } else if usable.all(frame => planned.chapters[chapter_of(frame, planned)].pictures == 0) {
+      "every chapter with a usable frame has a limit of 0"
     } else {
       "favorites and other guests left no room in the chapters with a usable frame"
     }

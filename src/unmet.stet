@@ -14,6 +14,7 @@ pub type Unmet =
 pub table Absence | message: Str {
   never_tagged    | "no frame has that tag"
   always_rejected | "every frame with that tag was rejected"
+  zero_limit      | "every chapter with a usable frame has a limit of 0"
   no_room         | "favorites and other guests left no room in the chapters with a usable frame"
 }
 
@@ -61,6 +62,12 @@ spec fn Absence.is_true(self, guest: Guest, wedding: Wedding, pictures: [Picture
     guest.is_in(wedding.frames, frame) and standing.verdict is not :rejected
   }
 
+  has_place = any frame, standing in wedding.standings {
+    guest.is_in(wedding.frames, frame)
+      and standing.verdict is not :rejected
+      and wedding.plan.chapters[standing.chapter].pictures > 0
+  }
+
   has_rival = any frame, standing in wedding.standings {
     guest.is_in(wedding.frames, frame)
       and standing.verdict is not :rejected
@@ -70,7 +77,8 @@ spec fn Absence.is_true(self, guest: Guest, wedding: Wedding, pictures: [Picture
   match self {
     :never_tagged => not is_tagged
     :always_rejected => is_tagged and not is_usable
-    :no_room => has_rival and is_crowded_out(guest, pictures, wedding)
+    :zero_limit => is_usable and not has_place
+    :no_room => has_place and has_rival and is_crowded_out(guest, pictures, wedding)
   }
 }
 
@@ -152,8 +160,11 @@ fn guests_shown(wedding: Wedding, pictures: [Picture]) -> List<Bool> {
 
 fn absence_of(guest: Guest, wedding: Wedding) -> Absence {
   if guest.frames.is_empty() { return :never_tagged }
-  is_usable = guest.frames.any(frame => wedding.standings[frame].verdict is not :rejected)
-  if is_usable { :no_room } else { :always_rejected }
+  usable = guest.frames.filter(frame => wedding.standings[frame].verdict is not :rejected)
+  if usable.is_empty() { return :always_rejected }
+  has_place =
+    usable.any(frame => wedding.plan.chapters[wedding.standings[frame].chapter].pictures > 0)
+  if has_place { :no_room } else { :zero_limit }
 }
 
 fn chapter_problem(wedding: Wedding, pictures: [Picture], chapter: Size) -> Unmet? {

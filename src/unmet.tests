@@ -85,7 +85,8 @@ test "a missing guest never lost their place to a picture that nobody asked for"
     :missing_guest(name, reason) = unmet else continue
     for index, standing in wedding.standings {
       if standing.verdict is :rejected or not frames[index].guests.has(name) { continue }
-      expect reason is :no_room
+      limit = wedding.plan.chapters[standing.chapter].pictures
+      expect reason is :no_room or (reason is :zero_limit and limit == 0)
       for picture in pictures {
         if wedding.standings[picture.frame].chapter != standing.chapter { continue }
         rival = frames[picture.frame]
