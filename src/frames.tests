@@ -22,6 +22,11 @@ test "columns may come in any order, among others" {
     == parse("{header}a,{clock.example},3,,000000")
 }
 
+test "there may be a space after each comma, in the first line too" {
+  expect parse("id, time, rating, guests, colors\na, {clock.example}, 3, Ana, 000000\n")
+    == parse("{header}a,{clock.example},3,Ana,000000")
+}
+
 test "a guest counts once, however the name is typed" {
   expect parse_guests("Zoë; ZOË ;;zoe\u{308}") == ["zoë"]
   expect parse_guests("").is_empty()
