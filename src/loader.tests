@@ -15,12 +15,21 @@ fn parsed(file: [u8]) -> List<Frame>? {
   all.sorted_by(frame => (frame.taken, frame.id[..]))
 }
 
+fn any_cell(text: Str, edit rng: random.Rng) -> Text {
+  match rng.below(6) {
+    0 => "\"{text} \""
+    1 => " {text}\t"
+    else => text
+  }
+}
+
 // Returns a valid file, in one of the many ways that the scanner should be able to read.
 fn any_file(edit rng: random.Rng) -> List<u8> {
   var columns: List<Text> = ["id", "time", "rating", "guests", "colors", "lens"]
   rng.shuffle(edit columns)
   ending = if rng.chance(0.5) { "\n" } else { "\r\n" }
-  var file = "{if rng.chance(0.2) { "\u{feff}" } else { "" }}{columns.join(",")}"
+  names = columns.map(column => any_cell(column, edit rng))
+  var file = "{if rng.chance(0.2) { "\u{feff}" } else { "" }}{names.join(",")}"
   color_count = 1 + rng.below(10)
   for number in 0..rng.below(6) {
     file.add(ending.repeat(1 + rng.below(2)))
@@ -36,11 +45,8 @@ fn any_file(edit rng: random.Rng) -> List<u8> {
             else => "é".repeat(rng.below(50))
           }
 
-          match rng.below(6) {
-            0 => "\"{text}{if column == "guests" { ";Lee, Jo" } else { " " }}\""
-            1 => " {text}\t"
-            else => text
-          }
+          if column == "guests" and rng.chance(0.2) { return "\"{text};Lee, Jo\"" }
+          any_cell(text, edit rng)
         })
         .join(",")
     )
