@@ -33,7 +33,7 @@ Unmet requests:
 The exit code is 0 if every request was met, 1 if the album has unmet requests, 2 for bad input and 3 if output was lost.
 
 ## Input
-**The frames** are a CSV file like [demo/frames.csv](demo/frames.csv). Rows and columns may be in any order, and other columns are ignored.
+**The frames** are a CSV file like [demo/frames.csv](demo/frames.csv). Rows and columns may be in any order. Spaces and tabs around a cell's text are ignored, and so are other columns.
 
 | Column | Holds |
 |-|-|

@@ -20,6 +20,11 @@ pub data BadInput { message: Text }
 data Row { id: Text, time: Text, rating: Rating, guests: Text, colors: Text }
 Row is csv.Csv
 
+// The first line's cells are trimmed as the others are.
+pub fn column_name(cell: Str) -> Str { cell.trim_chars(padding) }
+
+const padding = ascii_set(" \t")
+
 // Two spellings of a name are the same guest if they have the same key.
 pub fn guest_key(name: Str) -> Text { unicode.name_key(name) }
 
@@ -45,7 +50,9 @@ fn parse_rows(text: Str) -> List<Frame> {
 
   var reader = csv.named_reader(text, ',')
   for column in csv.column_names<Row>() {
-    if not reader.names.has(column) { fail bad_line(1, "there's no column called {column}") }
+    if not reader.names.any(name => column_name(name) == column) {
+      fail bad_line(1, "there's no column called {column}")
+    }
   }
 
   var frames = List<Frame>()

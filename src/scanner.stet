@@ -8,7 +8,7 @@ import masks
 import ./batch { Batch }
 import ./catalog { Catalog }
 import ./cells { Calendar }
-import ./frames { Rating }
+import ./frames { Rating, column_name }
 import ./roster { Roster }
 
 pub data Unusual {}
@@ -19,12 +19,10 @@ pub type Column = id | time | rating | guests | colors | ignored
 pub fn columns_of(first_line: [u8]) -> List<Column> {
   header = first_line.utf8() else fail Unusual {}
   names = (csv.named_reader(header, ',') catch _ { fail Unusual {} }).names
-  columns = names.map(name => Column.from_name(name.trim()) else :ignored)
+  columns = names.map(name => Column.from_name(column_name(name)) else :ignored)
   for wanted in Column.all {
     if wanted is :ignored { continue }
-    if not names.has(wanted.name) or columns.count(column => column == wanted) > 1 {
-      fail Unusual {}
-    }
+    if columns.count(column => column == wanted) != 1 { fail Unusual {} }
   }
 
   columns
