@@ -91,7 +91,7 @@ None of those leans on the lazy search. Each frame that it proposes is checked, 
 
 **Proved of what comes before and after:**
 - The fast reader gives as many frames as the file has lines after the first that aren't blank, wherever its pieces and buffers end, if the file doesn't change meanwhile (src/loader.stet). What it finds in each row is only tested.
-- The plan has just the favorites and rejections that its JSON lists, and the same limits (src/plan.stet).
+- The plan has just the favorites and rejections that its JSON lists, every guest that it lists, and the same chapters, with their names, starts and limits (src/plan.stet). The album is made from that plan, unchanged (src/main.stet).
 - Putting the frames in order loses, adds and changes none of them (src/catalog.stet).
 - The frames and the plan are accepted together exactly when the ids all differ, every favorite and rejection names a frame, none is both, and no frame is from before the first chapter. Each frame is then in the chapter that its time falls in (src/wedding.stet).
 - The table has one row for each picture, in order, with its chapter, time, id, note and alternates, and each unmet request has a line (src/report.stet). Once an album is made, and unless output is lost, standard output has just its report, and the exit code is 1 exactly when a request is unmet (src/main.stet).

@@ -33,6 +33,11 @@ fn read_file<T: Owned>(file: cli.File, parse: fn(Str) -> T fails BadInput) -> T 
 }
 
 fn read_wedding(options: Options) -> Wedding {
+  // No request is dropped or changed between the plan's parser and the album.
+  claim if succeeds {
+    last plan.parse returned planned and identical(result.plan, planned)
+  }
+
   shot = loader.read_in_pieces(options.frames.path())
     else Catalog.of(read_file(options.frames, frames.parse))
   planned = read_file(options.plan, plan.parse)
@@ -41,14 +46,18 @@ fn read_wedding(options: Options) -> Wedding {
 
 fn main() -> u8 {
   // What's printed is the album that was made, and the exit code says whether it meets the
-  // requests.
+  // requests. The codes are written out, so that a wrong constant can't pass.
   claim every Album.new(wedding, _, _) returned album {
-    result == exit_output_lost
+    result == 3
       or (io.printed() == report.render(wedding, album).bytes
-        and result == if album.unmet.is_empty() { 0 } else { exit_unmet_requests })
+        and result == if album.unmet.is_empty() { 0 } else { 1 })
   }
 
+  claim if result == 3 { io.with_stdout failed _ }
   claim if read_wedding returned _ { Album.new.calls.size == 1 }
+  claim before Album.new(given, _, _) {
+    last read_wedding returned wedding and identical(given, wedding)
+  }
 
   options = cli.read<Options>("album") catch e { return cli.report(e) }
   wedding = read_wedding(options) catch e {

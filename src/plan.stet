@@ -41,6 +41,17 @@ pub fn parse(text: Str) -> Plan {
       and result.chapters.map(one => one.pictures) == file.chapters.map(one => one.pictures)
   }
 
+  // Each chapter keeps its name and its start, and each guest who's listed is requested.
+  claim if succeeds {
+    json.decode_strict<PlanFile>(text) returns file
+      and (every at, entry in file.chapters {
+        result.chapters.get(at) is some(chapter)
+          and chapter.name == entry.name
+          and clock.parse(entry.starts) == chapter.starts
+      })
+      and every name in file.guests { result.guests.has(guest_key(name)) }
+  }
+
   // This is strict so that a misspelled "rejections" can't let rejected frames in.
   file = json.decode_strict<PlanFile>(text) catch e { fail BadInput { message: "{e}" } }
   if file.chapters.is_empty() {

@@ -26,6 +26,11 @@ echo '{"chapters": [{"name": "Vows", "starts": "2026-06-20 14:00:00", "pictures"
 expect_exit 0 "$PROGRAM" frames.csv plan.json
 expect_text out '14:30:00  kiss'
 
+if [ -c /dev/full ]; then
+  expect_exit 3 sh -c '"$PROGRAM" frames.csv plan.json > /dev/full'
+  expect_text err 'the output is incomplete'
+fi
+
 head -n 1 frames.csv > empty.csv
 expect_exit 1 "$PROGRAM" empty.csv plan.json
 expect_text out 'Vows is 1 short of 1: it has 0 frames'
