@@ -33,7 +33,7 @@ Unmet requests:
 The exit code is 0 if every request was met, 1 if the album has unmet requests, 2 for bad input and 3 if output was lost.
 
 ## Input
-**The frames** are a CSV file like [demo/frames.csv](demo/frames.csv). Rows and columns may be in any order. Spaces and tabs around a cell's text are ignored, and so are other columns.
+**The frames** are a CSV file in UTF-8, like [demo/frames.csv](demo/frames.csv). Rows and columns may be in any order. Spaces and tabs around a cell's text are ignored, and so are other columns, but no two columns may have the same name.
 
 | Column | Holds |
 |-|-|
@@ -54,7 +54,7 @@ The favorites go in first, then a frame for each requested guest who's still mis
                + 0.33 / (1 + (RMS difference of the color channels / 24)²)
                + 0.20 × (guests in both + 1) / (guests in either + 1)
 
-S is the table of similarities, with 1 on its diagonal. SIMD code builds its entries and updates the novelties, 16 frames at a time. A choice can only lower a gain, so a frame is only updated while it might still be the best, which gives the same album as updating them all. **Each gain is within 0.1%** of what these formulas give in double precision.
+S is the table of similarities, with 1 on its diagonal. SIMD code builds its entries and updates the novelties, 16 frames at a time. A choice can only lower a gain, so a frame is only updated while it might still be the best, which gives the same album as updating them all. **Each gain is within 0.1%** of what these formulas give in double precision, before it's rounded to two places for printing.
 
 To try an invented wedding at full size:
 
@@ -71,7 +71,7 @@ These are for whole runs on four shared cores of a Xeon with AVX-512, where time
 | 800 | 60,000 | 50 to 90 ms | 38 MB |
 | 1,000 | 100,000 | 170 ms | 75 MB |
 
-Time grows with pictures² × the frames that are rated well enough to compete, so it's two or more times longer if all are rated alike, or with `--star-weight 1`. `STET_CORES=1` keeps it to one core. The frames are read by slower code, which takes about four times as long in all, if they come from a pipe, or have a quote or a line break inside a cell, or a rating with a sign or an exponent. To time a season of 100 weddings and an enlarged one:
+Time grows with pictures² × the frames that are rated well enough to compete, so it's two or more times longer if all are rated alike, or with `--star-weight 1`. Memory can reach 4 bytes × pictures × frames. `STET_CORES=1` keeps it to one core. The frames are read by slower code, which takes about four times as long in all, if they come from a pipe, or have a quote or a line break inside a cell, or a rating with a sign or an exponent. To time a season of 100 weddings and an enlarged one:
 
     python3 bench/invent_season.py tmp/season
     time PROGRAM=tmp/album sh bench/season.sh tmp/season > /dev/null
@@ -94,7 +94,7 @@ None of those leans on the lazy search. Each frame that it proposes is checked, 
 - The plan has just the favorites and rejections that its JSON lists, every guest that it lists, and the same chapters, with their names, starts and limits (src/plan.stet). The album is made from that plan, unchanged (src/main.stet).
 - Putting the frames in order loses, adds and changes none of them (src/catalog.stet).
 - The frames and the plan are accepted together exactly when the ids all differ, every favorite and rejection names a frame, none is both, and no frame is from before the first chapter. Each frame is then in the chapter that its time falls in (src/wedding.stet).
-- The table has one row for each picture, in order, with its chapter, time, id, note and alternates, and each unmet request has a line (src/report.stet). Once an album is made, and unless output is lost, standard output has just its report, and the exit code is 1 exactly when a request is unmet (src/main.stet).
+- The table has one row for each picture, in order, with its chapter, id and note, and cells made from its own time and alternates. Writing that time and those alternates' ids in the cells is only tested. Each unmet request has a line (src/report.stet). Once an album is made, and unless output is lost, standard output has just its report, and the exit code is 1 exactly when a request is unmet (src/main.stet).
 
 **Only tested:**
 - That each free choice adds the most, and the 0.1% tolerance. Small weddings are compared with plain determinants, and to the bit with a plain version that updates every frame at every turn. The built program is compared with a double-precision replay of up to 4,000 frames, and with the exact gains for 4,000 duplicates. Both kinds of test include ties, frames all rated alike, star weights of 1 and 1000, and more than 86 colors. Only two steps of the argument are proved: a choice never raises a novelty, and ranks put the higher gain first and then the earlier frame.
