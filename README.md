@@ -61,6 +61,11 @@ To try an invented wedding at full size:
     python3 demo/invent_wedding.py tmp/wedding 4000 80
     tmp/album tmp/wedding/frames.csv tmp/wedding/plan.json
 
+## Limits
+- **Placing guests.** A guest never breaks a chapter's limit. Guests are placed greedily and never moved, so when places are scarce, one may be reported missing though some other album would show everyone. Take three chapters of one picture each, with Al in the first two, and Bo and Cy apart in the first and the last. If Al's best frame is in the first, Cy is left out. Making a frame of Cy a favorite gets Cy in.
+- **Matching names.** Only case, spaces at the ends and how an accent is encoded are overlooked. So O'Neil isn't O’Neil, and since I is paired with i, the Turkish IŞIK isn't Işık. Such a guest is reported as having no tag, as is a requested name that's blank or has a `;`.
+- **Ids that can be misread.** Any id that isn't blank is taken. The table leaves out invisible direction marks, and puts `, ` between alternates, so an id that has either can look like another frame's, even a rejected one's.
+
 ## Speed
 These are for whole runs on four shared cores of a Xeon with AVX-512, where times vary with the machine's load.
 
