@@ -29,8 +29,9 @@ Unmet requests:
 
 - `--alternates N` lists up to N alternates for each picture (2 by default).
 - `--star-weight N`, from 1 to 1000, is what a star multiplies a gain by (2 by default). Raise it for quality, or lower it for variety.
+- `--save FILE` also writes the album as CSV, with the columns `id` and `chapter`. It does so even with unmet requests, but never on bad input. FILE is replaced whole or left untouched, and can't be the frames or the plan.
 
-The exit code is 0 if every request was met, 1 if the album has unmet requests, 2 for bad input and 3 if output was lost.
+The exit code is 0 if every request was met, 1 if the album has unmet requests, 2 for bad input and 3 if output was lost. An album that can't be saved is still printed, and the code is 3.
 
 ## Input
 **The frames** are a CSV file in UTF-8, like [demo/frames.csv](demo/frames.csv). Rows and columns may be in any order. Spaces and tabs around a cell's text are ignored, and so are other columns, but no two columns may have the same name.

@@ -1,10 +1,11 @@
 // album FRAMES PLAN
 //
-// Reads the two files, and prints the album. Only this module and the loader use ports.
+// Reads the files, prints the album and may save it. Only this module and the loader use ports.
 import cli
 import io
 import system
 import ./album { Album }
+import ./album_file
 import ./catalog { Catalog }
 import ./frames { BadInput }
 import ./gains { StarWeight }
@@ -23,6 +24,7 @@ data Options {
   plan: cli.File,                 // a JSON file with the chapters and the couple's requests
   alternates: Size = 2,           // how many alternates to list for each picture
   star_weight: StarWeight = 2.0,  // what a star multiplies a gain by; raise it to prefer quality
+  save: cli.File?,                // also write the album to this CSV file
 }
 
 Options is cli.Cli { frames as "FRAMES", plan as "PLAN" }
@@ -38,10 +40,25 @@ fn read_wedding(options: Options) -> Wedding {
     last plan.parse returned planned and identical(result.plan, planned)
   }
 
+  // If there's no telling, `save` fails, and the album is still printed.
+  if options.save is some(file) and (is_frames_or_plan(file.path(), options) catch _ { false }) {
+    fail BadInput { message: "{file.path()}: can't save over the frames or the plan" }
+  }
+
   shot = loader.read_in_pieces(options.frames.path())
     else Catalog.of(read_file(options.frames, frames.parse))
   planned = read_file(options.plan, plan.parse)
   Wedding.new(shot, planned) catch mismatch { fail BadInput { message: mismatch.message() } }
+}
+
+fn is_frames_or_plan(path: Path, options: Options) -> Bool {
+  io.is_same_file(path, options.frames.path()) or io.is_same_file(path, options.plan.path())
+}
+
+fn save(options: Options, wedding: Wedding, album: Album) {
+  path = options.save?.path() else return
+  if is_frames_or_plan(path, options) { fail io.error(path, :denied) }
+  io.save(path, album_file.render(wedding, album.pictures))
 }
 
 fn main() -> u8 {
@@ -53,7 +70,7 @@ fn main() -> u8 {
         and result == if album.unmet.is_empty() { 0 } else { 1 })
   }
 
-  claim if result == 3 { io.with_stdout failed _ }
+  claim if result == 3 { io.with_stdout failed _ or save failed _ }
   claim if read_wedding returned _ { Album.new.calls.size == 1 }
   claim before Album.new(given, _, _) {
     last read_wedding returned wedding and identical(given, wedding)
@@ -65,9 +82,17 @@ fn main() -> u8 {
   }
 
   album = Album.new(wedding, options.star_weight, options.alternates)
+  var exit_code: u8 = if album.unmet.is_empty() { 0 } else { exit_unmet_requests }
+
+  // This comes first, since a reader that goes away ends the program.
+  save(options, wedding, album) catch e {
+    reason = system.unquoted_line(e.unquoted())
+    exit_code = io.report(exit_output_lost, "album: couldn't save the album: {reason}")
+  }
+
   io.with_stdout(add => add(report.render(wedding, album))) catch e {
     return io.report(exit_output_lost, "album: the output is incomplete: {e}")
   }
 
-  if album.unmet.is_empty() { 0 } else { exit_unmet_requests }
+  exit_code
 }

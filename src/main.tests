@@ -1,7 +1,9 @@
 // These tests run the real main on a simulated machine.
 import codec
 import time
-import server/scenarios { CommandResult, run_command, start_command, write_file }
+import server/scenarios {
+  CommandResult, check_all_or_nothing, run_command, start_command, write_file,
+}
 import ./frames { Frame }
 import ./plan { Plan }
 import ./reference
@@ -224,5 +226,116 @@ test "a reader that goes away ends the tool with 141" with scenarios {
     process = start_command("frames.csv plan.json")
     process.close_output()
     expect process.wait_for_exit(1m) == 141
+  })
+}
+
+const day_csv = """
+  id,time,rating,guests,colors
+  vows1,2026-06-20 14:10:00,5,Ana;Ben,e0d0c0
+  vows2,2026-06-20 14:10:02,4,Ana;Ben,e2d0c0
+  kiss1,2026-06-20 14:30:00,4.5,Ana;Ben,80a060
+  kiss2,2026-06-20 14:30:01,4,Ana;Ben,82a060
+  pews,2026-06-20 14:45:00,2.5,Gran,403020
+  aisle,2026-06-20 14:55:00,3,,c0c0ff
+  cake,2026-06-20 19:00:00,4.5,Ana,f0f0f0
+  toast,2026-06-20 19:30:00,3,Gran;Ben,a04040
+  dance1,2026-06-20 21:00:00,4,Ana;Ben,202080
+  dance2,2026-06-20 21:00:03,3.5,Ana;Ben,222084
+  """
+
+fn day_plan(requests: Str = "", ceremony: Int = 2) -> Text {
+  `{"chapters": [{"name": "Ceremony", "starts": "2026-06-20 14:00:00", "pictures": `
+    + "{ceremony}"
+    + `}, {"name": "Party", "starts": "2026-06-20 18:00:00", "pictures": 2}]`
+    + if requests.is_empty() { "}" } else { ", {requests}}" }
+}
+
+const first_saved = "id,chapter\nvows1,Ceremony\nkiss1,Ceremony\ncake,Party\ndance1,Party\n"
+
+fn with_day(scene: fn()) {
+  with_tool(() => {
+    write_file("frames.csv", day_csv)
+    write_file("plan.json", day_plan())
+    scene()
+  })
+}
+
+test "the album is saved as well as printed" with scenarios {
+  expected = """
+    4 pictures from 10 frames
+
+    chapter   time      frame   stars  turn  novelty   gain  note  alternates
+    Ceremony  14:10:00  vows1     5.0     1     100%  32.00        vows2, aisle
+    Ceremony  14:30:00  kiss1     4.5     2      95%  21.48        kiss2, pews
+    Party     19:00:00  cake      4.5     3      93%  21.11        toast
+    Party     21:00:00  dance1    4.0     4      92%  14.71        dance2
+
+    Every request was met.
+
+    """
+  with_day(() => {
+    expect run_command("frames.csv plan.json --save album.csv")
+      == CommandResult { stdout: expected }
+    expect scenarios.read_file("album.csv") == first_saved
+  })
+}
+
+test "it's saved with unmet requests, but not on bad input" with scenarios {
+  with_day(() => {
+    write_file("album.csv", "before")
+    write_file("plan.json", day_plan(`"favorites": ["kiss9"]`))
+    expect run_command("frames.csv plan.json --save album.csv").exit_code == 2
+    expect scenarios.read_file("album.csv") == "before"
+    write_file("plan.json", day_plan(`"guests": ["Aunt Hana"]`))
+    expect run_command("frames.csv plan.json --save album.csv").exit_code == 1
+    expect scenarios.read_file("album.csv") == first_saved
+  })
+}
+
+test "saved cells are quoted where they need it, and never altered" with scenarios {
+  with_day(() => {
+    write_file("frames.csv", day_csv.replace("cake", `"the ""cake"""`).replace("dance1", "=007"))
+    write_file("plan.json", day_plan(ceremony: 0).replace("Party", "Eat, drink"))
+    expect run_command("frames.csv plan.json --save album.csv").exit_code == 0
+    expect scenarios.read_file("album.csv")
+      == "id,chapter\n\"the \"\"cake\"\"\",\"Eat, drink\"\n=007,\"Eat, drink\"\n"
+  })
+}
+
+test "an album that can't be saved is still printed, and the exit code is 3" with scenarios {
+  expected = """
+    4 pictures from 10 frames
+
+    chapter   time      frame   stars  turn  novelty   gain  note  alternates
+    Ceremony  14:10:00  vows1     5.0     1     100%  32.00
+    Ceremony  14:30:00  kiss1     4.5     2      95%  21.48
+    Party     19:00:00  cake      4.5     3      93%  21.11
+    Party     21:00:00  dance1    4.0     4      92%  14.71
+
+    Every request was met.
+
+    """
+  with_day(() => {
+    write_file("taken", "This is a file, so nothing can be saved inside it.\n")
+    outcome = run_command("frames.csv plan.json --alternates 0 --save taken/album.csv")
+    expect outcome.exit_code == 3 and outcome.stdout == expected
+    expect outcome.stderr.contains("taken/album.csv")
+  })
+}
+
+test "the frames and the plan can't be saved over, however they're named" with scenarios {
+  with_day(() => {
+    name = each("frames.csv", "./frames.csv", "plan.json", "./plan.json")
+    expect run_command("frames.csv plan.json --save {name}")
+      == refused("{name}: can't save over the frames or the plan")
+    expect scenarios.read_file("frames.csv") == day_csv
+    expect scenarios.read_file("plan.json") == day_plan()
+  })
+}
+
+test "a saved file is replaced whole or left untouched, whatever fails" with scenarios {
+  with_day(() => {
+    write_file("album.csv", "id\npews\n")
+    check_all_or_nothing("frames.csv plan.json --save album.csv")
   })
 }

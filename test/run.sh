@@ -31,6 +31,25 @@ if [ -c /dev/full ]; then
   expect_text err 'the output is incomplete'
 fi
 
+# A link to an input is that input.
+ln -s frames.csv soft.csv
+ln plan.json hard.json
+for link in soft.csv hard.json; do
+  expect_exit 2 "$PROGRAM" frames.csv plan.json --save $link
+  expect_text err "$link: can't save over"
+done
+
+mkdir folder
+for unwritable in folder lost/album.csv plan.json/album.csv; do
+  expect_exit 3 "$PROGRAM" frames.csv plan.json --save $unwritable
+  expect_text out '14:30:00  kiss'
+  expect_text err $unwritable
+done
+
+echo before > album.csv
+expect_exit 0 sh -c 'cat frames.csv | "$PROGRAM" /dev/stdin plan.json --save album.csv'
+printf 'id,chapter\nkiss,Vows\n' | diff - album.csv
+
 head -n 1 frames.csv > empty.csv
 expect_exit 1 "$PROGRAM" empty.csv plan.json
 expect_text out 'Vows is 1 short of 1: it has 0 frames'

@@ -1,0 +1,21 @@
+// The album as it's saved: a CSV file with a line for each picture.
+import csv
+import ./selection { Picture }
+import ./wedding { Wedding }
+
+pub fn render(wedding: Wedding, pictures: [Picture]) -> Text {
+  // A writer for spreadsheets would alter an id such as 007, which then wouldn't read back.
+  var writer = csv.Writer.for_programs(',', line_ending: :lf)
+  for row in rows_of(wedding, pictures) { writer.write_row(row) }
+  writer.take_text()
+}
+
+fn rows_of(wedding: Wedding, pictures: [Picture]) -> List<List<Text>> {
+  var rows: List<List<Text>> = [["id", "chapter"]]
+  for picture in pictures {
+    chapter = wedding.plan.chapters[wedding.standings[picture.frame].chapter]
+    rows.push([wedding.frames.id(picture.frame), chapter.name])
+  }
+
+  rows
+}
