@@ -1,5 +1,6 @@
 // The album as it's saved: a CSV file with a line for each picture.
 import csv
+import ./frames
 import ./selection { Picture }
 import ./wedding { Wedding }
 
@@ -18,4 +19,18 @@ fn rows_of(wedding: Wedding, pictures: [Picture]) -> List<List<Text>> {
   }
 
   rows
+}
+
+data Listed { id: Text }
+Listed is csv.Csv
+
+// Returns the ids that the file lists, in its order.
+pub fn parse(text: Str) -> List<Text> {
+  var reader = frames.reader_of<Listed>(text), ids = List<Text>()
+  while frames.next_row<Listed>(edit reader) is some(row) {
+    frames.check_id(row.id, reader.line)
+    ids.push(row.id)
+  }
+
+  ids
 }

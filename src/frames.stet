@@ -36,28 +36,9 @@ pub spec fn have_same_color_count(frames: [Frame]) -> Bool {
 pub fn parse(text: Str) -> List<Frame> {
   claim if succeeds { have_same_color_count(result) }
 
-  parse_rows(text) catch e {
-    fail match e {
-      BadInput(mistake) => mistake
-      csv.ParseError(reason) => BadInput { message: "{reason}" }
-      csv.RecordError(reason) => BadInput { message: "{reason}" }
-    }
-  }
-}
-
-fn parse_rows(text: Str) -> List<Frame> {
-  claim if succeeds { have_same_color_count(result) }
-
-  var reader = csv.named_reader(text, ',')
-  for column in csv.column_names<Row>() {
-    if not reader.names.any(name => column_name(name) == column) {
-      fail bad_line(1, "there's no column called {column}")
-    }
-  }
-
-  var frames = List<Frame>()
-  while reader.next() {
-    frame = to_frame(reader.decode<Row>(csv.RecordOptions { trim_cells: true }), reader.line)
+  var reader = reader_of<Row>(text), frames = List<Frame>()
+  while next_row<Row>(edit reader) is some(row) {
+    frame = to_frame(row, reader.line)
     if frames.first() is some(first) and first.colors.size != frame.colors.size {
       fail bad_line(reader.line, "every frame needs as many colors as the first")
     }
@@ -68,8 +49,33 @@ fn parse_rows(text: Str) -> List<Frame> {
   frames
 }
 
+// Reads the first line, which needs a column for each of R's fields.
+pub fn reader_of<R: csv.Csv>(text: Str) -> csv.Reader {
+  reader = csv.named_reader(text, ',') catch e { fail BadInput { message: "{e}" } }
+  for column in csv.column_names<R>() {
+    if not reader.names.any(name => column_name(name) == column) {
+      fail bad_line(1, "there's no column called {column}")
+    }
+  }
+
+  reader
+}
+
+pub fn next_row<R: csv.Csv + Owned>(edit reader: csv.Reader) -> R? {
+  {
+    if not reader.next() { return none }
+    some(reader.decode<R>(csv.RecordOptions { trim_cells: true }))
+  } catch e {
+    fail BadInput { message: "{e}" }
+  }
+}
+
+pub fn check_id(id: Str, line: Int) {
+  if id.is_empty() { fail bad_line(line, "the id is blank") }
+}
+
 fn to_frame(take row: Row, line: Int) -> Frame {
-  if row.id.is_empty() { fail bad_line(line, "the id is blank") }
+  check_id(row.id, line)
   taken = clock.parse(row.time) else fail bad_line(line, "expected a time like {clock.example}")
   colors = parse_colors(row.colors) else fail bad_line(line, "expected colors like e8d9c0 4a5d23")
   Frame { id: row.id, taken, rating: row.rating, guests: parse_guests(row.guests), colors }
