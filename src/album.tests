@@ -5,8 +5,14 @@ import ./plan { Plan }
 import ./reference { Line }
 import ./samples
 
-fn expect_reference_album(frames: [Frame], plan: Plan, star_weight: StarWeight, count: Size) {
-  wedding = samples.wedding(frames, plan)
+fn expect_reference_album(
+  frames: [Frame],
+  plan: Plan,
+  star_weight: StarWeight,
+  count: Size,
+  earlier: List<Text>? = none,
+) {
+  wedding = samples.wedding(frames, plan, earlier)
   album = Album.new(wedding, star_weight, count)
   lines = album.pictures.map(picture => Line {
     id: wedding.frames.id(picture.frame),
@@ -18,7 +24,7 @@ fn expect_reference_album(frames: [Frame], plan: Plan, star_weight: StarWeight, 
       .map(alternate => wedding.frames.id(alternate.frame)),
   })
 
-  expect lines == reference.album(frames, plan, star_weight, count)
+  expect lines == reference.album(frames, plan, star_weight, count, earlier else [])
 }
 
 test "small albums are exactly the reference's" (seed: u64, star_weight: StarWeight, count: u8) {
@@ -132,4 +138,30 @@ test "any mix of hard cases gives the reference's album" (
   set_time_limit(120s)
   frames = hard_shoot(seed, ratings, scenes, colors)
   expect_reference_album(frames, hard_plan(seed, frames), star_weight, 2)
+}
+
+test "small revisions are exactly the reference's" (seed: u64, star_weight: StarWeight, count: u8) {
+  wedding = samples.random_wedding(seed, samples.guest_names)
+  frames = samples.unpacked(wedding.frames)
+  earlier = samples.some_ids(seed, frames, 12)
+  expect_reference_album(frames, wedding.plan, star_weight, count % 9, earlier)
+}
+
+// There may be more earlier pictures than the shortlists hold.
+test "revisions of hard cases are the reference's" (
+  seed: u64,
+  ratings: Ratings,
+  scenes: Scenes,
+  is_long: Bool,
+) {
+  set_time_limit(120s)
+  frames = hard_shoot(seed, ratings, scenes, :few)
+  earlier = samples.some_ids(seed, frames, if is_long { frames.size } else { 25 })
+  expect_reference_album(frames, hard_plan(seed, frames), 2.0, 2, earlier)
+}
+
+test "revising an empty album gives a first album's pictures" (seed: u64) {
+  first = samples.random_wedding(seed, samples.guest_names)
+  again = samples.wedding(samples.unpacked(first.frames), first.plan, some([]))
+  expect Album.new(again, 2.0, 0).pictures == Album.new(first, 2.0, 0).pictures
 }

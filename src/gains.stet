@@ -39,14 +39,18 @@ pub fn Gains.new(wedding: Wedding, star_weight: StarWeight) -> Gains {
 
   var shards = List.filled_by(shard_count, _ => Shard.new(wedding)), turn = 0
   for chapter, (start, end) in spans {
-    for first in start..end by lane_count {
-      last = min(first + lane_count, end)
-      for at in first..last {
-        ledger.seats[ledger.members[at]] = u32(turn * lane_count + at - first)
-      }
+    // The earlier pictures have groups of their own, so that they can be searched by themselves.
+    middle = start + put_earlier_first(edit ledger.members[start..end], wedding)
+    for (from, to) in [(start, middle), (middle, end)] {
+      for first in from..to by lane_count {
+        last = min(first + lane_count, to)
+        for at in first..last {
+          ledger.seats[ledger.members[at]] = u32(turn * lane_count + at - first)
+        }
 
-      shards[turn % shard_count].add_group(ledger, first, last, chapter)
-      turn += 1
+        shards[turn % shard_count].add_group(ledger, first, last, chapter)
+        turn += 1
+      }
     }
   }
 
@@ -57,6 +61,15 @@ fn by_quality(qualities: [F32], start: Size, end: Size) -> List<u32> {
   var flipped = List.filled_by(end - start, at => ~rank_of(qualities[start + at], u32(start + at)))
   numbers.sort_u64s(edit flipped)
   flipped.map(rank => frame_of(~rank))
+}
+
+// Returns how many earlier pictures there are. Both they and the other frames keep their order.
+fn put_earlier_first(edit frames: [u32], wedding: Wedding) -> Size {
+  if wedding.earlier is none { return 0 }
+  earlier = frames.filter(frame => wedding.standings[frame].is_earlier)
+  others = frames.filter(frame => not wedding.standings[frame].is_earlier)
+  for at, frame in earlier + others { frames[at] = frame }
+  earlier.size
 }
 
 // Powers are slow, and nearly every rating is a whole number of tenths.
@@ -95,8 +108,15 @@ pub fn Gains.record_choice(edit self, wedding: Wedding, chosen: Size) {
   shard.rule_out(chosen, seat)
 }
 
+// From now on, `best` looks at just the earlier pictures, or else at all the frames, as at first.
+pub fn Gains.restart_search(edit self, wedding: Wedding, only_earlier: Bool) {
+  for edit shard in @shards {
+    shard.restart(@ledger, leader => not only_earlier or wedding.standings[leader].is_earlier)
+  }
+}
+
 // Returns the frame with the highest gain, of those that are neither rejected nor chosen, in the
-// chapters that have room. A chapter that has once had no room is never looked at again.
+// chapters that have room. A search never looks again at a chapter that has once had no room.
 pub fn Gains.best(edit self, wedding: Wedding, has_room: fn(Size) -> Bool) -> Size? {
   loop {
     var best = no_rank, floor = no_rank, owner = 0

@@ -25,6 +25,7 @@ data Options {
   alternates: Size = 2,           // how many alternates to list for each picture
   star_weight: StarWeight = 2.0,  // what a star multiplies a gain by; raise it to prefer quality
   save: cli.File?,                // also write the album to this CSV file
+  revise: cli.File?,              // start from the earlier pictures in this CSV file's id column
 }
 
 Options is cli.Cli { frames as "FRAMES", plan as "PLAN" }
@@ -48,7 +49,10 @@ fn read_wedding(options: Options) -> Wedding {
   shot = loader.read_in_pieces(options.frames.path())
     else Catalog.of(read_file(options.frames, frames.parse))
   planned = read_file(options.plan, plan.parse)
-  Wedding.new(shot, planned) catch mismatch { fail BadInput { message: mismatch.message() } }
+  earlier = options.revise.map(file => read_file(file, album_file.parse))
+  Wedding.new(shot, planned, earlier) catch mismatch {
+    fail BadInput { message: mismatch.message() }
+  }
 }
 
 fn is_frames_or_plan(path: Path, options: Options) -> Bool {

@@ -339,3 +339,16 @@ test "a saved file is replaced whole or left untouched, whatever fails" with sce
     check_all_or_nothing("frames.csv plan.json --save album.csv")
   })
 }
+
+test "an earlier picture has to be a frame, and be listed once" with scenarios {
+  with_day(() => {
+    command = "frames.csv plan.json --revise album.csv --alternates 0"
+    expect run_command(command) == refused("album.csv: no such file or folder")
+    write_file("album.csv", "id\nvows1\nkiss9\n")
+    expect run_command(command) == refused("the earlier picture kiss9 isn't one of the frames")
+    write_file("album.csv", "id\ncake\nvows1\n cake\n")
+    expect run_command("{command} --save album.csv")
+      == refused("the earlier picture cake is listed twice")
+    expect scenarios.read_file("album.csv") == "id\ncake\nvows1\n cake\n"
+  })
+}

@@ -10,6 +10,7 @@ type Candidate {
   chapter: Int,
   quality: F32,
   is_usable: Bool,
+  is_earlier: Bool,
   novelty: F32 = 1.0,
   factor: List<F32> = [],
   line: Line? = none,
@@ -17,18 +18,30 @@ type Candidate {
 
 type Draft { candidates: List<Candidate>, room: List<Int>, missing: Set<Text>, turn: Int = 0 }
 
-pub fn album(frames: [Frame], plan: Plan, star_weight: F64, alternates_each: Size) -> List<Line> {
+pub fn album(
+  frames: [Frame],
+  plan: Plan,
+  star_weight: F64,
+  alternates_each: Size,
+  earlier: [Text] = [],
+) -> List<Line> {
   candidates = frames.sorted_by(frame => (frame.taken, frame.id[..])).map(frame => Candidate {
     frame,
     chapter: plan.chapters.count(chapter => chapter.starts <= frame.taken) - 1,
     quality: F32(star_weight.pow(frame.rating)),
     is_usable: not plan.rejections.has(frame.id),
+    is_earlier: earlier.has(frame.id),
   })
 
   var draft = draft_requests(candidates, plan, prefers_groups: false)
   if not draft.missing.is_empty() {
     grouped = draft_requests(candidates, plan, prefers_groups: true)
     if grouped.missing.size < draft.missing.size { draft = grouped }
+  }
+
+  while draft.best(one => draft.is_open(one) and one.is_earlier, one => (0, one.gain()))
+      is some(at) {
+    draft.add(at)
   }
 
   while draft.best(one => draft.is_open(one), one => (0, one.gain())) is some(at) { draft.add(at) }

@@ -62,7 +62,15 @@ pub fn random_wedding(seed: u64, guests: [Text] = []) -> Wedding {
   wedding(frames, plan)
 }
 
-pub fn wedding(frames: [Frame], plan: Plan) -> Wedding { Wedding.new(Catalog.of(frames), plan) }
+pub fn wedding(frames: [Frame], plan: Plan, earlier: List<Text>? = none) -> Wedding {
+  Wedding.new(Catalog.of(frames), plan, earlier)
+}
+
+// Returns the ids of up to `most` of the frames, in any order, to stand for an earlier album.
+pub fn some_ids(seed: u64, frames: [Frame], most: Size) -> List<Text> {
+  var rng = random.stream(seed, 4)
+  rng.sample(frames.map(shot => shot.id), rng.below(min(most, frames.size) + 1))
+}
 
 // Returns the catalog's frames as records, in time order.
 pub fn unpacked(frames: Catalog) -> List<Frame> {

@@ -1,5 +1,6 @@
 // Greedy selection. The favorites go in first, then a frame for each requested guest who's still
-// missing, and then whichever frame gains most, until none fits.
+// missing, then the earlier pictures of a revision, and then whichever frame gains most, until none
+// fits.
 import ./gains { Gains, StarWeight }
 import ./guests { Guest }
 import ./wedding { Wedding }
@@ -12,6 +13,9 @@ pub data Selection { pictures: List<Picture>, gains: Gains }
 
 // How to choose among the frames that show a missing guest.
 type Preference = most_gain | most_missing_guests
+
+// Which of the open frames a choice may use.
+type Scope = earlier_pictures | any_frame
 
 type Draft {
   wedding: read Wedding,
@@ -144,7 +148,18 @@ pub fn select(wedding: Wedding, star_weight: StarWeight) -> Selection {
     if grouped.missing_guests.size < draft.missing_guests.size { draft = grouped }
   }
 
-  while draft.best_open_frame() is some(frame) {
+  if wedding.earlier is not none {
+    draft.gains.restart_search(wedding, only_earlier: true)
+    while draft.best_open_frame(:earlier_pictures) is some(frame) {
+      invariant places_guests(draft.pictures, wedding)
+
+      draft.add(frame)
+    }
+
+    draft.gains.restart_search(wedding, only_earlier: false)
+  }
+
+  while draft.best_open_frame(:any_frame) is some(frame) {
     invariant places_guests(draft.pictures, wedding)
 
     draft.add(frame)
@@ -232,26 +247,34 @@ fn Draft.is_open(self, frame: Size) -> Bool {
     and @chapter_sizes[standing.chapter] < @wedding.plan.chapters[standing.chapter].pictures
 }
 
+fn Draft.may_use(self, frame: Size, scope: Scope) -> Bool {
+  standing = @wedding.standings[frame]
+  @is_open(frame) and match scope {
+    :earlier_pictures => standing.is_earlier
+    :any_frame => true
+  }
+}
+
 fn Draft.lacks(self, guest: Guest) -> Bool {
   guest.number is some(number) and @missing_guests.has(number)
 }
 
 // The earliest frame wins a tie. The lazy search only proposes a frame. If it ever slipped, the
 // plain one would take over, so the chapters are filled whatever it says.
-fn Draft.best_open_frame(edit self) -> Size? {
+fn Draft.best_open_frame(edit self, scope: Scope) -> Size? {
   claim if result is some(frame) {
-    frame < @is_chosen.size and @is_open(frame)
+    frame < @is_chosen.size and @may_use(frame, scope)
   } else {
-    every frame in 0..@is_chosen.size { not @is_open(frame) }
+    every frame in 0..@is_chosen.size { not @may_use(frame, scope) }
   }
 
   (sizes, chapters) = (@chapter_sizes[..], @wedding.plan.chapters[..])
   proposed = @gains.best(@wedding, chapter => sizes[chapter] < chapters[chapter].pictures)
-  if proposed is some(frame) and frame < @is_chosen.size and @is_open(frame) { return frame }
+  if proposed is some(frame) and frame < @is_chosen.size and @may_use(frame, scope) { return frame }
 
   var open = List<u32>()
   for frame in 0..@is_chosen.size {
-    if @is_open(frame) { open.push(u32(frame)) }
+    if @may_use(frame, scope) { open.push(u32(frame)) }
   }
 
   if open.is_empty() { none } else { @gains.best_by_updating_all(@wedding, open) }

@@ -126,8 +126,23 @@ test "if the lazy search slips, the best frame is still found" {
 
   var draft = Draft.new(wedding, 2.0)
   draft.gains = Gains.new(mistaken, 2.0)
-  expect draft.best_open_frame().map(frame => copy wedding.frames.id(frame)) == "kiss 3"
+  expect draft.best_open_frame(:any_frame).map(frame => copy wedding.frames.id(frame)) == "kiss 3"
   expect draft.best_frame_of(wedding.guests[0], :most_gain)
       .map(frame => copy wedding.frames.id(frame))
     == "kiss 3"
+}
+
+fn revised_ids(frames: [Frame], plan: Plan, earlier: List<Text>) -> List<Text> {
+  wedding = samples.wedding(frames, plan, earlier)
+  select(wedding, 2.0).pictures.map(picture => wedding.frames.id(picture.frame))
+}
+
+test "earlier pictures beat any free choice, and the best of them stay if there's less room" {
+  earlier: List<Text> = ["blur", "toast"]
+  expect revised_ids(kiss_and_toast(), Plan { chapters: [chapter("Day", 0, 3)] }, earlier)
+    == ["kiss 2", "toast", "blur"]
+  expect revised_ids(kiss_and_toast(), Plan { chapters: [chapter("Day", 0, 2)] }, earlier)
+    == ["toast", "blur"]
+  expect revised_ids(kiss_and_toast(), Plan { chapters: [chapter("Day", 0, 1)] }, earlier)
+    == ["toast"]
 }

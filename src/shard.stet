@@ -35,6 +35,11 @@ type Bound { rank: Rank, group: Size }
 
 fn is_higher(a: Bound, b: Bound) -> Bool { a.rank > b.rank }
 
+// No frame gains more than its quality, and a group's leader has the highest.
+fn first_bound(group: Size, leader: u32, ledger: Ledger) -> Bound {
+  Bound { rank: rank_of(ledger.qualities[leader], leader), group }
+}
+
 pub type Shard {
   slots: List<Slot> = [],
   bounds: Heap<Bound> = Heap.of([], is_higher),
@@ -47,12 +52,20 @@ pub type Shard {
 pub fn Shard.new(wedding: Wedding) -> Shard { Shard { shortlist: Group.new(wedding.frames, 0) } }
 
 pub fn Shard.add_group(edit self, ledger: Ledger, start: Size, end: Size, chapter: Size) {
-  leader = ledger.members[start]
-  @bounds.push(
-    Bound { rank: rank_of(ledger.qualities[leader], leader), group: @slots.size },
-    is_higher,
-  )
+  @bounds.push(first_bound(@slots.size, ledger.members[start], ledger), is_higher)
   @slots.push(Slot { start: u32(start), end: u32(end), chapter: u32(chapter) })
+}
+
+// Begins a new search, of the groups whose first frames are wanted. Their updates are kept.
+pub fn Shard.restart(edit self, ledger: Ledger, is_wanted: fn(Size) -> Bool) {
+  var bounds = List<Bound>()
+  for group, slot in @slots {
+    leader = ledger.members[slot.start]
+    if is_wanted(leader) { bounds.push(first_bound(group, leader, ledger)) }
+  }
+
+  @bounds = Heap.of(bounds, is_higher)
+  @floor = u64.max_value()
 }
 
 // Returns none if the group has never been updated.
@@ -95,7 +108,7 @@ pub fn Shard.rule_out(edit self, frame: Size, seat: Seat) {
   if @shortlist.lane_of(frame) is some(lane) { @shortlist.rule_out(lane) }
 }
 
-// Makes a new shortlist. A chapter that has once had no room is never looked at again.
+// Makes a new shortlist. A search never looks again at a chapter that has once had no room.
 pub fn Shard.renew(edit self, wedding: Wedding, ledger: Ledger, has_room: [Bool]) {
   // The best ranks so far, from the highest down. The last is the best that misses the shortlist.
   var leaders = [no_rank; lane_count + 1], updated = List<Bound>()

@@ -1,4 +1,4 @@
-// The frames and the plan, once they've been checked against each other.
+// The frames, the plan and any earlier album, once they've been checked against each other.
 import parallel
 import ./catalog { Catalog, has_distinct_ids, has_id }
 import ./guests { Guest, are_requested, have_their_frames }
@@ -6,8 +6,9 @@ import ./plan { Plan }
 
 pub type Verdict = favorite | rejected | undecided
 
-// What the plan says about one frame. The chapter is a position in the plan's list.
-pub data Standing { chapter: u32, verdict: Verdict }
+// What the plan says about one frame. The chapter is a position in the plan's list. An earlier
+// picture is one from the album that's being revised, whatever its verdict is now.
+pub data Standing { chapter: u32, verdict: Verdict, is_earlier: Bool = false }
 
 // A frame's position in `frames` is also its standing's.
 pub type Wedding {
@@ -15,6 +16,7 @@ pub type Wedding {
   pub readonly frames: Catalog,
   pub readonly standings: List<Standing>,
   pub readonly guests: List<Guest>,
+  pub readonly earlier: List<Text>?,  // The earlier pictures' ids, or none for a first album.
 }
   claim @standings.size == @frames.size
   claim every standing in @standings { standing.chapter < @plan.chapters.size }
@@ -24,7 +26,10 @@ pub type Wedding {
   claim every frame, standing in @standings {
     is_during(@frames.taken(frame), @plan, standing.chapter)
   }
-  claim ids_fit(@frames, @plan)
+  claim every frame, standing in @standings {
+    standing.is_earlier == (@earlier is some(ids) and ids.has(@frames.id(frame)))
+  }
+  claim ids_fit(@frames, @plan) and (@earlier is not some(ids) or earlier_ids_fit(@frames, ids))
   claim are_requested(@guests, @frames, @plan) and have_their_frames(@guests, @frames)
   claim every j in 0..@frames.size {
     every i in 0..j { @frames.taken(i) <= @frames.taken(j) }
@@ -47,6 +52,12 @@ spec fn ids_fit(frames: Catalog, plan: Plan) -> Bool {
     and every id in plan.rejections { has_id(frames, id) }
 }
 
+spec fn earlier_ids_fit(frames: Catalog, ids: [Text]) -> Bool {
+  every j, id in ids {
+    has_id(frames, id) and every i in 0..j { ids[i] != id }
+  }
+}
+
 // No frame is from before the first chapter.
 spec fn times_fit(frames: Catalog, plan: Plan) -> Bool {
   every frame in 0..frames.size {
@@ -61,6 +72,8 @@ pub type Mismatch =
   | unknown_favorite(Text)
   | unknown_rejection(Text)
   | favorite_and_rejected(Text)
+  | unknown_earlier(Text)
+  | repeated_earlier(Text)
 
 pub fn Mismatch.message(self) -> Text {
   match self {
@@ -69,13 +82,20 @@ pub fn Mismatch.message(self) -> Text {
     :unknown_favorite(id) => "the favorite {id} isn't one of the frames"
     :unknown_rejection(id) => "the rejection {id} isn't one of the frames"
     :favorite_and_rejected(id) => "{id} is both a favorite and a rejection"
+    :unknown_earlier(id) => "the earlier picture {id} isn't one of the frames"
+    :repeated_earlier(id) => "the earlier picture {id} is listed twice"
   }
 }
 
-pub fn Wedding.new(take frames: Catalog, take plan: Plan) -> Wedding {
-  claim succeeds == (ids_fit(old frames, old plan) and times_fit(old frames, old plan))
+pub fn Wedding.new(take frames: Catalog, take plan: Plan, take earlier: List<Text>?) -> Wedding {
+  claim succeeds
+    == (ids_fit(old frames, old plan)
+      and times_fit(old frames, old plan)
+      and (old earlier is not some(ids) or earlier_ids_fit(old frames, ids)))
   claim if succeeds {
-    identical(result.plan, old plan) and identical(result.frames, old frames)
+    identical(result.plan, old plan)
+      and identical(result.frames, old frames)
+      and result.earlier == old earlier
   }
 
   var standings = List.filled(frames.size, Standing { chapter: 0, verdict: :undecided })
@@ -85,7 +105,8 @@ pub fn Wedding.new(take frames: Catalog, take plan: Plan) -> Wedding {
   )
 
   mark_chapters(edit standings, frames, plan)
-  Wedding { plan, frames, standings, guests: requested }
+  if earlier is some(ids) { mark_earlier(edit standings, frames, ids) }
+  Wedding { plan, frames, standings, guests: requested, earlier }
 }
 
 // Returns the chapter's first frame, and the one after its last.
@@ -169,4 +190,12 @@ fn mark_chapters(edit standings: [Standing], frames: Catalog, plan: Plan) {
   }
 
   if end > 0 { fail Mismatch.before_first_chapter(frames.id(0)) }
+}
+
+fn mark_earlier(edit standings: [Standing], frames: Catalog, ids: [Text]) {
+  for id in ids {
+    frame = frames.find(id) else fail Mismatch.unknown_earlier(id)
+    if standings[frame].is_earlier { fail Mismatch.repeated_earlier(id) }
+    standings[frame].is_earlier = true
+  }
 }
