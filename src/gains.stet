@@ -19,7 +19,11 @@ pub type StarWeight = F64 where 1.0 <= it <= 1000.0, "must be from 1 to 1000"
 // A search of a queue updates at once all the frames that have this share of the leader's gain.
 const close_share: F32 = 0.9
 
-pub type Gains { ledger: Ledger, shards: List<Shard> }
+pub type Gains {
+  ledger: Ledger,
+  shards: List<Shard>,
+  turn_pivots: List<Size> = [],  // For each turn, its pivot's position in the ledger.
+}
 
 pub fn Gains.new(wedding: Wedding, star_weight: StarWeight) -> Gains {
   qualities = qualities_of(wedding, star_weight)
@@ -29,6 +33,7 @@ pub fn Gains.new(wedding: Wedding, star_weight: StarWeight) -> Gains {
     most_pivots += min(wedding.plan.chapters[chapter].pictures, end - start)
   }
 
+  most_pivots += min(wedding.earlier?.size else 0, wedding.plan.rejections.size)
   var ledger = Ledger {
     is_out: wedding.standings.map(standing => standing.verdict is :rejected),
     members: parallel.map(spans, ((start, end)) => by_quality(qualities, start, end)).flatten(),
@@ -84,7 +89,7 @@ fn qualities_of(wedding: Wedding, star_weight: StarWeight) -> List<F32> {
 }
 
 // The probe of the frame that was chosen at this turn. The first turn is 1.
-pub fn Gains.probe(self, turn: Int) -> read Probe { @ledger.pivots[turn - 1].probe }
+pub fn Gains.probe(self, turn: Int) -> read Probe { @ledger.pivots[@turn_pivots[turn - 1]].probe }
 
 pub fn Gains.quality(self, frame: Size) -> F32 { @ledger.qualities[frame] }
 
@@ -98,6 +103,12 @@ pub fn Gains.novelty(edit self, wedding: Wedding, frame: Size) -> F32 {
 }
 
 pub fn Gains.record_choice(edit self, wedding: Wedding, chosen: Size) {
+  @turn_pivots.push(@ledger.pivots.size)
+  @count_as_chosen(wedding, chosen)
+}
+
+// Lowers the other frames' novelties as a choice would, but takes no turn.
+pub fn Gains.count_as_chosen(edit self, wedding: Wedding, chosen: Size) {
   seat = @ledger.seat_of(chosen)
   edit shard = @shards[seat.shard]
   shard.update_frame(wedding, @ledger, chosen)

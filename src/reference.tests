@@ -71,6 +71,10 @@ fn draft_requests(candidates: [Candidate], plan: Plan, prefers_groups: Bool) -> 
     if plan.favorites.has(one.frame.id) { draft.add(at) }
   }
 
+  for at, one in candidates {
+    if one.is_earlier and plan.rejections.has(one.frame.id) { draft.count_as_chosen(at) }
+  }
+
   keys = plan.guests.keys().sorted_by(key => {
     draft.candidates.count(one => draft.is_open(one) and one.frame.guests.has(key))
   })
@@ -116,6 +120,11 @@ fn Draft.add(edit self, at: Int) {
     gain: chosen.gain(),
   }
 
+  @count_as_chosen(at)
+}
+
+fn Draft.count_as_chosen(edit self, at: Int) {
+  chosen = copy @candidates[at]
   scale = 1.0 / chosen.novelty.sqrt()
   for edit one in @candidates {
     var entry = similarity(one.frame, chosen.frame)

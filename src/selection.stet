@@ -185,6 +185,8 @@ fn draft_requests(wedding: Wedding, star_weight: StarWeight, preference: Prefere
     if standing.verdict is :favorite { draft.add(frame) }
   }
 
+  if wedding.earlier is not none { count_rejected_pictures(edit draft.gains, wedding) }
+
   spec order = draft.missing_guests_in_order()
   for done, at in draft.missing_guests_in_order() {
     invariant every picture in draft.pictures { was_asked_for(picture.frame, wedding) }
@@ -198,6 +200,15 @@ fn draft_requests(wedding: Wedding, star_weight: StarWeight, preference: Prefere
   }
 
   draft
+}
+
+// The couple have seen these moments and turned them down, so other takes should gain little.
+fn count_rejected_pictures(edit gains: Gains, wedding: Wedding) {
+  for frame, standing in wedding.standings {
+    if standing.is_earlier and standing.verdict is :rejected {
+      gains.count_as_chosen(wedding, frame)
+    }
+  }
 }
 
 // Returns their positions in the wedding's guests. Those with the fewest frames go first, before

@@ -146,3 +146,36 @@ test "earlier pictures beat any free choice, and the best of them stay if there'
   expect revised_ids(kiss_and_toast(), Plan { chapters: [chapter("Day", 0, 1)] }, earlier)
     == ["toast"]
 }
+
+test "other takes of a rejected picture stay out, unless the couple never saw it" {
+  plan = Plan { chapters: [chapter("Day", 0, 1)], rejections: Set.of(["kiss 2"]) }
+  expect revised_ids(kiss_and_toast(), plan, ["kiss 2"]) == ["toast"]
+  expect revised_ids(kiss_and_toast(), plan, []) == ["kiss 3"]
+}
+
+test "a rejected picture shows no guest" {
+  plan = Plan {
+    ..plan_with_guests([chapter("Day", 0, 1)], ["ana"]),
+    rejections: Set.of(["kiss 2"]),
+  }
+
+  expect revised_ids(kiss_and_toast(), plan, ["kiss 2"]) == ["kiss 3"]
+}
+
+test "after the favorites, gains count the rejected pictures as plain determinants do" (
+  seed: u64,
+  star_weight: StarWeight,
+) {
+  first = samples.random_wedding(seed, samples.guest_names)
+  (frames, plan) = (samples.unpacked(first.frames), first.plan)
+  earlier = samples.some_ids(seed, frames, 30)
+  rejected = frames.filter(frame => earlier.has(frame.id) and plan.rejections.has(frame.id))
+  pictures = select(samples.wedding(frames, plan, earlier), star_weight).pictures
+  var chosen = List<Frame>()
+  for at, picture in pictures.sorted_by(picture => picture.turn) {
+    if at == plan.favorites.size { chosen.extend(rejected) }
+    expect picture.turn == at + 1
+    expect plain.is_close(picture.gain, plain.gain(chosen, frames[picture.frame], star_weight))
+    chosen.push(frames[picture.frame])
+  }
+}
