@@ -165,3 +165,16 @@ test "revising an empty album gives a first album's pictures" (seed: u64) {
   again = samples.wedding(samples.unpacked(first.frames), first.plan, some([]))
   expect Album.new(again, 2.0, 0).pictures == Album.new(first, 2.0, 0).pictures
 }
+
+test "revisions with more guests than places are the reference's" (seed: u64) {
+  var rng = random.new(seed), frames = samples.shoot(seed, 60)
+  keys = List.filled_by(16, number => "guest {number}")
+  for edit frame in frames { frame.guests = rng.sample(keys, rng.below(3)).sorted() }
+  plan = Plan {
+    chapters: [0, 400, 800].map(second => samples.chapter("From {second}", second, rng.below(6))),
+    rejections: Set.of(rng.sample(frames.map(frame => frame.id), 10)),
+    guests: Map.of(keys, key => (key, key)),
+  }
+
+  expect_reference_album(frames, plan, 2.0, 1, samples.some_ids(seed, frames, 14))
+}

@@ -75,14 +75,19 @@ fn draft_requests(candidates: [Candidate], plan: Plan, prefers_groups: Bool) -> 
     if one.is_earlier and plan.rejections.has(one.frame.id) { draft.count_as_chosen(at) }
   }
 
+  for pass in 1..=3 { place_guests(edit draft, plan, pass, prefers_groups) }
+  draft
+}
+
+fn place_guests(edit draft: Draft, plan: Plan, pass: Int, prefers_groups: Bool) {
   keys = plan.guests.keys().sorted_by(key => {
-    draft.candidates.count(one => draft.is_open(one) and one.frame.guests.has(key))
+    draft.candidates.count(one => one.frame.guests.has(key) and draft.allows(one, pass))
   })
 
   for key in keys {
     if not draft.missing.has(key) { continue }
     best = draft.best(
-      one => draft.is_open(one) and one.frame.guests.has(key),
+      one => one.frame.guests.has(key) and draft.allows(one, pass),
       one => {
         missing = one.frame.guests.count(guest => draft.missing.has(guest))
         (if prefers_groups { missing } else { 0 }, one.gain())
@@ -90,8 +95,16 @@ fn draft_requests(candidates: [Candidate], plan: Plan, prefers_groups: Bool) -> 
     )
     if best is some(at) { draft.add(at) }
   }
+}
 
-  draft
+fn Draft.allows(self, one: Candidate, pass: Int) -> Bool {
+  @is_open(one) and match pass {
+    1 => one.is_earlier
+    2 => @room[one.chapter] > @candidates.count(
+      other => other.is_earlier and other.is_usable and other.chapter == one.chapter
+    )
+    else => true
+  }
 }
 
 fn Draft.is_open(self, one: Candidate) -> Bool { one.is_usable and @room[one.chapter] > 0 }

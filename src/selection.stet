@@ -14,8 +14,9 @@ pub data Selection { pictures: List<Picture>, gains: Gains }
 // How to choose among the frames that show a missing guest.
 type Preference = most_gain | most_missing_guests
 
-// Which of the open frames a choice may use.
-type Scope = earlier_pictures | any_frame
+// Which of the open frames a choice may use. A spare place is one that no earlier picture is
+// waiting for.
+type Scope = earlier_pictures | spare_places | any_frame
 
 type Draft {
   wedding: read Wedding,
@@ -23,6 +24,8 @@ type Draft {
   pictures: List<Picture>,
   is_chosen: List<Bool>,
   chapter_sizes: List<Int>,
+  // How many of each chapter's earlier pictures are neither rejected nor chosen.
+  waiting: List<Int>,
   missing_guests: Set<u32>,
 }
   claim @is_chosen.size == @wedding.frames.size
@@ -185,20 +188,14 @@ fn draft_requests(wedding: Wedding, star_weight: StarWeight, preference: Prefere
     if standing.verdict is :favorite { draft.add(frame) }
   }
 
-  if wedding.earlier is not none { count_rejected_pictures(edit draft.gains, wedding) }
-
-  spec order = draft.missing_guests_in_order()
-  for done, at in draft.missing_guests_in_order() {
-    invariant every picture in draft.pictures { was_asked_for(picture.frame, wedding) }
-    invariant every other, guest in wedding.guests {
-      draft.is_done_with(guest) or any later in done..order.size { order[later] == other }
-    }
-
-    guest = wedding.guests[at]
-    if not draft.lacks(guest) { continue }
-    if draft.best_frame_of(guest, preference) is some(frame) { draft.add(frame) }
+  // A guest only takes an earlier picture's place as a last resort.
+  if wedding.earlier is not none {
+    count_rejected_pictures(edit draft.gains, wedding)
+    draft.place_guests(:earlier_pictures, preference)
+    draft.place_guests(:spare_places, preference)
   }
 
+  draft.place_guests(:any_frame, preference)
   draft
 }
 
@@ -211,9 +208,25 @@ fn count_rejected_pictures(edit gains: Gains, wedding: Wedding) {
   }
 }
 
+fn Draft.place_guests(edit self, scope: Scope, preference: Preference) {
+  spec order = @missing_guests_in_order(scope)
+  for done, at in @missing_guests_in_order(scope) {
+    invariant every picture in @pictures { was_asked_for(picture.frame, @wedding) }
+    invariant if scope is :any_frame {
+      every other, guest in @wedding.guests {
+        @is_done_with(guest) or any later in done..order.size { order[later] == other }
+      }
+    }
+
+    guest = @wedding.guests[at]
+    if not @lacks(guest) { continue }
+    if @best_frame_of(guest, scope, preference) is some(frame) { @add(frame) }
+  }
+}
+
 // Returns their positions in the wedding's guests. Those with the fewest frames go first, before
 // their chapters fill up.
-fn Draft.missing_guests_in_order(self) -> List<Int> {
+fn Draft.missing_guests_in_order(self, scope: Scope) -> List<Int> {
   claim every at, guest in @wedding.guests {
     if @lacks(guest) { result.has(at) }
   }
@@ -225,7 +238,7 @@ fn Draft.missing_guests_in_order(self) -> List<Int> {
     }
 
     if @lacks(guest) {
-      queue.push((guest.frames.count(frame => @is_open(frame)), at))
+      queue.push((guest.frames.count(frame => @may_use(frame, scope)), at))
     }
   }
 
@@ -246,8 +259,23 @@ fn Draft.new(wedding: Wedding, star_weight: StarWeight) -> Draft {
     pictures: [],
     is_chosen: List.filled(wedding.frames.size, false),
     chapter_sizes: List.filled(wedding.plan.chapters.size, 0),
+    waiting: waiting_at_first(wedding),
     missing_guests: Set.of(wedding.guests.filter_map(guest => guest.number)),
   }
+}
+
+fn waiting_at_first(wedding: Wedding) -> List<Int> {
+  var waiting = List.filled(wedding.plan.chapters.size, 0)
+  if wedding.earlier is none { return waiting }
+  for standing in wedding.standings {
+    if standing.is_earlier and standing.verdict is not :rejected { waiting[standing.chapter] += 1 }
+  }
+
+  waiting
+}
+
+fn Draft.places_left(self, chapter: Size) -> Int {
+  @wedding.plan.chapters[chapter].pictures - @chapter_sizes[chapter]
 }
 
 // Whether the frame may be added without being a favorite.
@@ -262,6 +290,7 @@ fn Draft.may_use(self, frame: Size, scope: Scope) -> Bool {
   standing = @wedding.standings[frame]
   @is_open(frame) and match scope {
     :earlier_pictures => standing.is_earlier
+    :spare_places => @places_left(standing.chapter) > @waiting[standing.chapter]
     :any_frame => true
   }
 }
@@ -292,15 +321,15 @@ fn Draft.best_open_frame(edit self, scope: Scope) -> Size? {
 }
 
 // The queue only proposes a frame, as above.
-fn Draft.best_frame_of(edit self, guest: Guest, preference: Preference) -> Size? {
+fn Draft.best_frame_of(edit self, guest: Guest, scope: Scope, preference: Preference) -> Size? {
   proved require every frame in guest.frames { frame < @is_chosen.size }
   claim if result is some(frame) {
-    guest.frames.any(listed => listed == frame) and @is_open(frame)
+    guest.frames.any(listed => listed == frame) and @may_use(frame, scope)
   } else {
-    every frame in guest.frames { not @is_open(frame) }
+    every frame in guest.frames { not @may_use(frame, scope) }
   }
 
-  var open = guest.frames.filter(frame => @is_open(frame))
+  var open = guest.frames.filter(frame => @may_use(frame, scope))
   if open.is_empty() { return none }
   if preference is :most_missing_guests {
     most = open.map(frame => @missing_in(frame)).max()
@@ -336,7 +365,9 @@ fn Draft.add(edit self, frame: Size) {
   novelty = @gains.novelty(@wedding, frame)
   @pictures.push(Picture { frame, turn, novelty, gain: @gains.quality(frame) * novelty })
   @is_chosen[frame] = true
-  @chapter_sizes[@wedding.standings[frame].chapter] += 1
+  standing = @wedding.standings[frame]
+  @chapter_sizes[standing.chapter] += 1
+  if standing.is_earlier { @waiting[standing.chapter] -= 1 }
   remove_all(edit @missing_guests, @wedding.frames.guests(frame))
   @gains.record_choice(@wedding, frame)
 }

@@ -127,7 +127,7 @@ test "if the lazy search slips, the best frame is still found" {
   var draft = Draft.new(wedding, 2.0)
   draft.gains = Gains.new(mistaken, 2.0)
   expect draft.best_open_frame(:any_frame).map(frame => copy wedding.frames.id(frame)) == "kiss 3"
-  expect draft.best_frame_of(wedding.guests[0], :most_gain)
+  expect draft.best_frame_of(wedding.guests[0], :any_frame, :most_gain)
       .map(frame => copy wedding.frames.id(frame))
     == "kiss 3"
 }
@@ -178,4 +178,31 @@ test "after the favorites, gains count the rejected pictures as plain determinan
     expect plain.is_close(picture.gain, plain.gain(chosen, frames[picture.frame], star_weight))
     chosen.push(frames[picture.frame])
   }
+}
+
+test "a guest gets an earlier picture, or else a spare place, or else an earlier picture's place" {
+  frames = [
+    samples.frame("vows", 0, 3.0),
+    samples.frame("fine gran", 50, 5.0, ["gran"]),
+    samples.frame("cake", 900, 3.0),
+    samples.frame("fair gran", 1500, 2.0, ["gran"]),
+    samples.frame("poor gran", 2000, 0.0, ["gran"]),
+  ]
+
+  plan = plan_with_guests([chapter("Vows", 0, 1), chapter("Cake", 100, 1)], ["gran"])
+  expect revised_ids(frames, plan, ["vows", "cake", "poor gran"]) == ["vows", "poor gran"]
+  expect revised_ids(frames, plan, ["vows"]) == ["vows", "fair gran"]
+  expect revised_ids(frames, plan, ["vows", "cake"]) == ["fine gran", "cake"]
+}
+
+test "a spare place that one guest has taken is no longer spare" {
+  frames = [
+    samples.frame("vows", 0, 3.0),
+    samples.frame("ana", 30, 5.0, ["ana"]),
+    samples.frame("fine ben", 60, 5.0, ["ben"]),
+    samples.frame("poor ben", 900, 1.0, ["ben"]),
+  ]
+
+  plan = plan_with_guests([chapter("Vows", 0, 2), chapter("Cake", 100, 1)], ["ben", "ana"])
+  expect revised_ids(frames, plan, ["vows"]) == ["vows", "ana", "poor ben"]
 }
