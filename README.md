@@ -30,6 +30,7 @@ Unmet requests:
 - `--alternates N` lists up to N alternates for each picture (2 by default).
 - `--star-weight N`, from 1 to 1000, is what a star multiplies a gain by (2 by default). Raise it for quality, or lower it for variety.
 - `--save FILE` also writes the album as CSV, with the columns `id` and `chapter`. It does so even with unmet requests, but never on bad input. FILE is replaced whole or left untouched, and can't be the frames or the plan.
+- `--revise FILE` starts from the pictures that FILE lists, and prints what changed. Both options may name one file.
 
 The exit code is 0 if every request was met, 1 if the album has unmet requests, 2 for bad input and 3 if output was lost. An album that can't be saved is still printed, and the code is 3.
 
@@ -46,6 +47,8 @@ The exit code is 0 if every request was met, 1 if the album has unmet requests, 
 
 **The plan** is a JSON file like [demo/plan.json](demo/plan.json). It has `chapters`, in time order, each of which lasts until the next one starts. It may list the ids of `favorites` and `rejections`, and the `guests` who should be seen at least once.
 
+**The earlier album,** for `--revise`, is read like the frames' CSV, but needs only an `id` column, and may list no pictures. An id that names no frame, or appears twice, is refused. Chapters come from today's plan, whatever the file says.
+
 ## How it chooses
 The favorites go in first, then a frame for each requested guest who's still missing. After that, each turn takes the frame with the highest gain, from the chapters that have room.
 
@@ -61,6 +64,27 @@ To try an invented wedding at full size:
 
     python3 demo/invent_wedding.py tmp/wedding 4000 80
     tmp/album tmp/wedding/frames.csv tmp/wedding/plan.json
+
+## Revising an album
+Save the album that the couple will see. When they come back, put their changes in the plan, and revise it:
+
+    tmp/album frames.csv plan.json --save album.csv
+    tmp/album frames.csv plan.json --revise album.csv --save album.csv
+
+A revision chooses in this order, with turns numbered afresh:
+1. The favorites.
+2. From here on, earlier pictures that are now rejected count in every novelty as though they'd been chosen, so other takes of those moments gain little. They take no turn and no place, and show no guest.
+3. Requested guests who are still missing: first by earlier pictures, then in chapters that have more places left than earlier pictures waiting, and then by any frame.
+4. The other earlier pictures that aren't rejected, highest gain first, where their chapters have room.
+5. Free choices.
+
+After the table come the changes, in time order. A picture leaves as `rejected` or with `no room in CHAPTER`, and enters as `favorite`, `for GUEST` or `fills a place`. A change isn't an unmet request.
+
+    Changes: 3 kept, 1 out, 1 in
+    - out kiss1: rejected
+    - in aisle: fills a place
+
+Only the rejections that the earlier album lists count in step 2. A saved revision no longer lists them, so another take of such a moment may fill a place that opens in a later revision. It may also be offered as an alternate.
 
 ## Limits
 - **Placing guests.** A guest never breaks a chapter's limit. Guests are placed greedily and never moved, so when places are scarce, one may be reported missing though some other album would show everyone. Take three chapters of one picture each, with Al in the first two, and Bo and Cy apart in the first and the last. If Al's best frame is in the first, Cy is left out. Making a frame of Cy a favorite gets Cy in.

@@ -1,11 +1,18 @@
-// A finished album: its pictures, their alternates and the requests that it leaves unmet.
+// A finished album: its pictures, their alternates, the requests that it leaves unmet and, if it's
+// a revision, what has changed.
 import ./alternates { Alternate }
+import ./changes { Changes }
 import ./gains { StarWeight }
 import ./selection { Picture }
 import ./unmet { Unmet }
 import ./wedding { Wedding }
 
-pub data Album { pictures: List<Picture>, alternates: List<Alternate>, unmet: List<Unmet> }
+pub data Album {
+  pictures: List<Picture>,
+  alternates: List<Alternate>,
+  unmet: List<Unmet>,
+  changes: Changes?,
+}
 
 pub fn Album.new(wedding: Wedding, star_weight: StarWeight, alternates_each: Size) -> Album {
   // Every favorite is in the album.
@@ -59,6 +66,7 @@ pub fn Album.new(wedding: Wedding, star_weight: StarWeight, alternates_each: Siz
   Album {
     alternates: alternates.find(wedding, chosen.pictures, edit chosen.gains, alternates_each),
     unmet: unmet.find(wedding, chosen.pictures),
+    changes: if wedding.earlier is none { none } else { changes.find(wedding, chosen.pictures) },
     pictures: chosen.pictures,
   }
 }

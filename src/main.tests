@@ -352,3 +352,148 @@ test "an earlier picture has to be a frame, and be listed once" with scenarios {
     expect scenarios.read_file("album.csv") == "id\ncake\nvows1\n cake\n"
   })
 }
+
+test "a rejected picture is replaced by another moment, and one file is revised again and again"
+    with scenarios {
+  second = """
+    4 pictures from 10 frames
+
+    chapter   time      frame   stars  turn  novelty   gain  note  alternates
+    Ceremony  14:10:00  vows1     5.0     1      95%  30.37        vows2, kiss2
+    Ceremony  14:55:00  aisle     3.0     4      95%   7.61        pews
+    Party     19:00:00  cake      4.5     2      93%  21.11        toast
+    Party     21:00:00  dance1    4.0     3      92%  14.71        dance2
+
+    Changes: 3 kept, 1 out, 1 in
+    - out kiss1: rejected
+    - in aisle: fills a place
+
+    Every request was met.
+
+    """
+  third = """
+    4 pictures from 10 frames
+
+    chapter   time      frame   stars  turn  novelty   gain  note  alternates
+    Ceremony  14:10:00  vows1     5.0     1     100%  32.00
+    Ceremony  14:55:00  aisle     3.0     4      95%   7.62
+    Party     19:00:00  cake      4.5     2      94%  21.32
+    Party     21:00:00  dance1    4.0     3      95%  15.17
+
+    Changes: 4 kept, 0 out, 0 in
+
+    Every request was met.
+
+    """
+  with_day(() => {
+    expect run_command("frames.csv plan.json --save album.csv").exit_code == 0
+    write_file("second.json", day_plan(`"rejections": ["kiss1"]`))
+    command = "frames.csv second.json --revise album.csv"
+    expect run_command("{command} --save album.csv") == CommandResult { stdout: second }
+    expect run_command("{command} --alternates 0") == CommandResult { stdout: third }
+  })
+}
+
+fn revise(earlier: Str, planned: Str) -> CommandResult {
+  write_file("album.csv", earlier)
+  write_file("plan.json", planned)
+  run_command("frames.csv plan.json --revise album.csv --alternates 0")
+}
+
+test "a new favorite takes the place of the earlier picture that then gains least" with scenarios {
+  expected = """
+    4 pictures from 10 frames
+
+    chapter   time      frame   stars  turn  novelty   gain  note      alternates
+    Ceremony  14:10:02  vows2     4.0     1     100%  16.00  favorite
+    Ceremony  14:45:00  pews      2.5     4      96%   5.44
+    Party     19:30:00  toast     3.0     3      98%   7.81
+    Party     21:00:03  dance2    3.5     2      96%  10.83
+
+    Changes: 3 kept, 1 out, 1 in
+    - out vows1: no room in Ceremony
+    - in vows2: favorite
+
+    Every request was met.
+
+    """
+  with_day(() => {
+    earlier = "page, id\n4, dance2\n1, vows1\n3, toast\n2, pews\n"
+    expect revise(earlier, day_plan(`"favorites": ["vows2"]`)) == CommandResult { stdout: expected }
+  })
+}
+
+const first_ids = "id\nvows1\nkiss1\ncake\ndance1\n"
+
+test "a guest takes a rejected picture's place, and is named as in the plan" with scenarios {
+  expected = """
+    4 pictures from 10 frames
+
+    chapter   time      frame   stars  turn  novelty   gain  note  alternates
+    Ceremony  14:10:00  vows1     5.0     2      95%  30.32
+    Ceremony  14:45:00  pews      2.5     1      99%   5.62
+    Party     19:00:00  cake      4.5     3      93%  21.05
+    Party     21:00:00  dance1    4.0     4      91%  14.64
+
+    Changes: 3 kept, 1 out, 1 in
+    - out kiss1: rejected
+    - in pews: for GRAN
+
+    Every request was met.
+
+    """
+  with_day(() => {
+    planned = day_plan(`"rejections": ["kiss1"], "guests": ["GRAN"]`)
+    expect revise(first_ids, planned) == CommandResult { stdout: expected }
+  })
+}
+
+test "the changes are all in time order, and come before the unmet requests" with scenarios {
+  expected = """
+    3 pictures from 10 frames
+
+    chapter   time      frame  stars  turn  novelty   gain  note  alternates
+    Ceremony  14:10:00  vows1    5.0     2      99%  31.59
+    Party     19:00:00  cake     4.5     3      94%  21.29
+    Party     19:30:00  toast    3.0     1     100%   8.00
+
+    Changes: 2 kept, 2 out, 1 in
+    - out kiss1: no room in Ceremony
+    - in toast: for Gran
+    - out dance1: no room in Party
+
+    Unmet requests:
+    - Aunt Hana isn't in the album: no frame has that tag
+
+    """
+  with_day(() => {
+    planned = day_plan(`"guests": ["Gran", "Aunt Hana"]`, ceremony: 1)
+    expect revise(first_ids, planned) == CommandResult { exit_code: 1, stdout: expected }
+  })
+}
+
+test "revising no pictures lists them all as new, each on one safe line" with scenarios {
+  with_day(() => {
+    write_file("frames.csv", day_csv.replace("cake", "\"ca\n\u{1b}ke\""))
+    expect revise("id\n", day_plan(ceremony: 0)).stdout.ends_with(
+      "\n\nChanges: 0 kept, 0 out, 2 in\n- in ca\u{fffd}\u{fffd}ke: fills a place\n"
+        + "- in dance1: fills a place\n\nEvery request was met.\n"
+    )
+  })
+}
+
+test "a damaged album is refused and left as it was, or else revised" (position: u16, new_byte: u8?)
+    with scenarios {
+  var contents = copy first_saved.bytes
+  index = Int(position) % contents.size
+  if new_byte is some(byte) { contents[index] = byte } else { contents.truncate(index) }
+  with_day(() => {
+    write_file("album.csv", contents)
+    outcome = run_command("frames.csv plan.json --revise album.csv --save album.csv")
+    if outcome.exit_code == 2 {
+      expect outcome.stdout.is_empty() and scenarios.read_file_bytes("album.csv") == contents
+    } else {
+      expect outcome.exit_code == 0 and outcome.stdout.contains("\nChanges: ")
+    }
+  })
+}

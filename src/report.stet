@@ -3,6 +3,7 @@ import printf
 import unicode
 import ./album { Album }
 import ./alternates { Alternate }
+import ./changes { Change }
 import ./clock
 import ./selection { Picture }
 import ./unmet { Unmet }
@@ -21,7 +22,10 @@ table Column | alignment: unicode.Align {
 }
 
 pub fn render(wedding: Wedding, album: Album) -> Text {
-  heading(wedding, album) + lined_up(rows_of(wedding, album)) + ending(wedding, album)
+  heading(wedding, album)
+    + lined_up(rows_of(wedding, album))
+    + list_of_changes(wedding, album)
+    + ending(wedding, album)
 }
 
 fn heading(wedding: Wedding, album: Album) -> Text {
@@ -31,6 +35,17 @@ fn heading(wedding: Wedding, album: Album) -> Text {
 
 fn lined_up(rows: [List<Text>]) -> Text {
   unicode.format_table(rows, Column.all.map(column => column.alignment))
+}
+
+fn list_of_changes(wedding: Wedding, album: Album) -> Text {
+  changes = album.changes else return ""
+  var text = "\nChanges: {changes.kept} kept, {changes.left} out, {changes.entered} in\n"
+  for change in changes.list { text.add(line_for_change(change, wedding)) }
+  text
+}
+
+fn line_for_change(change: Change, wedding: Wedding) -> Text {
+  "- {printf.replace_control_chars(change.explanation(wedding))}\n"
 }
 
 fn ending(wedding: Wedding, album: Album) -> Text {

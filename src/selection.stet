@@ -5,8 +5,11 @@ import ./gains { Gains, StarWeight }
 import ./guests { Guest }
 import ./wedding { Wedding }
 
+// Why a frame was chosen. A guest is a position in the wedding's guests.
+pub type Reason = favorite | for_guest(Int) | fills_place
+
 // A chosen frame, with its novelty and gain as they were when its turn came. The first turn is 1.
-pub data Picture { frame: Size, turn: Int, novelty: F32, gain: F32 }
+pub data Picture { frame: Size, turn: Int, novelty: F32, gain: F32, reason: Reason }
 
 // The pictures are in time order, and the gains are what's left once they've all been chosen.
 pub data Selection { pictures: List<Picture>, gains: Gains }
@@ -156,7 +159,7 @@ pub fn select(wedding: Wedding, star_weight: StarWeight) -> Selection {
     while draft.best_open_frame(:earlier_pictures) is some(frame) {
       invariant places_guests(draft.pictures, wedding)
 
-      draft.add(frame)
+      draft.add(frame, :fills_place)
     }
 
     draft.gains.restart_search(wedding, only_earlier: false)
@@ -165,7 +168,7 @@ pub fn select(wedding: Wedding, star_weight: StarWeight) -> Selection {
   while draft.best_open_frame(:any_frame) is some(frame) {
     invariant places_guests(draft.pictures, wedding)
 
-    draft.add(frame)
+    draft.add(frame, :fills_place)
   }
 
   Selection {
@@ -185,7 +188,7 @@ fn draft_requests(wedding: Wedding, star_weight: StarWeight, preference: Prefere
       draft.is_chosen[other] == (other < frame and wedding.standings[other].verdict is :favorite)
     }
 
-    if standing.verdict is :favorite { draft.add(frame) }
+    if standing.verdict is :favorite { draft.add(frame, :favorite) }
   }
 
   // A guest only takes an earlier picture's place as a last resort.
@@ -220,7 +223,7 @@ fn Draft.place_guests(edit self, scope: Scope, preference: Preference) {
 
     guest = @wedding.guests[at]
     if not @lacks(guest) { continue }
-    if @best_frame_of(guest, scope, preference) is some(frame) { @add(frame) }
+    if @best_frame_of(guest, scope, preference) is some(frame) { @add(frame, :for_guest(at)) }
   }
 }
 
@@ -346,7 +349,7 @@ fn Draft.missing_in(self, frame: Size) -> Int {
   @wedding.frames.guests(frame).count(guest => @missing_guests.has(guest))
 }
 
-fn Draft.add(edit self, frame: Size) {
+fn Draft.add(edit self, frame: Size, reason: Reason) {
   proved require frame < @is_chosen.size and not @is_chosen[frame]
 
   // A favorite may break its chapter's limit, so nothing else can have been chosen before it.
@@ -363,7 +366,7 @@ fn Draft.add(edit self, frame: Size) {
 
   turn = @pictures.size + 1
   novelty = @gains.novelty(@wedding, frame)
-  @pictures.push(Picture { frame, turn, novelty, gain: @gains.quality(frame) * novelty })
+  @pictures.push(Picture { frame, turn, novelty, gain: @gains.quality(frame) * novelty, reason })
   @is_chosen[frame] = true
   standing = @wedding.standings[frame]
   @chapter_sizes[standing.chapter] += 1
