@@ -34,12 +34,15 @@ def read_frames():
         }
 
 
-def run_album(*options):
+def run(*options):
     command = [os.environ["PROGRAM"], "frames.csv", "plan.json", *options]
-    output = subprocess.run(command, check=True, stdout=subprocess.PIPE, text=True).stdout
+    return subprocess.run(command, check=True, stdout=subprocess.PIPE, text=True).stdout
+
+
+def run_album(*options):
     return [
         Picture(chapter, id, int(turn), float(gain), re.findall(r"IMG_\d+", rest))
-        for chapter, id, turn, gain, rest in ROW.findall(output)
+        for chapter, id, turn, gain, rest in ROW.findall(run(*options))
     ]
 
 
@@ -71,28 +74,38 @@ def check_rules(album, frames, plan):
             assert chapter_of(frames[id], plan) == picture.chapter
 
 
-def check_gains(album, frames, plan, star_weight=2):
+def check_gains(album, frames, plan, star_weight=2, earlier=()):
     """Replays the turns in double precision."""
     chapters = {id: chapter_of(frame, plan) for id, frame in frames.items()}
     room = {chapter["name"]: chapter["pictures"] for chapter in plan["chapters"]}
-    novelty = {id: 1.0 for id in frames if id not in plan["rejections"]}
+    novelty = {id: 1.0 for id in frames if id not in plan["rejections"] or id in earlier}
     factor = {id: [] for id in novelty}
     missing_guests = set(plan["guests"])
     assert len(album) == sum(room.values())
+
+    def count_as_chosen(chosen):
+        pivot = novelty.pop(chosen) ** 0.5
+        for id in novelty:
+            explained = sum(map(mul, factor[id], factor[chosen]))
+            factor[id].append((similarity(frames[id], frames[chosen]) - explained) / pivot)
+            novelty[id] -= factor[id][-1] ** 2
+
     for picture in sorted(album, key=lambda picture: picture.turn):
+        if picture.turn == len(plan["favorites"]) + 1:
+            for id in sorted(set(earlier) & set(plan["rejections"])):
+                count_as_chosen(id)
+
         gains = {id: star_weight ** frames[id].rating * novelty[id] for id in novelty}
         assert abs(picture.gain - gains[picture.id]) <= TOLERANCE * gains[picture.id] + ROUNDING
         if picture.id not in plan["favorites"] and not missing_guests:
-            best = max(gain for id, gain in gains.items() if room[chapters[id]] > 0)
-            assert gains[picture.id] >= best * (1 - TOLERANCE), picture
+            rivals = [id for id in gains if room[chapters[id]] > 0]
+            rivals = [id for id in rivals if id in earlier] or rivals
+            best = max(gains[id] for id in rivals)
+            assert picture.id in rivals and gains[picture.id] >= best * (1 - TOLERANCE), picture
 
         room[picture.chapter] -= 1
         missing_guests -= frames[picture.id].guests
-        pivot = novelty.pop(picture.id) ** 0.5
-        for id in novelty:
-            explained = sum(map(mul, factor[id], factor[picture.id]))
-            factor[id].append((similarity(frames[id], frames[picture.id]) - explained) / pivot)
-            novelty[id] -= factor[id][-1] ** 2
+        count_as_chosen(picture.id)
 
 
 def count_retakes(ids, frames):
@@ -100,6 +113,43 @@ def count_retakes(ids, frames):
         any(similarity(frames[id], frames[earlier]) > 0.9 for earlier in ids[:at])
         for at, id in enumerate(ids)
     )
+
+
+def saved_ids():
+    with open("album.csv", newline="") as file:
+        return [row["id"] for row in csv.DictReader(file)]
+
+
+def check_revision(frames, plan):
+    """The couple reject ten pictures, and make favorites of two other pictures' alternates."""
+    first = run_album("--save", "album.csv")
+    assert saved_ids() == [picture.id for picture in first]
+    before = set(saved_ids())
+    free = [picture for picture in first if picture.id not in plan["favorites"]]
+    rejected = [picture.id for picture in free[::7]]
+    plan = {
+        **plan,
+        "favorites": plan["favorites"] + [free[1].alternates[0], free[-1].alternates[0]],
+        "rejections": plan["rejections"] + rejected,
+    }
+
+    Path("plan.json").write_text(json.dumps(plan))
+    output = run("--revise", "album.csv")
+    album = run_album("--revise", "album.csv", "--save", "album.csv")
+    assert saved_ids() == [picture.id for picture in album]
+    check_rules(album, frames, plan)
+    check_gains(album, frames, plan, earlier=before)
+
+    after = set(saved_ids())
+    assert before - after == set(rejected)
+    assert "\nChanges: 70 kept, 10 out, 10 in\n" in output
+    assert re.findall(r"^- (in|out) (\S+):", output, re.M) == [
+        ("in" if id in after else "out", id)
+        for id in sorted(before ^ after, key=lambda id: (frames[id].time, id))
+    ]
+
+    for id in after - before - set(plan["favorites"]):
+        assert all(similarity(frames[id], frames[gone]) < 0.9 for gone in rejected), id
 
 
 def check_duplicates():
@@ -158,6 +208,7 @@ def main():
     top_rated = sorted(frames, key=lambda id: -frames[id].rating)[:80]
     assert count_retakes(top_rated, frames) >= 20
     assert count_retakes([picture.id for picture in album], frames) == 0
+    check_revision(frames, plan)
     check_duplicates()
     check_hard_cases()
 

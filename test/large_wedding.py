@@ -3,6 +3,7 @@
 
 Other tests run on one thread, so this is where the pieces and the shards really run at once.
 """
+import json
 import os
 import subprocess
 import sys
@@ -12,11 +13,24 @@ sys.path.insert(0, str(Path(__file__).resolve().parent.parent / "bench"))
 from invent_season import invent
 
 
-def run_album(frames, cores, piped=None):
-    command = [os.environ["PROGRAM"], frames, "plan.json"]
+def run_album(frames, cores, *options, piped=None):
+    command = [os.environ["PROGRAM"], frames, "plan.json", *options]
     environment = {**os.environ, "STET_CORES": str(cores)}
     done = subprocess.run(command, env=environment, input=piped, capture_output=True)
     return done.returncode, done.stdout, done.stderr
+
+
+def check_revision(picture_count):
+    """The couple reject a quarter of the pictures, and all the others stay."""
+    assert run_album("frames.csv", 4, "--save", "album.csv")[0] == 0
+    plan = json.loads(Path("plan.json").read_text())
+    ids = [line.split(",")[0] for line in Path("album.csv").read_text().splitlines()[1:]]
+    rejected = [id for id in ids[::4] if id not in plan["favorites"]]
+    Path("plan.json").write_text(json.dumps({**plan, "rejections": plan["rejections"] + rejected}))
+    expected = run_album("frames.csv", 1, "--revise", "album.csv")
+    count = len(rejected)
+    assert f"Changes: {picture_count - count} kept, {count} out, {count} in".encode() in expected[1]
+    assert run_album("frames.csv", 4, "--revise", "album.csv") == expected
 
 
 def check(frame_count, picture_count):
@@ -29,6 +43,8 @@ def check(frame_count, picture_count):
     assert expected[1].startswith(f"{picture_count} pictures from {frame_count:,} frames".encode())
     for cores in 1, 2, 3, 4, 7:
         assert run_album("frames.csv", cores) == expected, cores
+
+    check_revision(picture_count)
 
     # A mistake in the last piece is still reported, by its line in the whole file.
     Path("frames.csv").write_bytes(contents + b"late,noon,3,,000000\n")
