@@ -62,6 +62,11 @@ pub fn Album.new(wedding: Wedding, star_weight: StarWeight, alternates_each: Siz
   // Each unmet request is really unmet, and has the right numbers or the right reason.
   claim every request in result.unmet { request.is_true(wedding, result.pictures) }
 
+  // An earlier picture that isn't rejected stays, unless favorites, frames for missing guests and
+  // other earlier pictures fill its chapter.
+  claim selection.keeps_earlier(result.pictures, wedding)
+  claim selection.have_true_reasons(result.pictures, wedding)
+
   var chosen = selection.select(wedding, star_weight)
   Album {
     alternates: alternates.find(wedding, chosen.pictures, edit chosen.gains, alternates_each),

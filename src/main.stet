@@ -41,6 +41,15 @@ fn read_wedding(options: Options) -> Wedding {
     last plan.parse returned planned and identical(result.plan, planned)
   }
 
+  // Nor is an earlier picture.
+  claim if succeeds {
+    if options.revise is none {
+      result.earlier is none
+    } else {
+      last album_file.parse returned ids and result.earlier == ids
+    }
+  }
+
   // If there's no telling, `save` fails, and the album is still printed.
   if options.save is some(file) and (is_frames_or_plan(file.path(), options) catch _ { false }) {
     fail BadInput { message: "{file.path()}: can't save over the frames or the plan" }

@@ -42,6 +42,8 @@ type Draft {
     @chapter_sizes[chapter] == chapter_size(@pictures, @wedding, chapter)
   }
   claim only_favorites_overflow(@pictures, @wedding)
+  claim every picture in @pictures { picture.turn <= @pictures.size }
+  claim have_true_reasons(@pictures, @wedding)
   claim every guest in @wedding.guests {
     if guest.number is some(number) {
       @missing_guests.has(number) != is_seen(guest, @pictures, @wedding)
@@ -125,6 +127,43 @@ pub spec fn places_guests(pictures: [Picture], wedding: Wedding) -> Bool {
   }
 }
 
+// Just the favorites were chosen as favorites, and a guest's frame was the first to show them.
+pub spec fn have_true_reasons(pictures: [Picture], wedding: Wedding) -> Bool {
+  every picture in pictures {
+    (picture.reason is :favorite) == (wedding.standings.get(picture.frame)?.verdict == :favorite)
+      and if picture.reason is :for_guest(at) {
+        wedding.guests.get(at) is some(guest)
+          and guest.is_in(wedding.frames, picture.frame)
+          and every other in pictures {
+            if guest.is_in(wedding.frames, other.frame) {
+              other.frame == picture.frame or other.turn > picture.turn
+            }
+          }
+      }
+  }
+}
+
+spec fn Picture.is_free_choice(self, wedding: Wedding) -> Bool {
+  @reason is :fills_place and wedding.standings.get(@frame)?.is_earlier != true
+}
+
+// An earlier picture is only left out if it's rejected, or its chapter is full with no free choice.
+pub spec fn keeps_earlier(pictures: [Picture], wedding: Wedding) -> Bool {
+  every frame, standing in wedding.standings {
+    if standing.is_earlier
+        and standing.verdict is not :rejected
+        and not has_frame(pictures, frame) {
+      chapter_size(pictures, wedding, standing.chapter)
+          >= wedding.plan.chapters[standing.chapter].pictures
+        and every picture in pictures {
+          if wedding.standings.get(picture.frame)?.chapter == standing.chapter {
+            not picture.is_free_choice(wedding)
+          }
+        }
+    }
+  }
+}
+
 pub spec fn is_ascending(pictures: [Picture]) -> Bool {
   every j in 0..pictures.size {
     every i in 0..j { pictures[i].frame < pictures[j].frame }
@@ -142,6 +181,7 @@ pub spec fn follows_plan(pictures: [Picture], wedding: Wedding) -> Bool {
 
 pub fn select(wedding: Wedding, star_weight: StarWeight) -> Selection {
   claim follows_plan(result.pictures, wedding)
+  claim keeps_earlier(result.pictures, wedding) and have_true_reasons(result.pictures, wedding)
 
   // Otherwise a slip in the lazy searches would only show as lost speed.
   tested claim Gains.best_by_updating_all never called
@@ -158,6 +198,7 @@ pub fn select(wedding: Wedding, star_weight: StarWeight) -> Selection {
     draft.gains.restart_search(wedding, only_earlier: true)
     while draft.best_open_frame(:earlier_pictures) is some(frame) {
       invariant places_guests(draft.pictures, wedding)
+      invariant every picture in draft.pictures { not picture.is_free_choice(wedding) }
 
       draft.add(frame, :fills_place)
     }
@@ -167,6 +208,7 @@ pub fn select(wedding: Wedding, star_weight: StarWeight) -> Selection {
 
   while draft.best_open_frame(:any_frame) is some(frame) {
     invariant places_guests(draft.pictures, wedding)
+    invariant keeps_earlier(draft.pictures, wedding)
 
     draft.add(frame, :fills_place)
   }
@@ -181,6 +223,7 @@ pub fn select(wedding: Wedding, star_weight: StarWeight) -> Selection {
 fn draft_requests(wedding: Wedding, star_weight: StarWeight, preference: Preference) -> Draft {
   claim identical(result.wedding, wedding) and has_favorites(result.pictures, wedding)
   claim places_guests(result.pictures, wedding)
+  claim every picture in result.pictures { picture.reason is not :fills_place }
 
   var draft = Draft.new(wedding, star_weight)
   for frame, standing in wedding.standings {
@@ -211,10 +254,22 @@ fn count_rejected_pictures(edit gains: Gains, wedding: Wedding) {
   }
 }
 
+// It has all the favorites, and nothing else but guests' frames.
+spec fn Draft.has_only_requests(self) -> Bool {
+  has_favorites(@pictures, @wedding)
+    and every picture in @pictures { picture.reason is not :fills_place }
+}
+
 fn Draft.place_guests(edit self, scope: Scope, preference: Preference) {
+  proved require @has_only_requests()
+  claim identical(@wedding, old @wedding) and @has_only_requests()
+  claim if scope is :any_frame {
+    every guest in @wedding.guests { @is_done_with(guest) }
+  }
+
   spec order = @missing_guests_in_order(scope)
   for done, at in @missing_guests_in_order(scope) {
-    invariant every picture in @pictures { was_asked_for(picture.frame, @wedding) }
+    invariant identical(@wedding, old @wedding) and @has_only_requests()
     invariant if scope is :any_frame {
       every other, guest in @wedding.guests {
         @is_done_with(guest) or any later in done..order.size { order[later] == other }
@@ -317,6 +372,8 @@ fn Draft.best_open_frame(edit self, scope: Scope) -> Size? {
 
   var open = List<u32>()
   for frame in 0..@is_chosen.size {
+    invariant every listed in open { listed < frame and @may_use(listed, scope) }
+
     if @may_use(frame, scope) { open.push(u32(frame)) }
   }
 
@@ -357,8 +414,14 @@ fn Draft.add(edit self, frame: Size, reason: Reason) {
     if other == frame or @is_chosen[other] { standing.verdict is :favorite }
   }
 
+  proved require (reason is :favorite) == (@wedding.standings[frame].verdict is :favorite)
+  proved require if reason is :for_guest(at) {
+    @wedding.guests.get(at) is some(guest) and @lacks(guest) and guest.is_in(@wedding.frames, frame)
+  }
+
   claim identical(@wedding, old @wedding)
   claim @pictures.size == old @pictures.size + 1 and @pictures[@pictures.size - 1].frame == frame
+  claim @pictures[@pictures.size - 1].reason == reason
   claim identical(@pictures[..@pictures.size - 1], old @pictures)
   claim every other in 0..@is_chosen.size {
     @is_chosen[other] == (other == frame or (old @is_chosen)[other])

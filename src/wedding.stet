@@ -193,7 +193,21 @@ fn mark_chapters(edit standings: [Standing], frames: Catalog, plan: Plan) {
 }
 
 fn mark_earlier(edit standings: [Standing], frames: Catalog, ids: [Text]) {
-  for id in ids {
+  proved require standings.size == frames.size and has_distinct_ids(frames)
+  proved require every standing in standings { not standing.is_earlier }
+  claim succeeds == earlier_ids_fit(frames, ids)
+  claim if succeeds {
+    every frame, standing in standings {
+      standing == Standing { ..(old standings)[frame], is_earlier: ids.has(frames.id(frame)) }
+    }
+  }
+
+  for at, id in ids {
+    invariant earlier_ids_fit(frames, ids[..at])
+    invariant every frame, standing in standings {
+      standing == Standing { ..(old standings)[frame], is_earlier: ids[..at].has(frames.id(frame)) }
+    }
+
     frame = frames.find(id) else fail Mismatch.unknown_earlier(id)
     if standings[frame].is_earlier { fail Mismatch.repeated_earlier(id) }
     standings[frame].is_earlier = true
