@@ -67,6 +67,13 @@ pub fn Album.new(wedding: Wedding, star_weight: StarWeight, alternates_each: Siz
   claim selection.keeps_earlier(result.pictures, wedding)
   claim selection.have_true_reasons(result.pictures, wedding)
 
+  // A revision's changes, and their counts, are exactly the difference between the two albums.
+  claim (result.changes is none) == (wedding.earlier is none)
+  claim if result.changes is some(found) {
+    found.lists_the_difference(wedding, result.pictures)
+      and found.counts_the_difference(wedding, result.pictures)
+  }
+
   var chosen = selection.select(wedding, star_weight)
   Album {
     alternates: alternates.find(wedding, chosen.pictures, edit chosen.gains, alternates_each),

@@ -3,7 +3,7 @@ import printf
 import unicode
 import ./album { Album }
 import ./alternates { Alternate }
-import ./changes { Change }
+import ./changes { Change, Changes }
 import ./clock
 import ./selection { Picture }
 import ./unmet { Unmet }
@@ -38,10 +38,23 @@ fn lined_up(rows: [List<Text>]) -> Text {
 }
 
 fn list_of_changes(wedding: Wedding, album: Album) -> Text {
+  // Each change has a line, below the counts.
+  claim if album.changes is some(found) {
+    result
+      == line_of_counts(found).bytes
+        + found.list.flat_map(change => line_for_change(change, wedding).bytes)
+  } else {
+    result.is_empty()
+  }
+
   changes = album.changes else return ""
-  var text = "\nChanges: {changes.kept} kept, {changes.left} out, {changes.entered} in\n"
+  var text = line_of_counts(changes)
   for change in changes.list { text.add(line_for_change(change, wedding)) }
   text
+}
+
+fn line_of_counts(changes: Changes) -> Text {
+  "\nChanges: {changes.kept} kept, {changes.left} out, {changes.entered} in\n"
 }
 
 fn line_for_change(change: Change, wedding: Wedding) -> Text {
