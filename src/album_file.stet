@@ -5,13 +5,33 @@ import ./selection { Picture }
 import ./wedding { Wedding }
 
 pub fn render(wedding: Wedding, pictures: [Picture]) -> Text {
+  // Read as CSV, the text has just these cells, whatever is in them.
+  claim csv.is_written_table(result, rows_of(wedding, pictures), ',', for_people: false)
+
   // A writer for spreadsheets would alter an id such as 007, which then wouldn't read back.
   var writer = csv.Writer.for_programs(',', line_ending: :lf)
-  for row in rows_of(wedding, pictures) { writer.write_row(row) }
+  rows = rows_of(wedding, pictures)
+  for at, row in rows {
+    invariant csv.is_written_table(writer.pending_text(), rows[..at], ',', false)
+    invariant not writer.escapes_formulas() and writer.separator_byte() == ','
+
+    spec before = writer.pending_text()
+    writer.write_row(row)
+    proof csv.written_table_grows(writer.pending_text(), before, rows, at, writer)
+  }
+
   writer.take_text()
 }
 
 fn rows_of(wedding: Wedding, pictures: [Picture]) -> List<List<Text>> {
+  claim result.size == pictures.size + 1 and result[0] == ["id", "chapter"]
+  claim every at, picture in pictures {
+    chapter = wedding.plan.chapters[wedding.standings[picture.frame].chapter]
+    result[at + 1].size == 2
+      and result[at + 1][0] == wedding.frames.id(picture.frame)
+      and result[at + 1][1] == chapter.name
+  }
+
   var rows: List<List<Text>> = [["id", "chapter"]]
   for picture in pictures {
     chapter = wedding.plan.chapters[wedding.standings[picture.frame].chapter]

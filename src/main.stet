@@ -69,6 +69,13 @@ fn is_frames_or_plan(path: Path, options: Options) -> Bool {
 }
 
 fn save(options: Options, wedding: Wedding, album: Album) {
+  claim before io.save(target, contents, _) {
+    contents == album_file.render(wedding, album.pictures).bytes
+      and last is_frames_or_plan(target, _) returned false
+  }
+
+  claim if succeeds and options.save is not none { io.save returned _ }
+
   path = options.save?.path() else return
   if is_frames_or_plan(path, options) { fail io.error(path, :denied) }
   io.save(path, album_file.render(wedding, album.pictures))
@@ -77,17 +84,28 @@ fn save(options: Options, wedding: Wedding, album: Album) {
 fn main() -> u8 {
   // What's printed is the album that was made, and the exit code says whether it meets the
   // requests. The codes are written out, so that a wrong constant can't pass.
-  claim every Album.new(wedding, _, _) returned album {
-    result == 3
-      or (io.printed() == report.render(wedding, album).bytes
-        and result == if album.unmet.is_empty() { 0 } else { 1 })
-  }
+  claim io.with_stdout failed _
+    or every Album.new(wedding, _, _) returned album {
+      io.printed() == report.render(wedding, album).bytes
+        and (result == 3 or result == if album.unmet.is_empty() { 0 } else { 1 })
+    }
 
-  claim if result == 3 { io.with_stdout failed _ or save failed _ }
+  claim (result == 3) == (io.with_stdout failed _ or save failed _)
   claim if read_wedding returned _ { Album.new.calls.size == 1 }
   claim before Album.new(given, _, _) {
     last read_wedding returned wedding and identical(given, wedding)
   }
+
+  // What's saved is the album that's printed, and nothing else is ever written.
+  claim save.calls.size == Album.new.calls.size
+  claim before save(_, given, saved) {
+    any Album.new(wedding, _, _) returned album {
+      identical(given, wedding) and identical(saved, album)
+    }
+  }
+
+  claim if result == 2 { save never called }
+  claim never uses files except [files.read, save]
 
   options = cli.read<Options>("album") catch e { return cli.report(e) }
   wedding = read_wedding(options) catch e {
