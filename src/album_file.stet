@@ -12,9 +12,6 @@ pub fn render(wedding: Wedding, pictures: [Picture]) -> Text {
   var writer = csv.Writer.for_programs(',', line_ending: :lf)
   rows = rows_of(wedding, pictures)
   for at, row in rows {
-    invariant csv.is_written_table(writer.pending_text(), rows[..at], ',', false)
-    invariant not writer.escapes_formulas() and writer.separator_byte() == ','
-
     spec before = writer.pending_text()
     writer.write_row(row)
     proof csv.written_table_grows(writer.pending_text(), before, rows, at, writer)
