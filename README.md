@@ -101,7 +101,7 @@ These are for whole runs on four shared cores of a Xeon with AVX-512, where time
 | 800 | 60,000 | 50 to 90 ms | 38 MB |
 | 1,000 | 100,000 | 170 ms | 75 MB |
 
-Time grows with pictures² × the frames that are rated well enough to compete, so it's two or more times longer if all are rated alike, or with `--star-weight 1`. Memory can reach 4 bytes × pictures × frames. `STET_CORES=1` keeps it to one core. The frames are read by slower code, which takes about four times as long in all, if they come from a pipe, or have a quote or a line break inside a cell, or a rating with a sign or an exponent. To time a season of 100 weddings and an enlarged one:
+Time grows with pictures² × the frames that are rated well enough to compete, so it's two or more times longer if all are rated alike, or with `--star-weight 1`. Memory can reach 4 bytes × pictures × frames. A revision takes about as long as a first album, or less. But each rejected earlier picture costs as much as one more picture, so rejecting all 800 takes three times as long. `STET_CORES=1` keeps it to one core. The frames are read by slower code, which takes about four times as long in all, if they come from a pipe, or have a quote or a line break inside a cell, or a rating with a sign or an exponent. To time a season of 100 weddings and an enlarged one:
 
     python3 bench/invent_season.py tmp/season
     time PROGRAM=tmp/album sh bench/season.sh tmp/season > /dev/null
@@ -116,20 +116,25 @@ The proofs are about every run that finishes, and hold whatever the vector code 
 - A chapter falls short only if it has all of its frames that weren't rejected, and goes over only if it has nothing but favorites. It's reported as short or over exactly when it is, with the true counts of its frames, rejections or favorites.
 - A requested guest is in a picture or is reported missing, and the reason is true. "No room" means that each chapter with a usable frame of them is full, and has only favorites and pictures of requested guests, and that there is at least one such picture. It doesn't mean that no other album could show them.
 - An alternate comes from its picture's chapter, and swapping in any one loses no requested guest.
+- An earlier picture that isn't rejected stays, unless its chapter is full, and has nothing but favorites, other earlier pictures and frames chosen for requested guests whom no picture yet showed.
+- A revision's changes have each frame that's in just one of the two albums, once, in the frames' order and with a true reason. The three counts are of the frames in both albums, in only the earlier one and in only the new one. A first album has no changes.
 
 None of those leans on the lazy search. Each frame that it proposes is checked, and a plain search takes over if it proposes one that can't be added or overlooks an empty place.
 
 **Proved of what comes before and after:**
 - The fast reader gives as many frames as the file has lines after the first that aren't blank, wherever its pieces and buffers end, if the file doesn't change meanwhile (src/loader.stet). What it finds in each row is only tested.
-- The plan has just the favorites and rejections that its JSON lists, every guest that it lists, and the same chapters, with their names, starts and limits (src/plan.stet). The album is made from that plan, unchanged (src/main.stet).
+- The plan has just the favorites and rejections that its JSON lists, every guest that it lists, and the same chapters, with their names, starts and limits (src/plan.stet). The album is made from that plan and the earlier ids that were read, unchanged (src/main.stet).
 - Putting the frames in order loses, adds and changes none of them (src/catalog.stet).
-- The frames and the plan are accepted together exactly when the ids all differ, every favorite and rejection names a frame, none is both, and no frame is from before the first chapter. Each frame is then in the chapter that its time falls in (src/wedding.stet).
-- The table has one row for each picture, in order, with its chapter, id and note, and cells made from its own time and alternates. Writing that time and those alternates' ids in the cells is only tested. Each unmet request has a line (src/report.stet). Once an album is made, and unless output is lost, standard output has just its report, and the exit code is 1 exactly when a request is unmet (src/main.stet).
+- The frames and the plan are accepted together exactly when the ids all differ, every favorite and rejection names a frame, none is both, and no frame is from before the first chapter. For a revision, each earlier id also has to name a frame, and be listed once. Each frame is then in the chapter that its time falls in (src/wedding.stet).
+- The table has one row for each picture, in order, with its chapter, id and note, and cells made from its own time and alternates. Writing that time and those alternates' ids in the cells is only tested. Each change and each unmet request has a line (src/report.stet). Once an album is made, and unless printing fails, standard output has just its report. The exit code is 3 exactly when printing or saving fails, and otherwise 1 exactly when a request is unmet (src/main.stet).
+- The saved text is CSV whose cells are just `id` and `chapter`, and then each printed picture's id and chapter, in order (src/album_file.stet). Nothing is written on bad input. That FILE isn't the frames or the plan is checked just before every save (src/main.stet).
 
 **Only tested:**
 - That each free choice adds the most, and the 0.1% tolerance. Small weddings are compared with plain determinants, and to the bit with a plain version that updates every frame at every turn. The built program is compared with a double-precision replay of up to 4,000 frames, and with the exact gains for 4,000 duplicates. Both kinds of test include ties, frames all rated alike, star weights of 1 and 1000, and more than 86 colors. Only two steps of the argument are proved: a choice never raises a novelty, and ranks put the higher gain first and then the earlier frame.
 - That the plain search is never needed, and that the number of cores doesn't change the album.
+- A revision's three passes for guests, which earlier pictures stay when not all can, and how the rejected ones lower the gains. Revisions are compared with the same plain versions and replay.
+- That `--revise` reads a saved album back as its pictures, which is tried on awkward ids and generated ones. That a saved file is whole or untouched is tried with a simulated kill, power loss and failing disk.
 - Which frame a guest is given, and how many alternates a picture gets and in what order.
 - What the readers make of each cell, which spellings count as one guest, and that the two readers agree. They're compared on one awkward file with a cut at every byte and every buffer size up to 80, on every one-byte change to it, and on generated files.
-- The wording of explanations and refusals, including the sums in "2 short of 3", the other columns, and how the table is laid out and joined to the rest. Invented weddings are run from their files to the printed page, and compared word for word with the plain version.
+- The wording of explanations, changes and refusals, including the sums in "2 short of 3", the other columns, and how the table is laid out and joined to the rest. Invented weddings are run from their files to the printed page, and compared word for word with the plain version.
 - That the program finishes and doesn't crash. Indexes and sums are checked as it runs, so a slip in the shards could still stop it with no album.
