@@ -1,7 +1,8 @@
 # Notes
 
 ## Open questions
-None.
+- Should a favorite or an earlier picture that's below `--min-stars` leave the album? The ticket says that such frames are left out, but rules 1 and 7 say that these stay, and it doesn't name those rules. So they stay, and rejecting one takes it out.
+- Should a guest who's only in a weak earlier picture get a better frame, even at the cost of another earlier picture? For now they don't, so long as the weak one has room to stay, since rule 7 only gives up a picture for a guest who's missing.
 
 ## Rules that must always hold
 1. Every one of our favorites is in the album.
@@ -9,11 +10,13 @@ None.
 3. No frame appears twice.
 4. Each chapter has exactly the number of pictures that we asked for, or we're told why not.
 5. The album runs in the order that the day did.
-6. Each free choice is the frame that adds the most, and every gain is within 0.1% of the one that plain determinants give. In a revision, once the favorites are in, those count the earlier pictures that we've now rejected as though they'd been chosen.
+6. Each free choice is the allowed frame that adds the most, and every gain is within 0.1% of the one that plain determinants give. In a revision, once the favorites are in, those count the earlier pictures that we've now rejected as though they'd been chosen.
 7. A picture that we've seen and haven't rejected stays, unless its chapter is filled by favorites, frames chosen for missing guests and other earlier pictures. It never loses its place to a free choice.
 8. The changes, and their counts, are exactly the difference between the two albums.
 9. A saved album has just the printed pictures, and reads back as those pictures, whatever their ids.
 10. A saved file is replaced whole or left untouched. Nothing is saved on bad input, or over the frames or the plan.
+11. The program never picks a frame below the minimum to fill a place or to show a guest, and never offers one as an alternate. Only rules 1 and 7 can keep one in the album.
+12. When the minimum leaves a chapter short or a guest out, we're told, with true counts and a true reason.
 
 ## Other rules
 - If a chapter has more favorites than its limit, the favorites win, the chapter gets nothing else, and the excess is reported. Other chapters don't shrink to make up for it, and they don't grow to make up for a shortfall.
@@ -24,4 +27,6 @@ None.
 - Of frames that gain the same, the earliest wins. Frames with the same time are ordered by id.
 - Guests with the fewest usable frames are placed first, each by their best frame, and the plan's order settles a tie. Group shots are preferred instead if that gets more of the guests in.
 - A revision places guests in three passes: by earlier pictures, then in chapters with a place that no earlier picture is waiting for, then anywhere. Each pass counts the frames that it may use as it starts. Group shots are preferred in all three passes or in none.
+- An earlier picture below the minimum is no use in those passes, and competes for its place by gain alone. There's one exception. If the third pass would push out an earlier picture for a guest, and they're in a weak one whose chapter has room for all of its earlier pictures, that one is kept at that turn instead.
+- A shortfall's "below the minimum" counts just the frames that were left out for their rating, and not favorites or earlier pictures, so that its numbers add up.
 - The album is saved before it's printed, so it's saved even if the printout is cut short.
