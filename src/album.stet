@@ -29,6 +29,11 @@ pub fn Album.new(wedding: Wedding, star_weight: StarWeight, alternates_each: Siz
     not wedding.plan.rejections.has(wedding.frames.id(alternate.frame))
   }
 
+  // No alternate is below the minimum.
+  claim every alternate in result.alternates {
+    wedding.frames.rating(alternate.frame) >= wedding.min_stars
+  }
+
   // The pictures are in time order, and no frame appears twice.
   claim every j in 0..result.pictures.size {
     every i in 0..j {

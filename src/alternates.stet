@@ -20,12 +20,13 @@ type Pool {
   claim every picture in @pictures { @is_used.get(picture.frame) == true }
   claim every alternate in @dealt { @is_used.get(alternate.frame) == true }
 
-// Each alternate is for a picture, and none is rejected, in the album, from another chapter or
-// listed twice.
+// Each alternate is for a picture, and none is rejected, weak, in the album, from another chapter
+// or listed twice.
 pub spec fn are_spare(alternates: [Alternate], pictures: [Picture], wedding: Wedding) -> Bool {
   every at, alternate in alternates {
     wedding.standings.get(alternate.frame) is some(standing)
       and standing.verdict is not :rejected
+      and not standing.is_weak
       and not has_frame(pictures, alternate.frame)
       and has_frame(pictures, alternate.stands_in_for)
       and wedding.standings.get(alternate.stands_in_for)?.chapter == standing.chapter
@@ -171,7 +172,8 @@ fn queue_of(chapter: u32, wedding: Wedding, gains: Gains) -> Queue {
 
 fn Pool.best_in(self, edit queue: Queue, picture: Size, edit gains: Gains) -> Size? {
   gains.best_in(@wedding, edit queue, frame => {
-    if @is_used[frame] { :gone } else if @can_stand_in(frame, picture) { :fits } else { :unfit }
+    if not @is_spare(frame) { return :gone }
+    if @can_stand_in(frame, picture) { :fits } else { :unfit }
   })
 }
 
@@ -186,9 +188,12 @@ fn Pool.deal(edit self, proposed: Size?, picture: Size) -> Bool {
   true
 }
 
+fn Pool.is_spare(self, frame: Size) -> Bool {
+  not @is_used[frame] and @wedding.standings[frame].is_usable()
+}
+
 fn Pool.can_stand_in(self, frame: Size, picture: Size) -> Bool {
-  not @is_used[frame]
-    and @wedding.standings[frame].verdict is not :rejected
+  @is_spare(frame)
     and @wedding.standings[frame].chapter == @wedding.standings[picture].chapter
     and @wedding.frames.guests(picture).all(guest => {
       not @is_at_risk[guest] or @wedding.frames.guests(frame).has(guest)

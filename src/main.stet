@@ -7,7 +7,7 @@ import system
 import ./album { Album }
 import ./album_file
 import ./catalog { Catalog }
-import ./frames { BadInput }
+import ./frames { BadInput, Rating }
 import ./gains { StarWeight }
 import ./loader
 import ./plan
@@ -24,6 +24,7 @@ data Options {
   plan: cli.File,                 // a JSON file with the chapters and the couple's requests
   alternates: Size = 2,           // how many alternates to list for each picture
   star_weight: StarWeight = 2.0,  // what a star multiplies a gain by; raise it to prefer quality
+  min_stars: Rating = 0.0,        // choose and offer no frame that's rated below this
   save: cli.File?,                // also write the album to this CSV file
   revise: cli.File?,              // start from the earlier pictures in this CSV file's id column
 }
@@ -50,6 +51,8 @@ fn read_wedding(options: Options) -> Wedding {
     }
   }
 
+  claim if succeeds { result.min_stars == options.min_stars }
+
   // If there's no telling, `save` fails, and the album is still printed.
   if options.save is some(file) and (is_frames_or_plan(file.path(), options) catch _ { false }) {
     fail BadInput { message: "{file.path()}: can't save over the frames or the plan" }
@@ -59,7 +62,7 @@ fn read_wedding(options: Options) -> Wedding {
     else Catalog.of(read_file(options.frames, frames.parse))
   planned = read_file(options.plan, plan.parse)
   earlier = options.revise.map(file => read_file(file, album_file.parse))
-  Wedding.new(shot, planned, earlier) catch mismatch {
+  Wedding.new(shot, planned, earlier, options.min_stars) catch mismatch {
     fail BadInput { message: mismatch.message() }
   }
 }

@@ -243,10 +243,11 @@ const day_csv = """
   dance2,2026-06-20 21:00:03,3.5,Ana;Ben,222084
   """
 
-fn day_plan(requests: Str = "", ceremony: Int = 2) -> Text {
+fn day_plan(requests: Str = "", ceremony: Int = 2, party: Int = 2) -> Text {
   `{"chapters": [{"name": "Ceremony", "starts": "2026-06-20 14:00:00", "pictures": `
     + "{ceremony}"
-    + `}, {"name": "Party", "starts": "2026-06-20 18:00:00", "pictures": 2}]`
+    + `}, {"name": "Party", "starts": "2026-06-20 18:00:00", "pictures": `
+    + "{party}}]"
     + if requests.is_empty() { "}" } else { ", {requests}}" }
 }
 
@@ -495,5 +496,46 @@ test "a damaged album is refused and left as it was, or else revised" (position:
     } else {
       expect outcome.exit_code == 0 and outcome.stdout.contains("\nChanges: ")
     }
+  })
+}
+
+fn run_on_day(planned: Str, options: Str) -> CommandResult {
+  write_file("plan.json", planned)
+  run_command("frames.csv plan.json {options}")
+}
+
+test "a frame below the minimum isn't an alternate, and one that's exactly at it is"
+    with scenarios {
+  expected = """
+    4 pictures from 10 frames
+
+    chapter   time      frame   stars  turn  novelty   gain  note  alternates
+    Ceremony  14:10:00  vows1     5.0     1     100%  32.00        vows2
+    Ceremony  14:30:00  kiss1     4.5     2      95%  21.48        kiss2
+    Party     19:00:00  cake      4.5     3      93%  21.11
+    Party     21:00:00  dance1    4.0     4      92%  14.71
+
+    Every request was met.
+
+    """
+  with_day(() => {
+    expect run_on_day(day_plan(), "--min-stars 4") == CommandResult { stdout: expected }
+  })
+}
+
+test "a minimum that isn't from 0 to 5 is refused by name" with scenarios {
+  with_day(() => {
+    minimum = each("5.5", "5.0001", "-1", "-0.1", "NaN", "inf", "three", "3,5", "")
+    outcome = run_on_day(day_plan(), "--min-stars {minimum}")
+    expect outcome.exit_code == 2 and outcome.stdout.is_empty()
+    expect outcome.stderr.lines()[0].contains("--min-stars")
+  })
+}
+
+test "a minimum of 0 changes nothing, even for a frame with no stars" with scenarios {
+  with_day(() => {
+    write_file("frames.csv", day_csv.replace(",2.5,", ",0,"))
+    usual = run_on_day(day_plan(), "")
+    expect usual.stdout.contains("pews") and run_on_day(day_plan(), "--min-stars 0") == usual
   })
 }

@@ -62,8 +62,13 @@ pub fn random_wedding(seed: u64, guests: [Text] = []) -> Wedding {
   wedding(frames, plan)
 }
 
-pub fn wedding(frames: [Frame], plan: Plan, earlier: List<Text>? = none) -> Wedding {
-  Wedding.new(Catalog.of(frames), plan, earlier)
+pub fn wedding(
+  frames: [Frame],
+  plan: Plan,
+  earlier: List<Text>? = none,
+  min_stars: Rating = 0.0,
+) -> Wedding {
+  Wedding.new(Catalog.of(frames), plan, earlier, min_stars)
 }
 
 // Returns the ids of up to `most` of the frames, in any order, to stand for an earlier album.

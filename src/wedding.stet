@@ -1,14 +1,24 @@
 // The frames, the plan and any earlier album, once they've been checked against each other.
 import parallel
 import ./catalog { Catalog, has_distinct_ids, has_id }
+import ./frames { Rating }
 import ./guests { Guest, are_requested, have_their_frames }
 import ./plan { Plan }
 
 pub type Verdict = favorite | rejected | undecided
 
 // What the plan says about one frame. The chapter is a position in the plan's list. An earlier
-// picture is one from the album that's being revised, whatever its verdict is now.
-pub data Standing { chapter: u32, verdict: Verdict, is_earlier: Bool = false }
+// picture is one from the album that's being revised, whatever its verdict is now. A weak frame is
+// one that's rated below the minimum, whatever else it is.
+pub data Standing {
+  chapter: u32,
+  verdict: Verdict,
+  is_earlier: Bool = false,
+  is_weak: Bool = false,
+}
+
+// Whether the program may pick the frame, or offer it as an alternate.
+pub fn Standing.is_usable(self) -> Bool { @verdict is not :rejected and not @is_weak }
 
 // A frame's position in `frames` is also its standing's.
 pub type Wedding {
@@ -17,6 +27,7 @@ pub type Wedding {
   pub readonly standings: List<Standing>,
   pub readonly guests: List<Guest>,
   pub readonly earlier: List<Text>?,  // The earlier pictures' ids, or none for a first album.
+  pub readonly min_stars: Rating,
 }
   claim @standings.size == @frames.size
   claim every standing in @standings { standing.chapter < @plan.chapters.size }
@@ -28,6 +39,9 @@ pub type Wedding {
   }
   claim every frame, standing in @standings {
     standing.is_earlier == (@earlier is some(ids) and ids.has(@frames.id(frame)))
+  }
+  claim every frame, standing in @standings {
+    standing.is_weak == (@frames.rating(frame) < @min_stars)
   }
   claim ids_fit(@frames, @plan) and (@earlier is not some(ids) or earlier_ids_fit(@frames, ids))
   claim are_requested(@guests, @frames, @plan) and have_their_frames(@guests, @frames)
@@ -87,7 +101,12 @@ pub fn Mismatch.message(self) -> Text {
   }
 }
 
-pub fn Wedding.new(take frames: Catalog, take plan: Plan, take earlier: List<Text>?) -> Wedding {
+pub fn Wedding.new(
+  take frames: Catalog,
+  take plan: Plan,
+  take earlier: List<Text>?,
+  min_stars: Rating,
+) -> Wedding {
   claim succeeds
     == (ids_fit(old frames, old plan)
       and times_fit(old frames, old plan)
@@ -96,6 +115,7 @@ pub fn Wedding.new(take frames: Catalog, take plan: Plan, take earlier: List<Tex
     identical(result.plan, old plan)
       and identical(result.frames, old frames)
       and result.earlier == old earlier
+      and result.min_stars == min_stars
   }
 
   var standings = List.filled(frames.size, Standing { chapter: 0, verdict: :undecided })
@@ -106,7 +126,8 @@ pub fn Wedding.new(take frames: Catalog, take plan: Plan, take earlier: List<Tex
 
   mark_chapters(edit standings, frames, plan)
   if earlier is some(ids) { mark_earlier(edit standings, frames, ids) }
-  Wedding { plan, frames, standings, guests: requested, earlier }
+  if min_stars > 0.0 { mark_weak(edit standings, frames, min_stars) }
+  Wedding { plan, frames, standings, guests: requested, earlier, min_stars }
 }
 
 // Returns the chapter's first frame, and the one after its last.
@@ -212,4 +233,13 @@ fn mark_earlier(edit standings: [Standing], frames: Catalog, ids: [Text]) {
     if standings[frame].is_earlier { fail Mismatch.repeated_earlier(id) }
     standings[frame].is_earlier = true
   }
+}
+
+fn mark_weak(edit standings: [Standing], frames: Catalog, min_stars: Rating) {
+  proved require standings.size == frames.size
+  claim every frame, standing in standings {
+    standing == Standing { ..(old standings)[frame], is_weak: frames.rating(frame) < min_stars }
+  }
+
+  for frame, edit standing in standings { standing.is_weak = frames.rating(frame) < min_stars }
 }
