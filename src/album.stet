@@ -29,7 +29,14 @@ pub fn Album.new(wedding: Wedding, star_weight: StarWeight, alternates_each: Siz
     not wedding.plan.rejections.has(wedding.frames.id(alternate.frame))
   }
 
-  // No alternate is below the minimum.
+  // No alternate is below the minimum, and a picture only is if it's a favorite or an earlier one.
+  claim every picture in result.pictures {
+    id = wedding.frames.id(picture.frame)
+    wedding.frames.rating(picture.frame) >= wedding.min_stars
+      or wedding.plan.favorites.has(id)
+      or (wedding.earlier is some(ids) and ids.has(id))
+  }
+
   claim every alternate in result.alternates {
     wedding.frames.rating(alternate.frame) >= wedding.min_stars
   }

@@ -35,7 +35,9 @@ pub fn Gains.new(wedding: Wedding, star_weight: StarWeight) -> Gains {
 
   most_pivots += min(wedding.earlier?.size else 0, wedding.plan.rejections.size)
   var ledger = Ledger {
-    is_out: wedding.standings.map(standing => standing.verdict is :rejected),
+    is_out: wedding.standings.map(
+      standing => standing.verdict is :rejected or standing.is_out_for_rating()
+    ),
     members: parallel.map(spans, ((start, end)) => by_quality(qualities, start, end)).flatten(),
     seats: List.filled(qualities.size, u32(0)),
     qualities,
@@ -126,8 +128,8 @@ pub fn Gains.restart_search(edit self, wedding: Wedding, only_earlier: Bool) {
   }
 }
 
-// Returns the frame with the highest gain, of those that are neither rejected nor chosen, in the
-// chapters that have room. A search never looks again at a chapter that has once had no room.
+// Returns the frame with the highest gain, of those that aren't out in the ledger, in the chapters
+// that have room. A search never looks again at a chapter that has once had no room.
 pub fn Gains.best(edit self, wedding: Wedding, has_room: fn(Size) -> Bool) -> Size? {
   loop {
     var best = no_rank, floor = no_rank, owner = 0
@@ -175,8 +177,7 @@ pub fn Gains.queue(self, frames: [u32]) -> Queue {
 // How a frame in a queue suits a search. One that's gone is dropped from the queue.
 pub type Fit = fits | unfit | gone
 
-// Returns the queue's frame with the highest gain, of those that fit and are neither rejected nor
-// chosen.
+// Returns the queue's frame with the highest gain, of those that fit and aren't out in the ledger.
 pub fn Gains.best_in(
   edit self,
   wedding: Wedding,

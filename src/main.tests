@@ -539,3 +539,163 @@ test "a minimum of 0 changes nothing, even for a frame with no stars" with scena
     expect usual.stdout.contains("pews") and run_on_day(day_plan(), "--min-stars 0") == usual
   })
 }
+
+test "the minimum goes by the rating as given, and not as printed" with scenarios {
+  expected = """
+    6 pictures from 10 frames
+
+    chapter   time      frame   stars  turn  novelty   gain  note  alternates
+    Ceremony  14:10:00  vows1     5.0     1     100%  32.00        vows2
+    Ceremony  14:30:00  kiss1     4.5     2      95%  21.48        kiss2
+    Ceremony  14:55:00  aisle     3.3     5      95%   9.37
+    Party     19:00:00  cake      4.5     3      93%  21.11
+    Party     21:00:00  dance1    4.0     4      92%  14.71
+    Party     21:00:03  dance2    3.5     6       6%   0.63
+
+    Every request was met.
+
+    """
+  with_day(() => {
+    rated = day_csv.replace("14:55:00,3,", "14:55:00,3.3,").replace("19:30:00,3,", "19:30:00,3.29,")
+    write_file("frames.csv", rated)
+    expect run_on_day(day_plan(ceremony: 3, party: 3), "--min-stars 3.3")
+      == CommandResult { stdout: expected }
+  })
+}
+
+test "a retake fills a place before a frame that's below the minimum" with scenarios {
+  expected = """
+    5 pictures from 10 frames
+
+    chapter   time      frame   stars  turn  novelty   gain  note  alternates
+    Ceremony  14:10:00  vows1     5.0     1     100%  32.00
+    Ceremony  14:10:02  vows2     4.0     5       4%   0.72
+    Ceremony  14:30:00  kiss1     4.5     2      95%  21.48
+    Party     19:00:00  cake      4.5     3      93%  21.11
+    Party     21:00:00  dance1    4.0     4      92%  14.71
+
+    Every request was met.
+
+    """
+  with_day(() => {
+    expect run_on_day(day_plan(ceremony: 3), "--min-stars 3.5 --alternates 0")
+      == CommandResult { stdout: expected }
+  })
+}
+
+test "a shortfall counts the frames below the minimum, but not those that are rejected too"
+    with scenarios {
+  expected = """
+    5 pictures from 10 frames
+
+    chapter   time      frame   stars  turn  novelty   gain  note  alternates
+    Ceremony  14:10:00  vows1     5.0     1     100%  32.00
+    Ceremony  14:10:02  vows2     4.0     5       4%   0.72
+    Ceremony  14:30:00  kiss1     4.5     2      95%  21.48
+    Party     19:00:00  cake      4.5     3      93%  21.11
+    Party     21:00:00  dance1    4.0     4      92%  14.71
+
+    Unmet requests:
+    - Ceremony is 2 short of 5: it has 6 frames, with 2 rejected and 1 below the minimum
+    - Party is 2 short of 4: it has 4 frames, with 2 below the minimum
+
+    """
+  with_day(() => {
+    expect run_on_day(
+      day_plan(`"rejections": ["kiss2", "pews"]`, ceremony: 5, party: 4),
+      "--min-stars 4 --alternates 0",
+    ) == CommandResult { exit_code: 1, stdout: expected }
+  })
+}
+
+test "a guest with only rejected and weak frames goes missing" with scenarios {
+  expected = """
+    4 pictures from 10 frames
+
+    chapter   time      frame   stars  turn  novelty   gain  note  alternates
+    Ceremony  14:10:00  vows1     5.0     1     100%  32.00
+    Ceremony  14:30:00  kiss1     4.5     2      95%  21.48
+    Party     19:00:00  cake      4.5     3      93%  21.11
+    Party     21:00:00  dance1    4.0     4      92%  14.71
+
+    Unmet requests:
+    - Gran isn't in the album: every frame with that tag is rejected or below the minimum
+
+    """
+  with_day(() => {
+    expect run_on_day(
+      day_plan(`"guests": ["Gran"], "rejections": ["toast"]`),
+      "--min-stars 3 --alternates 0",
+    ) == CommandResult { exit_code: 1, stdout: expected }
+  })
+}
+
+test "a guest's weak frame isn't usable" with scenarios {
+  expected = """
+    2 pictures from 10 frames
+
+    chapter   time      frame  stars  turn  novelty   gain  note  alternates
+    Ceremony  14:10:00  vows1    5.0     1     100%  32.00
+    Ceremony  14:30:00  kiss1    4.5     2      95%  21.48
+
+    Unmet requests:
+    - Gran isn't in the album: every chapter with a usable frame has a limit of 0
+
+    """
+  with_day(() => {
+    expect run_on_day(day_plan(`"guests": ["Gran"]`, party: 0), "--min-stars 3 --alternates 0")
+      == CommandResult { exit_code: 1, stdout: expected }
+  })
+}
+
+test "a revision fills a place from the frames that are allowed" with scenarios {
+  expected = """
+    4 pictures from 10 frames
+
+    chapter   time      frame   stars  turn  novelty   gain  note  alternates
+    Ceremony  14:10:00  vows1     5.0     1      95%  30.37        kiss2
+    Ceremony  14:10:02  vows2     4.0     4       4%   0.72
+    Party     19:00:00  cake      4.5     2      93%  21.11
+    Party     21:00:00  dance1    4.0     3      92%  14.71        dance2
+
+    Changes: 3 kept, 1 out, 1 in
+    - in vows2: fills a place
+    - out kiss1: rejected
+
+    Every request was met.
+
+    """
+  with_day(() => {
+    write_file("album.csv", first_ids)
+    expect run_on_day(day_plan(`"rejections": ["kiss1"]`), "--min-stars 3.5 --revise album.csv")
+      == CommandResult { stdout: expected }
+  })
+}
+
+test "a favorite or an earlier picture stays below the minimum, and isn't counted in a shortfall"
+    with scenarios {
+  with_day(() => {
+    write_file("album.csv", "id\npews\n")
+    (requests, options) = each((`, "favorites": ["pews"]`, ""), ("", "--revise album.csv"))
+    planned = day_plan(`"guests": ["Gran"]` + requests, ceremony: 3, party: 0)
+    outcome = run_on_day(planned, "--min-stars 5 --save album.csv {options}")
+    expect scenarios.read_file("album.csv") == "id,chapter\nvows1,Ceremony\npews,Ceremony\n"
+    expect outcome.exit_code == 1
+      and outcome.stdout.ends_with(
+        "\nUnmet requests:\n- Ceremony is 1 short of 3: it has 6 frames, with 4 below the minimum\n"
+      )
+  })
+}
+
+test "a weak earlier picture isn't kept for a guest's sake, or offered once it's out"
+    with scenarios {
+  with_day(() => {
+    write_file("album.csv", "id\nvows1\npews\n")
+    planned = day_plan(`"guests": ["Gran"]`, ceremony: 1, party: 0)
+    outcome = run_on_day(planned, "--min-stars 4 --revise album.csv --alternates 9")
+    expect outcome.stdout.ends_with(
+      "vows2, kiss1, kiss2\n\nChanges: 1 kept, 1 out, 0 in\n- out pews: no room in Ceremony\n\nUnmet requests:\n"
+        + "- Gran isn't in the album: every frame with that tag is rejected or below the minimum\n"
+    )
+  })
+}

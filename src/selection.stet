@@ -3,7 +3,7 @@
 // fits.
 import ./gains { Gains, StarWeight }
 import ./guests { Guest }
-import ./wedding { Wedding }
+import ./wedding { Standing, Wedding }
 
 // Why a frame was chosen. A guest is a position in the wedding's guests.
 pub type Reason = favorite | for_guest(Int) | fills_place
@@ -19,7 +19,11 @@ type Preference = most_gain | most_missing_guests
 
 // Which of the open frames a choice may use. A spare place is one that no earlier picture is
 // waiting for.
-type Scope = earlier_pictures | spare_places | any_frame
+type Scope =
+  | earlier_pictures  // This is the only one that has weak frames.
+  | usable_earlier_pictures
+  | spare_places
+  | any_usable_frame
 
 type Draft {
   wedding: read Wedding,
@@ -33,7 +37,7 @@ type Draft {
 }
   claim @is_chosen.size == @wedding.frames.size
     and @chapter_sizes.size == @wedding.plan.chapters.size
-  claim are_usable(@pictures, @wedding)
+  claim are_eligible(@pictures, @wedding)
   claim every frame in 0..@is_chosen.size { @is_chosen[frame] == has_frame(@pictures, frame) }
   claim every j in 0..@pictures.size {
     every i in 0..j { @pictures[i].frame != @pictures[j].frame }
@@ -58,10 +62,15 @@ pub spec fn chapter_size(pictures: [Picture], wedding: Wedding, chapter: Int) ->
   pictures.count(picture => wedding.standings.get(picture.frame)?.chapter == chapter)
 }
 
-pub spec fn are_usable(pictures: [Picture], wedding: Wedding) -> Bool {
+// The frame isn't rejected, and is only weak if it's a favorite or an earlier picture.
+pub spec fn is_eligible(standing: Standing) -> Bool {
+  standing.verdict is not :rejected
+    and if standing.is_weak { standing.verdict is :favorite or standing.is_earlier }
+}
+
+pub spec fn are_eligible(pictures: [Picture], wedding: Wedding) -> Bool {
   every picture in pictures {
-    picture.frame < wedding.frames.size
-      and wedding.standings[picture.frame].verdict is not :rejected
+    picture.frame < wedding.frames.size and is_eligible(wedding.standings[picture.frame])
   }
 }
 
@@ -81,10 +90,10 @@ pub spec fn only_favorites_overflow(pictures: [Picture], wedding: Wedding) -> Bo
   }
 }
 
-// A chapter that's under its limit has all of its frames that weren't rejected.
+// A chapter that's under its limit has all of its eligible frames.
 pub spec fn fills_chapters(pictures: [Picture], wedding: Wedding) -> Bool {
   every frame, standing in wedding.standings {
-    if not has_frame(pictures, frame) and standing.verdict is not :rejected {
+    if not has_frame(pictures, frame) and is_eligible(standing) {
       chapter_size(pictures, wedding, standing.chapter)
         >= wedding.plan.chapters[standing.chapter].pictures
     }
@@ -115,7 +124,9 @@ spec fn is_taken_up(chapter: Int, pictures: [Picture], wedding: Wedding) -> Bool
 // Favorites and other guests have taken up every chapter that has a usable frame of the guest.
 pub spec fn is_crowded_out(guest: Guest, pictures: [Picture], wedding: Wedding) -> Bool {
   every frame, standing in wedding.standings {
-    if guest.is_in(wedding.frames, frame) and standing.verdict is not :rejected {
+    if guest.is_in(wedding.frames, frame)
+        and standing.verdict is not :rejected
+        and not standing.is_weak {
       is_taken_up(standing.chapter, pictures, wedding)
     }
   }
@@ -172,7 +183,7 @@ pub spec fn is_ascending(pictures: [Picture]) -> Bool {
 
 pub spec fn follows_plan(pictures: [Picture], wedding: Wedding) -> Bool {
   is_ascending(pictures)
-    and are_usable(pictures, wedding)
+    and are_eligible(pictures, wedding)
     and has_favorites(pictures, wedding)
     and only_favorites_overflow(pictures, wedding)
     and fills_chapters(pictures, wedding)
@@ -206,7 +217,7 @@ pub fn select(wedding: Wedding, star_weight: StarWeight) -> Selection {
     draft.gains.restart_search(wedding, only_earlier: false)
   }
 
-  while draft.best_open_frame(:any_frame) is some(frame) {
+  while draft.best_open_frame(:any_usable_frame) is some(frame) {
     invariant places_guests(draft.pictures, wedding)
     invariant keeps_earlier(draft.pictures, wedding)
 
@@ -237,11 +248,11 @@ fn draft_requests(wedding: Wedding, star_weight: StarWeight, preference: Prefere
   // A guest only takes an earlier picture's place as a last resort.
   if wedding.earlier is not none {
     count_rejected_pictures(edit draft.gains, wedding)
-    draft.place_guests(:earlier_pictures, preference)
+    draft.place_guests(:usable_earlier_pictures, preference)
     draft.place_guests(:spare_places, preference)
   }
 
-  draft.place_guests(:any_frame, preference)
+  draft.place_guests(:any_usable_frame, preference)
   draft
 }
 
@@ -263,14 +274,14 @@ spec fn Draft.has_only_requests(self) -> Bool {
 fn Draft.place_guests(edit self, scope: Scope, preference: Preference) {
   proved require @has_only_requests()
   claim identical(@wedding, old @wedding) and @has_only_requests()
-  claim if scope is :any_frame {
+  claim if scope is :any_usable_frame {
     every guest in @wedding.guests { @is_done_with(guest) }
   }
 
   spec order = @missing_guests_in_order(scope)
   for done, at in @missing_guests_in_order(scope) {
     invariant identical(@wedding, old @wedding) and @has_only_requests()
-    invariant if scope is :any_frame {
+    invariant if scope is :any_usable_frame {
       every other, guest in @wedding.guests {
         @is_done_with(guest) or any later in done..order.size { order[later] == other }
       }
@@ -303,10 +314,12 @@ fn Draft.missing_guests_in_order(self, scope: Scope) -> List<Int> {
   queue.sorted().map(((_, at)) => at)
 }
 
-// The guest is in the draft, or none of their frames can be added to it.
+// The guest is in the draft, or none of their usable frames can be added to it.
 spec fn Draft.is_done_with(self, guest: Guest) -> Bool {
   is_seen(guest, @pictures, @wedding) or every frame in 0..@is_chosen.size {
-    if guest.is_in(@wedding.frames, frame) { not @is_open(frame) }
+    if guest.is_in(@wedding.frames, frame) {
+      not @is_open(frame) or @wedding.standings[frame].is_weak
+    }
   }
 }
 
@@ -341,6 +354,7 @@ fn Draft.is_open(self, frame: Size) -> Bool {
   standing = @wedding.standings[frame]
   not @is_chosen[frame]
     and standing.verdict is not :rejected
+    and not standing.is_out_for_rating()
     and @chapter_sizes[standing.chapter] < @wedding.plan.chapters[standing.chapter].pictures
 }
 
@@ -348,8 +362,10 @@ fn Draft.may_use(self, frame: Size, scope: Scope) -> Bool {
   standing = @wedding.standings[frame]
   @is_open(frame) and match scope {
     :earlier_pictures => standing.is_earlier
-    :spare_places => @places_left(standing.chapter) > @waiting[standing.chapter]
-    :any_frame => true
+    :usable_earlier_pictures => standing.is_usable() and standing.is_earlier
+    :spare_places =>
+      standing.is_usable() and @places_left(standing.chapter) > @waiting[standing.chapter]
+    :any_usable_frame => standing.is_usable()
   }
 }
 

@@ -14,7 +14,7 @@ pub data Seat { shard: Size, group: Size, lane: Size }
 // What the shards all read.
 pub data Ledger {
   qualities: List<F32>,
-  is_out: List<Bool>,  // Whether each frame has been rejected or chosen.
+  is_out: List<Bool>,  // Whether each frame is rejected, out for its rating or chosen.
   members: List<u32>,  // Each chapter's frames, from the highest quality down.
   seats: List<u32>,    // For each frame, its group's turn in the deal × `lane_count` + its lane.
   pivots: List<Pivot> = [],

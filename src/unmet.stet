@@ -2,24 +2,26 @@
 // so a change to the selection can't leave one unreported.
 part proofs/unmet
 
-import ./selection { Picture, chapter_size, is_crowded_out, is_seen }
+import ./selection { Picture, chapter_size, is_crowded_out, is_eligible, is_seen }
 import ./guests { Guest }
 import ./wedding { Standing, Verdict, Wedding }
 
+// A shortfall's weak frames are just those that were left out for their rating.
 pub type Unmet =
-  | too_few_frames(chapter: Size, shot: Int, rejected: Int)
+  | too_few_frames(chapter: Size, shot: Int, rejected: Int, weak: Int)
   | too_many_favorites(chapter: Size, favorites: Int)
   | missing_guest(name: Text, reason: Absence)
 
 pub table Absence | message: Str {
   never_tagged    | "no frame has that tag"
   always_rejected | "every frame with that tag was rejected"
+  below_minimum   | "every frame with that tag is rejected or below the minimum"
   zero_limit      | "every chapter with a usable frame has a limit of 0"
   no_room         | "favorites and other guests left no room in the chapters with a usable frame"
 }
 
 pub spec fn reports_shortfall(unmet: [Unmet], chapter: Int) -> Bool {
-  unmet.any(request => request is :too_few_frames(at, _, _) and at == chapter)
+  unmet.any(request => request is :too_few_frames(at, _, _, _) and at == chapter)
 }
 
 pub spec fn reports_excess(unmet: [Unmet], chapter: Int) -> Bool {
@@ -33,12 +35,15 @@ pub spec fn reports_missing(unmet: [Unmet], guest: Str) -> Bool {
 // All that the report says of the request is so.
 pub spec fn Unmet.is_true(self, wedding: Wedding, pictures: [Picture]) -> Bool {
   match self {
-    :too_few_frames(chapter, shot, rejected) => shot
+    :too_few_frames(chapter, shot, rejected, weak) => shot
         == wedding.standings.count(one => one.chapter == chapter)
       and rejected == count_marked(wedding, chapter, :rejected)
-      and chapter_size(pictures, wedding, chapter) == shot - rejected
+      and weak == wedding.standings.count(
+        one => one.chapter == chapter and one.verdict is not :rejected and not is_eligible(one)
+      )
+      and chapter_size(pictures, wedding, chapter) == shot - rejected - weak
       and wedding.plan.chapters.get(chapter) is some(planned)
-      and shot - rejected < planned.pictures
+      and shot - rejected - weak < planned.pictures
     :too_many_favorites(chapter, favorites) => favorites
         == count_marked(wedding, chapter, :favorite)
       and chapter_size(pictures, wedding, chapter) == favorites
@@ -58,25 +63,34 @@ spec fn count_marked(wedding: Wedding, chapter: Int, verdict: Verdict) -> Int {
 
 spec fn Absence.is_true(self, guest: Guest, wedding: Wedding, pictures: [Picture]) -> Bool {
   is_tagged = any frame in 0..wedding.frames.size { guest.is_in(wedding.frames, frame) }
-  is_usable = any frame, standing in wedding.standings {
+  is_unrejected = any frame, standing in wedding.standings {
     guest.is_in(wedding.frames, frame) and standing.verdict is not :rejected
+  }
+
+  is_usable = any frame, standing in wedding.standings {
+    guest.is_in(wedding.frames, frame)
+      and standing.verdict is not :rejected
+      and not standing.is_weak
   }
 
   has_place = any frame, standing in wedding.standings {
     guest.is_in(wedding.frames, frame)
       and standing.verdict is not :rejected
+      and not standing.is_weak
       and wedding.plan.chapters[standing.chapter].pictures > 0
   }
 
   has_rival = any frame, standing in wedding.standings {
     guest.is_in(wedding.frames, frame)
       and standing.verdict is not :rejected
+      and not standing.is_weak
       and chapter_size(pictures, wedding, standing.chapter) > 0
   }
 
   match self {
     :never_tagged => not is_tagged
-    :always_rejected => is_tagged and not is_usable
+    :always_rejected => is_tagged and not is_unrejected
+    :below_minimum => is_unrejected and not is_usable
     :zero_limit => is_usable and not has_place
     :no_room => has_place and has_rival and is_crowded_out(guest, pictures, wedding)
   }
@@ -160,8 +174,12 @@ fn guests_shown(wedding: Wedding, pictures: [Picture]) -> List<Bool> {
 
 fn absence_of(guest: Guest, wedding: Wedding) -> Absence {
   if guest.frames.is_empty() { return :never_tagged }
-  usable = guest.frames.filter(frame => wedding.standings[frame].verdict is not :rejected)
-  if usable.is_empty() { return :always_rejected }
+  if guest.frames.all(frame => wedding.standings[frame].verdict is :rejected) {
+    return :always_rejected
+  }
+
+  usable = guest.frames.filter(frame => wedding.standings[frame].is_usable())
+  if usable.is_empty() { return :below_minimum }
   has_place =
     usable.any(frame => wedding.plan.chapters[wedding.standings[frame].chapter].pictures > 0)
   if has_place { :no_room } else { :zero_limit }
@@ -173,7 +191,7 @@ fn chapter_problem(wedding: Wedding, pictures: [Picture], chapter: Size) -> Unme
   spec excess = chapter_size(pictures, wedding, chapter) - wedding.plan.chapters[chapter].pictures
   claim match result {
     none => excess == 0
-    some(:too_few_frames(at, _, _)) => at == chapter and excess < 0
+    some(:too_few_frames(at, _, _, _)) => at == chapter and excess < 0
     some(:too_many_favorites(at, _)) => at == chapter and excess > 0
     some(:missing_guest(_, _)) => false
   }
@@ -189,19 +207,23 @@ fn chapter_problem(wedding: Wedding, pictures: [Picture], chapter: Size) -> Unme
     return :too_many_favorites(chapter, favorites)
   }
 
-  proof counts_agree(pictures, wedding.standings, chapter, one => one.verdict != :rejected)
+  proof counts_agree(pictures, wedding.standings, chapter, one => is_eligible(one))
   shot = wedding.standings.count(one => one.chapter == chapter)
   rejected = wedding.standings.count(one => one.chapter == chapter and one.verdict is :rejected)
-  :too_few_frames(chapter, shot, rejected)
+  weak = wedding.standings.count(one => one.chapter == chapter and one.is_out_for_rating())
+  :too_few_frames(chapter, shot, rejected, weak)
 }
 
 pub fn Unmet.explanation(self, wedding: Wedding) -> Text {
   match self {
-    :too_few_frames(chapter, shot, rejected) => {
+    :too_few_frames(chapter, shot, rejected, weak) => {
       planned = wedding.plan.chapters[chapter]
-      "{planned.name} is {planned.pictures - (shot - rejected)} short of {planned.pictures}: "
+      var causes = List<Text>()
+      if rejected > 0 { causes.push("{rejected} rejected") }
+      if weak > 0 { causes.push("{weak} below the minimum") }
+      "{planned.name} is {planned.pictures - (shot - rejected - weak)} short of {planned.pictures}: "
         + "it has {shot.with_noun("frame", "frames")}"
-        + if rejected > 0 { ", with {rejected} rejected" } else { "" }
+        + if causes.is_empty() { "" } else { ", with {causes.join(" and ")}" }
     }
     :too_many_favorites(chapter, favorites) => {
       planned = wedding.plan.chapters[chapter]

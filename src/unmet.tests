@@ -35,7 +35,7 @@ test "the numbers in the explanations account for every picture" (seed: u64) {
   var sizes = wedding.plan.chapters.map(planned => Int(planned.pictures))
   for unmet in find(wedding, pictures) {
     match unmet {
-      :too_few_frames(at, shot, rejected) => sizes[at] = shot - rejected
+      :too_few_frames(at, shot, rejected, weak) => sizes[at] = shot - rejected - weak
       :too_many_favorites(at, favorites) => sizes[at] = favorites
       :missing_guest(_, _) => {}
     }

@@ -20,6 +20,11 @@ pub data Standing {
 // Whether the program may pick the frame, or offer it as an alternate.
 pub fn Standing.is_usable(self) -> Bool { @verdict is not :rejected and not @is_weak }
 
+// The minimum keeps out neither a favorite nor an earlier picture.
+pub fn Standing.is_out_for_rating(self) -> Bool {
+  @is_weak and @verdict is :undecided and not @is_earlier
+}
+
 // A frame's position in `frames` is also its standing's.
 pub type Wedding {
   pub readonly plan: Plan,
