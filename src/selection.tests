@@ -1,4 +1,4 @@
-import ./frames { Frame }
+import ./frames { Frame, Rating }
 import ./plain
 import ./plan { Chapter, Plan }
 import ./samples { chapter }
@@ -133,8 +133,13 @@ test "if the lazy search slips, the best frame is still found" {
     == "kiss 3"
 }
 
-fn revised_ids(frames: [Frame], plan: Plan, earlier: List<Text>) -> List<Text> {
-  wedding = samples.wedding(frames, plan, earlier)
+fn revised_ids(
+  frames: [Frame],
+  plan: Plan,
+  earlier: List<Text>,
+  min_stars: Rating = 0.0,
+) -> List<Text> {
+  wedding = samples.wedding(frames, plan, earlier, min_stars)
   select(wedding, 2.0).pictures.map(picture => wedding.frames.id(picture.frame))
 }
 
@@ -206,4 +211,33 @@ test "a spare place that one guest has taken is no longer spare" {
 
   plan = plan_with_guests([chapter("Vows", 0, 2), chapter("Cake", 100, 1)], ["ben", "ana"])
   expect revised_ids(frames, plan, ["vows"]) == ["vows", "ana", "poor ben"]
+}
+
+test "a guest in a weak earlier picture gets a spare place, and no other while that picture has room" {
+  frames = [
+    samples.frame("vows", 0, 3.0),
+    samples.frame("poor gran", 50, 1.0, ["gran"]),
+    samples.frame("cake", 900, 5.0),
+    samples.frame("fair gran", 1500, 3.0, ["gran"]),
+  ]
+
+  plan = plan_with_guests([chapter("Vows", 0, 2), chapter("Cake", 100, 1)], ["gran"])
+  earlier: List<Text> = ["vows", "poor gran", "cake"]
+  expect revised_ids(frames, plan, earlier[..2], 3.0) == ["vows", "poor gran", "fair gran"]
+  expect revised_ids(frames, plan, earlier, 3.0) == earlier
+
+  tighter = Plan { ..plan, chapters: [chapter("Vows", 0, 1), chapter("Cake", 100, 1)] }
+  expect revised_ids(frames, tighter, earlier, 3.0) == ["vows", "fair gran"]
+}
+
+test "revising with nothing new but a minimum loses no picture" (seed: u64, min_stars: Rating) {
+  first = samples.random_wedding(seed, samples.guest_names)
+  pictures = select(first, 2.0).pictures
+  (frames, ids) =
+    (samples.unpacked(first.frames), pictures.map(picture => copy first.frames.id(picture.frame)))
+  seen = samples.guest_names.filter(
+    key => pictures.any(picture => frames[picture.frame].guests.has(key))
+  )
+  plan = Plan { ..first.plan, guests: Map.of(seen, key => (key, key)) }
+  expect revised_ids(frames, plan, ids, min_stars) == ids
 }
