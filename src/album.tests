@@ -1,5 +1,5 @@
 import random
-import ./frames { Frame }
+import ./frames { Frame, Rating }
 import ./plain
 import ./plan { Plan }
 import ./reference { Line }
@@ -11,8 +11,9 @@ fn expect_reference_album(
   star_weight: StarWeight,
   count: Size,
   earlier: List<Text>? = none,
+  min_stars: Rating = 0.0,
 ) {
-  wedding = samples.wedding(frames, plan, earlier)
+  wedding = samples.wedding(frames, plan, earlier, min_stars)
   album = Album.new(wedding, star_weight, count)
   lines = album.pictures.map(picture => Line {
     id: wedding.frames.id(picture.frame),
@@ -24,7 +25,7 @@ fn expect_reference_album(
       .map(alternate => wedding.frames.id(alternate.frame)),
   })
 
-  expect lines == reference.album(frames, plan, star_weight, count, earlier else [])
+  expect lines == reference.album(frames, plan, star_weight, count, earlier else [], min_stars)
 }
 
 test "small albums are exactly the reference's" (seed: u64, star_weight: StarWeight, count: u8) {
@@ -176,5 +177,26 @@ test "revisions with more guests than places are the reference's" (seed: u64) {
     guests: Map.of(keys, key => (key, key)),
   }
 
-  expect_reference_album(frames, plan, 2.0, 1, samples.some_ids(seed, frames, 14))
+  earlier = samples.some_ids(seed, frames, 14)
+  expect_reference_album(frames, plan, 2.0, 1, earlier)
+  expect_reference_album(frames, plan, 2.0, 1, earlier, samples.some_minimum(seed))
+}
+
+test "with a minimum, small albums and revisions are the reference's" (
+  seed: u64,
+  star_weight: StarWeight,
+  count: u8,
+) {
+  wedding = samples.random_wedding(seed, samples.guest_names)
+  (frames, min_stars) = (samples.unpacked(wedding.frames), samples.some_minimum(seed))
+  for earlier in [none, some(samples.some_ids(seed, frames, 12))] {
+    expect_reference_album(frames, wedding.plan, star_weight, count % 9, earlier, min_stars)
+  }
+}
+
+// At a star weight of 1, weak frames share their groups with the others.
+test "with a minimum, hard cases are the reference's" {
+  frames = hard_shoot(7, each(Ratings.mixed, :worst_and_best), each(Scenes.all), :few)
+  earlier = each(none, some(samples.some_ids(7, frames, frames.size)))
+  expect_reference_album(frames, hard_plan(7, frames), each(1.0, 2.0), 2, earlier, 3.5)
 }

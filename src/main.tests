@@ -100,17 +100,32 @@ fn expected_row(line: reference.Line, frame: Frame, planned: Plan) -> Text {
     + "{if planned.favorites.has(line.id) { "favorite " } else { "" }}{line.alternates.join(", ")}"
 }
 
-fn expected_complaints(shot: [Frame], pictures: [Frame], planned: Plan) -> List<Text> {
+fn expected_complaints(
+  shot: [Frame],
+  pictures: [Frame],
+  planned: Plan,
+  min_stars: F64,
+) -> List<Text> {
   var lines = List<Text>()
   for at, chapter in planned.chapters {
     size = pictures.count(frame => chapter_of(frame, planned) == at)
     own = shot.filter(frame => chapter_of(frame, planned) == at)
     rejected = own.count(frame => planned.rejections.has(frame.id))
+    weak = own.count(
+      frame => frame.rating < min_stars
+        and not planned.rejections.has(frame.id)
+        and not pictures.has(frame)
+    )
     if size < chapter.pictures {
       lines.push(
         "- {chapter.name} is {chapter.pictures - size} short of {chapter.pictures}: it has "
           + own.size.with_noun("frame", "frames")
-          + if rejected == 0 { "" } else { ", with {rejected} rejected" }
+          + match (rejected, weak) {
+            (0, 0) => ""
+            (_, 0) => ", with {rejected} rejected"
+            (0, _) => ", with {weak} below the minimum"
+            else => ", with {rejected} rejected and {weak} below the minimum"
+          }
       )
     } else if size > chapter.pictures {
       lines.push(
@@ -123,11 +138,14 @@ fn expected_complaints(shot: [Frame], pictures: [Frame], planned: Plan) -> List<
   for key, name in planned.guests {
     if pictures.any(frame => frame.guests.has(key)) { continue }
     tagged = shot.filter(frame => frame.guests.has(key))
-    usable = tagged.filter(frame => not planned.rejections.has(frame.id))
+    unrejected = tagged.filter(frame => not planned.rejections.has(frame.id))
+    usable = unrejected.filter(frame => frame.rating >= min_stars)
     reason = if tagged.is_empty() {
       "no frame has that tag"
-    } else if usable.is_empty() {
+    } else if unrejected.is_empty() {
       "every frame with that tag was rejected"
+    } else if usable.is_empty() {
+      "every frame with that tag is rejected or below the minimum"
     } else if usable.all(frame => planned.chapters[chapter_of(frame, planned)].pictures == 0) {
       "every chapter with a usable frame has a limit of 0"
     } else {
@@ -140,17 +158,17 @@ fn expected_complaints(shot: [Frame], pictures: [Frame], planned: Plan) -> List<
   lines
 }
 
-test "from the files to the page, it's the reference's album" (seed: u64, count: u8)
-    with scenarios {
+fn expect_reference_page(seed: u64, count: u8, min_stars: Rating?) {
   wedding = samples.random_wedding(seed, samples.guest_names)
   (shot, planned) = (samples.unpacked(wedding.frames).reversed(), wedding.plan)
-  lines = reference.album(shot, planned, 3.0, count % 4)
+  lines = reference.album(shot, planned, 3.0, count % 4, min_stars: min_stars else 0.0)
   pictures = lines.filter_map(line => shot.first_where(frame => frame.id == line.id))
-  complaints = expected_complaints(shot, pictures, planned)
+  complaints = expected_complaints(shot, pictures, planned, min_stars else 0.0)
+  option = if min_stars is some(stars) { " --min-stars {stars}" } else { "" }
   with_tool(() => {
     write_file("frames.csv", csv_of(shot))
     write_file("plan.json", json_of(planned))
-    outcome = run_command("frames.csv plan.json --star-weight 3 --alternates {count % 4}")
+    outcome = run_command("frames.csv plan.json --star-weight 3 --alternates {count % 4}{option}")
     printed = outcome.stdout.lines().map(line => line.words().list().join(" "))
     expect printed[0]
       == "{lines.size.with_noun("picture", "pictures")} from {shot.size.with_noun("frame", "frames")}"
@@ -163,6 +181,15 @@ test "from the files to the page, it's the reference's album" (seed: u64, count:
       == (["", verdict].map(line => copy line) + complaints).join("\n")
     expect outcome.exit_code == Int(not complaints.is_empty())
   })
+}
+
+test "from the files to the page, it's the reference's album" (seed: u64, count: u8)
+    with scenarios {
+  expect_reference_page(seed, count, none)
+}
+
+test "with a minimum, the page is the reference's too" (seed: u64, count: u8) with scenarios {
+  expect_reference_page(seed, count, samples.some_minimum(seed))
 }
 
 test "an unmet request is listed, and the exit code is 1" with scenarios {

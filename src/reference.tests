@@ -9,7 +9,8 @@ type Candidate {
   frame: Frame,
   chapter: Int,
   quality: F32,
-  is_usable: Bool,
+  is_available: Bool,  // It's not rejected, chosen or offered.
+  is_allowed: Bool,
   is_earlier: Bool,
   novelty: F32 = 1.0,
   factor: List<F32> = [],
@@ -24,12 +25,14 @@ pub fn album(
   star_weight: F64,
   alternates_each: Size,
   earlier: [Text] = [],
+  min_stars: F64 = 0.0,
 ) -> List<Line> {
   candidates = frames.sorted_by(frame => (frame.taken, frame.id[..])).map(frame => Candidate {
     frame,
     chapter: plan.chapters.count(chapter => chapter.starts <= frame.taken) - 1,
     quality: F32(star_weight.pow(frame.rating)),
-    is_usable: not plan.rejections.has(frame.id),
+    is_available: not plan.rejections.has(frame.id),
+    is_allowed: frame.rating >= min_stars,
     is_earlier: earlier.has(frame.id),
   })
 
@@ -44,7 +47,11 @@ pub fn album(
     draft.add(at)
   }
 
-  while draft.best(one => draft.is_open(one), one => (0, one.gain())) is some(at) { draft.add(at) }
+  while draft.best(one => draft.is_open(one) and one.is_allowed, one => (0, one.gain()))
+      is some(at) {
+    draft.add(at)
+  }
+
   draft.deal_alternates(plan, alternates_each)
   draft.candidates.filter_map(one => one.line)
 }
@@ -86,28 +93,39 @@ fn place_guests(edit draft: Draft, plan: Plan, pass: Int, prefers_groups: Bool) 
 
   for key in keys {
     if not draft.missing.has(key) { continue }
-    best = draft.best(
-      one => one.frame.guests.has(key) and draft.allows(one, pass),
-      one => {
-        missing = one.frame.guests.count(guest => draft.missing.has(guest))
-        (if prefers_groups { missing } else { 0 }, one.gain())
-      },
-    )
-    if best is some(at) { draft.add(at) }
+    best = draft.best_of(key, prefers_groups, one => draft.allows(one, pass)) else continue
+    staying = draft.best_of(key, prefers_groups, one => {
+      pass == 3 and one.is_earlier and one.is_available and draft.spare_places(one.chapter) >= 0
+    })
+
+    draft.add(staying else best)
   }
 }
 
+fn Draft.best_of(self, key: Text, prefers_groups: Bool, fits: fn(Candidate) -> Bool) -> Int? {
+  @best(
+    one => one.frame.guests.has(key) and fits(one),
+    one => {
+      missing = one.frame.guests.count(guest => @missing.has(guest))
+      (if prefers_groups { missing } else { 0 }, one.gain())
+    },
+  )
+}
+
+fn Draft.spare_places(self, chapter: Int) -> Int {
+  @room[chapter]
+    - @candidates.count(one => one.is_earlier and one.is_available and one.chapter == chapter)
+}
+
 fn Draft.allows(self, one: Candidate, pass: Int) -> Bool {
-  @is_open(one) and match pass {
+  @is_open(one) and one.is_allowed and match pass {
     1 => one.is_earlier
-    2 => @room[one.chapter] > @candidates.count(
-      other => other.is_earlier and other.is_usable and other.chapter == one.chapter
-    )
+    2 => @spare_places(one.chapter) > 0
     else => true
   }
 }
 
-fn Draft.is_open(self, one: Candidate) -> Bool { one.is_usable and @room[one.chapter] > 0 }
+fn Draft.is_open(self, one: Candidate) -> Bool { one.is_available and @room[one.chapter] > 0 }
 
 // The earliest frame wins a tie.
 fn Draft.best(self, fits: fn(Candidate) -> Bool, score: fn(Candidate) -> (Int, F32)) -> Int? {
@@ -125,7 +143,7 @@ fn Draft.add(edit self, at: Int) {
   @turn += 1
   @room[chosen.chapter] -= 1
   for guest in chosen.frame.guests { _ = @missing.swap_remove(guest) }
-  @candidates[at].is_usable = false
+  @candidates[at].is_available = false
   @candidates[at].line = Line {
     id: chosen.frame.id,
     turn: @turn,
@@ -170,7 +188,8 @@ fn Draft.deal_alternates(edit self, plan: Plan, count: Size) {
         })
 
         at = @best(
-          one => one.is_usable
+          one => one.is_available
+            and one.is_allowed
             and one.chapter == picture.chapter
             and needed.all(guest => one.frame.guests.has(guest))
             and (not wants_lookalike or closest[one.frame.id].0 == picture.frame.id),
@@ -181,7 +200,7 @@ fn Draft.deal_alternates(edit self, plan: Plan, count: Size) {
         ) else continue
 
         served.add(picture.frame.id)
-        @candidates[at].is_usable = false
+        @candidates[at].is_available = false
         id = copy @candidates[at].frame.id
         for edit one in @candidates {
           if edit one.line is some(line) and line.id == picture.frame.id {

@@ -77,6 +77,12 @@ pub fn some_ids(seed: u64, frames: [Frame], most: Size) -> List<Text> {
   rng.sample(frames.map(shot => shot.id), rng.below(min(most, frames.size) + 1))
 }
 
+// Returns a minimum that sample frames are often rated at exactly.
+pub fn some_minimum(seed: u64) -> Rating {
+  var rng = random.stream(seed, 5)
+  F64(1 + rng.below(20)) / 4.0
+}
+
 // Returns the catalog's frames as records, in time order.
 pub fn unpacked(frames: Catalog) -> List<Frame> {
   keys = frames.guest_numbers().keys()
