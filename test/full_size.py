@@ -74,7 +74,7 @@ def check_rules(album, frames, plan):
             assert chapter_of(frames[id], plan) == picture.chapter
 
 
-def check_gains(album, frames, plan, star_weight=2, earlier=()):
+def check_gains(album, frames, plan, star_weight=2, earlier=(), min_stars=0):
     """Replays the turns in double precision."""
     chapters = {id: chapter_of(frame, plan) for id, frame in frames.items()}
     room = {chapter["name"]: chapter["pictures"] for chapter in plan["chapters"]}
@@ -99,7 +99,8 @@ def check_gains(album, frames, plan, star_weight=2, earlier=()):
         assert abs(picture.gain - gains[picture.id]) <= TOLERANCE * gains[picture.id] + ROUNDING
         if picture.id not in plan["favorites"] and not missing_guests:
             rivals = [id for id in gains if room[chapters[id]] > 0]
-            rivals = [id for id in rivals if id in earlier] or rivals
+            allowed = [id for id in rivals if frames[id].rating >= min_stars]
+            rivals = [id for id in rivals if id in earlier] or allowed
             best = max(gains[id] for id in rivals)
             assert picture.id in rivals and gains[picture.id] >= best * (1 - TOLERANCE), picture
 
@@ -150,6 +151,28 @@ def check_revision(frames, plan):
 
     for id in after - before - set(plan["favorites"]):
         assert all(similarity(frames[id], frames[gone]) < 0.9 for gone in rejected), id
+
+
+def check_minimum(frames, plan):
+    """Ratings don't count at a star weight of 1, so only the minimum keeps weak frames out."""
+
+    def weak_ids(album):
+        shown = [id for picture in album for id in [picture.id, *picture.alternates]]
+        return {id for id in shown if frames[id].rating < 3.5}
+
+    favorites = {id for id in plan["favorites"] if frames[id].rating < 3.5}
+    first = run_album("--star-weight", "1", "--save", "album.csv")
+    assert favorites and len(weak_ids(first)) > 50
+
+    album = run_album("--star-weight", "1", "--min-stars", "3.5")
+    check_rules(album, frames, plan)
+    check_gains(album, frames, plan, star_weight=1, min_stars=3.5)
+    assert weak_ids(album) == favorites
+
+    revised = run_album("--min-stars", "3.5", "--revise", "album.csv")
+    check_rules(revised, frames, plan)
+    assert [picture.id for picture in revised] == saved_ids()
+    assert weak_ids(revised) <= set(saved_ids())
 
 
 def check_duplicates():
@@ -208,6 +231,7 @@ def main():
     top_rated = sorted(frames, key=lambda id: -frames[id].rating)[:80]
     assert count_retakes(top_rated, frames) >= 20
     assert count_retakes([picture.id for picture in album], frames) == 0
+    check_minimum(frames, plan)
     check_revision(frames, plan)
     check_duplicates()
     check_hard_cases()

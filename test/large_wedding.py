@@ -44,6 +44,10 @@ def check(frame_count, picture_count):
     for cores in 1, 2, 3, 4, 7:
         assert run_album("frames.csv", cores) == expected, cores
 
+    strict = run_album("/dev/stdin", 1, "--min-stars", "5", piped=contents)
+    assert strict[0] == 0 and strict != expected, strict[2]
+    assert run_album("frames.csv", 4, "--min-stars", "5") == strict
+
     check_revision(picture_count)
 
     # A mistake in the last piece is still reported, by its line in the whole file.
