@@ -144,7 +144,11 @@ fn missing_guests(wedding: Wedding, pictures: [Picture]) -> List<Unmet> {
     }
 
     if guest.number is some(number) and shown[number] { continue }
-    missing.push(:missing_guest(guest.name, absence_of(guest, wedding)))
+    reason = absence_of(guest, wedding)
+    prove not is_seen(guest, pictures, wedding) and is_crowded_out(guest, pictures, wedding)
+    prove reason.is_true(guest, wedding, pictures)
+    prove Unmet.missing_guest(guest.name, reason).is_true(wedding, pictures)
+    missing.push(:missing_guest(guest.name, reason))
   }
 
   missing
