@@ -29,6 +29,7 @@ Unmet requests:
 
 - `--alternates N` lists up to N alternates for each picture (2 by default).
 - `--star-weight N`, from 1 to 1000, is what a star multiplies a gain by (2 by default). Raise it for quality, or lower it for variety.
+- `--min-stars N`, from 0 (the default) to 5, keeps the program from choosing a frame that's rated below N, or offering it as an alternate. Favorites and earlier pictures stay whatever their rating.
 - `--save FILE` also writes the album as CSV, with the columns `id` and `chapter`. It does so even with unmet requests, but never on bad input. FILE is replaced whole or left untouched, and can't be the frames or the plan.
 - `--revise FILE` starts from the pictures that FILE lists, and prints what changed. Both options may name one file.
 
@@ -52,6 +53,13 @@ The exit code is 0 if every request was met, 1 if the album has unmet requests, 
 ## How it chooses
 The favorites go in first, then a frame for each requested guest who's still missing. After that, each turn takes the frame with the highest gain, from the chapters that have room.
 
+Guests' frames, free choices and alternates come from the *usable* frames, which are neither rejected nor below the minimum. That goes by the rating as given, so 3.29 is below 3.3, though it's printed as 3.3. A chapter that runs out of them stays short, and a guest who has none may go missing. Both are unmet requests:
+
+    - Ceremony is 2 short of 5: it has 6 frames, with 2 rejected and 1 below the minimum
+    - Gran isn't in the album: every frame with that tag is rejected or below the minimum
+
+A frame's gain is worked out like this:
+
     gain       = star weight ^ rating × novelty
     novelty    = det(S of the chosen frames and this one) / det(S of the chosen frames)
     similarity = 0.45 / (1 + (seconds apart / 30)²)
@@ -74,9 +82,11 @@ Save the album that the couple will see. When they come back, put their changes 
 A revision chooses in this order, with turns numbered afresh:
 1. The favorites.
 2. From here on, earlier pictures that are now rejected count in every novelty as though they'd been chosen, so other takes of those moments gain little. They take no turn and no place, and show no guest.
-3. Requested guests who are still missing: first by earlier pictures, then in chapters that have more places left than earlier pictures waiting, and then by any frame.
+3. Requested guests who are still missing: first by earlier pictures, then in chapters that have more places left than earlier pictures waiting, and then by any usable frame.
 4. The other earlier pictures that aren't rejected, highest gain first, where their chapters have room.
 5. Free choices.
+
+An earlier picture that's below `--min-stars` stays in step 4 like any other, so reject it to take it out. Step 3 only uses one if it's staying anyway, and showing its guest by another frame would push out an earlier picture.
 
 After the table come the changes, in time order. A picture leaves as `rejected` or with `no room in CHAPTER`, and enters as `favorite`, `for GUEST` or `fills a place`. A change isn't an unmet request.
 
@@ -112,8 +122,9 @@ The proofs are about every run that finishes, and hold whatever the vector code 
 **Proved of the album** (src/album.stet):
 - Every favorite is a picture.
 - No picture or alternate has a rejected id.
+- No alternate is rated below the minimum, and a picture only is if it's a favorite or an earlier picture.
 - The pictures are in time order, and no frame appears twice among the pictures and alternates.
-- A chapter falls short only if it has all of its frames that weren't rejected, and goes over only if it has nothing but favorites. It's reported as short or over exactly when it is, with the true counts of its frames, rejections or favorites.
+- A chapter falls short only if it has all of its usable frames and unrejected earlier pictures, and goes over only if it has nothing but favorites. It's reported as short or over exactly when it is, with the true counts of its frames, its rejections and the others that were left out for their rating, or of its favorites.
 - A requested guest is in a picture or is reported missing, and the reason is true. "No room" means that each chapter with a usable frame of them is full, and has only favorites and pictures of requested guests, and that there is at least one such picture. It doesn't mean that no other album could show them.
 - An alternate comes from its picture's chapter, and swapping in any one loses no requested guest.
 - An earlier picture that isn't rejected stays, unless its chapter is full, and has nothing but favorites, other earlier pictures and frames chosen for requested guests whom no picture yet showed.
@@ -123,16 +134,16 @@ None of those leans on the lazy search. Each frame that it proposes is checked, 
 
 **Proved of what comes before and after:**
 - The fast reader gives as many frames as the file has lines after the first that aren't blank, wherever its pieces and buffers end, if the file doesn't change meanwhile (src/loader.stet). What it finds in each row is only tested.
-- The plan has just the favorites and rejections that its JSON lists, every guest that it lists, and the same chapters, with their names, starts and limits (src/plan.stet). The album is made from that plan and the earlier ids that were read, unchanged (src/main.stet).
+- The plan has just the favorites and rejections that its JSON lists, every guest that it lists, and the same chapters, with their names, starts and limits (src/plan.stet). The album is made from that plan, the earlier ids that were read and the minimum that was given, unchanged (src/main.stet).
 - Putting the frames in order loses, adds and changes none of them (src/catalog.stet).
 - The frames and the plan are accepted together exactly when the ids all differ, every favorite and rejection names a frame, none is both, and no frame is from before the first chapter. For a revision, each earlier id also has to name a frame, and be listed once. Each frame is then in the chapter that its time falls in (src/wedding.stet).
 - The table has one row for each picture, in order, with its chapter, id and note, and cells made from its own time and alternates. Writing that time and those alternates' ids in the cells is only tested. Each change and each unmet request has a line (src/report.stet). Once an album is made, and unless printing fails, standard output has just its report. The exit code is 3 exactly when printing or saving fails, and otherwise 1 exactly when a request is unmet (src/main.stet).
 - The saved text is CSV whose cells are just `id` and `chapter`, and then each printed picture's id and chapter, in order (src/album_file.stet). Nothing is written on bad input. That FILE isn't the frames or the plan is checked just before every save (src/main.stet).
 
 **Only tested:**
-- That each free choice adds the most, and the 0.1% tolerance. Small weddings are compared with plain determinants, and to the bit with a plain version that updates every frame at every turn. The built program is compared with a double-precision replay of up to 4,000 frames, and with the exact gains for 4,000 duplicates. Both kinds of test include ties, frames all rated alike, star weights of 1 and 1000, and more than 86 colors. Only two steps of the argument are proved: a choice never raises a novelty, and ranks put the higher gain first and then the earlier frame.
+- That each free choice adds the most, and the 0.1% tolerance. Small weddings are compared with plain determinants, and to the bit with a plain version that updates every frame at every turn. The built program is compared with a double-precision replay of up to 4,000 frames, and with the exact gains for 4,000 duplicates. Both kinds of test include ties, frames all rated alike, star weights of 1 and 1000, a minimum rating, and more than 86 colors. Only two steps of the argument are proved: a choice never raises a novelty, and ranks put the higher gain first and then the earlier frame.
 - That the plain search is never needed, and that the number of cores doesn't change the album.
-- A revision's three passes for guests, which earlier pictures stay when not all can, and how the rejected ones lower the gains. Revisions are compared with the same plain versions and replay.
+- A revision's three passes for guests, which earlier pictures stay when not all can, when one below the minimum may be kept for a guest, and how the rejected ones lower the gains. Revisions are compared with the same plain versions and replay.
 - That `--revise` reads a saved album back as its pictures, which is tried on awkward ids and generated ones. That a saved file is whole or untouched is tried with a simulated kill, power loss and failing disk.
 - Which frame a guest is given, and how many alternates a picture gets and in what order.
 - What the readers make of each cell, which spellings count as one guest, and that the two readers agree. They're compared on one awkward file with a cut at every byte and every buffer size up to 80, on every one-byte change to it, and on generated files.
