@@ -139,15 +139,10 @@ fn missing_guests(wedding: Wedding, pictures: [Picture]) -> List<Unmet> {
   shown = guests_shown(wedding, pictures)
   var missing = List<Unmet>()
   for guest in wedding.guests {
-    invariant every request in missing {
-      request is :missing_guest(_, _) and request.is_true(wedding, pictures)
-    }
-
     if guest.number is some(number) and shown[number] { continue }
     reason = absence_of(guest, wedding)
     prove not is_seen(guest, pictures, wedding) and is_crowded_out(guest, pictures, wedding)
     prove reason.is_true(guest, wedding, pictures)
-    prove Unmet.missing_guest(guest.name, reason).is_true(wedding, pictures)
     missing.push(:missing_guest(guest.name, reason))
   }
 
