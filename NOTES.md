@@ -27,6 +27,6 @@
 - Of frames that gain the same, the earliest wins. Frames with the same time are ordered by id.
 - Guests with the fewest usable frames are placed first, each by their best frame, and the plan's order settles a tie. Group shots are preferred instead if that gets more of the guests in.
 - A revision places guests in three passes: by earlier pictures, then in chapters with a place that no earlier picture is waiting for, then anywhere. Each pass counts the frames that it may use as it starts. Group shots are preferred in all three passes or in none.
-- An earlier picture below the minimum is no use in those passes, and competes for its place by gain alone. There's one exception. If the third pass would push out an earlier picture for a guest, and they're in a weak one whose chapter has room for all of its earlier pictures, that one is kept at that turn instead.
+- An earlier picture below the minimum is no use in those passes, and competes for its place by gain alone. There's one exception. If the third pass would push out an earlier picture for a guest, and they're in a weak one whose chapter has room for all of its earlier pictures, that one is kept at that turn instead. Only the guests whom the passes place count toward preferring group shots.
 - A shortfall's "below the minimum" counts just the frames that were left out for their rating, and not favorites or earlier pictures, so that its numbers add up.
 - The album is saved before it's printed, so it's saved even if the printout is cut short.
