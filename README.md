@@ -117,35 +117,39 @@ Time grows with pictures² × the frames that are rated well enough to compete, 
     time PROGRAM=tmp/album sh bench/season.sh tmp/season > /dev/null
 
 ## What's proved, and what's tested
-The proofs are about every run that finishes, and hold whatever the vector code computes. They start from the frames as they were read, and end at the table's cells. `stet prove --list-claims` lists them.
+The proofs hold for every run that finishes, whatever the vector code computes and whichever frames the fast search proposes. They don't cover reading the CSV cells or putting the printed page together, so a slip in either could still show a wrong album. `stet prove --list-claims` lists them.
 
 **Proved of the album** (src/album.stet):
 - Every favorite is a picture.
 - No picture or alternate has a rejected id.
 - No alternate is rated below the minimum, and a picture only is if it's a favorite or an earlier picture.
 - The pictures are in time order, and no frame appears twice among the pictures and alternates.
-- A chapter falls short only if it has all of its usable frames and unrejected earlier pictures, and goes over only if it has nothing but favorites. It's reported as short or over exactly when it is, with the true counts of its frames, its rejections and the others that were left out for their rating, or of its favorites.
-- A requested guest is in a picture or is reported missing, and the reason is true. "No room" means that each chapter with a usable frame of them is full, and has only favorites and pictures of requested guests, and that there is at least one such picture. It doesn't mean that no other album could show them.
+- A chapter only falls short if all of its usable frames and unrejected earlier pictures are in the album. It only goes over if it has nothing but favorites. It's reported as short or over exactly when it is, with true counts.
+- A requested guest is in a picture, or is reported missing with a true reason. "No room" means that favorites and pictures of requested guests fill every chapter that has a usable frame of them.
 - An alternate comes from its picture's chapter, and swapping in any one loses no requested guest.
-- An earlier picture that isn't rejected stays, unless its chapter is full, and has nothing but favorites, other earlier pictures and frames chosen for requested guests whom no picture yet showed.
-- A revision's changes have each frame that's in just one of the two albums, once, in the frames' order and with a true reason. The three counts are of the frames in both albums, in only the earlier one and in only the new one. A first album has no changes.
+- An earlier picture that isn't rejected never loses its place to a free choice. It only leaves if its chapter is filled by favorites, other earlier pictures and frames chosen for requested guests.
+- A revision's changes and their three counts are exactly the difference between the two albums. Each change is listed once, in time order, with a true reason.
 
-None of those leans on the lazy search. Each frame that it proposes is checked, and a plain search takes over if it proposes one that can't be added or overlooks an empty place.
+**It isn't proved that a guest's frame was needed,** only that no picture from an earlier turn shows that guest. So a frame may push out an earlier picture, or leave "no room" for somebody else, though its guest is in another picture too.
 
-**Proved of what comes before and after:**
-- The fast reader gives as many frames as the file has lines after the first that aren't blank, wherever its pieces and buffers end, if the file doesn't change meanwhile (src/loader.stet). What it finds in each row is only tested.
-- The plan has just the favorites and rejections that its JSON lists, every guest that it lists, and the same chapters, with their names, starts and limits (src/plan.stet). The album is made from that plan, the earlier ids that were read and the minimum that was given, unchanged (src/main.stet).
+**Proved of reading, printing and saving:**
+- The fast reader gives one frame for each line after the first that isn't blank, if the file doesn't change meanwhile (src/loader.stet).
 - Putting the frames in order loses, adds and changes none of them (src/catalog.stet).
+- The plan has just the favorites, rejections and chapters that its JSON lists, and every guest that it lists (src/plan.stet). That plan, the earlier ids that were read and the minimum reach the album unchanged (src/main.stet).
 - The frames and the plan are accepted together exactly when the ids all differ, every favorite and rejection names a frame, none is both, and no frame is from before the first chapter. For a revision, each earlier id also has to name a frame, and be listed once. Each frame is then in the chapter that its time falls in (src/wedding.stet).
-- The table has one row for each picture, in order, with its chapter, id and note, and cells made from its own time and alternates. Writing that time and those alternates' ids in the cells is only tested. Each change and each unmet request has a line (src/report.stet). Once an album is made, and unless printing fails, standard output has just its report. The exit code is 3 exactly when printing or saving fails, and otherwise 1 exactly when a request is unmet (src/main.stet).
-- The saved text is CSV whose cells are just `id` and `chapter`, and then each printed picture's id and chapter, in order (src/album_file.stet). Nothing is written on bad input. That FILE isn't the frames or the plan is checked just before every save (src/main.stet).
+- A row is made for each picture, in order, with its own chapter and id, and it's marked as a favorite exactly when it is one. A line is made for each change and each unmet request (src/report.stet).
+- Once an album is made, the exit code is 3 if printing or saving fails. Otherwise it's 1 if a request is unmet, and 0 if none is (src/main.stet).
+- The saved text is CSV with the line `id,chapter`, and then just each picture's id and chapter, in order (src/album_file.stet). Nothing is saved on bad input (src/main.stet).
 
 **Only tested:**
-- That each free choice adds the most, and the 0.1% tolerance. Small weddings are compared with plain determinants, and to the bit with a plain version that updates every frame at every turn. The built program is compared with a double-precision replay of up to 4,000 frames, and with the exact gains for 4,000 duplicates. Both kinds of test include ties, frames all rated alike, star weights of 1 and 1000, a minimum rating, and more than 86 colors. Only two steps of the argument are proved: a choice never raises a novelty, and ranks put the higher gain first and then the earlier frame.
-- That the plain search is never needed, and that the number of cores doesn't change the album.
-- A revision's three passes for guests, which earlier pictures stay when not all can, when one below the minimum may be kept for a guest, and how the rejected ones lower the gains. Revisions are compared with the same plain versions and replay.
-- That `--revise` reads a saved album back as its pictures, which is tried on awkward ids and generated ones. That a saved file is whole or untouched is tried with a simulated kill, power loss and failing disk.
+- That each free choice adds the most, and the 0.1% tolerance. Small weddings are compared with plain determinants, and to the bit with a plain version that updates every frame at every turn. The built program is compared with a double-precision replay of up to 4,000 frames, and with the exact gains for 4,000 duplicates. Both kinds of test include ties, frames all rated alike, star weights of 1 and 1000, a minimum rating, and more than 86 colors.
+- That the number of cores doesn't change the album, and that the slow search, which takes over if the fast one proposes a frame that can't be added or overlooks an empty place, is never needed.
 - Which frame a guest is given, and how many alternates a picture gets and in what order.
-- What the readers make of each cell, which spellings count as one guest, and that the two readers agree. They're compared on one awkward file with a cut at every byte and every buffer size up to 80, on every one-byte change to it, and on generated files.
-- The wording of explanations, changes and refusals, including the sums in "2 short of 3", the other columns, and how the table is laid out and joined to the rest. Invented weddings are run from their files to the printed page, and compared word for word with the plain version.
-- That the program finishes and doesn't crash. Indexes and sums are checked as it runs, so a slip in the shards could still stop it with no album.
+- In a revision: that guests are placed so as to spare earlier pictures, which of those stay when not all can, when one below the minimum is kept for a guest, and how the rejected ones lower the gains. Revisions are compared with the same plain versions and replay.
+- Reading the frames: what each cell means, which spellings count as one guest, that the slower reader misses no row, and that the album is made from the frames that were read. The two readers are compared on an awkward file, split at every byte and with every one-byte change, and on generated files.
+- That `--revise` reads a saved album back as its pictures, which is tried on awkward ids and generated ones.
+- That a saved file is whole or untouched, which is tried with a simulated kill, power loss and failing disk.
+- That `--save` recognizes the frames or the plan. It's proved to check before every save, but it can't recognize a file that's piped in.
+- That the rows and lines all reach the printed page, and how they're worded: times, alternates' ids, the other columns and sums such as "2 short of 3". Invented weddings are run from their files to the printed page, and compared word for word with the plain version.
+- That bad input gives exit code 2, and what its message says.
+- That the program finishes and doesn't crash. Indexes and sums are checked as it runs, so a slip could still stop it with no album.
