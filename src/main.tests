@@ -726,3 +726,99 @@ test "a weak earlier picture isn't kept for a guest's sake, or offered once it's
     )
   })
 }
+
+fn plan_for_guests(guests: [Text], ceremony: Int, party: Int) -> Text {
+  day_plan(`"guests": ` + json_list(guests), ceremony, party)
+}
+
+fn expect_revision(shot: Str, planned: Str, earlier: Str, options: Str, expected: Str) {
+  with_tool(() => {
+    write_file("frames.csv", shot)
+    write_file("album.csv", earlier)
+    expect run_on_day(planned, "--revise album.csv {options}") == CommandResult { stdout: expected }
+  })
+}
+
+test "a guest in a weak earlier picture takes no spare place that another guest needs"
+    with scenarios {
+  shot = """
+    id,time,rating,guests,colors
+    gran_weak,2026-06-20 14:10:00,2,Gran,808080
+    dance,2026-06-20 20:00:00,5,,102030
+    gran_good,2026-06-20 20:30:00,4,Gran,a0b0c0
+    femi,2026-06-20 21:00:00,4,Femi,c04020
+    """
+  expected = """
+    3 pictures from 4 frames
+
+    chapter   time      frame      stars  turn  novelty   gain  note  alternates
+    Ceremony  14:10:00  gran_weak    2.0     1     100%   4.00
+    Party     20:00:00  dance        5.0     3      97%  31.19
+    Party     21:00:00  femi         4.0     2      99%  15.85
+
+    Changes: 2 kept, 0 out, 1 in
+    - in femi: for Femi
+
+    Every request was met.
+
+    """
+  planned = plan_for_guests(["Gran", "Femi"], ceremony: 1, party: 2)
+  expect_revision(shot, planned, "id\ngran_weak\ndance\n", "--min-stars 3 --alternates 0", expected)
+}
+
+test "a new guest beside a weak earlier picture costs one picture, and not two" with scenarios {
+  shot = """
+    id,time,rating,guests,colors
+    gran_weak,2026-06-20 14:10:00,2,Gran,808080
+    vows,2026-06-20 14:30:00,4.5,Ana;Ben,e0d0c0
+    vows_femi,2026-06-20 14:30:02,4,Ana;Ben;Femi,e0d0c0
+    dance,2026-06-20 20:00:00,5,,102030
+    gran_good,2026-06-20 20:30:00,4,Gran,a0b0c0
+    """
+  expected = """
+    3 pictures from 5 frames
+
+    chapter   time      frame      stars  turn  novelty   gain  note  alternates
+    Ceremony  14:10:00  gran_weak    2.0     1     100%   4.00
+    Ceremony  14:30:02  vows_femi    4.0     2     100%  15.93
+    Party     20:00:00  dance        5.0     3      98%  31.47
+
+    Changes: 2 kept, 1 out, 1 in
+    - out vows: no room in Ceremony
+    - in vows_femi: for Femi
+
+    Every request was met.
+
+    """
+  planned = plan_for_guests(["Femi", "Gran"], ceremony: 2, party: 1)
+  earlier = "id\ngran_weak\nvows\ndance\n"
+  expect_revision(shot, planned, earlier, "--min-stars 3 --alternates 0", expected)
+}
+
+test "guests keep their only picture, though it's weak, if a new guest fits elsewhere"
+    with scenarios {
+  shot = """
+    id,time,rating,guests,colors
+    gran_pop,2026-06-20 14:10:00,2,Gran;Pop,808080
+    femi1,2026-06-20 14:30:00,5,Femi,a0b0c0
+    dance,2026-06-20 20:00:00,5,,102030
+    femi2,2026-06-20 21:00:00,4,Femi,c04020
+    femi3,2026-06-20 22:00:00,2.5,Femi,20c020
+    """
+  expected = """
+    2 pictures from 5 frames
+
+    chapter   time      frame     stars  turn  novelty   gain  note  alternates
+    Ceremony  14:10:00  gran_pop    2.0     1     100%   4.00
+    Party     21:00:00  femi2       4.0     2      99%  15.90
+
+    Changes: 1 kept, 1 out, 1 in
+    - out dance: no room in Party
+    - in femi2: for Femi
+
+    Every request was met.
+
+    """
+  planned = plan_for_guests(["Gran", "Pop", "Femi"], ceremony: 1, party: 1)
+  expect_revision(shot, planned, "id\ngran_pop\ndance\n", "--min-stars 3", expected)
+}
