@@ -79,6 +79,9 @@ pub fn Album.new(wedding: Wedding, star_weight: StarWeight, alternates_each: Siz
   claim selection.keeps_earlier(result.pictures, wedding)
   claim selection.have_true_reasons(result.pictures, wedding)
 
+  // No frame enters for a guest who's in an earlier picture that stays.
+  claim selection.enters_only_for_missing(result.pictures, wedding)
+
   // A revision's changes, and their counts, are exactly the difference between the two albums.
   claim (result.changes is none) == (wedding.earlier is none)
   claim if result.changes is some(found) {

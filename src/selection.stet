@@ -177,6 +177,20 @@ pub spec fn keeps_earlier(pictures: [Picture], wedding: Wedding) -> Bool {
   }
 }
 
+// No frame enters for a guest who's in an earlier picture that stays.
+pub spec fn enters_only_for_missing(pictures: [Picture], wedding: Wedding) -> Bool {
+  every picture in pictures {
+    if picture.reason is :for_guest(at)
+        and wedding.standings.get(picture.frame)?.is_earlier != true {
+      wedding.guests.get(at) is some(guest) and every frame, standing in wedding.standings {
+        if standing.is_earlier and guest.is_in(wedding.frames, frame) {
+          not has_frame(pictures, frame)
+        }
+      }
+    }
+  }
+}
+
 pub spec fn is_ascending(pictures: [Picture]) -> Bool {
   every j in 0..pictures.size {
     every i in 0..j { pictures[i].frame < pictures[j].frame }
@@ -195,6 +209,7 @@ pub spec fn follows_plan(pictures: [Picture], wedding: Wedding) -> Bool {
 pub fn select(wedding: Wedding, star_weight: StarWeight) -> Selection {
   claim follows_plan(result.pictures, wedding)
   claim keeps_earlier(result.pictures, wedding) and have_true_reasons(result.pictures, wedding)
+  claim enters_only_for_missing(result.pictures, wedding)
 
   // Otherwise a slip in the lazy searches would only show as lost speed.
   tested claim Gains.best_by_updating_all never called

@@ -241,3 +241,18 @@ test "revising with nothing new but a minimum loses no picture" (seed: u64, min_
   plan = Plan { ..first.plan, guests: Map.of(seen, key => (key, key)) }
   expect revised_ids(frames, plan, ids, min_stars) == ids
 }
+
+// Rejecting a frame that the couple never saw does nothing but keep it out.
+test "a minimum does nothing to a revision but keep weak frames from entering" (seed: u64) {
+  first = samples.random_wedding(seed, samples.guest_names)
+  (frames, plan) = (samples.unpacked(first.frames), first.plan)
+  (earlier, min_stars) = (samples.some_ids(seed, frames, 12), samples.some_minimum(seed))
+  var by_hand = copy plan
+  for frame in frames {
+    if earlier.has(frame.id) or plan.favorites.has(frame.id) { continue }
+    if frame.rating < min_stars { by_hand.rejections.add(frame.id) }
+  }
+
+  expect select(samples.wedding(frames, plan, earlier, min_stars), 2.0).pictures
+    == select(samples.wedding(frames, by_hand, earlier), 2.0).pictures
+}
