@@ -1,8 +1,7 @@
 # Notes
 
 ## Open questions
-- Should a favorite or an earlier picture that's below `--min-stars` leave the album? The ticket says that such frames are left out, but rules 1 and 7 say that these stay, and it doesn't name those rules. So they stay, and rejecting one takes it out.
-- Should a guest who's only in a weak earlier picture get a better frame, even at the cost of another earlier picture? For now they don't, so long as the weak one has room to stay, since rule 7 only gives up a picture for a guest who's missing.
+There are none.
 
 ## Rules that must always hold
 1. Every one of our favorites is in the album.
@@ -15,8 +14,9 @@
 8. The changes, and their counts, are exactly the difference between the two albums.
 9. A saved album has just the printed pictures, and reads back as those pictures, whatever their ids.
 10. A saved file is replaced whole or left untouched. Nothing is saved on bad input, or over the frames or the plan.
-11. The program never picks a frame below the minimum to fill a place or to show a guest, and never offers one as an alternate. Only rules 1 and 7 can keep one in the album.
+11. No frame below the minimum enters the album unless it's a favorite, and none is offered as an alternate. An earlier picture may stay whatever its rating.
 12. When the minimum leaves a chapter short or a guest out, we're told, with true counts and a true reason.
+13. No frame enters for a guest who's in an earlier picture that stays.
 
 ## Other rules
 - If a chapter has more favorites than its limit, the favorites win, the chapter gets nothing else, and the excess is reported. Other chapters don't shrink to make up for it, and they don't grow to make up for a shortfall.
@@ -27,6 +27,6 @@
 - Of frames that gain the same, the earliest wins. Frames with the same time are ordered by id.
 - Guests with the fewest usable frames are placed first, each by their best frame, and the plan's order settles a tie. Group shots are preferred instead if that gets more of the guests in.
 - A revision places guests in three passes: by earlier pictures, then in chapters with a place that no earlier picture is waiting for, then anywhere. Each pass counts the frames that it may use as it starts. Group shots are preferred in all three passes or in none.
-- An earlier picture below the minimum is no use in those passes, and competes for its place by gain alone. There's one exception. If the third pass would push out an earlier picture for a guest, and they're in a weak one whose chapter has room for all of its earlier pictures, that one is kept at that turn instead. Only the guests whom the passes place count toward preferring group shots.
+- An unrejected earlier picture counts in the first pass whatever its rating, both for ordering the guests and for showing them. But if it has no room, it isn't a usable frame in the reason that's given for a missing guest.
 - A shortfall's "below the minimum" counts just the frames that were left out for their rating, and not favorites or earlier pictures, so that its numbers add up.
 - The album is saved before it's printed, so it's saved even if the printout is cut short.

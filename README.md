@@ -53,7 +53,7 @@ The exit code is 0 if every request was met, 1 if the album has unmet requests, 
 ## How it chooses
 The favorites go in first, then a frame for each requested guest who's still missing. After that, each turn takes the frame with the highest gain, from the chapters that have room.
 
-Guests' frames, free choices and alternates come from the *usable* frames, which are neither rejected nor below the minimum. That goes by the rating as given, so 3.29 is below 3.3, though it's printed as 3.3. A chapter that runs out of them stays short, and a guest who has none may go missing. Both are unmet requests:
+Frames that enter for guests, free choices and alternates come from the *usable* frames, which are neither rejected nor below the minimum. That goes by the rating as given, so 3.29 is below 3.3, though it's printed as 3.3. A chapter that runs out of them stays short, and a guest who has none may go missing. Both are unmet requests:
 
     - Ceremony is 2 short of 5: it has 6 frames, with 2 rejected and 1 below the minimum
     - Gran isn't in the album: every frame with that tag is rejected or below the minimum
@@ -86,7 +86,7 @@ A revision chooses in this order, with turns numbered afresh:
 4. The other earlier pictures that aren't rejected, highest gain first, where their chapters have room.
 5. Free choices.
 
-An earlier picture that's below `--min-stars` stays in step 4 like any other, so reject it to take it out. Step 3 only uses one if it's staying anyway, and showing its guest by another frame would push out an earlier picture.
+`--min-stars` only keeps frames from entering. An earlier picture that's below it counts like any other in steps 3 and 4, so reject it to take it out.
 
 After the table come the changes, in time order. A picture leaves as `rejected` or with `no room in CHAPTER`, and enters as `favorite`, `for GUEST` or `fills a place`. A change isn't an unmet request.
 
@@ -145,7 +145,7 @@ The proofs hold for every run that finishes, whatever the vector code computes a
 - That each free choice adds the most, and the 0.1% tolerance. Small weddings are compared with plain determinants, and to the bit with a plain version that updates every frame at every turn. The built program is compared with a double-precision replay of up to 4,000 frames, and with the exact gains for 4,000 duplicates. Both kinds of test include ties, frames all rated alike, star weights of 1 and 1000, a minimum rating, and more than 86 colors.
 - That the number of cores doesn't change the album, and that the slow search, which takes over if the fast one proposes a frame that can't be added or overlooks an empty place, is never needed.
 - Which frame a guest is given, and how many alternates a picture gets and in what order.
-- In a revision: that guests are placed so as to spare earlier pictures, which of those stay when not all can, when one below the minimum is kept for a guest, and how the rejected ones lower the gains. Revisions are compared with the same plain versions and replay.
+- In a revision: that guests are placed so as to spare earlier pictures, which of those stay when not all can, that a minimum only keeps weak frames from entering, and how the rejected ones lower the gains. Revisions are compared with the same plain versions and replay.
 - Reading the frames: what each cell means, which spellings count as one guest, that the slower reader misses no row, and that the album is made from the frames that were read. The two readers are compared on an awkward file, split at every byte and with every one-byte change, and on generated files.
 - That `--revise` reads a saved album back as its pictures, which is tried on awkward ids and generated ones.
 - That a saved file is whole or untouched, which is tried with a simulated kill, power loss and failing disk.

@@ -714,13 +714,18 @@ test "a favorite or an earlier picture stays below the minimum, and isn't counte
   })
 }
 
-test "a weak earlier picture isn't kept for a guest's sake, or offered once it's out"
+test "a weak earlier picture is kept for a guest's sake, but isn't offered once it's out"
     with scenarios {
   with_day(() => {
     write_file("album.csv", "id\nvows1\npews\n")
     planned = day_plan(`"guests": ["Gran"]`, ceremony: 1, party: 0)
-    outcome = run_on_day(planned, "--min-stars 4 --revise album.csv --alternates 9")
-    expect outcome.stdout.ends_with(
+    options = "--min-stars 4 --revise album.csv --alternates 9"
+    expect run_on_day(planned, options).stdout.ends_with(
+      "\n\nChanges: 1 kept, 1 out, 0 in\n- out vows1: no room in Ceremony\n\nEvery request was met.\n"
+    )
+
+    with_favorite = day_plan(`"guests": ["Gran"], "favorites": ["vows1"]`, ceremony: 1, party: 0)
+    expect run_on_day(with_favorite, options).stdout.ends_with(
       "vows2, kiss1, kiss2\n\nChanges: 1 kept, 1 out, 0 in\n- out pews: no room in Ceremony\n\nUnmet requests:\n"
         + "- Gran isn't in the album: every frame with that tag is rejected or below the minimum\n"
     )

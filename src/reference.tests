@@ -94,11 +94,7 @@ fn place_guests(edit draft: Draft, plan: Plan, pass: Int, prefers_groups: Bool) 
   for key in keys {
     if not draft.missing.has(key) { continue }
     best = draft.best_of(key, prefers_groups, one => draft.allows(one, pass)) else continue
-    staying = draft.best_of(key, prefers_groups, one => {
-      pass == 3 and one.is_earlier and one.is_available and draft.spare_places(one.chapter) >= 0
-    })
-
-    draft.add(staying else best)
+    draft.add(best)
   }
 }
 
@@ -118,10 +114,10 @@ fn Draft.spare_places(self, chapter: Int) -> Int {
 }
 
 fn Draft.allows(self, one: Candidate, pass: Int) -> Bool {
-  @is_open(one) and one.is_allowed and match pass {
+  @is_open(one) and match pass {
     1 => one.is_earlier
-    2 => @spare_places(one.chapter) > 0
-    else => true
+    2 => one.is_allowed and @spare_places(one.chapter) > 0
+    else => one.is_allowed
   }
 }
 

@@ -18,14 +18,8 @@ pub data Selection { pictures: List<Picture>, gains: Gains }
 type Preference = most_gain | most_missing_guests
 
 // Which of the open frames a choice may use. A spare place is one that no earlier picture is
-// waiting for. A staying picture is an earlier one whose chapter has room for all that are waiting.
-// Only the first two scopes have weak frames.
-type Scope =
-  | earlier_pictures
-  | staying_pictures
-  | usable_earlier_pictures
-  | spare_places
-  | any_usable_frame
+// waiting for. An earlier picture may be weak, since the minimum is only for frames that enter.
+type Scope = earlier_pictures | spare_places | any_usable_frame
 
 type Draft {
   wedding: read Wedding,
@@ -265,7 +259,7 @@ fn draft_requests(wedding: Wedding, star_weight: StarWeight, preference: Prefere
   // A guest only takes an earlier picture's place as a last resort.
   if wedding.earlier is not none {
     count_rejected_pictures(edit draft.gains, wedding)
-    draft.place_guests(:usable_earlier_pictures, preference)
+    draft.place_guests(:earlier_pictures, preference)
     draft.place_guests(:spare_places, preference)
   }
 
@@ -306,14 +300,7 @@ fn Draft.place_guests(edit self, scope: Scope, preference: Preference) {
 
     guest = @wedding.guests[at]
     if not @lacks(guest) { continue }
-    var frame = @best_frame_of(guest, scope, preference) else continue
-
-    // By the last pass, that frame costs an earlier picture its place. A guest isn't missing enough
-    // for that if they're in a weak picture that's staying anyway.
-    if scope is :any_usable_frame and @wedding.earlier is not none {
-      frame = @best_frame_of(guest, :staying_pictures, preference) else frame
-    }
-
+    frame = @best_frame_of(guest, scope, preference) else continue
     @add(frame, :for_guest(at))
   }
 }
@@ -387,9 +374,6 @@ fn Draft.may_use(self, frame: Size, scope: Scope) -> Bool {
   standing = @wedding.standings[frame]
   @is_open(frame) and match scope {
     :earlier_pictures => standing.is_earlier
-    :staying_pictures =>
-      standing.is_earlier and @places_left(standing.chapter) >= @waiting[standing.chapter]
-    :usable_earlier_pictures => standing.is_usable() and standing.is_earlier
     :spare_places =>
       standing.is_usable() and @places_left(standing.chapter) > @waiting[standing.chapter]
     :any_usable_frame => standing.is_usable()

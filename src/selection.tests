@@ -213,7 +213,7 @@ test "a spare place that one guest has taken is no longer spare" {
   expect revised_ids(frames, plan, ["vows"]) == ["vows", "ana", "poor ben"]
 }
 
-test "a guest in a weak earlier picture gets a spare place, and no other while that picture has room" {
+test "a guest in a weak earlier picture keeps it, and only gets another if it has no room" {
   frames = [
     samples.frame("vows", 0, 3.0),
     samples.frame("poor gran", 50, 1.0, ["gran"]),
@@ -223,11 +223,13 @@ test "a guest in a weak earlier picture gets a spare place, and no other while t
 
   plan = plan_with_guests([chapter("Vows", 0, 2), chapter("Cake", 100, 1)], ["gran"])
   earlier: List<Text> = ["vows", "poor gran", "cake"]
-  expect revised_ids(frames, plan, earlier[..2], 3.0) == ["vows", "poor gran", "fair gran"]
+  expect revised_ids(frames, plan, earlier[..2], 3.0) == earlier
   expect revised_ids(frames, plan, earlier, 3.0) == earlier
 
   tighter = Plan { ..plan, chapters: [chapter("Vows", 0, 1), chapter("Cake", 100, 1)] }
-  expect revised_ids(frames, tighter, earlier, 3.0) == ["vows", "fair gran"]
+  expect revised_ids(frames, tighter, earlier, 3.0) == ["poor gran", "cake"]
+  expect revised_ids(frames, Plan { ..tighter, favorites: Set.of(["vows"]) }, earlier, 3.0)
+    == ["vows", "fair gran"]
 }
 
 test "revising with nothing new but a minimum loses no picture" (seed: u64, min_stars: Rating) {
