@@ -827,3 +827,52 @@ test "guests keep their only picture, though it's weak, if a new guest fits else
   planned = plan_for_guests(["Gran", "Pop", "Femi"], ceremony: 1, party: 1)
   expect_revision(shot, planned, "id\ngran_pop\ndance\n", "--min-stars 3", expected)
 }
+
+const al_and_bo_csv = """
+  id,time,rating,guests,colors
+  vows,2026-06-20 14:10:00,5,,808080
+  kiss,2026-06-20 14:20:00,4.5,,102030
+  al,2026-06-20 14:30:00,4.5,Al,a0b0c0
+  al_bo,2026-06-20 14:40:00,4,Al;Bo,c04020
+  bo,2026-06-20 14:50:00,3,Bo,20c020
+  """
+
+test "a group shot is preferred if it spares an earlier picture" with scenarios {
+  expected = """
+    2 pictures from 5 frames
+
+    chapter   time      frame  stars  turn  novelty   gain  note  alternates
+    Ceremony  14:10:00  vows     5.0     2      99%  31.70
+    Ceremony  14:40:00  al_bo    4.0     1     100%  16.00
+
+    Changes: 1 kept, 1 out, 1 in
+    - out kiss: no room in Ceremony
+    - in al_bo: for Al
+
+    Every request was met.
+
+    """
+  planned = plan_for_guests(["Al", "Bo"], ceremony: 2, party: 0)
+  expect_revision(al_and_bo_csv, planned, "id\nvows\nkiss\n", "--alternates 0", expected)
+}
+
+test "guests get their best frames if a group shot would spare nothing" with scenarios {
+  expected = """
+    4 pictures from 5 frames
+
+    chapter   time      frame  stars  turn  novelty   gain  note  alternates
+    Ceremony  14:10:00  vows     5.0     3      97%  30.98
+    Ceremony  14:20:00  kiss     4.5     4      94%  21.34
+    Ceremony  14:30:00  al       4.5     1     100%  22.63
+    Ceremony  14:40:00  al_bo    4.0     2      98%  15.65
+
+    Changes: 2 kept, 0 out, 2 in
+    - in al: for Al
+    - in al_bo: for Bo
+
+    Every request was met.
+
+    """
+  planned = plan_for_guests(["Al", "Bo"], ceremony: 4, party: 0)
+  expect_revision(al_and_bo_csv, planned, "id\nvows\nkiss\n", "--alternates 0", expected)
+}
