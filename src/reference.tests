@@ -36,12 +36,19 @@ pub fn album(
     is_earlier: earlier.has(frame.id),
   })
 
-  var draft = draft_requests(candidates, plan, prefers_groups: false)
-  if not draft.missing.is_empty() {
-    grouped = draft_requests(candidates, plan, prefers_groups: true)
-    if grouped.missing.size < draft.missing.size { draft = grouped }
+  var draft = finished(candidates, plan, prefers_groups: false)
+  grouped = finished(candidates, plan, prefers_groups: true)
+  if grouped.missing.size < draft.missing.size
+      or (grouped.missing.size == draft.missing.size and grouped.kept() > draft.kept()) {
+    draft = grouped
   }
 
+  draft.deal_alternates(plan, alternates_each)
+  draft.candidates.filter_map(one => one.line)
+}
+
+fn finished(candidates: [Candidate], plan: Plan, prefers_groups: Bool) -> Draft {
+  var draft = draft_requests(candidates, plan, prefers_groups)
   while draft.best(one => draft.is_open(one) and one.is_earlier, one => (0, one.gain()))
       is some(at) {
     draft.add(at)
@@ -52,8 +59,11 @@ pub fn album(
     draft.add(at)
   }
 
-  draft.deal_alternates(plan, alternates_each)
-  draft.candidates.filter_map(one => one.line)
+  draft
+}
+
+fn Draft.kept(self) -> Int {
+  @candidates.count(one => one.is_earlier and one.line is not none)
 }
 
 pub fn similarity(a: Frame, b: Frame) -> F32 {

@@ -1,3 +1,4 @@
+import random
 import ./frames { Frame, Rating }
 import ./plain
 import ./plan { Chapter, Plan }
@@ -257,4 +258,24 @@ test "a minimum does nothing to a revision but keep weak frames from entering" (
 
   expect select(samples.wedding(frames, plan, earlier, min_stars), 2.0).pictures
     == select(samples.wedding(frames, by_hand, earlier), 2.0).pictures
+}
+
+test "new guests who share a frame cost a full album just one picture" (seed: u64) {
+  var rng = random.new(seed), frames = samples.shoot(seed, 40)
+  chapters = [0, 400].map(second => chapter("From {second}", second, 1 + rng.below(5)))
+  earlier = chosen_ids(frames, Plan { chapters })
+  family = List.filled_by(2 + rng.below(3), number => "cousin {number}")
+  unseen = frames.map(frame => frame.id).filter(id => not earlier.has(id))
+  group_shot = rng.choice(unseen) else panic("the album has at most ten of the frames")
+  for edit frame in frames {
+    if earlier.has(frame.id) { continue }
+    count = if frame.id == group_shot { family.size } else { rng.below(family.size) }
+    frame.guests = rng.sample(family, count).sorted()
+  }
+
+  revised = revised_ids(frames, plan_with_guests(chapters, family), earlier)
+  expect earlier.count(id => not revised.has(id)) == 1
+  for key in family {
+    expect frames.any(frame => revised.has(frame.id) and frame.guests.has(key))
+  }
 }
