@@ -25,7 +25,7 @@ There are none.
 - A frame from before the first chapter is refused, since it usually means that a camera's clock is wrong. The last chapter has no end.
 - The plan's ids, and the earlier pictures', must match the frames' exactly.
 - Of frames that gain the same, the earliest wins. Frames with the same time are ordered by id.
-- Guests with the fewest usable frames are placed first, each by their best frame, and the plan's order settles a tie. Group shots are preferred instead if that gets more of the guests in.
+- Guests with the fewest usable frames are placed first, each by their best frame, and the plan's order settles a tie. Group shots are preferred instead if that gets more of the guests in, or gets just as many in and the finished album keeps more earlier pictures.
 - A revision places guests in three passes: by earlier pictures, then in chapters with a place that no earlier picture is waiting for, then anywhere. Each pass counts the frames that it may use as it starts. Group shots are preferred in all three passes or in none.
 - An unrejected earlier picture counts in the first pass whatever its rating, both for ordering the guests and for showing them. But if it has no room, it isn't a usable frame in the reason that's given for a missing guest.
 - A shortfall's "below the minimum" counts just the frames that were left out for their rating, and not favorites or earlier pictures, so that its numbers add up.

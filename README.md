@@ -82,7 +82,7 @@ Save the album that the couple will see. When they come back, put their changes 
 A revision chooses in this order, with turns numbered afresh:
 1. The favorites.
 2. From here on, earlier pictures that are now rejected count in every novelty as though they'd been chosen, so other takes of those moments gain little. They take no turn and no place, and show no guest.
-3. Requested guests who are still missing: first by earlier pictures, then in chapters that have more places left than earlier pictures waiting, and then by any usable frame.
+3. Requested guests who are still missing: first by earlier pictures, then in chapters that have more places left than earlier pictures waiting, and then by any usable frame. Group shots are preferred to guests' best frames if that gets more guests in, or gets just as many in and keeps more earlier pictures.
 4. The other earlier pictures that aren't rejected, highest gain first, where their chapters have room.
 5. Free choices.
 
@@ -97,7 +97,7 @@ After the table come the changes, in time order. A picture leaves as `rejected` 
 Only the rejections that the earlier album lists count in step 2. A saved revision no longer lists them, so another take of such a moment may fill a place that opens in a later revision. It may also be offered as an alternate.
 
 ## Limits
-- **Placing guests.** A guest never breaks a chapter's limit. Guests are placed greedily and never moved, so when places are scarce, one may be reported missing though some other album would show everyone. Take three chapters of one picture each, with Al in the first two, and Bo and Cy apart in the first and the last. If Al's best frame is in the first, Cy is left out. Making a frame of Cy a favorite gets Cy in.
+- **Placing guests.** A guest never breaks a chapter's limit. Guests are placed greedily and never moved, so when places are scarce, one may be reported missing though some other album would show everyone. Take three chapters of one picture each, with Al in the first two, and Bo and Cy apart in the first and the last. If Al's best frame is in the first, Cy is left out. Making a frame of Cy a favorite gets Cy in. In the same way, a revision may not spare the most earlier pictures possible.
 - **Matching names.** Only case, spaces at the ends and how an accent is encoded are overlooked. So O'Neil isn't O’Neil, and since I is paired with i, the Turkish IŞIK isn't Işık. Such a guest is reported as having no tag, as is a requested name that's blank or has a `;`.
 - **Ids that can be misread.** Any id that isn't blank is taken. The table leaves out invisible direction marks, and puts `, ` between alternates, so an id that has either can look like another frame's, even a rejected one's.
 

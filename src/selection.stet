@@ -30,6 +30,8 @@ type Draft {
   // How many of each chapter's earlier pictures are neither rejected nor chosen.
   waiting: List<Int>,
   missing_guests: Set<u32>,
+  // How many earlier pictures the finished album will lack because frames entered for guests.
+  pushed_out: Int = 0,
 }
   claim @is_chosen.size == @wedding.frames.size
     and @chapter_sizes.size == @wedding.plan.chapters.size
@@ -210,10 +212,10 @@ pub fn select(wedding: Wedding, star_weight: StarWeight) -> Selection {
 
   var draft = draft_requests(wedding, star_weight, :most_gain)
 
-  // If there wasn't room for everyone's best frame, group shots may fit more of them in.
-  if not draft.missing_guests.is_empty() {
+  // If there wasn't room to spare for everyone's best frame, group shots may lose less.
+  if draft.losses() != (0, 0) {
     grouped = draft_requests(wedding, star_weight, :most_missing_guests)
-    if grouped.missing_guests.size < draft.missing_guests.size { draft = grouped }
+    if grouped.losses() < draft.losses() { draft = grouped }
   }
 
   if wedding.earlier is not none {
@@ -266,6 +268,9 @@ fn draft_requests(wedding: Wedding, star_weight: StarWeight, preference: Prefere
   draft.place_guests(:any_usable_frame, preference)
   draft
 }
+
+// In a comparison, one missing guest outweighs any number of earlier pictures.
+fn Draft.losses(self) -> (Int, Int) { (@missing_guests.size, @pushed_out) }
 
 // The couple have seen these moments and turned them down, so other takes should gain little.
 fn count_rejected_pictures(edit gains: Gains, wedding: Wedding) {
@@ -460,7 +465,13 @@ fn Draft.add(edit self, frame: Size, reason: Reason) {
   @is_chosen[frame] = true
   standing = @wedding.standings[frame]
   @chapter_sizes[standing.chapter] += 1
-  if standing.is_earlier { @waiting[standing.chapter] -= 1 }
+  if standing.is_earlier {
+    @waiting[standing.chapter] -= 1
+  } else if reason is :for_guest(_)
+      and @places_left(standing.chapter) < @waiting[standing.chapter] {
+    @pushed_out += 1
+  }
+
   remove_all(edit @missing_guests, @wedding.frames.guests(frame))
   @gains.record_choice(@wedding, frame)
 }
