@@ -46,7 +46,13 @@ for unwritable in folder lost/album.csv plan.json/album.csv; do
   expect_text err $unwritable
 done
 
-echo before > album.csv
+cp frames.csv shot.csv
+expect_exit 2 sh -c 'cat frames.csv | "$PROGRAM" /dev/stdin plan.json --save frames.csv'
+expect_text err frames.csv
+diff /dev/null out
+diff shot.csv frames.csv
+
+printf 'id,chapter\ncake,Party\n' > album.csv
 expect_exit 0 sh -c 'cat frames.csv | "$PROGRAM" /dev/stdin plan.json --save album.csv'
 printf 'id,chapter\nkiss,Vows\n' | diff - album.csv
 
