@@ -17,6 +17,7 @@ There are none.
 11. No frame below the minimum enters the album unless it's a favorite, and none is offered as an alternate. An earlier picture may stay whatever its rating.
 12. When the minimum leaves a chapter short or a guest out, we're told, with true counts and a true reason.
 13. No frame enters for a guest who's in an earlier picture that stays.
+14. With piped frames or a piped plan, saving never replaces a file that holds something other than an album.
 
 ## Other rules
 - If a chapter has more favorites than its limit, the favorites win, the chapter gets nothing else, and the excess is reported. Other chapters don't shrink to make up for it, and they don't grow to make up for a shortfall.
@@ -29,4 +30,5 @@ There are none.
 - A revision places guests in three passes: by earlier pictures, then in chapters with a place that no earlier picture is waiting for, then anywhere. Each pass counts the frames that it may use as it starts. Group shots are preferred in all three passes or in none.
 - An unrejected earlier picture counts in the first pass whatever its rating, both for ordering the guests and for showing them. But if it has no room, it isn't a usable frame in the reason that's given for a missing guest.
 - A shortfall's "below the minimum" counts just the frames that were left out for their rating, and not favorites or earlier pictures, so that its numbers add up.
+- With piped input, an album's first line may have a byte-order mark or end with CR LF, as a spreadsheet leaves it. A file that can't be read to tell is left untouched, and counts as a failed save and not as bad input.
 - The album is saved before it's printed, so it's saved even if the printout is cut short.

@@ -30,7 +30,7 @@ Unmet requests:
 - `--alternates N` lists up to N alternates for each picture (2 by default).
 - `--star-weight N`, from 1 to 1000, is what a star multiplies a gain by (2 by default). Raise it for quality, or lower it for variety.
 - `--min-stars N`, from 0 (the default) to 5, keeps the program from choosing a frame that's rated below N, or offering it as an alternate. Favorites and earlier pictures stay whatever their rating.
-- `--save FILE` also writes the album as CSV, with the columns `id` and `chapter`. It does so even with unmet requests, but never on bad input. FILE is replaced whole or left untouched, and can't be the frames or the plan.
+- `--save FILE` also writes the album as CSV, with the columns `id` and `chapter`. It does so even with unmet requests, but never on bad input. FILE is replaced whole or left untouched, and can't be the frames or the plan. A pipe's source can't be known, so when the frames or the plan come from a pipe, an ordinary file is only replaced if it's empty or its first line is `id,chapter`, as in a saved album. Any other is bad input.
 - `--revise FILE` starts from the pictures that FILE lists, and prints what changed. Both options may name one file.
 
 The exit code is 0 if every request was met, 1 if the album has unmet requests, 2 for bad input and 3 if output was lost. An album that can't be saved is still printed, and the code is 3.
@@ -149,7 +149,7 @@ The proofs hold for every run that finishes, whatever the vector code computes a
 - Reading the frames: what each cell means, which spellings count as one guest, that the slower reader misses no row, and that the album is made from the frames that were read. The two readers are compared on an awkward file, split at every byte and with every one-byte change, and on generated files.
 - That `--revise` reads a saved album back as its pictures, which is tried on awkward ids and generated ones.
 - That a saved file is whole or untouched, which is tried with a simulated kill, power loss and failing disk.
-- That `--save` recognizes the frames or the plan. It's proved to check before every save, but it can't recognize a file that's piped in.
+- That `--save` recognizes the frames, the plan, a pipe and a saved album. It's proved to make those checks before every save.
 - That the rows and lines all reach the printed page, and how they're worded: times, alternates' ids, the other columns and sums such as "2 short of 3". Invented weddings are run from their files to the printed page, and compared word for word with the plain version.
 - That bad input gives exit code 2, and what its message says.
 - That the program finishes and doesn't crash. Indexes and sums are checked as it runs, so a slip could still stop it with no album.

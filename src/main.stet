@@ -62,6 +62,12 @@ fn read_wedding(options: Options) -> Wedding {
     else Catalog.of(read_file(options.frames, frames.parse))
   planned = read_file(options.plan, plan.parse)
   earlier = options.revise.map(file => read_file(file, album_file.parse))
+
+  // This comes after the reading, since whatever fills the pipe may be writing the file too.
+  if options.save is some(file) and (may_be_piped_in(file.path(), options) catch _ { false }) {
+    fail BadInput { message: "{file.path()}: with piped input, can only save over an album" }
+  }
+
   Wedding.new(shot, planned, earlier, options.min_stars) catch mismatch {
     fail BadInput { message: mismatch.message() }
   }
@@ -71,16 +77,37 @@ fn is_frames_or_plan(path: Path, options: Options) -> Bool {
   io.is_same_file(path, options.frames.path()) or io.is_same_file(path, options.plan.path())
 }
 
+// A pipe's source can't be known, so it may be any ordinary file that isn't empty or an album.
+fn may_be_piped_in(path: Path, options: Options) -> Bool {
+  (was_pipe(options.frames) or was_pipe(options.plan))
+    and io.stat(path)?.kind is some(:file)
+    and not is_empty_or_album(path)
+}
+
+// A named pipe may be gone once it's been read.
+fn was_pipe(input: cli.File) -> Bool { io.stat(input.path())?.kind is none | some(:pipe) }
+
+fn is_empty_or_album(path: Path) -> Bool {
+  // The longest way to write that line has a byte-order mark and CR LF.
+  var start = [u8(0); 16]
+  size = io.open(path).read_at(0, edit start)
+  size == 0 or start[..size].utf8_lossy().lines().first() == "id,chapter"
+}
+
 fn save(options: Options, wedding: Wedding, album: Album) {
   claim before io.save(target, contents, _) {
     contents == album_file.render(wedding, album.pictures).bytes
       and last is_frames_or_plan(target, _) returned false
+      and last may_be_piped_in(target, _) returned false
   }
 
   claim if succeeds and options.save is not none { io.save returned _ }
 
   path = options.save?.path() else return
-  if is_frames_or_plan(path, options) { fail io.error(path, :denied) }
+  if is_frames_or_plan(path, options) or may_be_piped_in(path, options) {
+    fail io.error(path, :denied)
+  }
+
   io.save(path, album_file.render(wedding, album.pictures))
 }
 
