@@ -876,3 +876,45 @@ test "guests get their best frames if a group shot would spare nothing" with sce
   planned = plan_for_guests(["Al", "Bo"], ceremony: 4, party: 0)
   expect_revision(al_and_bo_csv, planned, "id\nvows\nkiss\n", "--alternates 0", expected)
 }
+
+const kisses_csv = """
+  id,time,rating,guests,colors
+  rings,2026-06-20 14:20:00,4,,c0c0ff
+  kiss1,2026-06-20 14:30:00,5,Ana;Ben,80a060
+  kiss2,2026-06-20 14:30:01,4.5,Ana;Ben,82a060
+  kiss3,2026-06-20 14:30:02,4,Ana;Ben,82a060
+  """
+
+test "a retake is offered only for its own picture" with scenarios {
+  expected = """
+    2 pictures from 4 frames
+
+    chapter   time      frame  stars  turn  novelty   gain  note  alternates
+    Ceremony  14:20:00  rings    4.0     2      99%  15.88
+    Ceremony  14:30:00  kiss1    5.0     1     100%  32.00        kiss2, kiss3
+
+    Every request was met.
+
+    """
+  with_tool(() => {
+    write_file("frames.csv", kisses_csv)
+    expect run_with_plan(day_plan(party: 0)) == CommandResult { stdout: expected }
+  })
+}
+
+test "a lookalike that isn't a retake may be offered for another picture" with scenarios {
+  expected = """
+    2 pictures from 5 frames
+
+    chapter   time      frame  stars  turn  novelty   gain  note  alternates
+    Ceremony  14:20:00  rings    4.0     2      99%  15.88        aisle
+    Ceremony  14:30:00  kiss1    5.0     1     100%  32.00        kiss2, kiss3
+
+    Every request was met.
+
+    """
+  with_tool(() => {
+    write_file("frames.csv", kisses_csv + "\naisle,2026-06-20 14:30:40,3,Ana;Ben,90a070\n")
+    expect run_with_plan(day_plan(party: 0)) == CommandResult { stdout: expected }
+  })
+}
