@@ -1,4 +1,5 @@
 import ./frames { Frame }
+import ./plain
 import ./plan { Plan }
 import ./samples { chapter }
 
@@ -59,6 +60,32 @@ test "any one alternate can be swapped in without harm" (seed: u64, count: u8) {
         expect guest.frames.any(frame => swapped.has(frame))
       }
     }
+  }
+}
+
+// Returns the frame's plain similarity to the picture of its chapter that it's most like.
+fn best_likeness(frame: Size, pictures: [Picture], frames: [Frame], wedding: Wedding) -> F64 {
+  var best = 0.0
+  for picture in pictures {
+    if wedding.standings[picture.frame].chapter != wedding.standings[frame].chapter { continue }
+    best = max(best, plain.similarity(frames[frame], frames[picture.frame]))
+  }
+
+  best
+}
+
+test "no alternate is a retake of another picture" (seed: u64, count: u8, is_revision: Bool) {
+  first = samples.random_wedding(seed, ["ana", "ben"])
+  frames = samples.unpacked(first.frames)
+  earlier = if is_revision { some(samples.some_ids(seed, frames, 12)) } else { none }
+  wedding = samples.wedding(frames, first.plan, earlier)
+  var chosen = selection.select(wedding, 2.0)
+  for alternate in find(wedding, chosen.pictures, edit chosen.gains, count) {
+    best = best_likeness(alternate.frame, chosen.pictures, frames, wedding)
+    if best < 0.8 * (1.0 + plain.tolerance) { continue }
+
+    // An F32 can't tell closer similarities apart.
+    expect plain.similarity(frames[alternate.frame], frames[alternate.stands_in_for]) > best - 1e-6
   }
 }
 

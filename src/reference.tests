@@ -198,7 +198,8 @@ fn Draft.deal_alternates(edit self, plan: Plan, count: Size) {
             and one.is_allowed
             and one.chapter == picture.chapter
             and needed.all(guest => one.frame.guests.has(guest))
-            and (not wants_lookalike or closest[one.frame.id].0 == picture.frame.id),
+            and (closest[one.frame.id].0 == picture.frame.id
+              or (not wants_lookalike and closest[one.frame.id].1 < 0.8)),
           one => {
             lookalike_score = one.quality * closest[one.frame.id].1.powi(4)
             (0, if wants_lookalike { lookalike_score } else { one.gain() })

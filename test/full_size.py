@@ -72,6 +72,16 @@ def check_rules(album, frames, plan):
     for picture in album:
         for id in [picture.id, *picture.alternates]:
             assert chapter_of(frames[id], plan) == picture.chapter
+    check_retakes(album, frames)
+
+
+def check_retakes(album, frames):
+    for picture in album:
+        neighbors = [other.id for other in album if other.chapter == picture.chapter]
+        for id in picture.alternates:
+            likeness = {other: similarity(frames[id], frames[other]) for other in neighbors}
+            closest = max(likeness, key=likeness.get)
+            assert closest == picture.id or likeness[closest] < 0.8 * (1 + TOLERANCE), (id, closest)
 
 
 def check_gains(album, frames, plan, star_weight=2, earlier=(), min_stars=0):
@@ -222,6 +232,12 @@ def check_hard_cases():
             check_gains(run_album("--star-weight", str(star_weight)), frames, plan, star_weight)
 
 
+def check_scarce_alternates():
+    """With this many each, pictures run out of their own lookalikes, and then of any frames."""
+    frames, _ = invent(1000, 200)
+    check_retakes(run_album("--alternates", "10"), frames)
+
+
 def main():
     frames, plan = invent()
     album = run_album()
@@ -235,6 +251,7 @@ def main():
     check_revision(frames, plan)
     check_duplicates()
     check_hard_cases()
+    check_scarce_alternates()
 
 
 main()
