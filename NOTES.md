@@ -18,6 +18,7 @@ There are none.
 12. When the minimum leaves a chapter short or a guest out, we're told, with true counts and a true reason.
 13. No frame enters for a guest who's in an earlier picture that stays.
 14. With piped frames or a piped plan, saving never replaces a file that holds something other than an album.
+15. A retake of one picture is never offered for another.
 
 ## Other rules
 - If a chapter has more favorites than its limit, the favorites win, the chapter gets nothing else, and the excess is reported. Other chapters don't shrink to make up for it, and they don't grow to make up for a shortfall.

@@ -68,6 +68,8 @@ A frame's gain is worked out like this:
 
 S is the table of similarities, with 1 on its diagonal. SIMD code builds its entries and updates the novelties, 16 frames at a time. A choice can only lower a gain, so a frame is only updated while it might still be the best, which gives the same album as updating them all. **Each gain is within 0.1%** of what these formulas give in double precision, before it's rounded to two places for printing.
 
+A picture's alternates come from its chapter. Take the picture of a frame's chapter that it's most similar to, the earliest on a tie. If their similarity is 0.8 or more, the frame is a *retake* of that picture, and is offered for no other. So a picture may get fewer alternates than were asked for, or none. Similarities are compared in single precision, and one within 0.1% of 0.8 may go either way.
+
 To try an invented wedding at full size:
 
     python3 demo/invent_wedding.py tmp/wedding 4000 80
@@ -145,6 +147,7 @@ The proofs hold for every run that finishes, whatever the vector code computes a
 - That each free choice adds the most, and the 0.1% tolerance. Small weddings are compared with plain determinants, and to the bit with a plain version that updates every frame at every turn. The built program is compared with a double-precision replay of up to 4,000 frames, and with the exact gains for 4,000 duplicates. Both kinds of test include ties, frames all rated alike, star weights of 1 and 1000, a minimum rating, and more than 86 colors.
 - That the number of cores doesn't change the album, and that the slow search, which takes over if the fast one proposes a frame that can't be added or overlooks an empty place, is never needed.
 - Which frame a guest is given, and how many alternates a picture gets and in what order.
+- That a retake of one picture is never offered for another, which is checked against double-precision similarities.
 - In a revision: that guests are placed so as to spare earlier pictures, which of those stay when not all can, that a minimum only keeps weak frames from entering, and how the rejected ones lower the gains. Revisions are compared with the same plain versions and replay.
 - Reading the frames: what each cell means, which spellings count as one guest, that the slower reader misses no row, and that the album is made from the frames that were read. The two readers are compared on an awkward file, split at every byte and with every one-byte change, and on generated files.
 - That `--revise` reads a saved album back as its pictures, which is tried on awkward ids and generated ones.

@@ -69,7 +69,7 @@ spec fn marks_risks(is_at_risk: [Bool], pictures: [Picture], wedding: Wedding) -
 
 // Returns up to `count` alternates for each picture, with each picture's best first. A picture is
 // offered its own lookalikes first. If it has none left, it's offered whichever frame of its
-// chapter would add the most to the album.
+// chapter would add the most to the album, of those that aren't retakes.
 pub fn find(
   wedding: Wedding,
   pictures: [Picture],
@@ -96,7 +96,8 @@ pub fn find(
     for at in unserved {
       picture = pictures[at].frame
       chapter = wedding.standings[picture].chapter
-      edit queue = queues.get_or_insert_by(chapter, () => queue_of(chapter, wedding, gains))
+      edit queue =
+        queues.get_or_insert_by(chapter, () => queue_of(chapter, wedding, lookalikes, gains))
       is_finished[at] = not pool.deal(pool.best_in(edit queue, picture, edit gains), picture)
     }
 
@@ -165,9 +166,11 @@ fn Pool.best_lookalike(self, edit lookalikes: Lookalikes, at: Size) -> Size? {
   none
 }
 
-fn queue_of(chapter: u32, wedding: Wedding, gains: Gains) -> Queue {
+// A retake would repeat its picture if it stood in for another, so it's only dealt as a lookalike.
+fn queue_of(chapter: u32, wedding: Wedding, lookalikes: Lookalikes, gains: Gains) -> Queue {
   (start, end) = wedding.frames_of(chapter)
-  gains.queue(List.filled_by(end - start, at => u32(start + at)))
+  frames = List.filled_by(end - start, at => u32(start + at))
+  gains.queue(frames.filter(frame => not lookalikes.is_retake[frame]))
 }
 
 fn Pool.best_in(self, edit queue: Queue, picture: Size, edit gains: Gains) -> Size? {

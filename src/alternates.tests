@@ -1,6 +1,7 @@
 import ./frames { Frame }
 import ./plain
 import ./plan { Plan }
+import ./reference
 import ./samples { chapter }
 
 // The album is just the favorites.
@@ -35,6 +36,25 @@ test "other takes of the same moment come first, from best to worst" {
 
 test "a picture with no lookalike gets something new, and not its neighbor's retake" {
   expect offers(kisses_and_cake(), ["cake", "kiss"], 1) == ["good kiss for kiss", "rings for cake"]
+}
+
+// With the same colors and guests, the similarity is 0.804 at 24 seconds apart, and 0.796 at 25.
+test "a frame is a retake from a similarity of 0.8" {
+  (gap, for_cake) = each((24, false), (25, true))
+  frames = [
+    samples.frame("cake", 0, gray: 20),
+    samples.frame("kiss", 5000),
+    samples.frame("near", 5001),
+    samples.frame("far", 5000 + gap),
+  ]
+
+  expect offers(frames, ["cake", "kiss"], 1).has("far for cake") == for_cake
+}
+
+test "a frame that's as like two pictures is a retake of the earlier" {
+  frames = [samples.frame("first", 0), samples.frame("b", 5), samples.frame("c", 5)]
+  expect offers(frames.list() + [samples.frame("last", 10)], ["first", "last"], 2)
+    == ["b for first", "c for first"]
 }
 
 test "the only picture of a requested guest has only alternates that show them" {
@@ -89,8 +109,11 @@ test "no alternate is a retake of another picture" (seed: u64, count: u8, is_rev
   }
 }
 
-test "a picture lacks an alternate only when its chapter has run out" (seed: u64) {
+test "a picture lacks an alternate only when its chapter has run out, but for others' retakes" (
+  seed: u64,
+) {
   wedding = samples.random_wedding(seed)
+  frames = samples.unpacked(wedding.frames)
   var chosen = selection.select(wedding, 2.0)
   alternates = find(wedding, chosen.pictures, edit chosen.gains, 2)
   used = chosen.pictures.map(picture => picture.frame) + alternates.map(other => other.frame)
@@ -98,7 +121,16 @@ test "a picture lacks an alternate only when its chapter has run out" (seed: u64
     if alternates.count(other => other.stands_in_for == picture.frame) == 2 { continue }
     for frame, standing in wedding.standings {
       if standing.chapter != wedding.standings[picture.frame].chapter { continue }
-      expect standing.verdict is :rejected or used.has(frame)
+      if standing.verdict is :rejected or used.has(frame) { continue }
+      expect best_likeness(frame, chosen.pictures, frames, wedding) >= 0.8 * (1.0 - plain.tolerance)
+
+      // A later picture has to be closer, but an earlier one wins a tie.
+      own = reference.similarity(frames[frame], frames[picture.frame])
+      expect chosen.pictures.any(other => {
+        likeness = reference.similarity(frames[frame], frames[other.frame])
+        wedding.standings[other.frame].chapter == standing.chapter
+          and (likeness > own or (likeness == own and other.frame < picture.frame))
+      })
     }
   }
 }

@@ -1,4 +1,5 @@
-// A frame is a lookalike of the one picture in its chapter that it's most like.
+// A frame is a lookalike of the one picture in its chapter that it's most like. If they're
+// very alike, it's also a retake of that picture.
 import parallel
 import sorted/numbers
 import ./gains { Gains }
@@ -7,6 +8,8 @@ import ./selection { Picture }
 import ./similarity { Block, Probe, lane_count }
 import ./wedding { Wedding }
 
+const least_retake_similarity: F32 = 0.8
+
 // How many frames a core takes at a time. It's enough to fill several blocks for each chapter.
 const job_size = 1024
 
@@ -14,10 +17,15 @@ const job_size = 1024
 const found_by_search = 4
 
 // The ranks of the lookalikes that picture p has left are `ranks[starts[p]..ends[p]]`.
-pub type Lookalikes { starts: List<Size>, ends: List<Size>, ranks: List<Rank> }
+pub type Lookalikes {
+  starts: List<Size>,
+  ends: List<Size>,
+  ranks: List<Rank>,
+  pub readonly is_retake: List<Bool>,  // By frame.
+}
 
 // A frame, the picture that it's most like, and its score as a stand-in for that picture.
-type Match { frame: u32, picture: u32, score: F32 }
+type Match { frame: u32, picture: u32, score: F32, is_retake: Bool }
 
 // The pictures have to be in time order, and the gains have to be those that chose them.
 pub fn Lookalikes.new(wedding: Wedding, pictures: [Picture], gains: Gains) -> Lookalikes {
@@ -40,14 +48,16 @@ pub fn Lookalikes.new(wedding: Wedding, pictures: [Picture], gains: Gains) -> Lo
 
   for at in 1..starts.size { starts[at] += starts[at - 1] }
   var ranks = List.filled(starts[pictures.size], no_rank)
+  var is_retake = List.filled(wedding.frames.size, false)
   for matches in found {
     for one in matches {
       starts[one.picture] -= 1
       ranks[starts[one.picture]] = rank_of(one.score, one.frame)
+      is_retake[one.frame] = one.is_retake
     }
   }
 
-  Lookalikes { ends: starts[1..], starts, ranks }
+  Lookalikes { ends: starts[1..], starts, ranks, is_retake }
 }
 
 // Removes the best lookalike that the picture has left, and returns it.
@@ -87,7 +97,8 @@ fn matches_in(
       for lane, frame in members {
         // The fourth power puts a fair take of the same moment above a fine one of a nearby moment.
         score = gains.quality(frame) * closest.likeness[lane].powi(4)
-        matches.push(Match { frame, picture: u32(first) + closest.probe[lane], score })
+        is_retake = closest.likeness[lane] >= least_retake_similarity
+        matches.push(Match { frame, picture: u32(first) + closest.probe[lane], score, is_retake })
       }
     }
   }
