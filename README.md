@@ -113,7 +113,7 @@ These are for whole runs on four shared cores of a Xeon with AVX-512, where time
 | 800 | 60,000 | 50 to 90 ms | 38 MB |
 | 1,000 | 100,000 | 170 ms | 75 MB |
 
-Time grows with pictures² × the frames that are rated well enough to compete, so it's two or more times longer if all are rated alike, or with `--star-weight 1`. Memory can reach 4 bytes × pictures × frames. A revision takes about as long as a first album, or less. But each rejected earlier picture costs as much as one more picture, so rejecting all 800 takes three times as long. `STET_CORES=1` keeps it to one core. The frames are read by slower code, which takes about four times as long in all, if they come from a pipe, or have a quote or a line break inside a cell, or a rating with a sign or an exponent. To time a season of 100 weddings and an enlarged one:
+Time grows with pictures² × the frames that are rated well enough to compete, so it's two or more times longer if all are rated alike, or with `--star-weight 1`. Memory can reach 4 bytes × pictures × frames. A revision takes about as long as a first album, or less. But each rejected earlier picture costs as much as one more picture, so rejecting all 800 takes three times as long. And if a guest pushes out an earlier picture, the guests are placed a second time, to try group shots. `STET_CORES=1` keeps it to one core. The frames are read by slower code, which takes about four times as long in all, if they come from a pipe, or have a quote or a line break inside a cell, or a rating with a sign or an exponent. To time a season of 100 weddings and an enlarged one:
 
     python3 bench/invent_season.py tmp/season
     time PROGRAM=tmp/album sh bench/season.sh tmp/season > /dev/null
@@ -130,9 +130,10 @@ The proofs hold for every run that finishes, whatever the vector code computes a
 - A requested guest is in a picture, or is reported missing with a true reason. "No room" means that favorites and pictures of requested guests fill every chapter that has a usable frame of them.
 - An alternate comes from its picture's chapter, and swapping in any one loses no requested guest.
 - An earlier picture that isn't rejected never loses its place to a free choice. It only leaves if its chapter is filled by favorites, other earlier pictures and frames chosen for requested guests.
+- No frame enters for a guest who's in an earlier picture that stays, whatever its rating.
 - A revision's changes and their three counts are exactly the difference between the two albums. Each change is listed once, in time order, with a true reason.
 
-**It isn't proved that a guest's frame was needed,** only that no picture from an earlier turn shows that guest. So a frame may push out an earlier picture, or leave "no room" for somebody else, though its guest is in another picture too.
+**It isn't proved that a guest's frame was needed,** only that its guest is in no picture from an earlier turn and, if the frame enters, in no earlier picture that stays. So a frame may push out an earlier picture, or leave "no room" for somebody else, though a frame that enters later shows its guest too.
 
 **Proved of reading, printing and saving:**
 - The fast reader gives one frame for each line after the first that isn't blank, if the file doesn't change meanwhile (src/loader.stet).
@@ -146,7 +147,7 @@ The proofs hold for every run that finishes, whatever the vector code computes a
 **Only tested:**
 - That each free choice adds the most, and the 0.1% tolerance. Small weddings are compared with plain determinants, and to the bit with a plain version that updates every frame at every turn. The built program is compared with a double-precision replay of up to 4,000 frames, and with the exact gains for 4,000 duplicates. Both kinds of test include ties, frames all rated alike, star weights of 1 and 1000, a minimum rating, and more than 86 colors.
 - That the number of cores doesn't change the album, and that the slow search, which takes over if the fast one proposes a frame that can't be added or overlooks an empty place, is never needed.
-- Which frame a guest is given, and how many alternates a picture gets and in what order.
+- Which frame a guest is given, when group shots are preferred, and how many alternates a picture gets and in what order.
 - That a retake of one picture is never offered for another, which is checked against double-precision similarities.
 - In a revision: that guests are placed so as to spare earlier pictures, which of those stay when not all can, that a minimum only keeps weak frames from entering, and how the rejected ones lower the gains. Revisions are compared with the same plain versions and replay.
 - Reading the frames: what each cell means, which spellings count as one guest, that the slower reader misses no row, and that the album is made from the frames that were read. The two readers are compared on an awkward file, split at every byte and with every one-byte change, and on generated files.

@@ -46,6 +46,7 @@ type Draft {
   claim only_favorites_overflow(@pictures, @wedding)
   claim every picture in @pictures { picture.turn <= @pictures.size }
   claim have_true_reasons(@pictures, @wedding)
+  claim entered_as_last_resort(@pictures, @wedding)
   claim every guest in @wedding.guests {
     if guest.number is some(number) {
       @missing_guests.has(number) != is_seen(guest, @pictures, @wedding)
@@ -187,6 +188,24 @@ pub spec fn enters_only_for_missing(pictures: [Picture], wedding: Wedding) -> Bo
   }
 }
 
+// If a frame entered for a guest, none of their earlier pictures is in the album or can be added.
+spec fn entered_as_last_resort(pictures: [Picture], wedding: Wedding) -> Bool {
+  opaque
+  every picture in pictures {
+    if picture.reason is :for_guest(at)
+        and wedding.standings.get(picture.frame)?.is_earlier != true {
+      wedding.guests.get(at) is some(guest) and every frame, standing in wedding.standings {
+        if standing.is_earlier and guest.is_in(wedding.frames, frame) {
+          not has_frame(pictures, frame)
+            and (standing.verdict is :rejected
+              or chapter_size(pictures, wedding, standing.chapter)
+                >= wedding.plan.chapters[standing.chapter].pictures)
+        }
+      }
+    }
+  }
+}
+
 pub spec fn is_ascending(pictures: [Picture]) -> Bool {
   every j in 0..pictures.size {
     every i in 0..j { pictures[i].frame < pictures[j].frame }
@@ -221,7 +240,7 @@ pub fn select(wedding: Wedding, star_weight: StarWeight) -> Selection {
   if wedding.earlier is not none {
     draft.gains.restart_search(wedding, only_earlier: true)
     while draft.best_open_frame(:earlier_pictures) is some(frame) {
-      invariant places_guests(draft.pictures, wedding)
+      invariant has_favorites(draft.pictures, wedding) and places_guests(draft.pictures, wedding)
       invariant every picture in draft.pictures { not picture.is_free_choice(wedding) }
 
       draft.add(frame, :fills_place)
@@ -231,7 +250,7 @@ pub fn select(wedding: Wedding, star_weight: StarWeight) -> Selection {
   }
 
   while draft.best_open_frame(:any_usable_frame) is some(frame) {
-    invariant places_guests(draft.pictures, wedding)
+    invariant has_favorites(draft.pictures, wedding) and places_guests(draft.pictures, wedding)
     invariant keeps_earlier(draft.pictures, wedding)
 
     draft.add(frame, :fills_place)
@@ -289,7 +308,10 @@ spec fn Draft.has_only_requests(self) -> Bool {
 
 fn Draft.place_guests(edit self, scope: Scope, preference: Preference) {
   proved require @has_only_requests()
+  proved require scope is :earlier_pictures
+    or every guest in @wedding.guests { @has_tried_earlier(guest) }
   claim identical(@wedding, old @wedding) and @has_only_requests()
+  claim every guest in @wedding.guests { @has_tried_earlier(guest) }
   claim if scope is :any_usable_frame {
     every guest in @wedding.guests { @is_done_with(guest) }
   }
@@ -301,6 +323,11 @@ fn Draft.place_guests(edit self, scope: Scope, preference: Preference) {
       every other, guest in @wedding.guests {
         @is_done_with(guest) or any later in done..order.size { order[later] == other }
       }
+    }
+
+    invariant every other, guest in @wedding.guests {
+      @has_tried_earlier(guest)
+        or (scope is :earlier_pictures and any later in done..order.size { order[later] == other })
     }
 
     guest = @wedding.guests[at]
@@ -337,6 +364,13 @@ spec fn Draft.is_done_with(self, guest: Guest) -> Bool {
     if guest.is_in(@wedding.frames, frame) {
       not @is_open(frame) or @wedding.standings[frame].is_weak
     }
+  }
+}
+
+// The guest is in the draft, or none of their earlier pictures can be added to it.
+spec fn Draft.has_tried_earlier(self, guest: Guest) -> Bool {
+  is_seen(guest, @pictures, @wedding) or every frame in 0..@is_chosen.size {
+    if guest.is_in(@wedding.frames, frame) { not @may_use(frame, :earlier_pictures) }
   }
 }
 
@@ -448,7 +482,10 @@ fn Draft.add(edit self, frame: Size, reason: Reason) {
 
   proved require (reason is :favorite) == (@wedding.standings[frame].verdict is :favorite)
   proved require if reason is :for_guest(at) {
-    @wedding.guests.get(at) is some(guest) and @lacks(guest) and guest.is_in(@wedding.frames, frame)
+    @wedding.guests.get(at) is some(guest)
+      and @lacks(guest)
+      and guest.is_in(@wedding.frames, frame)
+      and (@wedding.standings[frame].is_earlier or @has_tried_earlier(guest))
   }
 
   claim identical(@wedding, old @wedding)
@@ -465,6 +502,7 @@ fn Draft.add(edit self, frame: Size, reason: Reason) {
   @is_chosen[frame] = true
   standing = @wedding.standings[frame]
   @chapter_sizes[standing.chapter] += 1
+  remove_all(edit @missing_guests, @wedding.frames.guests(frame))
   if standing.is_earlier {
     @waiting[standing.chapter] -= 1
   } else if reason is :for_guest(_)
@@ -472,7 +510,6 @@ fn Draft.add(edit self, frame: Size, reason: Reason) {
     @pushed_out += 1
   }
 
-  remove_all(edit @missing_guests, @wedding.frames.guests(frame))
   @gains.record_choice(@wedding, frame)
 }
 
