@@ -102,6 +102,11 @@ Only the rejections that the earlier album lists count in step 2. A saved revisi
 - **Placing guests.** A guest never breaks a chapter's limit. Guests are placed greedily and never moved, so when places are scarce, one may be reported missing though some other album would show everyone. Take three chapters of one picture each, with Al in the first two, and Bo and Cy apart in the first and the last. If Al's best frame is in the first, Cy is left out. Making a frame of Cy a favorite gets Cy in. In the same way, a revision may not spare the most earlier pictures possible.
 - **Matching names.** Only case, spaces at the ends and how an accent is encoded are overlooked. So O'Neil isn't O’Neil, and since I is paired with i, the Turkish IŞIK isn't Işık. Such a guest is reported as having no tag, as is a requested name that's blank or has a `;`.
 - **Ids that can be misread.** Any id that isn't blank is taken. The table leaves out invisible direction marks, and puts `, ` between alternates, so an id that has either can look like another frame's, even a rejected one's.
+- **Names with ß.** In a name, ß and ss count as the same. So a picture of Anna Weiss meets a request for Anna Weiß.
+- **A camera whose date is ahead.** The last chapter has no end, so such a camera goes unnoticed. Its frames join that chapter, and the table shows only their time of day.
+- **Stray quotes.** Two stray quotes in the frames can hide the rows between them, since that's valid CSV for one long cell. Only the count of frames in the printout's heading shows it.
+- **A failed printout.** The album is saved before it's printed, so a failed printout can lose the list of changes. If the earlier album was saved over, a second run finds nothing changed.
+- **Saving over the printout.** Saving to the file that the printout is sent to, as in `--save out.txt > out.txt`, loses the printout with no error.
 
 ## Speed
 These are for whole runs on four shared cores of a Xeon with AVX-512, where times vary with the machine's load.
