@@ -918,3 +918,157 @@ test "a lookalike that isn't a retake may be offered for another picture" with s
     expect run_with_plan(day_plan(party: 0)) == CommandResult { stdout: expected }
   })
 }
+
+test "favorites may take a chapter over its limit, and the others keep theirs" with scenarios {
+  expected = """
+    4 pictures from 10 frames
+
+    chapter   time      frame   stars  turn  novelty   gain  note      alternates
+    Ceremony  14:10:02  vows2     4.0     1     100%  16.00  favorite  vows1, kiss2
+    Ceremony  14:45:00  pews      2.5     2     100%   5.64  favorite  kiss1, aisle
+    Party     19:00:00  cake      4.5     3      94%  21.23            toast
+    Party     21:00:00  dance1    4.0     4      94%  15.07            dance2
+
+    Unmet requests:
+    - Ceremony is 1 over its limit of 1: it has 2 favorites
+
+    """
+  with_day(() => {
+    expect run_with_plan(day_plan(`"favorites": ["vows2", "pews"]`, ceremony: 1))
+      == CommandResult { exit_code: 1, stdout: expected }
+  })
+}
+
+test "weak favorites and earlier pictures stay together in a chapter that falls short"
+    with scenarios {
+  expected = """
+    4 pictures from 10 frames
+
+    chapter   time      frame  stars  turn  novelty   gain  note      alternates
+    Ceremony  14:10:00  vows1    5.0     4      97%  30.94
+    Ceremony  14:45:00  pews     2.5     3      96%   5.42
+    Ceremony  14:55:00  aisle    3.0     1     100%   8.00  favorite
+    Party     19:30:00  toast    3.0     2      99%   7.95
+
+    Changes: 2 kept, 0 out, 2 in
+    - in vows1: fills a place
+    - in aisle: favorite
+
+    Unmet requests:
+    - Ceremony is 1 short of 4: it has 6 frames, with 3 below the minimum
+
+    """
+  with_day(() => {
+    write_file("album.csv", "id\npews\ntoast\n")
+    planned = day_plan(`"favorites": ["aisle"]`, ceremony: 4, party: 1)
+    expect run_on_day(planned, "--revise album.csv --min-stars 5")
+      == CommandResult { exit_code: 1, stdout: expected }
+  })
+}
+
+test "at a star weight of 1, only novelty counts" with scenarios {
+  expected = """
+    5 pictures from 10 frames
+
+    chapter   time      frame   stars  turn  novelty  gain  note      alternates
+    Ceremony  14:10:00  vows1     5.0     1     100%  1.00  favorite  vows2
+    Ceremony  14:45:00  pews      2.5     2     100%  1.00            kiss1
+    Ceremony  14:55:00  aisle     3.0     3      97%  0.97            kiss2
+    Party     19:30:00  toast     3.0     4      96%  0.96            cake
+    Party     21:00:03  dance2    3.5     5      94%  0.94            dance1
+
+    Every request was met.
+
+    """
+  with_day(() => {
+    planned = day_plan(`"favorites": ["vows1"]`, ceremony: 3)
+    expect run_on_day(planned, "--star-weight 1 --alternates 1")
+      == CommandResult { stdout: expected }
+  })
+}
+
+const portraits_csv = """
+  id,time,rating,guests,colors
+  al,2026-06-20 14:10:00,5,Al,a0b0c0
+  bo,2026-06-20 14:20:00,4.5,Bo,20c020
+  al_bo,2026-06-20 14:30:00,2,Al;Bo,c04020
+  cy,2026-06-20 19:00:00,4,Cy,808080
+  di,2026-06-20 19:30:00,4,Di,e0d0c0
+  dance,2026-06-20 20:00:00,3,,102030
+  """
+
+test "a poor group shot is preferred if it gets more guests in" with scenarios {
+  expected = """
+    2 pictures from 6 frames
+
+    chapter   time      frame  stars  turn  novelty   gain  note  alternates
+    Ceremony  14:30:00  al_bo    2.0     1     100%   4.00
+    Party     19:30:00  di       4.0     2     100%  15.94        cy, dance
+
+    Every request was met.
+
+    """
+  with_tool(() => {
+    write_file("frames.csv", portraits_csv)
+    planned = plan_for_guests(["Al", "Bo"], ceremony: 1, party: 1)
+    expect run_with_plan(planned) == CommandResult { stdout: expected }
+  })
+}
+
+test "missing guests are listed in the plan's order, each with a reason" with scenarios {
+  expected = """
+    2 pictures from 6 frames
+
+    chapter   time      frame  stars  turn  novelty   gain  note      alternates
+    Ceremony  14:10:00  al       5.0     2      99%  31.62            al_bo, bo
+    Party     20:00:00  dance    3.0     1     100%   8.00  favorite  cy
+
+    Unmet requests:
+    - Di isn't in the album: every frame with that tag was rejected
+    - Cy isn't in the album: favorites and other guests left no room in the chapters with a usable frame
+
+    """
+  with_tool(() => {
+    write_file("frames.csv", portraits_csv)
+    requests = `"guests": ["Di", "Cy"], "favorites": ["dance"], "rejections": ["di"]`
+    expect run_with_plan(day_plan(requests, ceremony: 1, party: 1))
+      == CommandResult { exit_code: 1, stdout: expected }
+  })
+}
+
+test "a spreadsheet's file is read, with its quoted cells, twin frames and other spellings"
+    with scenarios {
+  rows = [
+    "colors,caption,guests,rating,time,id",
+    `#102030,"the ""last"" dance",,4,2026-06-21T00:15:00.750,late`,
+    "#C0C0B0,,,5,2026-06-20 17:59:59.999,twin_b",
+    "#C0C0B0,,,5,2026-06-20 17:59:59.999,twin_a",
+    "#a04040,\"two\r\nlines\",\"Lee, Jo;Anna Weiss\",3,2026-06-20 18:00:00,toast",
+  ]
+
+  expected = """
+    3 pictures from 4 frames
+
+    chapter   time      frame   stars  turn  novelty   gain  note  alternates
+    Ceremony  17:59:59  twin_a    5.0     2      71%  22.85        twin_b
+    Party     18:00:00  toast     3.0     1     100%   8.00
+    Party     00:15:00  late      4.0     3      96%  15.30
+
+    Every request was met.
+
+    """
+  with_tool(() => {
+    write_file("frames.csv", rows.join("\r\n") + "\r\n")
+    planned = plan_for_guests(["Anna Weiß", "lee, jo"], ceremony: 1, party: 2)
+    expect run_with_plan(planned) == CommandResult { stdout: expected }
+  })
+}
+
+test "a plan that doesn't fit the frames is refused, and the frame is named" with scenarios {
+  with_day(() => {
+    expect run_with_plan(day_plan(`"favorites": ["cake"], "rejections": ["cake"]`))
+      == refused("cake is both a favorite and a rejection")
+    expect run_with_plan(day_plan().replace("14:00:00", "14:10:01"))
+      == refused("vows1 was taken before the first chapter starts")
+  })
+}
