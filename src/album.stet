@@ -3,7 +3,9 @@
 import ./alternates { Alternate }
 import ./changes { Changes }
 import ./gains { StarWeight }
-import ./selection { Picture }
+import ./picture { Picture }
+import ./rules
+import ./selection
 import ./unmet { Unmet }
 import ./wedding { Wedding }
 
@@ -57,10 +59,10 @@ pub fn Album.new(wedding: Wedding, star_weight: StarWeight, alternates_each: Siz
   claim alternates.keep_guests(result.alternates, result.pictures, wedding)
 
   // A chapter has exactly its limit, unless it can't, and then that's reported.
-  claim selection.fills_chapters(result.pictures, wedding)
-  claim selection.only_favorites_overflow(result.pictures, wedding)
+  claim rules.fills_chapters(result.pictures, wedding)
+  claim rules.only_favorites_overflow(result.pictures, wedding)
   claim every at, chapter in wedding.plan.chapters {
-    size = selection.chapter_size(result.pictures, wedding, at)
+    size = rules.chapter_size(result.pictures, wedding, at)
     unmet.reports_shortfall(result.unmet, at) == (size < chapter.pictures)
       and unmet.reports_excess(result.unmet, at) == (size > chapter.pictures)
   }
@@ -76,11 +78,11 @@ pub fn Album.new(wedding: Wedding, star_weight: StarWeight, alternates_each: Siz
 
   // An earlier picture that isn't rejected stays, unless favorites, frames for missing guests and
   // other earlier pictures fill its chapter.
-  claim selection.keeps_earlier(result.pictures, wedding)
-  claim selection.have_true_reasons(result.pictures, wedding)
+  claim rules.keeps_earlier(result.pictures, wedding)
+  claim rules.have_true_reasons(result.pictures, wedding)
 
   // No frame enters for a guest who's in an earlier picture that stays.
-  claim selection.enters_only_for_missing(result.pictures, wedding)
+  claim rules.enters_only_for_missing(result.pictures, wedding)
 
   // A revision's changes, and their counts, are exactly the difference between the two albums.
   claim (result.changes is none) == (wedding.earlier is none)

@@ -1,7 +1,7 @@
 // The album as it's saved: a CSV file with a line for each picture.
 import csv
 import ./frames
-import ./selection { Picture }
+import ./picture { Picture }
 import ./wedding { Wedding }
 
 pub fn render(wedding: Wedding, pictures: [Picture]) -> Text {

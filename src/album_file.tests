@@ -1,6 +1,7 @@
 import ./clock
 import ./plan { Plan }
 import ./samples
+import ./selection
 
 fn refusal(text: Str) -> Text? {
   _ = parse(text) catch e { return e.message }

@@ -2,7 +2,8 @@
 // size, and loses no requested guest.
 import ./gains { Gains, Queue }
 import ./lookalikes { Lookalikes }
-import ./selection { Picture, has_frame, is_seen }
+import ./picture { Picture }
+import ./rules { has_frame, is_seen }
 import ./wedding { Wedding }
 
 // Both are positions in the wedding's frames.

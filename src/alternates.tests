@@ -3,6 +3,7 @@ import ./plain
 import ./plan { Plan }
 import ./reference
 import ./samples { chapter }
+import ./selection
 
 // The album is just the favorites.
 fn offers(frames: [Frame], favorites: [Text], count: Size, guests: [Text] = []) -> List<Text> {

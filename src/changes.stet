@@ -1,6 +1,7 @@
 // How a revision differs from the earlier album. It's worked out from the finished pictures, so a
 // change to the selection can't leave a difference unreported.
-import ./selection { Picture, Reason, has_frame }
+import ./picture { Picture, Reason }
+import ./rules { has_frame }
 import ./wedding { Wedding }
 
 pub type Move = entered(Reason) | rejected | crowded_out
@@ -41,7 +42,7 @@ spec fn Change.is_true(self, wedding: Wedding, pictures: [Picture]) -> Bool {
 }
 
 pub fn find(wedding: Wedding, pictures: [Picture]) -> Changes {
-  proved require selection.is_ascending(pictures)
+  proved require rules.is_ascending(pictures)
   claim result.lists_the_difference(wedding, pictures)
   claim result.counts_the_difference(wedding, pictures)
 

@@ -3,8 +3,8 @@
 import parallel
 import sorted/numbers
 import ./gains { Gains }
+import ./picture { Picture }
 import ./rank { Rank, frame_of, no_rank, rank_of }
-import ./selection { Picture }
 import ./similarity { Block, Probe, lane_count }
 import ./wedding { Wedding }
 

@@ -5,7 +5,7 @@ import ./album { Album }
 import ./alternates { Alternate }
 import ./changes { Change, Changes }
 import ./clock
-import ./selection { Picture }
+import ./picture { Picture }
 import ./unmet { Unmet }
 import ./wedding { Wedding }
 

@@ -3,13 +3,9 @@
 // fits.
 import ./gains { Gains, StarWeight }
 import ./guests { Guest }
-import ./wedding { Standing, Wedding }
-
-// Why a frame was chosen. A guest is a position in the wedding's guests.
-pub type Reason = favorite | for_guest(Int) | fills_place
-
-// A chosen frame, with its novelty and gain as they were when its turn came. The first turn is 1.
-pub data Picture { frame: Size, turn: Int, novelty: F32, gain: F32, reason: Reason }
+import ./picture { Picture, Reason }
+import ./rules { chapter_size, has_favorites, has_frame, is_seen, places_guests }
+import ./wedding { Wedding }
 
 // The pictures are in time order, and the gains are what's left once they've all been chosen.
 pub data Selection { pictures: List<Picture>, gains: Gains }
@@ -35,7 +31,7 @@ type Draft {
 }
   claim @is_chosen.size == @wedding.frames.size
     and @chapter_sizes.size == @wedding.plan.chapters.size
-  claim are_eligible(@pictures, @wedding)
+  claim rules.are_eligible(@pictures, @wedding)
   claim every frame in 0..@is_chosen.size { @is_chosen[frame] == has_frame(@pictures, frame) }
   claim every j in 0..@pictures.size {
     every i in 0..j { @pictures[i].frame != @pictures[j].frame }
@@ -43,150 +39,15 @@ type Draft {
   claim every chapter in 0..@chapter_sizes.size {
     @chapter_sizes[chapter] == chapter_size(@pictures, @wedding, chapter)
   }
-  claim only_favorites_overflow(@pictures, @wedding)
+  claim rules.only_favorites_overflow(@pictures, @wedding)
   claim every picture in @pictures { picture.turn <= @pictures.size }
-  claim have_true_reasons(@pictures, @wedding)
+  claim rules.have_true_reasons(@pictures, @wedding)
   claim entered_as_last_resort(@pictures, @wedding)
   claim every guest in @wedding.guests {
     if guest.number is some(number) {
       @missing_guests.has(number) != is_seen(guest, @pictures, @wedding)
     }
   }
-
-pub spec fn has_frame(pictures: [Picture], frame: Int) -> Bool {
-  pictures.any(picture => picture.frame == frame)
-}
-
-pub spec fn chapter_size(pictures: [Picture], wedding: Wedding, chapter: Int) -> Int {
-  pictures.count(picture => wedding.standings.get(picture.frame)?.chapter == chapter)
-}
-
-// The frame isn't rejected, and is only weak if it's a favorite or an earlier picture.
-pub spec fn is_eligible(standing: Standing) -> Bool {
-  standing.verdict is not :rejected
-    and if standing.is_weak { standing.verdict is :favorite or standing.is_earlier }
-}
-
-pub spec fn are_eligible(pictures: [Picture], wedding: Wedding) -> Bool {
-  every picture in pictures {
-    picture.frame < wedding.frames.size and is_eligible(wedding.standings[picture.frame])
-  }
-}
-
-pub spec fn has_favorites(pictures: [Picture], wedding: Wedding) -> Bool {
-  every frame, standing in wedding.standings {
-    if standing.verdict is :favorite { has_frame(pictures, frame) }
-  }
-}
-
-// A chapter that's over its limit has nothing but favorites.
-pub spec fn only_favorites_overflow(pictures: [Picture], wedding: Wedding) -> Bool {
-  every frame, standing in wedding.standings {
-    if has_frame(pictures, frame) and standing.verdict is not :favorite {
-      chapter_size(pictures, wedding, standing.chapter)
-        <= wedding.plan.chapters[standing.chapter].pictures
-    }
-  }
-}
-
-// A chapter that's under its limit has all of its eligible frames.
-pub spec fn fills_chapters(pictures: [Picture], wedding: Wedding) -> Bool {
-  every frame, standing in wedding.standings {
-    if not has_frame(pictures, frame) and is_eligible(standing) {
-      chapter_size(pictures, wedding, standing.chapter)
-        >= wedding.plan.chapters[standing.chapter].pictures
-    }
-  }
-}
-
-pub spec fn is_seen(guest: Guest, pictures: [Picture], wedding: Wedding) -> Bool {
-  pictures.any(picture => guest.is_in(wedding.frames, picture.frame))
-}
-
-// The frame is a favorite, or shows a requested guest.
-spec fn was_asked_for(frame: Int, wedding: Wedding) -> Bool {
-  wedding.standings.get(frame)?.verdict == :favorite
-    or wedding.guests.any(guest => guest.is_in(wedding.frames, frame))
-}
-
-// The chapter has no room left, and nothing in it but frames that were asked for.
-spec fn is_taken_up(chapter: Int, pictures: [Picture], wedding: Wedding) -> Bool {
-  wedding.plan.chapters.get(chapter) is some(planned)
-    and chapter_size(pictures, wedding, chapter) >= planned.pictures
-    and every picture in pictures {
-      if wedding.standings.get(picture.frame)?.chapter == chapter {
-        was_asked_for(picture.frame, wedding)
-      }
-    }
-}
-
-// Favorites and other guests have taken up every chapter that has a usable frame of the guest.
-pub spec fn is_crowded_out(guest: Guest, pictures: [Picture], wedding: Wedding) -> Bool {
-  every frame, standing in wedding.standings {
-    if guest.is_in(wedding.frames, frame)
-        and standing.verdict is not :rejected
-        and not standing.is_weak {
-      is_taken_up(standing.chapter, pictures, wedding)
-    }
-  }
-}
-
-pub spec fn places_guests(pictures: [Picture], wedding: Wedding) -> Bool {
-  every guest in wedding.guests {
-    is_seen(guest, pictures, wedding) or is_crowded_out(guest, pictures, wedding)
-  }
-}
-
-// Just the favorites were chosen as favorites, and a guest's frame was the first to show them.
-pub spec fn have_true_reasons(pictures: [Picture], wedding: Wedding) -> Bool {
-  every picture in pictures {
-    (picture.reason is :favorite) == (wedding.standings.get(picture.frame)?.verdict == :favorite)
-      and if picture.reason is :for_guest(at) {
-        wedding.guests.get(at) is some(guest)
-          and guest.is_in(wedding.frames, picture.frame)
-          and every other in pictures {
-            if guest.is_in(wedding.frames, other.frame) {
-              other.frame == picture.frame or other.turn > picture.turn
-            }
-          }
-      }
-  }
-}
-
-spec fn Picture.is_free_choice(self, wedding: Wedding) -> Bool {
-  @reason is :fills_place and wedding.standings.get(@frame)?.is_earlier != true
-}
-
-// An earlier picture is only left out if it's rejected, or its chapter is full with no free choice.
-pub spec fn keeps_earlier(pictures: [Picture], wedding: Wedding) -> Bool {
-  every frame, standing in wedding.standings {
-    if standing.is_earlier
-        and standing.verdict is not :rejected
-        and not has_frame(pictures, frame) {
-      chapter_size(pictures, wedding, standing.chapter)
-          >= wedding.plan.chapters[standing.chapter].pictures
-        and every picture in pictures {
-          if wedding.standings.get(picture.frame)?.chapter == standing.chapter {
-            not picture.is_free_choice(wedding)
-          }
-        }
-    }
-  }
-}
-
-// No frame enters for a guest who's in an earlier picture that stays.
-pub spec fn enters_only_for_missing(pictures: [Picture], wedding: Wedding) -> Bool {
-  every picture in pictures {
-    if picture.reason is :for_guest(at)
-        and wedding.standings.get(picture.frame)?.is_earlier != true {
-      wedding.guests.get(at) is some(guest) and every frame, standing in wedding.standings {
-        if standing.is_earlier and guest.is_in(wedding.frames, frame) {
-          not has_frame(pictures, frame)
-        }
-      }
-    }
-  }
-}
 
 // If a frame entered for a guest, none of their earlier pictures is in the album or can be added.
 spec fn entered_as_last_resort(pictures: [Picture], wedding: Wedding) -> Bool {
@@ -206,25 +67,11 @@ spec fn entered_as_last_resort(pictures: [Picture], wedding: Wedding) -> Bool {
   }
 }
 
-pub spec fn is_ascending(pictures: [Picture]) -> Bool {
-  every j in 0..pictures.size {
-    every i in 0..j { pictures[i].frame < pictures[j].frame }
-  }
-}
-
-pub spec fn follows_plan(pictures: [Picture], wedding: Wedding) -> Bool {
-  is_ascending(pictures)
-    and are_eligible(pictures, wedding)
-    and has_favorites(pictures, wedding)
-    and only_favorites_overflow(pictures, wedding)
-    and fills_chapters(pictures, wedding)
-    and places_guests(pictures, wedding)
-}
-
 pub fn select(wedding: Wedding, star_weight: StarWeight) -> Selection {
-  claim follows_plan(result.pictures, wedding)
-  claim keeps_earlier(result.pictures, wedding) and have_true_reasons(result.pictures, wedding)
-  claim enters_only_for_missing(result.pictures, wedding)
+  claim rules.follows_plan(result.pictures, wedding)
+  claim rules.keeps_earlier(result.pictures, wedding)
+    and rules.have_true_reasons(result.pictures, wedding)
+  claim rules.enters_only_for_missing(result.pictures, wedding)
 
   // Otherwise a slip in the lazy searches would only show as lost speed.
   tested claim Gains.best_by_updating_all never called
@@ -241,7 +88,7 @@ pub fn select(wedding: Wedding, star_weight: StarWeight) -> Selection {
     draft.gains.restart_search(wedding, only_earlier: true)
     while draft.best_open_frame(:earlier_pictures) is some(frame) {
       invariant has_favorites(draft.pictures, wedding) and places_guests(draft.pictures, wedding)
-      invariant every picture in draft.pictures { not picture.is_free_choice(wedding) }
+      invariant every picture in draft.pictures { not rules.is_free_choice(picture, wedding) }
 
       draft.add(frame, :fills_place)
     }
@@ -251,7 +98,7 @@ pub fn select(wedding: Wedding, star_weight: StarWeight) -> Selection {
 
   while draft.best_open_frame(:any_usable_frame) is some(frame) {
     invariant has_favorites(draft.pictures, wedding) and places_guests(draft.pictures, wedding)
-    invariant keeps_earlier(draft.pictures, wedding)
+    invariant rules.keeps_earlier(draft.pictures, wedding)
 
     draft.add(frame, :fills_place)
   }

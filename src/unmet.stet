@@ -2,8 +2,9 @@
 // so a change to the selection can't leave one unreported.
 part proofs/unmet
 
-import ./selection { Picture, chapter_size, is_crowded_out, is_eligible, is_seen }
 import ./guests { Guest }
+import ./picture { Picture }
+import ./rules { chapter_size, is_crowded_out, is_eligible, is_seen }
 import ./wedding { Standing, Verdict, Wedding }
 
 // A shortfall's weak frames are just those that were left out for their rating.
@@ -97,7 +98,7 @@ spec fn Absence.is_true(self, guest: Guest, wedding: Wedding, pictures: [Picture
 }
 
 pub fn find(wedding: Wedding, pictures: [Picture]) -> List<Unmet> {
-  proved require selection.follows_plan(pictures, wedding)
+  proved require rules.follows_plan(pictures, wedding)
   claim every chapter in 0..wedding.plan.chapters.size {
     size = chapter_size(pictures, wedding, chapter)
     limit = wedding.plan.chapters[chapter].pictures
@@ -127,7 +128,7 @@ pub fn find(wedding: Wedding, pictures: [Picture]) -> List<Unmet> {
 }
 
 fn missing_guests(wedding: Wedding, pictures: [Picture]) -> List<Unmet> {
-  proved require selection.places_guests(pictures, wedding)
+  proved require rules.places_guests(pictures, wedding)
   claim every guest in wedding.guests {
     is_seen(guest, pictures, wedding) or reports_missing(result, guest.name)
   }
@@ -186,7 +187,7 @@ fn absence_of(guest: Guest, wedding: Wedding) -> Absence {
 
 fn chapter_problem(wedding: Wedding, pictures: [Picture], chapter: Size) -> Unmet? {
   require chapter < wedding.plan.chapters.size
-  proved require selection.follows_plan(pictures, wedding)
+  proved require rules.follows_plan(pictures, wedding)
   spec excess = chapter_size(pictures, wedding, chapter) - wedding.plan.chapters[chapter].pictures
   claim match result {
     none => excess == 0

@@ -1,6 +1,7 @@
 import ./frames { Frame }
 import ./plan { Plan }
 import ./samples { chapter, frame }
+import ./selection
 
 fn explanations(wedding: Wedding) -> List<Text> {
   find(wedding, selection.select(wedding, 2.0).pictures).map(unmet => unmet.explanation(wedding))

@@ -8,10 +8,9 @@ proof fn counts_agree(
   chapter: Int,
   is_of_kind: fn(Standing) -> Bool,
 ) {
-  require selection.is_ascending(pictures),
-    every picture in pictures { picture.frame < standings.size }
+  require rules.is_ascending(pictures), every picture in pictures { picture.frame < standings.size }
   require every frame, one in standings {
-    if one.chapter == chapter { selection.has_frame(pictures, frame) == is_of_kind(one) }
+    if one.chapter == chapter { rules.has_frame(pictures, frame) == is_of_kind(one) }
   }
 
   claim pictures.count(picture => standings.get(picture.frame)?.chapter == chapter)
