@@ -21,12 +21,12 @@ pub fn select(wedding: Wedding, star_weight: StarWeight) -> Selection {
   // Otherwise a slip in the lazy searches would only show as lost speed.
   tested claim Gains.best_by_updating_all never called
 
-  var draft = draft_requests(wedding, star_weight, :most_gain)
+  var (draft, losses) = draft_requests(wedding, star_weight, :most_gain)
 
   // If there wasn't room to spare for everyone's best frame, group shots may lose less.
-  if draft.losses() != (0, 0) {
-    grouped = draft_requests(wedding, star_weight, :most_missing_guests)
-    if grouped.losses() < draft.losses() { draft = grouped }
+  if losses.missing_guests > 0 or losses.pushed_out > 0 {
+    (grouped, grouped_losses) = draft_requests(wedding, star_weight, :most_missing_guests)
+    if grouped_losses < losses { draft = grouped }
   }
 
   if wedding.earlier is not none {
@@ -55,10 +55,13 @@ pub fn select(wedding: Wedding, star_weight: StarWeight) -> Selection {
 }
 
 // Returns a draft with the favorites, and as many of the requested guests as it finds room for.
-fn draft_requests(wedding: Wedding, star_weight: StarWeight, preference: Preference) -> Draft {
-  claim identical(result.wedding, wedding) and has_favorites(result.pictures, wedding)
-  claim places_guests(result.pictures, wedding)
-  claim every picture in result.pictures { picture.reason is not :fills_place }
+fn draft_requests(
+  wedding: Wedding,
+  star_weight: StarWeight,
+  preference: Preference,
+) -> (Draft, Losses) {
+  claim identical(result.0.wedding, wedding) and result.0.has_only_requests()
+  claim places_guests(result.0.pictures, wedding)
 
   var draft = Draft.new(wedding, star_weight)
   for frame, standing in wedding.standings {
@@ -69,15 +72,9 @@ fn draft_requests(wedding: Wedding, star_weight: StarWeight, preference: Prefere
     if standing.verdict is :favorite { draft.add(frame, :favorite) }
   }
 
-  // A guest only takes an earlier picture's place as a last resort.
-  if wedding.earlier is not none {
-    count_rejected_pictures(edit draft.gains, wedding)
-    draft.place_guests(:earlier_pictures, preference)
-    draft.place_guests(:spare_places, preference)
-  }
-
-  draft.place_guests(:any_usable_frame, preference)
-  draft
+  if wedding.earlier is not none { count_rejected_pictures(edit draft.gains, wedding) }
+  losses = draft.place_guests(preference)
+  (draft, losses)
 }
 
 // The couple have seen these moments and turned them down, so other takes should gain little.

@@ -14,8 +14,6 @@ type Draft {
   // How many of each chapter's earlier pictures are neither rejected nor chosen.
   waiting: List<Int>,
   missing_guests: Set<u32>,
-  // How many earlier pictures the finished album will lack because frames entered for guests.
-  pushed_out: Int = 0,
 }
   claim @is_chosen.size == @wedding.frames.size
     and @chapter_sizes.size == @wedding.plan.chapters.size
@@ -79,6 +77,17 @@ fn waiting_at_first(wedding: Wedding) -> List<Int> {
 
 fn Draft.places_left(self, chapter: Size) -> Int {
   @wedding.plan.chapters[chapter].pictures - @chapter_sizes[chapter]
+}
+
+// How many of the waiting earlier pictures there's no place left for.
+fn Draft.earlier_without_room(self) -> Int {
+  var count = 0
+  for chapter, waiting in @waiting {
+    room = max(@places_left(chapter), 0)  // Favorites may have taken the chapter over its limit.
+    if waiting > room { count += waiting - room }
+  }
+
+  count
 }
 
 // Whether the frame may be added without being a favorite.
@@ -157,14 +166,8 @@ fn Draft.add(edit self, frame: Size, reason: Reason) {
   @is_chosen[frame] = true
   standing = @wedding.standings[frame]
   @chapter_sizes[standing.chapter] += 1
+  if standing.is_earlier { @waiting[standing.chapter] -= 1 }
   remove_all(edit @missing_guests, @wedding.frames.guests(frame))
-  if standing.is_earlier {
-    @waiting[standing.chapter] -= 1
-  } else if reason is :for_guest(_)
-      and @places_left(standing.chapter) < @waiting[standing.chapter] {
-    @pushed_out += 1
-  }
-
   @gains.record_choice(@wedding, frame)
 }
 

@@ -4,8 +4,14 @@ part of selection
 // How to choose among the frames that show a missing guest.
 type Preference = most_gain | most_missing_guests
 
-// In a comparison, one missing guest outweighs any number of earlier pictures.
-fn Draft.losses(self) -> (Int, Int) { (@missing_guests.size, @pushed_out) }
+// What a way of placing the guests costs. The fields are compared in order, so one missing guest
+// outweighs any number of earlier pictures.
+type Losses {
+  missing_guests: Int,
+  pushed_out: Int,  // How many earlier pictures lost their places to frames for guests.
+}
+
+Losses is Ordered
 
 // It has all the favorites, and nothing else but guests' frames.
 spec fn Draft.has_only_requests(self) -> Bool {
@@ -13,7 +19,29 @@ spec fn Draft.has_only_requests(self) -> Bool {
     and every picture in @pictures { picture.reason is not :fills_place }
 }
 
-fn Draft.place_guests(edit self, scope: Scope, preference: Preference) {
+// Places as many of the missing guests as it finds room for.
+fn Draft.place_guests(edit self, preference: Preference) -> Losses {
+  proved require @has_only_requests()
+  claim identical(@wedding, old @wedding) and @has_only_requests()
+  claim places_guests(@pictures, @wedding)
+
+  lost_already = @earlier_without_room()
+
+  // A guest only takes an earlier picture's place as a last resort.
+  if @wedding.earlier is not none {
+    @place_guests_from(:earlier_pictures, preference)
+    @place_guests_from(:spare_places, preference)
+  }
+
+  @place_guests_from(:any_usable_frame, preference)
+  Losses {
+    missing_guests: @missing_guests.size,
+    pushed_out: @earlier_without_room() - lost_already,
+  }
+}
+
+// Makes one pass over the missing guests.
+fn Draft.place_guests_from(edit self, scope: Scope, preference: Preference) {
   proved require @has_only_requests()
   proved require scope is :earlier_pictures
     or every guest in @wedding.guests { @has_tried_earlier(guest) }
