@@ -3,7 +3,7 @@
 import ./gains { Gains, Queue }
 import ./lookalikes { Lookalikes }
 import ./picture { Picture }
-import ./rules { has_frame, is_seen }
+import ./rules { has_frame, is_seen, is_usable }
 import ./wedding { Wedding }
 
 // Both are positions in the wedding's frames.
@@ -21,13 +21,12 @@ type Pool {
   claim every picture in @pictures { @is_used.get(picture.frame) == true }
   claim every alternate in @dealt { @is_used.get(alternate.frame) == true }
 
-// Each alternate is for a picture, and none is rejected, weak, in the album, from another chapter
-// or listed twice.
+// Each alternate is for a picture, and is a usable frame of its chapter. None is in the album or
+// listed twice.
 pub spec fn are_spare(alternates: [Alternate], pictures: [Picture], wedding: Wedding) -> Bool {
   every at, alternate in alternates {
     wedding.standings.get(alternate.frame) is some(standing)
-      and standing.verdict is not :rejected
-      and not standing.is_weak
+      and is_usable(standing)
       and not has_frame(pictures, alternate.frame)
       and has_frame(pictures, alternate.stands_in_for)
       and wedding.standings.get(alternate.stands_in_for)?.chapter == standing.chapter

@@ -35,9 +35,7 @@ pub fn Gains.new(wedding: Wedding, star_weight: StarWeight) -> Gains {
 
   most_pivots += min(wedding.earlier?.size else 0, wedding.plan.rejections.size)
   var ledger = Ledger {
-    is_out: wedding.standings.map(
-      standing => standing.verdict is :rejected or standing.is_out_for_rating()
-    ),
+    ruled_out: wedding.standings.map(standing => not standing.is_eligible()),
     members: parallel.map(spans, ((start, end)) => by_quality(qualities, start, end)).flatten(),
     seats: List.filled(qualities.size, u32(0)),
     qualities,
@@ -117,7 +115,7 @@ pub fn Gains.count_as_chosen(edit self, wedding: Wedding, chosen: Size) {
   (group, lane) = shard.find(@ledger, chosen)
   pivot = group.pivot(lane, Probe.new(wedding.frames, chosen))
   @ledger.pivots.push(pivot)
-  @ledger.is_out[chosen] = true
+  @ledger.ruled_out[chosen] = true
   shard.rule_out(chosen, seat)
 }
 
@@ -128,7 +126,7 @@ pub fn Gains.restart_search(edit self, wedding: Wedding, only_earlier: Bool) {
   }
 }
 
-// Returns the frame with the highest gain, of those that aren't out in the ledger, in the chapters
+// Returns the frame with the highest gain, of those that aren't ruled out, in the chapters
 // that have room. A search never looks again at a chapter that has once had no room.
 pub fn Gains.best(edit self, wedding: Wedding, has_room: fn(Size) -> Bool) -> Size? {
   loop {
@@ -177,7 +175,7 @@ pub fn Gains.queue(self, frames: [u32]) -> Queue {
 // How a frame in a queue suits a search. One that's gone is dropped from the queue.
 pub type Fit = fits | unfit | gone
 
-// Returns the queue's frame with the highest gain, of those that fit and aren't out in the ledger.
+// Returns the queue's frame with the highest gain, of those that fit and aren't ruled out.
 pub fn Gains.best_in(
   edit self,
   wedding: Wedding,

@@ -675,7 +675,7 @@ test "a guest's weak frame isn't usable" with scenarios {
   })
 }
 
-test "a revision fills a place from the frames that are allowed" with scenarios {
+test "a revision fills a place from the usable frames" with scenarios {
   expected = """
     4 pictures from 10 frames
 

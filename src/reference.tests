@@ -10,7 +10,7 @@ type Candidate {
   chapter: Int,
   quality: F32,
   is_available: Bool,  // It's not rejected, chosen or offered.
-  is_allowed: Bool,
+  is_weak: Bool,
   is_earlier: Bool,
   novelty: F32 = 1.0,
   factor: List<F32> = [],
@@ -32,7 +32,7 @@ pub fn album(
     chapter: plan.chapters.count(chapter => chapter.starts <= frame.taken) - 1,
     quality: F32(star_weight.pow(frame.rating)),
     is_available: not plan.rejections.has(frame.id),
-    is_allowed: frame.rating >= min_stars,
+    is_weak: frame.rating < min_stars,
     is_earlier: earlier.has(frame.id),
   })
 
@@ -49,12 +49,12 @@ pub fn album(
 
 fn finished(candidates: [Candidate], plan: Plan, prefers_groups: Bool) -> Draft {
   var draft = draft_requests(candidates, plan, prefers_groups)
-  while draft.best(one => draft.is_open(one) and one.is_earlier, one => (0, one.gain()))
+  while draft.best(one => draft.can_add(one) and one.is_earlier, one => (0, one.gain()))
       is some(at) {
     draft.add(at)
   }
 
-  while draft.best(one => draft.is_open(one) and one.is_allowed, one => (0, one.gain()))
+  while draft.best(one => draft.can_add(one) and not one.is_weak, one => (0, one.gain()))
       is some(at) {
     draft.add(at)
   }
@@ -98,12 +98,12 @@ fn draft_requests(candidates: [Candidate], plan: Plan, prefers_groups: Bool) -> 
 
 fn place_guests(edit draft: Draft, plan: Plan, pass: Int, prefers_groups: Bool) {
   keys = plan.guests.keys().sorted_by(key => {
-    draft.candidates.count(one => one.frame.guests.has(key) and draft.allows(one, pass))
+    draft.candidates.count(one => one.frame.guests.has(key) and draft.can_add_in_pass(one, pass))
   })
 
   for key in keys {
     if not draft.missing.has(key) { continue }
-    best = draft.best_of(key, prefers_groups, one => draft.allows(one, pass)) else continue
+    best = draft.best_of(key, prefers_groups, one => draft.can_add_in_pass(one, pass)) else continue
     draft.add(best)
   }
 }
@@ -123,15 +123,15 @@ fn Draft.spare_places(self, chapter: Int) -> Int {
     - @candidates.count(one => one.is_earlier and one.is_available and one.chapter == chapter)
 }
 
-fn Draft.allows(self, one: Candidate, pass: Int) -> Bool {
-  @is_open(one) and match pass {
+fn Draft.can_add_in_pass(self, one: Candidate, pass: Int) -> Bool {
+  @can_add(one) and match pass {
     1 => one.is_earlier
-    2 => one.is_allowed and @spare_places(one.chapter) > 0
-    else => one.is_allowed
+    2 => not one.is_weak and @spare_places(one.chapter) > 0
+    else => not one.is_weak
   }
 }
 
-fn Draft.is_open(self, one: Candidate) -> Bool { one.is_available and @room[one.chapter] > 0 }
+fn Draft.can_add(self, one: Candidate) -> Bool { one.is_available and @room[one.chapter] > 0 }
 
 // The earliest frame wins a tie.
 fn Draft.best(self, fits: fn(Candidate) -> Bool, score: fn(Candidate) -> (Int, F32)) -> Int? {
@@ -195,7 +195,7 @@ fn Draft.deal_alternates(edit self, plan: Plan, count: Size) {
 
         at = @best(
           one => one.is_available
-            and one.is_allowed
+            and not one.is_weak
             and one.chapter == picture.chapter
             and needed.all(guest => one.frame.guests.has(guest))
             and (closest[one.frame.id].0 == picture.frame.id

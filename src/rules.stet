@@ -1,8 +1,20 @@
-// The rules that an album's pictures keep, in the words that claims use. They share no helper with
+// The rules that an album's pictures keep, in the words that claims use. They call none of
 // the code that chooses the pictures, so that one slip can't change both.
 import ./guests { Guest }
 import ./picture { Picture }
-import ./wedding { Standing, Wedding }
+import ./standing { Standing }
+import ./wedding { Wedding }
+
+// standing.stet explains these two words, and has the code's own versions.
+pub spec fn is_usable(standing: Standing) -> Bool {
+  standing.verdict is not :rejected and not standing.is_weak
+}
+
+pub spec fn is_eligible(standing: Standing) -> Bool {
+  is_usable(standing)
+    or standing.verdict is :favorite
+    or (standing.is_earlier and standing.verdict is not :rejected)
+}
 
 pub spec fn has_frame(pictures: [Picture], frame: Int) -> Bool {
   pictures.any(picture => picture.frame == frame)
@@ -10,12 +22,6 @@ pub spec fn has_frame(pictures: [Picture], frame: Int) -> Bool {
 
 pub spec fn chapter_size(pictures: [Picture], wedding: Wedding, chapter: Int) -> Int {
   pictures.count(picture => wedding.standings.get(picture.frame)?.chapter == chapter)
-}
-
-// The frame isn't rejected, and is only weak if it's a favorite or an earlier picture.
-pub spec fn is_eligible(standing: Standing) -> Bool {
-  standing.verdict is not :rejected
-    and if standing.is_weak { standing.verdict is :favorite or standing.is_earlier }
 }
 
 pub spec fn are_eligible(pictures: [Picture], wedding: Wedding) -> Bool {
@@ -74,9 +80,7 @@ spec fn is_taken_up(chapter: Int, pictures: [Picture], wedding: Wedding) -> Bool
 // Favorites and other guests have taken up every chapter that has a usable frame of the guest.
 pub spec fn is_crowded_out(guest: Guest, pictures: [Picture], wedding: Wedding) -> Bool {
   every frame, standing in wedding.standings {
-    if guest.is_in(wedding.frames, frame)
-        and standing.verdict is not :rejected
-        and not standing.is_weak {
+    if guest.is_in(wedding.frames, frame) and is_usable(standing) {
       is_taken_up(standing.chapter, pictures, wedding)
     }
   }

@@ -31,7 +31,7 @@ pub fn select(wedding: Wedding, star_weight: StarWeight) -> Selection {
 
   if wedding.earlier is not none {
     draft.gains.restart_search(wedding, only_earlier: true)
-    while draft.best_open_frame(:earlier_pictures) is some(frame) {
+    while draft.best_frame(:earlier_pictures) is some(frame) {
       invariant has_favorites(draft.pictures, wedding) and places_guests(draft.pictures, wedding)
       invariant every picture in draft.pictures { not rules.is_free_choice(picture, wedding) }
 
@@ -41,7 +41,7 @@ pub fn select(wedding: Wedding, star_weight: StarWeight) -> Selection {
     draft.gains.restart_search(wedding, only_earlier: false)
   }
 
-  while draft.best_open_frame(:any_usable_frame) is some(frame) {
+  while draft.best_frame(:any_usable_frame) is some(frame) {
     invariant has_favorites(draft.pictures, wedding) and places_guests(draft.pictures, wedding)
     invariant rules.keeps_earlier(draft.pictures, wedding)
 

@@ -127,8 +127,7 @@ test "if the lazy search slips, the best frame is still found" {
 
   var draft = Draft.new(wedding, 2.0)
   draft.gains = Gains.new(mistaken, 2.0)
-  expect draft.best_open_frame(:any_usable_frame).map(frame => copy wedding.frames.id(frame))
-    == "kiss 3"
+  expect draft.best_frame(:any_usable_frame).map(frame => copy wedding.frames.id(frame)) == "kiss 3"
   expect draft.best_frame_of(wedding.guests[0], :any_usable_frame, :most_gain)
       .map(frame => copy wedding.frames.id(frame))
     == "kiss 3"

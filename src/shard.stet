@@ -14,9 +14,9 @@ pub data Seat { shard: Size, group: Size, lane: Size }
 // What the shards all read.
 pub data Ledger {
   qualities: List<F32>,
-  is_out: List<Bool>,  // Whether each frame is rejected, out for its rating or chosen.
-  members: List<u32>,  // Each chapter's frames, from the highest quality down.
-  seats: List<u32>,    // For each frame, its group's turn in the deal × `lane_count` + its lane.
+  ruled_out: List<Bool>,  // Whether each frame has been chosen, or was never eligible.
+  members: List<u32>,     // Each chapter's frames, from the highest quality down.
+  seats: List<u32>,       // For each frame, its group's turn in the deal × `lane_count` + its lane.
   pivots: List<Pivot> = [],
   most_pivots: Size,
 }
@@ -78,7 +78,7 @@ pub fn Shard.update(edit self, wedding: Wedding, ledger: Ledger, number: Size) {
     members = ledger.members[slot.start..slot.end]
     group.load(wedding.frames, members, ledger.qualities)
     for lane, frame in members {
-      if ledger.is_out[frame] { group.rule_out(lane) }
+      if ledger.ruled_out[frame] { group.rule_out(lane) }
     }
 
     slot.group = Box.of(group)

@@ -4,8 +4,9 @@ part proofs/unmet
 
 import ./guests { Guest }
 import ./picture { Picture }
-import ./rules { chapter_size, is_crowded_out, is_eligible, is_seen }
-import ./wedding { Standing, Verdict, Wedding }
+import ./rules { chapter_size, is_crowded_out, is_eligible, is_seen, is_usable }
+import ./standing { Standing, Verdict }
+import ./wedding { Wedding }
 
 // A shortfall's weak frames are just those that were left out for their rating.
 pub type Unmet =
@@ -64,35 +65,31 @@ spec fn count_marked(wedding: Wedding, chapter: Int, verdict: Verdict) -> Int {
 
 spec fn Absence.is_true(self, guest: Guest, wedding: Wedding, pictures: [Picture]) -> Bool {
   is_tagged = any frame in 0..wedding.frames.size { guest.is_in(wedding.frames, frame) }
-  is_unrejected = any frame, standing in wedding.standings {
+  has_unrejected = any frame, standing in wedding.standings {
     guest.is_in(wedding.frames, frame) and standing.verdict is not :rejected
   }
 
-  is_usable = any frame, standing in wedding.standings {
-    guest.is_in(wedding.frames, frame)
-      and standing.verdict is not :rejected
-      and not standing.is_weak
+  has_usable = any frame, standing in wedding.standings {
+    guest.is_in(wedding.frames, frame) and is_usable(standing)
   }
 
   has_place = any frame, standing in wedding.standings {
     guest.is_in(wedding.frames, frame)
-      and standing.verdict is not :rejected
-      and not standing.is_weak
+      and is_usable(standing)
       and wedding.plan.chapters[standing.chapter].pictures > 0
   }
 
   has_rival = any frame, standing in wedding.standings {
     guest.is_in(wedding.frames, frame)
-      and standing.verdict is not :rejected
-      and not standing.is_weak
+      and is_usable(standing)
       and chapter_size(pictures, wedding, standing.chapter) > 0
   }
 
   match self {
     :never_tagged => not is_tagged
-    :always_rejected => is_tagged and not is_unrejected
-    :below_minimum => is_unrejected and not is_usable
-    :zero_limit => is_usable and not has_place
+    :always_rejected => is_tagged and not has_unrejected
+    :below_minimum => has_unrejected and not has_usable
+    :zero_limit => has_usable and not has_place
     :no_room => has_place and has_rival and is_crowded_out(guest, pictures, wedding)
   }
 }
@@ -210,7 +207,9 @@ fn chapter_problem(wedding: Wedding, pictures: [Picture], chapter: Size) -> Unme
   proof counts_agree(pictures, wedding.standings, chapter, one => is_eligible(one))
   shot = wedding.standings.count(one => one.chapter == chapter)
   rejected = wedding.standings.count(one => one.chapter == chapter and one.verdict is :rejected)
-  weak = wedding.standings.count(one => one.chapter == chapter and one.is_out_for_rating())
+  weak = wedding.standings.count(
+    one => one.chapter == chapter and one.verdict is not :rejected and not one.is_eligible()
+  )
   :too_few_frames(chapter, shot, rejected, weak)
 }
 

@@ -4,26 +4,7 @@ import ./catalog { Catalog, has_distinct_ids, has_id }
 import ./frames { Rating }
 import ./guests { Guest, are_requested, have_their_frames }
 import ./plan { Plan }
-
-pub type Verdict = favorite | rejected | undecided
-
-// What the plan says about one frame. The chapter is a position in the plan's list. An earlier
-// picture is one from the album that's being revised, whatever its verdict is now. A weak frame is
-// one that's rated below the minimum, whatever else it is.
-pub data Standing {
-  chapter: u32,
-  verdict: Verdict,
-  is_earlier: Bool = false,
-  is_weak: Bool = false,
-}
-
-// Whether the program may pick the frame, or offer it as an alternate.
-pub fn Standing.is_usable(self) -> Bool { @verdict is not :rejected and not @is_weak }
-
-// The minimum keeps out neither a favorite nor an earlier picture.
-pub fn Standing.is_out_for_rating(self) -> Bool {
-  @is_weak and @verdict is :undecided and not @is_earlier
-}
+import ./standing { Standing, Verdict }
 
 // A frame's position in `frames` is also its standing's.
 pub type Wedding {

@@ -109,8 +109,8 @@ def check_gains(album, frames, plan, star_weight=2, earlier=(), min_stars=0):
         assert abs(picture.gain - gains[picture.id]) <= TOLERANCE * gains[picture.id] + ROUNDING
         if picture.id not in plan["favorites"] and not missing_guests:
             rivals = [id for id in gains if room[chapters[id]] > 0]
-            allowed = [id for id in rivals if frames[id].rating >= min_stars]
-            rivals = [id for id in rivals if id in earlier] or allowed
+            usable = [id for id in rivals if frames[id].rating >= min_stars]
+            rivals = [id for id in rivals if id in earlier] or usable
             best = max(gains[id] for id in rivals)
             assert picture.id in rivals and gains[picture.id] >= best * (1 - TOLERANCE), picture
 

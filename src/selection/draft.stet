@@ -1,7 +1,7 @@
 // An album as it's being chosen: what's in it, what room is left, and how a frame is added.
 part of selection
 
-// Which of the open frames a choice may use. A spare place is one that no earlier picture is
+// Which of the eligible frames a choice is among. A spare place is one that no earlier picture is
 // waiting for. An earlier picture may be weak, since the minimum is only for frames that enter.
 type Scope = earlier_pictures | spare_places | any_usable_frame
 
@@ -90,19 +90,15 @@ fn Draft.earlier_without_room(self) -> Int {
   count
 }
 
-// Whether the frame may be added without being a favorite.
-fn Draft.is_open(self, frame: Size) -> Bool {
-  standing = @wedding.standings[frame]
-  not @is_chosen[frame]
-    and standing.verdict is not :rejected
-    and not standing.is_out_for_rating()
-    and @chapter_sizes[standing.chapter] < @wedding.plan.chapters[standing.chapter].pictures
+fn Draft.has_room(self, chapter: Size) -> Bool {
+  @chapter_sizes[chapter] < @wedding.plan.chapters[chapter].pictures
 }
 
-fn Draft.may_use(self, frame: Size, scope: Scope) -> Bool {
+// Whether a choice in this scope could take the frame now. Favorites go in without asking.
+fn Draft.can_add(self, frame: Size, scope: Scope) -> Bool {
   standing = @wedding.standings[frame]
-  @is_open(frame) and match scope {
-    :earlier_pictures => standing.is_earlier
+  not @is_chosen[frame] and @has_room(standing.chapter) and match scope {
+    :earlier_pictures => standing.is_earlier and standing.is_eligible()
     :spare_places =>
       standing.is_usable() and @places_left(standing.chapter) > @waiting[standing.chapter]
     :any_usable_frame => standing.is_usable()
@@ -115,34 +111,36 @@ fn Draft.lacks(self, guest: Guest) -> Bool {
 
 // The earliest frame wins a tie. The lazy search only proposes a frame. If it ever slipped, the
 // plain one would take over, so the chapters are filled whatever it says.
-fn Draft.best_open_frame(edit self, scope: Scope) -> Size? {
+fn Draft.best_frame(edit self, scope: Scope) -> Size? {
   claim if result is some(frame) {
-    frame < @is_chosen.size and @may_use(frame, scope)
+    frame < @is_chosen.size and @can_add(frame, scope)
   } else {
-    every frame in 0..@is_chosen.size { not @may_use(frame, scope) }
+    every frame in 0..@is_chosen.size { not @can_add(frame, scope) }
   }
 
   (sizes, chapters) = (@chapter_sizes[..], @wedding.plan.chapters[..])
   proposed = @gains.best(@wedding, chapter => sizes[chapter] < chapters[chapter].pictures)
-  if proposed is some(frame) and frame < @is_chosen.size and @may_use(frame, scope) { return frame }
+  if proposed is some(frame) and frame < @is_chosen.size and @can_add(frame, scope) { return frame }
 
-  var open = List<u32>()
+  var candidates = List<u32>()
   for frame in 0..@is_chosen.size {
-    invariant every listed in open { listed < frame and @may_use(listed, scope) }
+    invariant every listed in candidates { listed < frame and @can_add(listed, scope) }
 
-    if @may_use(frame, scope) { open.push(u32(frame)) }
+    if @can_add(frame, scope) { candidates.push(u32(frame)) }
   }
 
-  if open.is_empty() { none } else { @gains.best_by_updating_all(@wedding, open) }
+  if candidates.is_empty() { none } else { @gains.best_by_updating_all(@wedding, candidates) }
 }
 
 fn Draft.add(edit self, frame: Size, reason: Reason) {
   proved require frame < @is_chosen.size and not @is_chosen[frame]
+  proved require rules.is_eligible(@wedding.standings[frame])
 
   // A favorite may break its chapter's limit, so nothing else can have been chosen before it.
-  proved require @is_open(frame) or every other, standing in @wedding.standings {
-    if other == frame or @is_chosen[other] { standing.verdict is :favorite }
-  }
+  proved require @has_room(@wedding.standings[frame].chapter)
+    or every other, standing in @wedding.standings {
+      if other == frame or @is_chosen[other] { standing.verdict is :favorite }
+    }
 
   proved require (reason is :favorite) == (@wedding.standings[frame].verdict is :favorite)
   proved require if reason is :for_guest(at) {

@@ -86,7 +86,7 @@ fn Draft.missing_guests_in_order(self, scope: Scope) -> List<Int> {
     }
 
     if @lacks(guest) {
-      queue.push((guest.frames.count(frame => @may_use(frame, scope)), at))
+      queue.push((guest.frames.count(frame => @can_add(frame, scope)), at))
     }
   }
 
@@ -96,16 +96,14 @@ fn Draft.missing_guests_in_order(self, scope: Scope) -> List<Int> {
 // The guest is in the draft, or none of their usable frames can be added to it.
 spec fn Draft.is_done_with(self, guest: Guest) -> Bool {
   is_seen(guest, @pictures, @wedding) or every frame in 0..@is_chosen.size {
-    if guest.is_in(@wedding.frames, frame) {
-      not @is_open(frame) or @wedding.standings[frame].is_weak
-    }
+    if guest.is_in(@wedding.frames, frame) { not @can_add(frame, :any_usable_frame) }
   }
 }
 
 // The guest is in the draft, or none of their earlier pictures can be added to it.
 spec fn Draft.has_tried_earlier(self, guest: Guest) -> Bool {
   is_seen(guest, @pictures, @wedding) or every frame in 0..@is_chosen.size {
-    if guest.is_in(@wedding.frames, frame) { not @may_use(frame, :earlier_pictures) }
+    if guest.is_in(@wedding.frames, frame) { not @can_add(frame, :earlier_pictures) }
   }
 }
 
@@ -113,22 +111,22 @@ spec fn Draft.has_tried_earlier(self, guest: Guest) -> Bool {
 fn Draft.best_frame_of(edit self, guest: Guest, scope: Scope, preference: Preference) -> Size? {
   proved require every frame in guest.frames { frame < @is_chosen.size }
   claim if result is some(frame) {
-    guest.frames.any(listed => listed == frame) and @may_use(frame, scope)
+    guest.frames.any(listed => listed == frame) and @can_add(frame, scope)
   } else {
-    every frame in guest.frames { not @may_use(frame, scope) }
+    every frame in guest.frames { not @can_add(frame, scope) }
   }
 
-  var open = guest.frames.filter(frame => @may_use(frame, scope))
-  if open.is_empty() { return none }
+  var candidates = guest.frames.filter(frame => @can_add(frame, scope))
+  if candidates.is_empty() { return none }
   if preference is :most_missing_guests {
-    most = open.map(frame => @missing_in(frame)).max()
-    open.retain(frame => @missing_in(frame) == most)
+    most = candidates.map(frame => @missing_in(frame)).max()
+    candidates.retain(frame => @missing_in(frame) == most)
   }
 
-  var queue = @gains.queue(open)
+  var queue = @gains.queue(candidates)
   proposed = @gains.best_in(@wedding, edit queue, _ => :fits)
-  if proposed is some(frame) and open.any(listed => listed == frame) { return frame }
-  @gains.best_by_updating_all(@wedding, open)
+  if proposed is some(frame) and candidates.any(listed => listed == frame) { return frame }
+  @gains.best_by_updating_all(@wedding, candidates)
 }
 
 fn Draft.missing_in(self, frame: Size) -> Int {
