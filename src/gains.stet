@@ -11,6 +11,7 @@ import sorted/numbers
 import ./rank { Rank, frame_of, is_higher, no_rank, rank_of, score_of }
 import ./shard { Ledger, Shard, shard_count }
 import ./similarity { Probe, lane_count }
+import ./standing { Scope }
 import ./wedding { Wedding }
 
 // What one more star multiplies a frame's gain by. At 1, ratings don't count.
@@ -22,7 +23,8 @@ const close_share: F32 = 0.9
 pub type Gains {
   ledger: Ledger,
   shards: List<Shard>,
-  turn_pivots: List<Size> = [],  // For each turn, its pivot's position in the ledger.
+  turn_pivots: List<Size> = [],      // For each turn, its pivot's position in the ledger.
+  scope: Scope = :any_usable_frame,  // What the shards are searching.
 }
 
 pub fn Gains.new(wedding: Wedding, star_weight: StarWeight) -> Gains {
@@ -119,16 +121,13 @@ pub fn Gains.count_as_chosen(edit self, wedding: Wedding, chosen: Size) {
   shard.rule_out(chosen, seat)
 }
 
-// From now on, `best` looks at just the earlier pictures, or else at all the frames, as at first.
-pub fn Gains.restart_search(edit self, wedding: Wedding, only_earlier: Bool) {
-  for edit shard in @shards {
-    shard.restart(@ledger, leader => not only_earlier or wedding.standings[leader].is_earlier)
-  }
-}
-
-// Returns the frame with the highest gain, of those that aren't ruled out, in the chapters
-// that have room. A search never looks again at a chapter that has once had no room.
-pub fn Gains.best(edit self, wedding: Wedding, has_room: fn(Size) -> Bool) -> Size? {
+// Returns the frame with the highest gain, of those that aren't ruled out, in the chapters that
+// have room. Until the scope changes, it never looks again at a chapter that has once had no room.
+//
+// Only the scope of the earlier pictures narrows the search. In any other, it's for the caller to
+// see that the frame is in scope.
+pub fn Gains.best(edit self, wedding: Wedding, scope: Scope, has_room: fn(Size) -> Bool) -> Size? {
+  if scope != @scope { @restart_search(wedding, scope) }
   loop {
     var best = no_rank, floor = no_rank, owner = 0
     for at, shard in @shards {
@@ -153,6 +152,15 @@ pub fn Gains.best(edit self, wedding: Wedding, has_room: fn(Size) -> Bool) -> Si
     } else {
       shortlist.catch_up(@ledger.pivots)
     }
+  }
+}
+
+fn Gains.restart_search(edit self, wedding: Wedding, scope: Scope) {
+  @scope = scope
+  for edit shard in @shards {
+    shard.restart(@ledger, leader => {
+      scope is not :earlier_pictures or wedding.standings[leader].is_earlier
+    })
   }
 }
 

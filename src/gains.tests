@@ -68,7 +68,7 @@ test "the best frame, and the best in a queue, are those that updating every fra
     ranks = left.map(frame => rank_of(eager.quality(frame) * eager.novelty(wedding, frame), frame))
     var best = frame_of(ranks.max() else no_rank)
     if rng.chance(0.7) {
-      expect lazy.best(wedding, _ => true) == best
+      expect lazy.best(wedding, :any_usable_frame, _ => true) == best
     } else {
       unfit = best
       best = frame_of(ranks.filter(rank => frame_of(rank) != unfit).max() else break)

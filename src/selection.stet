@@ -7,6 +7,7 @@ import ./gains { Gains, StarWeight }
 import ./guests { Guest }
 import ./picture { Picture, Reason }
 import ./rules { chapter_size, has_favorites, has_frame, is_seen, places_guests }
+import ./standing { Scope }
 import ./wedding { Wedding }
 
 // The pictures are in time order, and the gains are what's left once they've all been chosen.
@@ -30,15 +31,12 @@ pub fn select(wedding: Wedding, star_weight: StarWeight) -> Selection {
   }
 
   if wedding.earlier is not none {
-    draft.gains.restart_search(wedding, only_earlier: true)
     while draft.best_frame(:earlier_pictures) is some(frame) {
       invariant has_favorites(draft.pictures, wedding) and places_guests(draft.pictures, wedding)
       invariant every picture in draft.pictures { not rules.is_free_choice(picture, wedding) }
 
       draft.add(frame, :fills_place)
     }
-
-    draft.gains.restart_search(wedding, only_earlier: false)
   }
 
   while draft.best_frame(:any_usable_frame) is some(frame) {

@@ -23,3 +23,9 @@ pub fn Standing.is_usable(self) -> Bool { @verdict is not :rejected and not @is_
 pub fn Standing.is_eligible(self) -> Bool {
   @verdict is not :rejected and (not @is_weak or @verdict is :favorite or @is_earlier)
 }
+
+// Which of the eligible frames a choice is among.
+pub type Scope =
+  | earlier_pictures  // These may be weak.
+  | spare_places      // Usable frames, in chapters with a place that no earlier picture waits for.
+  | any_usable_frame

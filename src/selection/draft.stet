@@ -1,10 +1,6 @@
 // An album as it's being chosen: what's in it, what room is left, and how a frame is added.
 part of selection
 
-// Which of the eligible frames a choice is among. A spare place is one that no earlier picture is
-// waiting for. An earlier picture may be weak, since the minimum is only for frames that enter.
-type Scope = earlier_pictures | spare_places | any_usable_frame
-
 type Draft {
   wedding: read Wedding,
   gains: Gains,
@@ -119,7 +115,7 @@ fn Draft.best_frame(edit self, scope: Scope) -> Size? {
   }
 
   (sizes, chapters) = (@chapter_sizes[..], @wedding.plan.chapters[..])
-  proposed = @gains.best(@wedding, chapter => sizes[chapter] < chapters[chapter].pictures)
+  proposed = @gains.best(@wedding, scope, chapter => sizes[chapter] < chapters[chapter].pictures)
   if proposed is some(frame) and frame < @is_chosen.size and @can_add(frame, scope) { return frame }
 
   var candidates = List<u32>()
