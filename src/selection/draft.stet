@@ -32,8 +32,10 @@ type Draft {
   }
 
 // If a frame entered for a guest, none of their earlier pictures is in the album or can be added.
+//
+// A finished album needs just the first half, which is `rules.enters_only_for_missing`. A draft
+// needs the second half too, or the next frame that's added could be one of those pictures.
 spec fn entered_as_last_resort(pictures: [Picture], wedding: Wedding) -> Bool {
-  opaque
   every picture in pictures {
     if picture.reason is :for_guest(at)
         and wedding.standings.get(picture.frame)?.is_earlier != true {
