@@ -4,6 +4,15 @@ import ./frames
 import ./picture { Picture }
 import ./wedding { Wedding }
 
+const column_names: List<Text> = ["id", "chapter"]
+const header: Text = column_names.join(",")
+
+// The header is longest as a spreadsheet leaves it, with a byte-order mark and CR LF.
+pub const most_header_bytes = "\u{feff}{header}\r\n".size
+
+// `start` needn't be more than a file's first `most_header_bytes`.
+pub fn has_header(start: [u8]) -> Bool { start.utf8_lossy().lines().first() == header }
+
 pub fn render(wedding: Wedding, pictures: [Picture]) -> Text {
   // Read as CSV, the text has just these cells, whatever is in them.
   claim csv.is_written_table(result, rows_of(wedding, pictures), ',', for_people: false)
@@ -29,7 +38,7 @@ fn rows_of(wedding: Wedding, pictures: [Picture]) -> List<List<Text>> {
       and result[at + 1][1] == chapter.name
   }
 
-  var rows: List<List<Text>> = [["id", "chapter"]]
+  var rows: List<List<Text>> = [column_names]
   for picture in pictures {
     chapter = wedding.plan.chapters[wedding.standings[picture.frame].chapter]
     rows.push([wedding.frames.id(picture.frame), chapter.name])

@@ -1,6 +1,7 @@
 // album FRAMES PLAN
 //
-// Reads the files, prints the album and may save it. Only this module and the loader use ports.
+// Reads the files, prints the album and may save it. Only this module, the loader and the guard on
+// --save use ports.
 import cli
 import io
 import system
@@ -10,8 +11,9 @@ import ./catalog { Catalog }
 import ./frames { BadInput, Rating }
 import ./gains { StarWeight }
 import ./loader
-import ./plan
+import ./plan { Plan }
 import ./report
+import ./save_guard { Sources }
 import ./wedding { Wedding }
 
 const exit_unmet_requests = 1
@@ -31,12 +33,26 @@ data Options {
 
 Options is cli.Cli { frames as "FRAMES", plan as "PLAN" }
 
+fn Options.sources(self) -> Sources { Sources { frames: @frames.path(), plan: @plan.path() } }
+
+// What the files hold, before it's checked that they fit together.
+data Inputs { frames: Catalog, plan: Plan, earlier: List<Text>? }
+
+fn read_inputs(options: Options) -> Inputs {
+  shot = loader.read_in_pieces(options.frames.path())
+    else Catalog.of(read_file(options.frames, frames.parse))
+  planned = read_file(options.plan, plan.parse)
+  earlier = options.revise.map(file => read_file(file, album_file.parse))
+  Inputs { frames: shot, plan: planned, earlier }
+}
+
 fn read_file<T: Owned>(file: cli.File, parse: fn(Str) -> T fails BadInput) -> T {
   text = io.read_text(file.path()) catch e { fail BadInput { message: "{e.unquoted()}" } }
   parse(text) catch e { fail BadInput { message: "{file.path()}: {e.message}" } }
 }
 
-fn read_wedding(options: Options) -> Wedding {
+// Any bad input but a wrong option is refused here.
+fn prepare_wedding(options: Options) -> Wedding {
   // No request is dropped or changed between the plan's parser and the album.
   claim if succeeds {
     last plan.parse returned planned and identical(result.plan, planned)
@@ -53,19 +69,13 @@ fn read_wedding(options: Options) -> Wedding {
 
   claim if succeeds { result.min_stars == options.min_stars }
 
-  // If there's no telling, `save` fails, and the album is still printed.
-  if options.save is some(file) and (is_frames_or_plan(file.path(), options) catch _ { false }) {
-    fail BadInput { message: "{file.path()}: can't save over the frames or the plan" }
+  if options.save is some(file) {
+    save_guard.check_before_reading(file.path(), options.sources())
   }
 
-  shot = loader.read_in_pieces(options.frames.path())
-    else Catalog.of(read_file(options.frames, frames.parse))
-  planned = read_file(options.plan, plan.parse)
-  earlier = options.revise.map(file => read_file(file, album_file.parse))
-
-  // This comes after the reading, since whatever fills the pipe may be writing the file too.
-  if options.save is some(file) and (may_be_piped_in(file.path(), options) catch _ { false }) {
-    fail BadInput { message: "{file.path()}: with piped input, can only save over an album" }
+  Inputs { frames: shot, plan: planned, earlier } = read_inputs(options)
+  if options.save is some(file) {
+    save_guard.check_after_reading(file.path(), options.sources())
   }
 
   Wedding.new(shot, planned, earlier, options.min_stars) catch mismatch {
@@ -73,41 +83,16 @@ fn read_wedding(options: Options) -> Wedding {
   }
 }
 
-fn is_frames_or_plan(path: Path, options: Options) -> Bool {
-  io.is_same_file(path, options.frames.path()) or io.is_same_file(path, options.plan.path())
-}
-
-// A pipe's source can't be known, so it may be any ordinary file that isn't empty or an album.
-fn may_be_piped_in(path: Path, options: Options) -> Bool {
-  (was_pipe(options.frames) or was_pipe(options.plan))
-    and io.stat(path)?.kind is some(:file)
-    and not is_empty_or_album(path)
-}
-
-// A named pipe may be gone once it's been read.
-fn was_pipe(input: cli.File) -> Bool { io.stat(input.path())?.kind is none | some(:pipe) }
-
-fn is_empty_or_album(path: Path) -> Bool {
-  // The longest way to write that line has a byte-order mark and CR LF.
-  var start = [u8(0); 16]
-  size = io.open(path).read_at(0, edit start)
-  size == 0 or start[..size].utf8_lossy().lines().first() == "id,chapter"
-}
-
 fn save(options: Options, wedding: Wedding, album: Album) {
   claim before io.save(target, contents, _) {
     contents == album_file.render(wedding, album.pictures).bytes
-      and last is_frames_or_plan(target, _) returned false
-      and last may_be_piped_in(target, _) returned false
+      and last save_guard.check_before_saving(target, _) returned _
   }
 
   claim if succeeds and options.save is not none { io.save returned _ }
 
   path = options.save?.path() else return
-  if is_frames_or_plan(path, options) or may_be_piped_in(path, options) {
-    fail io.error(path, :denied)
-  }
-
+  save_guard.check_before_saving(path, options.sources())
   io.save(path, album_file.render(wedding, album.pictures))
 }
 
@@ -121,9 +106,9 @@ fn main() -> u8 {
     }
 
   claim (result == 3) == (io.with_stdout failed _ or save failed _)
-  claim if read_wedding returned _ { Album.new.calls.size == 1 }
+  claim if prepare_wedding returned _ { Album.new.calls.size == 1 }
   claim before Album.new(given, _, _) {
-    last read_wedding returned wedding and identical(given, wedding)
+    last prepare_wedding returned wedding and identical(given, wedding)
   }
 
   // What's saved is the album that's printed, and nothing else is ever written.
@@ -138,7 +123,7 @@ fn main() -> u8 {
   claim never uses files except [files.read, save]
 
   options = cli.read<Options>("album") catch e { return cli.report(e) }
-  wedding = read_wedding(options) catch e {
+  wedding = prepare_wedding(options) catch e {
     return io.report(exit_bad_input, "album: {system.unquoted_line(e.message)}")
   }
 
