@@ -6,11 +6,10 @@
 //
 // Work goes in rounds. Each shard finds its best few frames, on a core of its own. Then frames are
 // chosen from those shortlists alone, for as long as they beat all that were left off.
-import parallel
-import sorted/numbers
+import ./ledger { Ledger, shard_count }
 import ./rank { Rank, frame_of, is_higher, no_rank, rank_of, score_of }
-import ./shard { Ledger, Shard, shard_count }
-import ./similarity { Probe, lane_count }
+import ./shard { Shard }
+import ./similarity { Probe }
 import ./standing { Scope }
 import ./wedding { Wedding }
 
@@ -28,55 +27,9 @@ pub type Gains {
 }
 
 pub fn Gains.new(wedding: Wedding, star_weight: StarWeight) -> Gains {
-  qualities = qualities_of(wedding, star_weight)
-  spans = List.filled_by(wedding.plan.chapters.size, chapter => wedding.frames_of(chapter))
-  var most_pivots: Size = wedding.plan.favorites.size
-  for chapter, (start, end) in spans {
-    most_pivots += min(wedding.plan.chapters[chapter].pictures, end - start)
-  }
-
-  most_pivots += min(wedding.earlier?.size else 0, wedding.plan.rejections.size)
-  var ledger = Ledger {
-    ruled_out: wedding.standings.map(standing => not standing.is_eligible()),
-    members: parallel.map(spans, ((start, end)) => by_quality(qualities, start, end)).flatten(),
-    seats: List.filled(qualities.size, u32(0)),
-    qualities,
-    most_pivots,
-  }
-
-  var shards = List.filled_by(shard_count, _ => Shard.new(wedding)), turn = 0
-  for chapter, (start, end) in spans {
-    // The earlier pictures have groups of their own, so that they can be searched by themselves.
-    middle = start + put_earlier_first(edit ledger.members[start..end], wedding)
-    for (from, to) in [(start, middle), (middle, end)] {
-      for first in from..to by lane_count {
-        last = min(first + lane_count, to)
-        for at in first..last {
-          ledger.seats[ledger.members[at]] = u32(turn * lane_count + at - first)
-        }
-
-        shards[turn % shard_count].add_group(ledger, first, last, chapter)
-        turn += 1
-      }
-    }
-  }
-
+  ledger = Ledger.new(wedding, qualities_of(wedding, star_weight))
+  shards = List.filled_by(shard_count, number => Shard.new(wedding, ledger, Size(number)))
   Gains { ledger, shards }
-}
-
-fn by_quality(qualities: [F32], start: Size, end: Size) -> List<u32> {
-  var flipped = List.filled_by(end - start, at => ~rank_of(qualities[start + at], u32(start + at)))
-  numbers.sort_u64s(edit flipped)
-  flipped.map(rank => frame_of(~rank))
-}
-
-// Returns how many earlier pictures there are. Both they and the other frames keep their order.
-fn put_earlier_first(edit frames: [u32], wedding: Wedding) -> Size {
-  if wedding.earlier is none { return 0 }
-  earlier = frames.filter(frame => wedding.standings[frame].is_earlier)
-  others = frames.filter(frame => not wedding.standings[frame].is_earlier)
-  for at, frame in earlier + others { frames[at] = frame }
-  earlier.size
 }
 
 // Powers are slow, and nearly every rating is a whole number of tenths.

@@ -1,34 +1,13 @@
 // One core's share of the groups. It keeps a bound for each, and finds its best frames by updating
 // only the groups whose bounds are high enough.
-import ./group { Group, Pivot }
+import ./group { Group }
+import ./ledger { Ledger, Seat, Span }
 import ./rank { Rank, frame_of, no_rank, rank_of }
 import ./similarity { lane_count }
 import ./wedding { Wedding }
 
-// The groups are dealt out in turn, so that the shards have much the same work.
-pub const shard_count = 4
-
-// Where a frame is: a shard, one of its groups and a lane.
-pub data Seat { shard: Size, group: Size, lane: Size }
-
-// What the shards all read.
-pub data Ledger {
-  qualities: List<F32>,
-  ruled_out: List<Bool>,  // Whether each frame has been chosen, or was never eligible.
-  members: List<u32>,     // Each chapter's frames, from the highest quality down.
-  seats: List<u32>,       // For each frame, its group's turn in the deal × `lane_count` + its lane.
-  pivots: List<Pivot> = [],
-  most_pivots: Size,
-}
-
-pub inline fn Ledger.seat_of(self, frame: Size) -> Seat {
-  turn = @seats[frame] / lane_count
-  Seat { shard: turn % shard_count, group: turn / shard_count, lane: @seats[frame] % lane_count }
-}
-
-// The group's frames are the ledger's `members[start..end]`, and they're all in one chapter. It's
-// only made when it's first updated.
-type Slot { start: u32, end: u32, chapter: u32, group: Box<Group>? = none }
+// A group is only made when it's first updated.
+type Slot { span: Span, group: Box<Group>? = none }
 
 // No frame of the group ranks higher than this.
 type Bound { rank: Rank, group: Size }
@@ -49,18 +28,19 @@ pub type Shard {
   pub readonly floor: Rank = u64.max_value(),
 }
 
-pub fn Shard.new(wedding: Wedding) -> Shard { Shard { shortlist: Group.new(wedding.frames, 0) } }
-
-pub fn Shard.add_group(edit self, ledger: Ledger, start: Size, end: Size, chapter: Size) {
-  @bounds.push(first_bound(@slots.size, ledger.members[start], ledger), is_higher)
-  @slots.push(Slot { start: u32(start), end: u32(end), chapter: u32(chapter) })
+// Returns a shard that's ready to search all the groups that it's dealt.
+pub fn Shard.new(wedding: Wedding, ledger: Ledger, number: Size) -> Shard {
+  slots = ledger.dealt_to(number).map(span => Slot { span })
+  var shard = Shard { slots, shortlist: Group.new(wedding.frames, 0) }
+  shard.restart(ledger, _ => true)
+  shard
 }
 
-// Begins a new search, of the groups whose first frames are wanted. Their updates are kept.
+// Begins a new search, of the groups whose leaders are wanted. Their updates are kept.
 pub fn Shard.restart(edit self, ledger: Ledger, is_wanted: fn(Size) -> Bool) {
   var bounds = List<Bound>()
   for group, slot in @slots {
-    leader = ledger.members[slot.start]
+    leader = ledger.leader_of(slot.span)
     if is_wanted(leader) { bounds.push(first_bound(group, leader, ledger)) }
   }
 
@@ -75,7 +55,7 @@ pub fn Shard.update(edit self, wedding: Wedding, ledger: Ledger, number: Size) {
   edit slot = @slots[number]
   if slot.group is none {
     var group = Group.new(wedding.frames, ledger.most_pivots)
-    members = ledger.members[slot.start..slot.end]
+    members = ledger.members_of(slot.span)
     group.load(wedding.frames, members, ledger.qualities)
     for lane, frame in members {
       if ledger.ruled_out[frame] { group.rule_out(lane) }
@@ -115,7 +95,7 @@ pub fn Shard.renew(edit self, wedding: Wedding, ledger: Ledger, has_room: [Bool]
   while @bounds.peek() is some(top) and top.rank > leaders[lane_count] {
     number = top.group
     @bounds.pop(is_higher)
-    if not has_room[@slots[number].chapter] { continue }
+    if not has_room[@slots[number].span.chapter] { continue }
     @update(wedding, ledger, number)
     group = @group(number) else panic("an update makes the group")
     updated.push(Bound { rank: group.best(), group: number })
