@@ -7,6 +7,7 @@
 //
 // Each entry takes the same steps in the same order, however many columns are added at once. So
 // when a group catches up can't change a bit of the album.
+import arrays
 import ./catalog { Catalog }
 import ./rank { Rank, frame_of, no_rank, rank_of }
 import ./similarity { Block, Lanes, Probe, lane_count }
@@ -139,16 +140,13 @@ inline fn subtract_explained(edit panel: [Lanes; panel_width], factor: [Lanes], 
     for lane in 0..lane_count { sums[at][lane] = panel[at][lane] }
   }
 
-  (a, b) = (weights_of(pivots, 0, factor.size), weights_of(pivots, 1, factor.size))
-  (c, d) = (weights_of(pivots, 2, factor.size), weights_of(pivots, 3, factor.size))
-  (e, f) = (weights_of(pivots, 4, factor.size), weights_of(pivots, 5, factor.size))
-  (g, h) = (weights_of(pivots, 6, factor.size), weights_of(pivots, 7, factor.size))
+  // Each pivot's weights are cut to the factor's size here, so that the loop needs no range checks.
+  weights = arrays.filled_by<panel_width, [F32]>(at => weights_of(pivots, at, factor.size))
   for step, earlier in factor {
     factor.prefetch(step + 32)
-    weights = [a[step], b[step], c[step], d[step], e[step], f[step], g[step], h[step]]
     for at in 0..panel_width {
       for lane in 0..lane_count {
-        sums[at][lane] = earlier[lane].mul_add(weights[at], sums[at][lane])
+        sums[at][lane] = earlier[lane].mul_add(weights[at][step], sums[at][lane])
       }
     }
   }

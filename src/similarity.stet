@@ -1,7 +1,7 @@
 // How alike two frames are, worked out for a block of frames at a time.
 //
 // It's a weighted sum of three measures, each from 0 to 1. Each is a positive semidefinite kernel,
-// and any new one has to be too, or the determinants in gains.stet could be negative.
+// and any new one has to be too, or the determinants in group.stet could be negative.
 import ./catalog { Catalog, Looks }
 
 // A block is one AVX-512 vector wide, or two for AVX2.
