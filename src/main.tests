@@ -9,7 +9,7 @@ import ./plan { Plan }
 import ./reference
 import ./samples
 
-const frames_csv = """
+const small_csv = """
   id,time,rating,guests,colors
   cake,2026-06-20 19:00:00,4,Ana;Ben,f0e0c0
   kiss1,2026-06-20 14:30:00,4.5,Ana;Ben,c0c0b0
@@ -19,7 +19,7 @@ const frames_csv = """
   aisle,2026-06-20 14:05:00,1,Ana;Dad,808070
   """
 
-const plan_json = """
+const small_plan = """
   \{
     "chapters": [
       \{"name": "Vows", "starts": "2026-06-20 14:00:00", "pictures": 2},
@@ -34,18 +34,36 @@ fn with_tool(scene: fn()) {
   scenarios.run(
     main,
     autostart: false,
-    files: [("frames.csv", frames_csv), ("plan.json", plan_json)],
+    files: [("frames.csv", day_csv), ("plan.json", day_plan())],
     scene,
   )
 }
 
-fn run_with_plan(text: Str) -> CommandResult {
-  write_file("plan.json", text)
-  run_command("frames.csv plan.json")
+// Writes frames.csv and plan.json, and runs the command on them. Given an earlier album, it writes
+// that to album.csv and revises it.
+fn run_album(
+  options: Str = "",
+  shot: [u8] = day_csv,
+  planned: [u8] = day_plan(),
+  earlier: Str? = none,
+) -> CommandResult {
+  write_file("frames.csv", shot)
+  write_file("plan.json", planned)
+  if earlier is some(listed) { write_file("album.csv", listed) }
+  revision = if earlier is none { "" } else { "--revise album.csv" }
+  run_command("frames.csv plan.json {revision} {options}")
 }
 
 fn refused(message: Str) -> CommandResult {
   CommandResult { exit_code: 2, stderr: "album: {message}\n" }
+}
+
+// Changes one byte, or with no new byte, cuts the text short there.
+fn damaged(text: Str, position: u16, new_byte: u8?) -> List<u8> {
+  var contents = copy text.bytes
+  index = Int(position) % contents.size
+  if new_byte is some(byte) { contents[index] = byte } else { contents.truncate(index) }
+  contents
 }
 
 test "the album is printed in time order" with scenarios {
@@ -61,7 +79,7 @@ test "the album is printed in time order" with scenarios {
 
     """
   with_tool(() => {
-    expect run_command("frames.csv plan.json") == CommandResult { stdout: expected }
+    expect run_album(shot: small_csv, planned: small_plan) == CommandResult { stdout: expected }
   })
 }
 
@@ -166,9 +184,11 @@ fn expect_reference_page(seed: u64, count: u8, min_stars: Rating?) {
   complaints = expected_complaints(shot, pictures, planned, min_stars else 0.0)
   option = if min_stars is some(stars) { " --min-stars {stars}" } else { "" }
   with_tool(() => {
-    write_file("frames.csv", csv_of(shot))
-    write_file("plan.json", json_of(planned))
-    outcome = run_command("frames.csv plan.json --star-weight 3 --alternates {count % 4}{option}")
+    outcome = run_album(
+      "--star-weight 3 --alternates {count % 4}{option}",
+      shot: csv_of(shot),
+      planned: json_of(planned),
+    )
     printed = outcome.stdout.lines().map(line => line.words().list().join(" "))
     expect printed[0]
       == "{lines.size.with_noun("picture", "pictures")} from {shot.size.with_noun("frame", "frames")}"
@@ -194,7 +214,8 @@ test "with a minimum, the page is the reference's too" (seed: u64, count: u8) wi
 
 test "an unmet request is listed, and the exit code is 1" with scenarios {
   with_tool(() => {
-    outcome = run_with_plan(plan_json.replace(`"pictures": 1`, `"pictures": 3`))
+    outcome =
+      run_album(shot: small_csv, planned: small_plan.replace(`"pictures": 1`, `"pictures": 3`))
     expect outcome.exit_code == 1
     expect outcome.stdout.ends_with("\nUnmet requests:\n- Party is 2 short of 3: it has 1 frame\n")
   })
@@ -202,15 +223,16 @@ test "an unmet request is listed, and the exit code is 1" with scenarios {
 
 test "a high star weight prefers quality to variety" with scenarios {
   with_tool(() => {
-    expect not run_command("frames.csv plan.json --star-weight 50").stdout.contains("14:10:00")
-    expect run_command("frames.csv plan.json --star-weight {each("0.5", "NaN")}").exit_code == 2
+    outcome = run_album("--star-weight 50", shot: small_csv, planned: small_plan)
+    expect not outcome.stdout.contains("14:10:00")
+    expect run_album("--star-weight {each("0.5", "NaN")}").exit_code == 2
   })
 }
 
 test "names can't send control characters to the terminal" with scenarios {
   with_tool(() => {
-    text = plan_json.replace("Party", `\u001b[2J`).replace(`"pictures": 1`, `"pictures": 3`)
-    outcome = run_with_plan(text)
+    text = small_plan.replace("Party", `\u001b[2J`).replace(`"pictures": 1`, `"pictures": 3`)
+    outcome = run_album(shot: small_csv, planned: text)
     expect outcome.exit_code == 1 and not outcome.stdout.contains("\u{1b}")
   })
 }
@@ -218,32 +240,31 @@ test "names can't send control characters to the terminal" with scenarios {
 test "bad input is refused, and no album is printed" with scenarios {
   with_tool(() => {
     expect run_command("lost.csv plan.json") == refused("lost.csv: no such file or folder")
-    expect run_with_plan(`{"chapters": []}`)
+    expect run_album(shot: small_csv, planned: `{"chapters": []}`)
       == refused("plan.json: an album needs at least one chapter")
-    expect run_with_plan(plan_json.replace("kiss2", "cake"))
+    expect run_album(shot: small_csv, planned: small_plan.replace("kiss2", "cake"))
       == refused("cake is both a favorite and a rejection")
   })
 }
 
 test "a file that the scanner leaves is read by the general reader" with scenarios {
   with_tool(() => {
-    usual = run_command("frames.csv plan.json")
-    write_file("frames.csv", frames_csv.replace("Gran", "\"Gran\n\""))
-    expect run_command("frames.csv plan.json") == usual
-    write_file("frames.csv", frames_csv.replace("604020", "6040"))
-    expect run_command("frames.csv plan.json")
+    usual = run_album(shot: small_csv, planned: small_plan)
+    expect run_album(shot: small_csv.replace("Gran", "\"Gran\n\""), planned: small_plan) == usual
+    expect run_album(shot: small_csv.replace("604020", "6040"), planned: small_plan)
       == refused("frames.csv: line 6: expected colors like e8d9c0 4a5d23")
   })
 }
 
 test "a damaged file never crashes the program" (in_plan: Bool, position: u16, new_byte: u8?)
     with scenarios {
-  var contents = copy (if in_plan { plan_json } else { frames_csv }).bytes
-  index = Int(position) % contents.size
-  if new_byte is some(byte) { contents[index] = byte } else { contents.truncate(index) }
   with_tool(() => {
-    write_file(if in_plan { "plan.json" } else { "frames.csv" }, contents)
-    outcome = run_command("frames.csv plan.json")
+    outcome = if in_plan {
+      run_album(shot: small_csv, planned: damaged(small_plan, position, new_byte))
+    } else {
+      run_album(shot: damaged(small_csv, position, new_byte), planned: small_plan)
+    }
+
     expect outcome.exit_code <= 2 and outcome.stdout.is_empty() == (outcome.exit_code == 2)
   })
 }
@@ -280,14 +301,6 @@ fn day_plan(requests: Str = "", ceremony: Int = 2, party: Int = 2) -> Text {
 
 const first_saved = "id,chapter\nvows1,Ceremony\nkiss1,Ceremony\ncake,Party\ndance1,Party\n"
 
-fn with_day(scene: fn()) {
-  with_tool(() => {
-    write_file("frames.csv", day_csv)
-    write_file("plan.json", day_plan())
-    scene()
-  })
-}
-
 test "the album is saved as well as printed" with scenarios {
   expected = """
     4 pictures from 10 frames
@@ -301,30 +314,28 @@ test "the album is saved as well as printed" with scenarios {
     Every request was met.
 
     """
-  with_day(() => {
-    expect run_command("frames.csv plan.json --save album.csv")
-      == CommandResult { stdout: expected }
+  with_tool(() => {
+    expect run_album("--save album.csv") == CommandResult { stdout: expected }
     expect scenarios.read_file("album.csv") == first_saved
   })
 }
 
 test "it's saved with unmet requests, but not on bad input" with scenarios {
-  with_day(() => {
+  with_tool(() => {
     write_file("album.csv", "before")
-    write_file("plan.json", day_plan(`"favorites": ["kiss9"]`))
-    expect run_command("frames.csv plan.json --save album.csv").exit_code == 2
+    expect run_album("--save album.csv", planned: day_plan(`"favorites": ["kiss9"]`)).exit_code == 2
     expect scenarios.read_file("album.csv") == "before"
-    write_file("plan.json", day_plan(`"guests": ["Aunt Hana"]`))
-    expect run_command("frames.csv plan.json --save album.csv").exit_code == 1
+    expect run_album("--save album.csv", planned: day_plan(`"guests": ["Aunt Hana"]`)).exit_code
+      == 1
     expect scenarios.read_file("album.csv") == first_saved
   })
 }
 
 test "saved cells are quoted where they need it, and never altered" with scenarios {
-  with_day(() => {
-    write_file("frames.csv", day_csv.replace("cake", `"the ""cake"""`).replace("dance1", "=007"))
-    write_file("plan.json", day_plan(ceremony: 0).replace("Party", "Eat, drink"))
-    expect run_command("frames.csv plan.json --save album.csv").exit_code == 0
+  with_tool(() => {
+    shot = day_csv.replace("cake", `"the ""cake"""`).replace("dance1", "=007")
+    planned = day_plan(ceremony: 0).replace("Party", "Eat, drink")
+    expect run_album("--save album.csv", shot, planned).exit_code == 0
     expect scenarios.read_file("album.csv")
       == "id,chapter\n\"the \"\"cake\"\"\",\"Eat, drink\"\n=007,\"Eat, drink\"\n"
   })
@@ -343,39 +354,36 @@ test "an album that can't be saved is still printed, and the exit code is 3" wit
     Every request was met.
 
     """
-  with_day(() => {
+  with_tool(() => {
     write_file("taken", "This is a file, so nothing can be saved inside it.\n")
-    outcome = run_command("frames.csv plan.json --alternates 0 --save taken/album.csv")
+    outcome = run_album("--alternates 0 --save taken/album.csv")
     expect outcome.exit_code == 3 and outcome.stdout == expected
     expect outcome.stderr.contains("taken/album.csv")
   })
 }
 
 test "the frames and the plan can't be saved over, however they're named" with scenarios {
-  with_day(() => {
+  with_tool(() => {
     name = each("frames.csv", "./frames.csv", "plan.json", "./plan.json")
-    expect run_command("frames.csv plan.json --save {name}")
-      == refused("{name}: can't save over the frames or the plan")
+    expect run_album("--save {name}") == refused("{name}: can't save over the frames or the plan")
     expect scenarios.read_file("frames.csv") == day_csv
     expect scenarios.read_file("plan.json") == day_plan()
   })
 }
 
 test "a saved file is replaced whole or left untouched, whatever fails" with scenarios {
-  with_day(() => {
+  with_tool(() => {
     write_file("album.csv", "id\npews\n")
     check_all_or_nothing("frames.csv plan.json --save album.csv")
   })
 }
 
 test "an earlier picture has to be a frame, and be listed once" with scenarios {
-  with_day(() => {
-    command = "frames.csv plan.json --revise album.csv --alternates 0"
-    expect run_command(command) == refused("album.csv: no such file or folder")
-    write_file("album.csv", "id\nvows1\nkiss9\n")
-    expect run_command(command) == refused("the earlier picture kiss9 isn't one of the frames")
-    write_file("album.csv", "id\ncake\nvows1\n cake\n")
-    expect run_command("{command} --save album.csv")
+  with_tool(() => {
+    expect run_album("--revise album.csv") == refused("album.csv: no such file or folder")
+    expect run_album(earlier: "id\nvows1\nkiss9\n")
+      == refused("the earlier picture kiss9 isn't one of the frames")
+    expect run_album("--save album.csv", earlier: "id\ncake\nvows1\n cake\n")
       == refused("the earlier picture cake is listed twice")
     expect scenarios.read_file("album.csv") == "id\ncake\nvows1\n cake\n"
   })
@@ -413,19 +421,14 @@ test "a rejected picture is replaced by another moment, and one file is revised 
     Every request was met.
 
     """
-  with_day(() => {
-    expect run_command("frames.csv plan.json --save album.csv").exit_code == 0
-    write_file("second.json", day_plan(`"rejections": ["kiss1"]`))
-    command = "frames.csv second.json --revise album.csv"
-    expect run_command("{command} --save album.csv") == CommandResult { stdout: second }
-    expect run_command("{command} --alternates 0") == CommandResult { stdout: third }
+  with_tool(() => {
+    expect run_album("--save album.csv").exit_code == 0
+    planned = day_plan(`"rejections": ["kiss1"]`)
+    expect run_album("--revise album.csv --save album.csv", planned: planned)
+      == CommandResult { stdout: second }
+    expect run_album("--revise album.csv --alternates 0", planned: planned)
+      == CommandResult { stdout: third }
   })
-}
-
-fn revise(earlier: Str, planned: Str) -> CommandResult {
-  write_file("album.csv", earlier)
-  write_file("plan.json", planned)
-  run_command("frames.csv plan.json --revise album.csv --alternates 0")
 }
 
 test "a new favorite takes the place of the earlier picture that then gains least" with scenarios {
@@ -445,9 +448,11 @@ test "a new favorite takes the place of the earlier picture that then gains leas
     Every request was met.
 
     """
-  with_day(() => {
+  with_tool(() => {
+    planned = day_plan(`"favorites": ["vows2"]`)
     earlier = "page, id\n4, dance2\n1, vows1\n3, toast\n2, pews\n"
-    expect revise(earlier, day_plan(`"favorites": ["vows2"]`)) == CommandResult { stdout: expected }
+    expect run_album("--alternates 0", planned: planned, earlier: earlier)
+      == CommandResult { stdout: expected }
   })
 }
 
@@ -470,9 +475,10 @@ test "a guest takes a rejected picture's place, and is named as in the plan" wit
     Every request was met.
 
     """
-  with_day(() => {
+  with_tool(() => {
     planned = day_plan(`"rejections": ["kiss1"], "guests": ["GRAN"]`)
-    expect revise(first_ids, planned) == CommandResult { stdout: expected }
+    expect run_album("--alternates 0", planned: planned, earlier: first_ids)
+      == CommandResult { stdout: expected }
   })
 }
 
@@ -494,41 +500,36 @@ test "the changes are all in time order, and come before the unmet requests" wit
     - Aunt Hana isn't in the album: no frame has that tag
 
     """
-  with_day(() => {
+  with_tool(() => {
     planned = day_plan(`"guests": ["Gran", "Aunt Hana"]`, ceremony: 1)
-    expect revise(first_ids, planned) == CommandResult { exit_code: 1, stdout: expected }
+    expect run_album("--alternates 0", planned: planned, earlier: first_ids)
+      == CommandResult { exit_code: 1, stdout: expected }
   })
 }
 
 test "revising no pictures lists them all as new, each on one safe line" with scenarios {
-  with_day(() => {
-    write_file("frames.csv", day_csv.replace("cake", "\"ca\n\u{1b}ke\""))
-    expect revise("id\n", day_plan(ceremony: 0)).stdout.ends_with(
-      "\n\nChanges: 0 kept, 0 out, 2 in\n- in ca\u{fffd}\u{fffd}ke: fills a place\n"
-        + "- in dance1: fills a place\n\nEvery request was met.\n"
-    )
+  with_tool(() => {
+    shot = day_csv.replace("cake", "\"ca\n\u{1b}ke\"")
+    expect run_album("--alternates 0", shot, day_plan(ceremony: 0), earlier: "id\n").stdout
+      .ends_with(
+        "\n\nChanges: 0 kept, 0 out, 2 in\n- in ca\u{fffd}\u{fffd}ke: fills a place\n"
+          + "- in dance1: fills a place\n\nEvery request was met.\n"
+      )
   })
 }
 
 test "a damaged album is refused and left as it was, or else revised" (position: u16, new_byte: u8?)
     with scenarios {
-  var contents = copy first_saved.bytes
-  index = Int(position) % contents.size
-  if new_byte is some(byte) { contents[index] = byte } else { contents.truncate(index) }
-  with_day(() => {
+  contents = damaged(first_saved, position, new_byte)
+  with_tool(() => {
     write_file("album.csv", contents)
-    outcome = run_command("frames.csv plan.json --revise album.csv --save album.csv")
+    outcome = run_album("--revise album.csv --save album.csv")
     if outcome.exit_code == 2 {
       expect outcome.stdout.is_empty() and scenarios.read_file_bytes("album.csv") == contents
     } else {
       expect outcome.exit_code == 0 and outcome.stdout.contains("\nChanges: ")
     }
   })
-}
-
-fn run_on_day(planned: Str, options: Str) -> CommandResult {
-  write_file("plan.json", planned)
-  run_command("frames.csv plan.json {options}")
 }
 
 test "a frame below the minimum isn't an alternate, and one that's exactly at it is"
@@ -545,25 +546,25 @@ test "a frame below the minimum isn't an alternate, and one that's exactly at it
     Every request was met.
 
     """
-  with_day(() => {
-    expect run_on_day(day_plan(), "--min-stars 4") == CommandResult { stdout: expected }
+  with_tool(() => {
+    expect run_album("--min-stars 4") == CommandResult { stdout: expected }
   })
 }
 
 test "a minimum that isn't from 0 to 5 is refused by name" with scenarios {
-  with_day(() => {
+  with_tool(() => {
     minimum = each("5.5", "5.0001", "-1", "-0.1", "NaN", "inf", "three", "3,5", "")
-    outcome = run_on_day(day_plan(), "--min-stars {minimum}")
+    outcome = run_album("--min-stars {minimum}")
     expect outcome.exit_code == 2 and outcome.stdout.is_empty()
     expect outcome.stderr.lines()[0].contains("--min-stars")
   })
 }
 
 test "a minimum of 0 changes nothing, even for a frame with no stars" with scenarios {
-  with_day(() => {
-    write_file("frames.csv", day_csv.replace(",2.5,", ",0,"))
-    usual = run_on_day(day_plan(), "")
-    expect usual.stdout.contains("pews") and run_on_day(day_plan(), "--min-stars 0") == usual
+  with_tool(() => {
+    shot = day_csv.replace(",2.5,", ",0,")
+    usual = run_album(shot: shot)
+    expect usual.stdout.contains("pews") and run_album("--min-stars 0", shot) == usual
   })
 }
 
@@ -582,10 +583,9 @@ test "the minimum goes by the rating as given, and not as printed" with scenario
     Every request was met.
 
     """
-  with_day(() => {
+  with_tool(() => {
     rated = day_csv.replace("14:55:00,3,", "14:55:00,3.3,").replace("19:30:00,3,", "19:30:00,3.29,")
-    write_file("frames.csv", rated)
-    expect run_on_day(day_plan(ceremony: 3, party: 3), "--min-stars 3.3")
+    expect run_album("--min-stars 3.3", rated, day_plan(ceremony: 3, party: 3))
       == CommandResult { stdout: expected }
   })
 }
@@ -604,8 +604,9 @@ test "a retake fills a place before a frame that's below the minimum" with scena
     Every request was met.
 
     """
-  with_day(() => {
-    expect run_on_day(day_plan(ceremony: 3), "--min-stars 3.5 --alternates 0")
+  with_tool(() => {
+    planned = day_plan(ceremony: 3)
+    expect run_album("--min-stars 3.5 --alternates 0", planned: planned)
       == CommandResult { stdout: expected }
   })
 }
@@ -627,11 +628,10 @@ test "a shortfall counts the frames below the minimum, but not those that are re
     - Party is 2 short of 4: it has 4 frames, with 2 below the minimum
 
     """
-  with_day(() => {
-    expect run_on_day(
-      day_plan(`"rejections": ["kiss2", "pews"]`, ceremony: 5, party: 4),
-      "--min-stars 4 --alternates 0",
-    ) == CommandResult { exit_code: 1, stdout: expected }
+  with_tool(() => {
+    planned = day_plan(`"rejections": ["kiss2", "pews"]`, ceremony: 5, party: 4)
+    expect run_album("--min-stars 4 --alternates 0", planned: planned)
+      == CommandResult { exit_code: 1, stdout: expected }
   })
 }
 
@@ -649,11 +649,10 @@ test "a guest with only rejected and weak frames goes missing" with scenarios {
     - Gran isn't in the album: every frame with that tag is rejected or below the minimum
 
     """
-  with_day(() => {
-    expect run_on_day(
-      day_plan(`"guests": ["Gran"], "rejections": ["toast"]`),
-      "--min-stars 3 --alternates 0",
-    ) == CommandResult { exit_code: 1, stdout: expected }
+  with_tool(() => {
+    planned = day_plan(`"guests": ["Gran"], "rejections": ["toast"]`)
+    expect run_album("--min-stars 3 --alternates 0", planned: planned)
+      == CommandResult { exit_code: 1, stdout: expected }
   })
 }
 
@@ -669,8 +668,9 @@ test "a guest's weak frame isn't usable" with scenarios {
     - Gran isn't in the album: every chapter with a usable frame has a limit of 0
 
     """
-  with_day(() => {
-    expect run_on_day(day_plan(`"guests": ["Gran"]`, party: 0), "--min-stars 3 --alternates 0")
+  with_tool(() => {
+    planned = day_plan(`"guests": ["Gran"]`, party: 0)
+    expect run_album("--min-stars 3 --alternates 0", planned: planned)
       == CommandResult { exit_code: 1, stdout: expected }
   })
 }
@@ -692,20 +692,20 @@ test "a revision fills a place from the usable frames" with scenarios {
     Every request was met.
 
     """
-  with_day(() => {
-    write_file("album.csv", first_ids)
-    expect run_on_day(day_plan(`"rejections": ["kiss1"]`), "--min-stars 3.5 --revise album.csv")
+  with_tool(() => {
+    planned = day_plan(`"rejections": ["kiss1"]`)
+    expect run_album("--min-stars 3.5", planned: planned, earlier: first_ids)
       == CommandResult { stdout: expected }
   })
 }
 
 test "a favorite or an earlier picture stays below the minimum, and isn't counted in a shortfall"
     with scenarios {
-  with_day(() => {
-    write_file("album.csv", "id\npews\n")
-    (requests, options) = each((`, "favorites": ["pews"]`, ""), ("", "--revise album.csv"))
+  with_tool(() => {
+    earlier = each(none, some("id\npews\n"))
+    requests = if earlier is none { `, "favorites": ["pews"]` } else { "" }
     planned = day_plan(`"guests": ["Gran"]` + requests, ceremony: 3, party: 0)
-    outcome = run_on_day(planned, "--min-stars 5 --save album.csv {options}")
+    outcome = run_album("--min-stars 5 --save album.csv", planned: planned, earlier: earlier)
     expect scenarios.read_file("album.csv") == "id,chapter\nvows1,Ceremony\npews,Ceremony\n"
     expect outcome.exit_code == 1
       and outcome.stdout.ends_with(
@@ -716,16 +716,16 @@ test "a favorite or an earlier picture stays below the minimum, and isn't counte
 
 test "a weak earlier picture is kept for a guest's sake, but isn't offered once it's out"
     with scenarios {
-  with_day(() => {
-    write_file("album.csv", "id\nvows1\npews\n")
+  with_tool(() => {
+    earlier = "id\nvows1\npews\n"
     planned = day_plan(`"guests": ["Gran"]`, ceremony: 1, party: 0)
-    options = "--min-stars 4 --revise album.csv --alternates 9"
-    expect run_on_day(planned, options).stdout.ends_with(
+    options = "--min-stars 4 --alternates 9"
+    expect run_album(options, planned: planned, earlier: earlier).stdout.ends_with(
       "\n\nChanges: 1 kept, 1 out, 0 in\n- out vows1: no room in Ceremony\n\nEvery request was met.\n"
     )
 
     with_favorite = day_plan(`"guests": ["Gran"], "favorites": ["vows1"]`, ceremony: 1, party: 0)
-    expect run_on_day(with_favorite, options).stdout.ends_with(
+    expect run_album(options, planned: with_favorite, earlier: earlier).stdout.ends_with(
       "vows2, kiss1, kiss2\n\nChanges: 1 kept, 1 out, 0 in\n- out pews: no room in Ceremony\n\nUnmet requests:\n"
         + "- Gran isn't in the album: every frame with that tag is rejected or below the minimum\n"
     )
@@ -734,14 +734,6 @@ test "a weak earlier picture is kept for a guest's sake, but isn't offered once 
 
 fn plan_for_guests(guests: [Text], ceremony: Int, party: Int) -> Text {
   day_plan(`"guests": ` + json_list(guests), ceremony, party)
-}
-
-fn expect_revision(shot: Str, planned: Str, earlier: Str, options: Str, expected: Str) {
-  with_tool(() => {
-    write_file("frames.csv", shot)
-    write_file("album.csv", earlier)
-    expect run_on_day(planned, "--revise album.csv {options}") == CommandResult { stdout: expected }
-  })
 }
 
 test "a guest in a weak earlier picture takes no spare place that another guest needs"
@@ -768,7 +760,14 @@ test "a guest in a weak earlier picture takes no spare place that another guest 
 
     """
   planned = plan_for_guests(["Gran", "Femi"], ceremony: 1, party: 2)
-  expect_revision(shot, planned, "id\ngran_weak\ndance\n", "--min-stars 3 --alternates 0", expected)
+  with_tool(() => {
+    expect run_album(
+      "--min-stars 3 --alternates 0",
+      shot,
+      planned,
+      earlier: "id\ngran_weak\ndance\n",
+    ) == CommandResult { stdout: expected }
+  })
 }
 
 test "a new guest beside a weak earlier picture costs one picture, and not two" with scenarios {
@@ -797,7 +796,10 @@ test "a new guest beside a weak earlier picture costs one picture, and not two" 
     """
   planned = plan_for_guests(["Femi", "Gran"], ceremony: 2, party: 1)
   earlier = "id\ngran_weak\nvows\ndance\n"
-  expect_revision(shot, planned, earlier, "--min-stars 3 --alternates 0", expected)
+  with_tool(() => {
+    expect run_album("--min-stars 3 --alternates 0", shot, planned, earlier)
+      == CommandResult { stdout: expected }
+  })
 }
 
 test "guests keep their only picture, though it's weak, if a new guest fits elsewhere"
@@ -825,7 +827,10 @@ test "guests keep their only picture, though it's weak, if a new guest fits else
 
     """
   planned = plan_for_guests(["Gran", "Pop", "Femi"], ceremony: 1, party: 1)
-  expect_revision(shot, planned, "id\ngran_pop\ndance\n", "--min-stars 3", expected)
+  with_tool(() => {
+    expect run_album("--min-stars 3", shot, planned, earlier: "id\ngran_pop\ndance\n")
+      == CommandResult { stdout: expected }
+  })
 }
 
 const al_and_bo_csv = """
@@ -853,7 +858,10 @@ test "a group shot is preferred if it spares an earlier picture" with scenarios 
 
     """
   planned = plan_for_guests(["Al", "Bo"], ceremony: 2, party: 0)
-  expect_revision(al_and_bo_csv, planned, "id\nvows\nkiss\n", "--alternates 0", expected)
+  with_tool(() => {
+    expect run_album("--alternates 0", al_and_bo_csv, planned, earlier: "id\nvows\nkiss\n")
+      == CommandResult { stdout: expected }
+  })
 }
 
 test "guests get their best frames if a group shot would spare nothing" with scenarios {
@@ -874,7 +882,10 @@ test "guests get their best frames if a group shot would spare nothing" with sce
 
     """
   planned = plan_for_guests(["Al", "Bo"], ceremony: 4, party: 0)
-  expect_revision(al_and_bo_csv, planned, "id\nvows\nkiss\n", "--alternates 0", expected)
+  with_tool(() => {
+    expect run_album("--alternates 0", al_and_bo_csv, planned, earlier: "id\nvows\nkiss\n")
+      == CommandResult { stdout: expected }
+  })
 }
 
 const kisses_csv = """
@@ -897,8 +908,8 @@ test "a retake is offered only for its own picture" with scenarios {
 
     """
   with_tool(() => {
-    write_file("frames.csv", kisses_csv)
-    expect run_with_plan(day_plan(party: 0)) == CommandResult { stdout: expected }
+    expect run_album(shot: kisses_csv, planned: day_plan(party: 0))
+      == CommandResult { stdout: expected }
   })
 }
 
@@ -914,8 +925,8 @@ test "a lookalike that isn't a retake may be offered for another picture" with s
 
     """
   with_tool(() => {
-    write_file("frames.csv", kisses_csv + "\naisle,2026-06-20 14:30:40,3,Ana;Ben,90a070\n")
-    expect run_with_plan(day_plan(party: 0)) == CommandResult { stdout: expected }
+    shot = kisses_csv + "\naisle,2026-06-20 14:30:40,3,Ana;Ben,90a070\n"
+    expect run_album(shot: shot, planned: day_plan(party: 0)) == CommandResult { stdout: expected }
   })
 }
 
@@ -933,8 +944,8 @@ test "favorites may take a chapter over its limit, and the others keep theirs" w
     - Ceremony is 1 over its limit of 1: it has 2 favorites
 
     """
-  with_day(() => {
-    expect run_with_plan(day_plan(`"favorites": ["vows2", "pews"]`, ceremony: 1))
+  with_tool(() => {
+    expect run_album(planned: day_plan(`"favorites": ["vows2", "pews"]`, ceremony: 1))
       == CommandResult { exit_code: 1, stdout: expected }
   })
 }
@@ -958,10 +969,9 @@ test "weak favorites and earlier pictures stay together in a chapter that falls 
     - Ceremony is 1 short of 4: it has 6 frames, with 3 below the minimum
 
     """
-  with_day(() => {
-    write_file("album.csv", "id\npews\ntoast\n")
+  with_tool(() => {
     planned = day_plan(`"favorites": ["aisle"]`, ceremony: 4, party: 1)
-    expect run_on_day(planned, "--revise album.csv --min-stars 5")
+    expect run_album("--min-stars 5", planned: planned, earlier: "id\npews\ntoast\n")
       == CommandResult { exit_code: 1, stdout: expected }
   })
 }
@@ -980,9 +990,9 @@ test "at a star weight of 1, only novelty counts" with scenarios {
     Every request was met.
 
     """
-  with_day(() => {
+  with_tool(() => {
     planned = day_plan(`"favorites": ["vows1"]`, ceremony: 3)
-    expect run_on_day(planned, "--star-weight 1 --alternates 1")
+    expect run_album("--star-weight 1 --alternates 1", planned: planned)
       == CommandResult { stdout: expected }
   })
 }
@@ -1009,9 +1019,8 @@ test "a poor group shot is preferred if it gets more guests in" with scenarios {
 
     """
   with_tool(() => {
-    write_file("frames.csv", portraits_csv)
     planned = plan_for_guests(["Al", "Bo"], ceremony: 1, party: 1)
-    expect run_with_plan(planned) == CommandResult { stdout: expected }
+    expect run_album(shot: portraits_csv, planned: planned) == CommandResult { stdout: expected }
   })
 }
 
@@ -1029,9 +1038,8 @@ test "missing guests are listed in the plan's order, each with a reason" with sc
 
     """
   with_tool(() => {
-    write_file("frames.csv", portraits_csv)
     requests = `"guests": ["Di", "Cy"], "favorites": ["dance"], "rejections": ["di"]`
-    expect run_with_plan(day_plan(requests, ceremony: 1, party: 1))
+    expect run_album(shot: portraits_csv, planned: day_plan(requests, ceremony: 1, party: 1))
       == CommandResult { exit_code: 1, stdout: expected }
   })
 }
@@ -1058,17 +1066,17 @@ test "a spreadsheet's file is read, with its quoted cells, twin frames and other
 
     """
   with_tool(() => {
-    write_file("frames.csv", rows.join("\r\n") + "\r\n")
     planned = plan_for_guests(["Anna Weiß", "lee, jo"], ceremony: 1, party: 2)
-    expect run_with_plan(planned) == CommandResult { stdout: expected }
+    expect run_album(shot: rows.join("\r\n") + "\r\n", planned: planned)
+      == CommandResult { stdout: expected }
   })
 }
 
 test "a plan that doesn't fit the frames is refused, and the frame is named" with scenarios {
-  with_day(() => {
-    expect run_with_plan(day_plan(`"favorites": ["cake"], "rejections": ["cake"]`))
+  with_tool(() => {
+    expect run_album(planned: day_plan(`"favorites": ["cake"], "rejections": ["cake"]`))
       == refused("cake is both a favorite and a rejection")
-    expect run_with_plan(day_plan().replace("14:00:00", "14:10:01"))
+    expect run_album(planned: day_plan().replace("14:00:00", "14:10:01"))
       == refused("vows1 was taken before the first chapter starts")
   })
 }
