@@ -1,19 +1,12 @@
 import random
-import ./frames { Frame, Rating }
+import ./frames { Frame }
 import ./plain
 import ./plan { Plan }
 import ./reference { Line }
-import ./samples
+import ./samples { Inputs }
 
-fn expect_reference_album(
-  frames: [Frame],
-  plan: Plan,
-  star_weight: StarWeight,
-  count: Size,
-  earlier: List<Text>? = none,
-  min_stars: Rating = 0.0,
-) {
-  wedding = samples.wedding(frames, plan, earlier, min_stars)
+fn expect_reference_album(inputs: Inputs, star_weight: StarWeight, count: Size) {
+  wedding = inputs.wedding()
   album = Album.new(wedding, star_weight, count)
   lines = album.pictures.map(picture => Line {
     id: wedding.frames.id(picture.frame),
@@ -25,12 +18,12 @@ fn expect_reference_album(
       .map(alternate => wedding.frames.id(alternate.frame)),
   })
 
+  Inputs { frames, plan, earlier, min_stars } = inputs
   expect lines == reference.album(frames, plan, star_weight, count, earlier else [], min_stars)
 }
 
 test "small albums are exactly the reference's" (seed: u64, star_weight: StarWeight, count: u8) {
-  wedding = samples.random_wedding(seed, samples.guest_names)
-  expect_reference_album(samples.unpacked(wedding.frames), wedding.plan, star_weight, count % 9)
+  expect_reference_album(samples.random_inputs(seed, samples.guest_names), star_weight, count % 9)
 }
 
 test "larger albums are exactly the reference's" {
@@ -49,7 +42,7 @@ test "larger albums are exactly the reference's" {
     guests: Map.of_pairs(List.filled_by(Int(seed) * 15, n => ("guest {n}", "Guest {n}"))),
   }
 
-  expect_reference_album(frames, plan, if seed == 3 { 1.0 } else { 2.0 }, 7)
+  expect_reference_album(Inputs { frames, plan }, if seed == 3 { 1.0 } else { 2.0 }, 7)
 }
 
 // These are where the lazy search has least to go on, or where rounding is worst.
@@ -118,14 +111,14 @@ fn expect_plain_gains(frames: [Frame], plan: Plan, star_weight: StarWeight) {
 test "ties, like ratings and extreme star weights give the reference's album" {
   (ratings, scenes, star_weight) = (each(Ratings.all), each(Scenes.all), each(1.0, 2.0, 1000.0))
   frames = hard_shoot(7, ratings, scenes, :few)
-  expect_reference_album(frames, hard_plan(7, frames), star_weight, 2)
+  expect_reference_album(Inputs { frames, plan: hard_plan(7, frames) }, star_weight, 2)
   expect_plain_gains(frames, hard_plan(7, frames), star_weight)
 }
 
 test "more than 86 colors, whose distances an F32 can't hold, give the reference's album" {
   frames = hard_shoot(7, :alike, each(Scenes.bursts, :three_repeated), :many_and_far_apart)
   star_weight = each(1.0, 1000.0)
-  expect_reference_album(frames, hard_plan(7, frames), star_weight, 2)
+  expect_reference_album(Inputs { frames, plan: hard_plan(7, frames) }, star_weight, 2)
   expect_plain_gains(frames, hard_plan(7, frames), star_weight)
 }
 
@@ -138,14 +131,12 @@ test "any mix of hard cases gives the reference's album" (
 ) {
   set_time_limit(120s)
   frames = hard_shoot(seed, ratings, scenes, colors)
-  expect_reference_album(frames, hard_plan(seed, frames), star_weight, 2)
+  expect_reference_album(Inputs { frames, plan: hard_plan(seed, frames) }, star_weight, 2)
 }
 
 test "small revisions are exactly the reference's" (seed: u64, star_weight: StarWeight, count: u8) {
-  wedding = samples.random_wedding(seed, samples.guest_names)
-  frames = samples.unpacked(wedding.frames)
-  earlier = samples.some_ids(seed, frames, 12)
-  expect_reference_album(frames, wedding.plan, star_weight, count % 9, earlier)
+  inputs = samples.random_inputs(seed, samples.guest_names, most_earlier: 12)
+  expect_reference_album(inputs, star_weight, count % 9)
 }
 
 // There may be more earlier pictures than the shortlists hold.
@@ -158,12 +149,12 @@ test "revisions of hard cases are the reference's" (
   set_time_limit(120s)
   frames = hard_shoot(seed, ratings, scenes, :few)
   earlier = samples.some_ids(seed, frames, if is_long { frames.size } else { 25 })
-  expect_reference_album(frames, hard_plan(seed, frames), 2.0, 2, earlier)
+  expect_reference_album(Inputs { frames, plan: hard_plan(seed, frames), earlier }, 2.0, 2)
 }
 
 test "revising an empty album gives a first album's pictures" (seed: u64) {
   first = samples.random_wedding(seed, samples.guest_names)
-  again = samples.wedding(samples.unpacked(first.frames), first.plan, some([]))
+  again = samples.random_inputs(seed, samples.guest_names, most_earlier: 0).wedding()
   expect Album.new(again, 2.0, 0).pictures == Album.new(first, 2.0, 0).pictures
 }
 
@@ -178,8 +169,9 @@ test "revisions with more guests than places are the reference's" (seed: u64) {
   }
 
   earlier = samples.some_ids(seed, frames, 14)
-  expect_reference_album(frames, plan, 2.0, 1, earlier)
-  expect_reference_album(frames, plan, 2.0, 1, earlier, samples.some_minimum(seed))
+  for min_stars in [0.0, samples.some_minimum(seed)] {
+    expect_reference_album(Inputs { frames, plan, earlier, min_stars }, 2.0, 1)
+  }
 }
 
 test "with a minimum, small albums and revisions are the reference's" (
@@ -187,10 +179,10 @@ test "with a minimum, small albums and revisions are the reference's" (
   star_weight: StarWeight,
   count: u8,
 ) {
-  wedding = samples.random_wedding(seed, samples.guest_names)
-  (frames, min_stars) = (samples.unpacked(wedding.frames), samples.some_minimum(seed))
-  for earlier in [none, some(samples.some_ids(seed, frames, 12))] {
-    expect_reference_album(frames, wedding.plan, star_weight, count % 9, earlier, min_stars)
+  for most_earlier in [none, some(Size(12))] {
+    inputs =
+      samples.random_inputs(seed, samples.guest_names, most_earlier, samples.some_minimum(seed))
+    expect_reference_album(inputs, star_weight, count % 9)
   }
 }
 
@@ -198,5 +190,6 @@ test "with a minimum, small albums and revisions are the reference's" (
 test "with a minimum, hard cases are the reference's" {
   frames = hard_shoot(7, each(Ratings.mixed, :worst_and_best), each(Scenes.all), :few)
   earlier = each(none, some(samples.some_ids(7, frames, frames.size)))
-  expect_reference_album(frames, hard_plan(7, frames), each(1.0, 2.0), 2, earlier, 3.5)
+  inputs = Inputs { frames, plan: hard_plan(7, frames), earlier, min_stars: 3.5 }
+  expect_reference_album(inputs, each(1.0, 2.0), 2)
 }

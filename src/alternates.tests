@@ -96,10 +96,9 @@ fn best_likeness(frame: Size, pictures: [Picture], frames: [Frame], wedding: Wed
 }
 
 test "no alternate is a retake of another picture" (seed: u64, count: u8, is_revision: Bool) {
-  first = samples.random_wedding(seed, ["ana", "ben"])
-  frames = samples.unpacked(first.frames)
-  earlier = if is_revision { some(samples.some_ids(seed, frames, 12)) } else { none }
-  wedding = samples.wedding(frames, first.plan, earlier)
+  most_earlier: Size? = if is_revision { 12 } else { none }
+  inputs = samples.random_inputs(seed, ["ana", "ben"], most_earlier)
+  (frames, wedding) = (inputs.frames, inputs.wedding())
   var chosen = selection.select(wedding, 2.0)
   for alternate in find(wedding, chosen.pictures, edit chosen.gains, count) {
     best = best_likeness(alternate.frame, chosen.pictures, frames, wedding)

@@ -43,9 +43,24 @@ pub fn chapter(name: Str, second: Int, pictures: Size) -> Chapter {
   Chapter { name, starts: at_second(second), pictures }
 }
 
-// Returns a wedding of up to 80 frames. Its chapters are often too small, or have too many
-// favorites.
-pub fn random_wedding(seed: u64, guests: [Text] = []) -> Wedding {
+// All that a wedding is made from, as plain values that a test can read or vary.
+pub data Inputs {
+  frames: List<Frame>,
+  plan: Plan,
+  earlier: List<Text>? = none,
+  min_stars: Rating = 0.0,
+}
+
+pub fn Inputs.wedding(self) -> Wedding { wedding(@frames, @plan, @earlier, @min_stars) }
+
+// Returns up to 80 frames, in the order that the wedding has them. The chapters are often too
+// small, or have too many favorites. Given `most_earlier`, it's a revision.
+pub fn random_inputs(
+  seed: u64,
+  guests: [Text] = [],
+  most_earlier: Size? = none,
+  min_stars: Rating = 0.0,
+) -> Inputs {
   var rng = random.stream(seed, 1), plan = Plan { chapters: [] }, second = 0
   for number in 0..=rng.below(3) {
     plan.chapters.push(chapter("Chapter {number}", second, rng.below(5)))
@@ -59,7 +74,13 @@ pub fn random_wedding(seed: u64, guests: [Text] = []) -> Wedding {
   }
 
   plan.guests = Map.of(guests, key => (key, key))
-  wedding(frames, plan)
+  in_order = unpacked(Catalog.of(frames))
+  earlier = most_earlier.map(most => some_ids(seed, in_order, most))
+  Inputs { frames: in_order, plan, earlier, min_stars }
+}
+
+pub fn random_wedding(seed: u64, guests: [Text] = []) -> Wedding {
+  random_inputs(seed, guests).wedding()
 }
 
 pub fn wedding(

@@ -2,7 +2,7 @@ import random
 import ./frames { Frame, Rating }
 import ./plain
 import ./plan { Chapter, Plan }
-import ./samples { chapter }
+import ./samples { Inputs, chapter }
 
 fn kiss_and_toast() -> List<Frame> {
   [
@@ -14,15 +14,25 @@ fn kiss_and_toast() -> List<Frame> {
   ]
 }
 
-fn chosen_ids(frames: [Frame], plan: Plan, star_weight: StarWeight = 2.0) -> List<Text> {
-  wedding = samples.wedding(frames, plan)
+fn chosen_ids(
+  frames: [Frame],
+  plan: Plan,
+  earlier: List<Text>? = none,
+  min_stars: Rating = 0.0,
+  star_weight: StarWeight = 2.0,
+) -> List<Text> {
+  wedding = samples.wedding(frames, plan, earlier, min_stars)
   select(wedding, star_weight).pictures.map(picture => wedding.frames.id(picture.frame))
+}
+
+fn plan_with_guests(chapters: [Chapter], keys: [Text]) -> Plan {
+  Plan { chapters, guests: Map.of(keys, key => (key, key)) }
 }
 
 test "a new scene beats a better take of an old one, unless stars weigh a lot" {
   plan = Plan { chapters: [chapter("Day", 0, 2)] }
   expect chosen_ids(kiss_and_toast(), plan) == ["kiss 2", "toast"]
-  expect chosen_ids(kiss_and_toast(), plan, 10.0) == ["kiss 2", "kiss 3"]
+  expect chosen_ids(kiss_and_toast(), plan, star_weight: 10.0) == ["kiss 2", "kiss 3"]
 }
 
 test "a favorite gets in whatever its rating, and keeps its lookalikes out" {
@@ -66,10 +76,6 @@ test "each turn takes the frame that plain determinants say is best" (
     chosen.push(frame)
     room[wedding.standings[picture.frame].chapter] -= 1
   }
-}
-
-fn plan_with_guests(chapters: [Chapter], keys: [Text]) -> Plan {
-  Plan { chapters, guests: Map.of(keys, key => (key, key)) }
 }
 
 test "a requested guest gets in whatever the rating" {
@@ -133,30 +139,20 @@ test "if the lazy search slips, the best frame is still found" {
     == "kiss 3"
 }
 
-fn revised_ids(
-  frames: [Frame],
-  plan: Plan,
-  earlier: List<Text>,
-  min_stars: Rating = 0.0,
-) -> List<Text> {
-  wedding = samples.wedding(frames, plan, earlier, min_stars)
-  select(wedding, 2.0).pictures.map(picture => wedding.frames.id(picture.frame))
-}
-
 test "earlier pictures beat any free choice, and the best of them stay if there's less room" {
   earlier: List<Text> = ["blur", "toast"]
-  expect revised_ids(kiss_and_toast(), Plan { chapters: [chapter("Day", 0, 3)] }, earlier)
+  expect chosen_ids(kiss_and_toast(), Plan { chapters: [chapter("Day", 0, 3)] }, earlier)
     == ["kiss 2", "toast", "blur"]
-  expect revised_ids(kiss_and_toast(), Plan { chapters: [chapter("Day", 0, 2)] }, earlier)
+  expect chosen_ids(kiss_and_toast(), Plan { chapters: [chapter("Day", 0, 2)] }, earlier)
     == ["toast", "blur"]
-  expect revised_ids(kiss_and_toast(), Plan { chapters: [chapter("Day", 0, 1)] }, earlier)
+  expect chosen_ids(kiss_and_toast(), Plan { chapters: [chapter("Day", 0, 1)] }, earlier)
     == ["toast"]
 }
 
 test "other takes of a rejected picture stay out, unless the couple never saw it" {
   plan = Plan { chapters: [chapter("Day", 0, 1)], rejections: Set.of(["kiss 2"]) }
-  expect revised_ids(kiss_and_toast(), plan, ["kiss 2"]) == ["toast"]
-  expect revised_ids(kiss_and_toast(), plan, []) == ["kiss 3"]
+  expect chosen_ids(kiss_and_toast(), plan, ["kiss 2"]) == ["toast"]
+  expect chosen_ids(kiss_and_toast(), plan, some([])) == ["kiss 3"]
 }
 
 test "a rejected picture shows no guest" {
@@ -165,18 +161,17 @@ test "a rejected picture shows no guest" {
     rejections: Set.of(["kiss 2"]),
   }
 
-  expect revised_ids(kiss_and_toast(), plan, ["kiss 2"]) == ["kiss 3"]
+  expect chosen_ids(kiss_and_toast(), plan, ["kiss 2"]) == ["kiss 3"]
 }
 
 test "after the favorites, gains count the rejected pictures as plain determinants do" (
   seed: u64,
   star_weight: StarWeight,
 ) {
-  first = samples.random_wedding(seed, samples.guest_names)
-  (frames, plan) = (samples.unpacked(first.frames), first.plan)
-  earlier = samples.some_ids(seed, frames, 30)
+  inputs = samples.random_inputs(seed, samples.guest_names, most_earlier: 30)
+  (frames, plan, earlier) = (inputs.frames, inputs.plan, inputs.earlier else [])
   rejected = frames.filter(frame => earlier.has(frame.id) and plan.rejections.has(frame.id))
-  pictures = select(samples.wedding(frames, plan, earlier), star_weight).pictures
+  pictures = select(inputs.wedding(), star_weight).pictures
   var chosen = List<Frame>()
   for at, picture in pictures.sorted_by(picture => picture.turn) {
     if at == plan.favorites.size { chosen.extend(rejected) }
@@ -196,9 +191,9 @@ test "a guest gets an earlier picture, or else a spare place, or else an earlier
   ]
 
   plan = plan_with_guests([chapter("Vows", 0, 1), chapter("Cake", 100, 1)], ["gran"])
-  expect revised_ids(frames, plan, ["vows", "cake", "poor gran"]) == ["vows", "poor gran"]
-  expect revised_ids(frames, plan, ["vows"]) == ["vows", "fair gran"]
-  expect revised_ids(frames, plan, ["vows", "cake"]) == ["fine gran", "cake"]
+  expect chosen_ids(frames, plan, ["vows", "cake", "poor gran"]) == ["vows", "poor gran"]
+  expect chosen_ids(frames, plan, ["vows"]) == ["vows", "fair gran"]
+  expect chosen_ids(frames, plan, ["vows", "cake"]) == ["fine gran", "cake"]
 }
 
 test "a spare place that one guest has taken is no longer spare" {
@@ -210,7 +205,7 @@ test "a spare place that one guest has taken is no longer spare" {
   ]
 
   plan = plan_with_guests([chapter("Vows", 0, 2), chapter("Cake", 100, 1)], ["ben", "ana"])
-  expect revised_ids(frames, plan, ["vows"]) == ["vows", "ana", "poor ben"]
+  expect chosen_ids(frames, plan, ["vows"]) == ["vows", "ana", "poor ben"]
 }
 
 test "a guest in a weak earlier picture keeps it, and only gets another if it has no room" {
@@ -223,40 +218,36 @@ test "a guest in a weak earlier picture keeps it, and only gets another if it ha
 
   plan = plan_with_guests([chapter("Vows", 0, 2), chapter("Cake", 100, 1)], ["gran"])
   earlier: List<Text> = ["vows", "poor gran", "cake"]
-  expect revised_ids(frames, plan, earlier[..2], 3.0) == earlier
-  expect revised_ids(frames, plan, earlier, 3.0) == earlier
+  expect chosen_ids(frames, plan, earlier[..2], 3.0) == earlier
+  expect chosen_ids(frames, plan, earlier, 3.0) == earlier
 
   tighter = Plan { ..plan, chapters: [chapter("Vows", 0, 1), chapter("Cake", 100, 1)] }
-  expect revised_ids(frames, tighter, earlier, 3.0) == ["poor gran", "cake"]
-  expect revised_ids(frames, Plan { ..tighter, favorites: Set.of(["vows"]) }, earlier, 3.0)
+  expect chosen_ids(frames, tighter, earlier, 3.0) == ["poor gran", "cake"]
+  expect chosen_ids(frames, Plan { ..tighter, favorites: Set.of(["vows"]) }, earlier, 3.0)
     == ["vows", "fair gran"]
 }
 
 test "revising with nothing new but a minimum loses no picture" (seed: u64, min_stars: Rating) {
-  first = samples.random_wedding(seed, samples.guest_names)
-  pictures = select(first, 2.0).pictures
-  (frames, ids) =
-    (samples.unpacked(first.frames), pictures.map(picture => copy first.frames.id(picture.frame)))
+  Inputs { frames, plan, .. } = samples.random_inputs(seed, samples.guest_names)
+  ids = chosen_ids(frames, plan)
   seen = samples.guest_names.filter(
-    key => pictures.any(picture => frames[picture.frame].guests.has(key))
+    key => frames.any(frame => ids.has(frame.id) and frame.guests.has(key))
   )
-  plan = Plan { ..first.plan, guests: Map.of(seen, key => (key, key)) }
-  expect revised_ids(frames, plan, ids, min_stars) == ids
+  for_those_seen = Plan { ..plan, guests: Map.of(seen, key => (key, key)) }
+  expect chosen_ids(frames, for_those_seen, ids, min_stars) == ids
 }
 
 // Rejecting a frame that the couple never saw does nothing but keep it out.
 test "a minimum does nothing to a revision but keep weak frames from entering" (seed: u64) {
-  first = samples.random_wedding(seed, samples.guest_names)
-  (frames, plan) = (samples.unpacked(first.frames), first.plan)
-  (earlier, min_stars) = (samples.some_ids(seed, frames, 12), samples.some_minimum(seed))
-  var by_hand = copy plan
-  for frame in frames {
-    if earlier.has(frame.id) or plan.favorites.has(frame.id) { continue }
-    if frame.rating < min_stars { by_hand.rejections.add(frame.id) }
+  min_stars = samples.some_minimum(seed)
+  inputs = samples.random_inputs(seed, samples.guest_names, most_earlier: 12, min_stars: min_stars)
+  var by_hand = Inputs { ..inputs, min_stars: 0.0 }
+  for frame in inputs.frames {
+    if (inputs.earlier else []).has(frame.id) or inputs.plan.favorites.has(frame.id) { continue }
+    if frame.rating < min_stars { by_hand.plan.rejections.add(frame.id) }
   }
 
-  expect select(samples.wedding(frames, plan, earlier, min_stars), 2.0).pictures
-    == select(samples.wedding(frames, by_hand, earlier), 2.0).pictures
+  expect select(inputs.wedding(), 2.0).pictures == select(by_hand.wedding(), 2.0).pictures
 }
 
 test "new guests who share a frame cost a full album just one picture" (seed: u64) {
@@ -272,7 +263,7 @@ test "new guests who share a frame cost a full album just one picture" (seed: u6
     frame.guests = rng.sample(family, count).sorted()
   }
 
-  revised = revised_ids(frames, plan_with_guests(chapters, family), earlier)
+  revised = chosen_ids(frames, plan_with_guests(chapters, family), earlier)
   expect earlier.count(id => not revised.has(id)) == 1
   for key in family {
     expect frames.any(frame => revised.has(frame.id) and frame.guests.has(key))
