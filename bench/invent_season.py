@@ -1,21 +1,21 @@
-"""Invents the weddings of TICKET.md's load: 100 large ones, and one enlarged.
+"""Invents a season to time: 100 weddings of 12,000 frames, and an enlarged one of 60,000.
 
 usage: python3 invent_season.py FOLDER [WEDDINGS]
 """
-import csv
-import json
 import random
 import sys
-from datetime import datetime, timedelta
+from datetime import timedelta
 from pathlib import Path
 
-DAY = datetime(2026, 6, 20)
+sys.path.insert(0, str(Path(__file__).resolve().parent.parent / "demo"))
+from inventing import DAY, invent_day, vary, write_wedding
+
 FIRST_NAMES = "Ana Ben Cleo Dev Eli Femi Gus Hana Ivo José Kim Lena Mo Noor Zoë".split()
 LAST_NAMES = "Adler Brown Costa Diaz Evans Fischer Gupta Hughes Ito Jones".split()
 GUESTS = [f"{first} {last}" for last in LAST_NAMES for first in FIRST_NAMES]
 
-# Each has a name, its first and last hours, its share of the frames and pictures, and its light.
-CHAPTERS = [
+# invent_day explains the columns.
+SCHEDULE = [
     ("Getting ready", 11, 14, 0.15, (200, 190, 175)),
     ("Ceremony", 14, 15, 0.25, (160, 145, 120)),
     ("Portraits", 15, 17, 0.20, (110, 150, 95)),
@@ -23,10 +23,6 @@ CHAPTERS = [
     ("Toasts", 19, 20, 0.10, (130, 100, 80)),
     ("Dancing", 20, 23, 0.15, (70, 55, 110)),
 ]
-
-
-def vary(rng, levels, spread):
-    return [min(255, max(0, round(rng.gauss(level, spread)))) for level in levels]
 
 
 def invent_burst(rng, first_hour, last_hour, light):
@@ -48,13 +44,7 @@ def invent_burst(rng, first_hour, last_hour, light):
 
 def invent(folder, seed, frame_count=12_000, picture_count=200):
     rng = random.Random(seed)
-    frames, chapters = [], []
-    for name, first_hour, last_hour, share, light in CHAPTERS:
-        goal = len(frames) + round(share * frame_count)
-        while len(frames) < goal:
-            frames += invent_burst(rng, first_hour, last_hour, light)[: goal - len(frames)]
-        starts = str(DAY + timedelta(hours=first_hour))
-        chapters.append({"name": name, "starts": starts, "pictures": round(share * picture_count)})
+    frames, chapters = invent_day(rng, SCHEDULE, invent_burst, frame_count, picture_count)
 
     numbered = enumerate(sorted(frames), 1)
     rows = [[f"{camera}_IMG_{number:05}", *rest] for number, (camera, *rest) in numbered]
@@ -67,10 +57,7 @@ def invent(folder, seed, frame_count=12_000, picture_count=200):
         "guests": rng.sample(GUESTS, 25),
     }
 
-    folder.mkdir(parents=True, exist_ok=True)
-    (folder / "plan.json").write_text(json.dumps(plan, indent=2) + "\n")
-    with open(folder / "frames.csv", "w", newline="", encoding="utf-8") as file:
-        csv.writer(file).writerows([["id", "time", "rating", "guests", "colors"], *rows])
+    write_wedding(folder, rows, plan, line_ending="\r\n")
 
 
 if __name__ == "__main__":

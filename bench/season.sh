@@ -1,4 +1,4 @@
-# Runs the load of TICKET.md, on a folder that invent_season.py wrote.
+# Makes the album of each wedding in a folder that invent_season.py wrote.
 # usage: PROGRAM=tmp/album sh bench/season.sh FOLDER
 for wedding in "$1"/*/; do
   "$PROGRAM" "$wedding/frames.csv" "$wedding/plan.json" || [ $? = 1 ] || exit

@@ -2,28 +2,23 @@
 
 usage: python3 invent_wedding.py FOLDER [FRAMES [PICTURES]]
 """
-import csv
-import json
 import random
 import sys
-from datetime import datetime, timedelta
+from datetime import timedelta
 from pathlib import Path
 
-DAY = datetime(2026, 6, 20)
+from inventing import DAY, invent_day, vary, write_wedding
+
 GUESTS = ["Gran", "Cleo", "Dev", "Eli", "Uncle Femi"] + [f"Guest {n}" for n in range(1, 116)]
 
-# Each has a name, its first and last hours, its share of the frames and pictures, and its light.
-CHAPTERS = [
+# invent_day explains the columns.
+SCHEDULE = [
     ("Getting ready", 11, 14, 0.15, (200, 190, 175)),
     ("Ceremony", 14, 15, 0.30, (160, 145, 120)),
     ("Portraits", 15, 17, 0.20, (110, 150, 95)),
     ("Dinner", 17, 20, 0.20, (150, 105, 70)),
     ("Dancing", 20, 23, 0.15, (70, 55, 110)),
 ]
-
-
-def vary(rng, levels, spread):
-    return [min(255, max(0, round(rng.gauss(level, spread)))) for level in levels]
 
 
 def invent_burst(rng, first_hour, last_hour, light):
@@ -46,13 +41,7 @@ def invent_burst(rng, first_hour, last_hour, light):
 
 def invent(folder, frame_count=4000, picture_count=80):
     rng = random.Random(2026)
-    frames, chapters = [], []
-    for name, first_hour, last_hour, share, light in CHAPTERS:
-        goal = len(frames) + round(share * frame_count)
-        while len(frames) < goal:
-            frames += invent_burst(rng, first_hour, last_hour, light)[: goal - len(frames)]
-        starts = str(DAY + timedelta(hours=first_hour))
-        chapters.append({"name": name, "starts": starts, "pictures": round(share * picture_count)})
+    frames, chapters = invent_day(rng, SCHEDULE, invent_burst, frame_count, picture_count)
 
     rows = [[f"IMG_{number:04}", *frame] for number, frame in enumerate(sorted(frames), 1)]
     marked = [row[0] for row in rng.sample(rows, picture_count // 4)]
@@ -63,11 +52,7 @@ def invent(folder, frame_count=4000, picture_count=80):
         "guests": ["Gran", "Uncle Femi"],
     }
 
-    folder.mkdir(parents=True, exist_ok=True)
-    (folder / "plan.json").write_text(json.dumps(plan, indent=2) + "\n")
-    with open(folder / "frames.csv", "w", newline="") as file:
-        writer = csv.writer(file, lineterminator="\n")
-        writer.writerows([["id", "time", "rating", "guests", "colors"], *rows])
+    write_wedding(folder, rows, plan, line_ending="\n")
 
 
 if __name__ == "__main__":
