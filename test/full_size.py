@@ -1,5 +1,8 @@
 #!/usr/bin/env python3
-"""Checks the built program's album of 80 from 4,000 frames against every rule in NOTES.md.
+"""Checks the built program's albums, of up to 4,000 frames, against a double-precision replay.
+
+It checks the gains, the free choices, the alternates, a minimum and a revision, on plans that can
+be met in full. Unmet requests, bad input and failed saves are left to the other tests.
 
 This is where the real vector instructions meet a plain version, since other tests emulate them.
 """
@@ -9,6 +12,7 @@ import os
 import re
 import subprocess
 import sys
+import tempfile
 from collections import Counter, namedtuple
 from datetime import datetime
 from operator import mul
@@ -16,13 +20,26 @@ from pathlib import Path
 
 TOLERANCE = 0.001
 ROUNDING = 0.005  # A gain is printed with two decimal places.
+RETAKE_SIMILARITY = 0.8  # This is README.md's rule for alternates.
+NEAR_DUPLICATE_SIMILARITY = 0.9  # This is no rule, but this script's measure of a varied album.
 ROW = re.compile(r"(.+?) +[\d:]{8} +(\S+) +\S+ +(\d+) +\d+% +(\S+)(.*)")
 Picture = namedtuple("Picture", "chapter id turn gain alternates")
 Frame = namedtuple("Frame", "time rating guests colors")
 
+# Each has its files in a folder of its own, so the checks in `main` can run in any order.
+Wedding = namedtuple("Wedding", "folder frames plan")
 
-def read_frames():
-    with open("frames.csv") as file:
+
+def new_folder():
+    return Path(tempfile.mkdtemp(dir="."))
+
+
+def read_wedding(folder):
+    return Wedding(folder, read_frames(folder), json.loads((folder / "plan.json").read_text()))
+
+
+def read_frames(folder):
+    with open(folder / "frames.csv") as file:
         return {
             row["id"]: Frame(
                 datetime.fromisoformat(row["time"]),
@@ -34,15 +51,15 @@ def read_frames():
         }
 
 
-def run(*options):
+def run(wedding, *options):
     command = [os.environ["PROGRAM"], "frames.csv", "plan.json", *options]
-    return subprocess.run(command, check=True, stdout=subprocess.PIPE, text=True).stdout
+    return subprocess.check_output(command, cwd=wedding.folder, text=True)
 
 
-def run_album(*options):
+def run_album(wedding, *options):
     return [
         Picture(chapter, id, int(turn), float(gain), re.findall(r"IMG_\d+", rest))
-        for chapter, id, turn, gain, rest in ROW.findall(run(*options))
+        for chapter, id, turn, gain, rest in ROW.findall(run(wedding, *options))
     ]
 
 
@@ -61,7 +78,8 @@ def similarity(a, b):
     )
 
 
-def check_rules(album, frames, plan):
+def check_rules(album, wedding):
+    _, frames, plan = wedding
     ids = [picture.id for picture in album]
     shown = ids + [id for picture in album for id in picture.alternates]
     assert len(set(shown)) == len(shown) == 240
@@ -81,11 +99,13 @@ def check_retakes(album, frames):
         for id in picture.alternates:
             likeness = {other: similarity(frames[id], frames[other]) for other in neighbors}
             closest = max(likeness, key=likeness.get)
-            assert closest == picture.id or likeness[closest] < 0.8 * (1 + TOLERANCE), (id, closest)
+            is_retake = likeness[closest] >= RETAKE_SIMILARITY * (1 + TOLERANCE)
+            assert closest == picture.id or not is_retake, (id, closest)
 
 
-def check_gains(album, frames, plan, star_weight=2, earlier=(), min_stars=0):
+def check_gains(album, wedding, star_weight=2, earlier=(), min_stars=0):
     """Replays the turns in double precision."""
+    _, frames, plan = wedding
     chapters = {id: chapter_of(frame, plan) for id, frame in frames.items()}
     room = {chapter["name"]: chapter["pictures"] for chapter in plan["chapters"]}
     novelty = {id: 1.0 for id in frames if id not in plan["rejections"] or id in earlier}
@@ -119,23 +139,38 @@ def check_gains(album, frames, plan, star_weight=2, earlier=(), min_stars=0):
         count_as_chosen(picture.id)
 
 
-def count_retakes(ids, frames):
+def count_near_duplicates(ids, frames):
     return sum(
-        any(similarity(frames[id], frames[earlier]) > 0.9 for earlier in ids[:at])
+        any(similarity(frames[id], frames[other]) > NEAR_DUPLICATE_SIMILARITY for other in ids[:at])
         for at, id in enumerate(ids)
     )
 
 
-def saved_ids():
-    with open("album.csv", newline="") as file:
+def saved_ids(wedding):
+    with open(wedding.folder / "album.csv", newline="") as file:
         return [row["id"] for row in csv.DictReader(file)]
 
 
-def check_revision(frames, plan):
+def check_first_album():
+    """The 80 frames that are rated highest repeat each other, and the album doesn't."""
+    wedding = invent()
+    frames = wedding.frames
+    album = run_album(wedding)
+    check_rules(album, wedding)
+    check_gains(album, wedding)
+
+    top_rated = sorted(frames, key=lambda id: -frames[id].rating)[:80]
+    assert count_near_duplicates(top_rated, frames) >= 20
+    assert count_near_duplicates([picture.id for picture in album], frames) == 0
+
+
+def check_revision():
     """The couple reject ten pictures, and make favorites of two other pictures' alternates."""
-    first = run_album("--save", "album.csv")
-    assert saved_ids() == [picture.id for picture in first]
-    before = set(saved_ids())
+    wedding = invent()
+    folder, frames, plan = wedding
+    first = run_album(wedding, "--save", "album.csv")
+    assert saved_ids(wedding) == [picture.id for picture in first]
+    before = set(saved_ids(wedding))
     free = [picture for picture in first if picture.id not in plan["favorites"]]
     rejected = [picture.id for picture in free[::7]]
     plan = {
@@ -144,14 +179,15 @@ def check_revision(frames, plan):
         "rejections": plan["rejections"] + rejected,
     }
 
-    Path("plan.json").write_text(json.dumps(plan))
-    output = run("--revise", "album.csv")
-    album = run_album("--revise", "album.csv", "--save", "album.csv")
-    assert saved_ids() == [picture.id for picture in album]
-    check_rules(album, frames, plan)
-    check_gains(album, frames, plan, earlier=before)
+    (folder / "plan.json").write_text(json.dumps(plan))
+    wedding = wedding._replace(plan=plan)
+    output = run(wedding, "--revise", "album.csv")
+    album = run_album(wedding, "--revise", "album.csv", "--save", "album.csv")
+    assert saved_ids(wedding) == [picture.id for picture in album]
+    check_rules(album, wedding)
+    check_gains(album, wedding, earlier=before)
 
-    after = set(saved_ids())
+    after = set(saved_ids(wedding))
     assert before - after == set(rejected)
     assert "\nChanges: 70 kept, 10 out, 10 in\n" in output
     assert re.findall(r"^- (in|out) (\S+):", output, re.M) == [
@@ -160,38 +196,42 @@ def check_revision(frames, plan):
     ]
 
     for id in after - before - set(plan["favorites"]):
-        assert all(similarity(frames[id], frames[gone]) < 0.9 for gone in rejected), id
+        for gone in rejected:
+            assert similarity(frames[id], frames[gone]) < NEAR_DUPLICATE_SIMILARITY, (id, gone)
 
 
-def check_minimum(frames, plan):
+def check_minimum():
     """Ratings don't count at a star weight of 1, so only the minimum keeps weak frames out."""
+    wedding = invent()
+    _, frames, plan = wedding
 
     def weak_ids(album):
         shown = [id for picture in album for id in [picture.id, *picture.alternates]]
         return {id for id in shown if frames[id].rating < 3.5}
 
     favorites = {id for id in plan["favorites"] if frames[id].rating < 3.5}
-    first = run_album("--star-weight", "1", "--save", "album.csv")
+    first = run_album(wedding, "--star-weight", "1", "--save", "album.csv")
     assert favorites and len(weak_ids(first)) > 50
 
-    album = run_album("--star-weight", "1", "--min-stars", "3.5")
-    check_rules(album, frames, plan)
-    check_gains(album, frames, plan, star_weight=1, min_stars=3.5)
+    album = run_album(wedding, "--star-weight", "1", "--min-stars", "3.5")
+    check_rules(album, wedding)
+    check_gains(album, wedding, star_weight=1, min_stars=3.5)
     assert weak_ids(album) == favorites
 
-    revised = run_album("--min-stars", "3.5", "--revise", "album.csv")
-    check_rules(revised, frames, plan)
-    assert [picture.id for picture in revised] == saved_ids()
-    assert weak_ids(revised) <= set(saved_ids())
+    revised = run_album(wedding, "--min-stars", "3.5", "--revise", "album.csv")
+    check_rules(revised, wedding)
+    assert [picture.id for picture in revised] == saved_ids(wedding)
+    assert weak_ids(revised) <= set(saved_ids(wedding))
 
 
 def check_duplicates():
     """Rounding hurts most when all frames are the same, and then the gains have a closed form."""
+    folder = new_folder()
     rows = "".join(f"IMG_{number},2026-06-20 14:00:00,5,Ana,808080\n" for number in range(4000))
-    Path("frames.csv").write_text("id,time,rating,guests,colors\n" + rows)
+    (folder / "frames.csv").write_text("id,time,rating,guests,colors\n" + rows)
     chapter = {"name": "Day", "starts": "2026-06-20 14:00:00", "pictures": 4000}
-    Path("plan.json").write_text(json.dumps({"chapters": [chapter]}))
-    album = run_album("--star-weight", "10")
+    (folder / "plan.json").write_text(json.dumps({"chapters": [chapter]}))
+    album = run_album(read_wedding(folder), "--star-weight", "10")
     assert len({picture.id for picture in album}) == 4000
 
     # Every turn is a tie, which the earliest frame wins.
@@ -203,14 +243,15 @@ def check_duplicates():
 
 def invent(*sizes, change_row=lambda row: {}):
     inventor = Path(__file__).resolve().parent.parent / "demo" / "invent_wedding.py"
-    subprocess.run([sys.executable, inventor, ".", *map(str, sizes)], check=True)
-    with open("frames.csv") as file:
+    folder = new_folder()
+    subprocess.run([sys.executable, inventor, folder, *map(str, sizes)], check=True)
+    with open(folder / "frames.csv") as file:
         rows = [{**row, **change_row(row)} for row in csv.DictReader(file)]
-    with open("frames.csv", "w") as file:
+    with open(folder / "frames.csv", "w") as file:
         writer = csv.DictWriter(file, rows[0].keys())
         writer.writeheader()
         writer.writerows(rows)
-    return read_frames(), json.loads(Path("plan.json").read_text())
+    return read_wedding(folder)
 
 
 def rated_alike(row):
@@ -227,28 +268,22 @@ def with_many_colors(row):
 def check_hard_cases():
     """In these, the lazy search has least to go on, or rounding is worst."""
     for change_row in rated_alike, with_many_colors:
-        frames, plan = invent(1000, 40, change_row=change_row)
+        wedding = invent(1000, 40, change_row=change_row)
         for star_weight in 1, 1000:
-            check_gains(run_album("--star-weight", str(star_weight)), frames, plan, star_weight)
+            album = run_album(wedding, "--star-weight", str(star_weight))
+            check_gains(album, wedding, star_weight)
 
 
 def check_scarce_alternates():
     """With this many each, pictures run out of their own lookalikes, and then of any frames."""
-    frames, _ = invent(1000, 200)
-    check_retakes(run_album("--alternates", "10"), frames)
+    wedding = invent(1000, 200)
+    check_retakes(run_album(wedding, "--alternates", "10"), wedding.frames)
 
 
 def main():
-    frames, plan = invent()
-    album = run_album()
-    check_rules(album, frames, plan)
-    check_gains(album, frames, plan)
-
-    top_rated = sorted(frames, key=lambda id: -frames[id].rating)[:80]
-    assert count_retakes(top_rated, frames) >= 20
-    assert count_retakes([picture.id for picture in album], frames) == 0
-    check_minimum(frames, plan)
-    check_revision(frames, plan)
+    check_first_album()
+    check_minimum()
+    check_revision()
     check_duplicates()
     check_hard_cases()
     check_scarce_alternates()
