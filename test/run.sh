@@ -66,7 +66,19 @@ expect_text err 'no such file or folder'
 expect_exit 0 "$PROGRAM" --help
 expect_text out usage
 
-# The demo prints what README.md says that it does.
+# README.md's three commands for the demo run as they're shown, and print what it says that they do.
 project=$(dirname "$0")/..
-expect_exit 1 "$PROGRAM" "$project/demo/frames.csv" "$project/demo/plan.json"
-sed -n '/^```text$/,/^```$/p' "$project/README.md" | grep -v '^```' | diff - out
+mkdir demo tmp
+cp "$project"/demo/*.csv "$project"/demo/*.json demo
+ln -s "$PROGRAM" tmp/album
+
+# Takes the numbers of a command and of a printout, in the README's order.
+expect_as_shown() {
+  expect_exit 1 sh -c "$(grep '^    tmp/album demo/' "$project/README.md" | sed -n "$1p")"
+  awk -v wanted="$2" '/^```$/ { shown = 0 } shown; /^```text$/ { shown = (++count == wanted) }' \
+    "$project/README.md" | diff - out
+}
+
+expect_as_shown 1 1
+expect_as_shown 2 1
+expect_as_shown 3 2
