@@ -7,7 +7,6 @@
 //
 // Each entry takes the same steps in the same order, however many columns are added at once. So
 // when a group catches up can't change a bit of the album.
-import arrays
 import ./catalog { Catalog }
 import ./rank { Rank, frame_of, no_rank, rank_of }
 import ./similarity { Block, Lanes, Probe, lane_count }
@@ -141,7 +140,8 @@ inline fn subtract_explained(edit panel: [Lanes; panel_width], factor: [Lanes], 
   }
 
   // Each pivot's weights are cut to the factor's size here, so that the loop needs no range checks.
-  weights = arrays.filled_by<panel_width, [F32]>(at => weights_of(pivots, at, factor.size))
+  var weights = [weights_of(pivots, 0, factor.size); panel_width]
+  for at in 1..panel_width { weights[at] = weights_of(pivots, at, factor.size) }
   for step, earlier in factor {
     factor.prefetch(step + 32)
     for at in 0..panel_width {
